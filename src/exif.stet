@@ -1,0 +1,84 @@
+// Finds what the camera's clock showed, in a JPEG's Exif block. It never reads the picture itself.
+import ./wall_time { Seconds }
+
+const start_of_image = 0xFFD8
+const exif_marker = 0xE1
+const start_of_scan = 0xDA
+const end_of_image = 0xD9
+const exif_signature = "Exif\u{0}\u{0}"
+
+const exif_directory_tag = 0x8769
+const taken_tag = 0x9003
+const digitized_tag = 0x9004
+const modified_tag = 0x0132
+const entry_size = 12
+const stamp_size = 19
+
+// `fetch(at, size)` gives that part of the file, or none if the file ends first. The result is none
+// if the file isn't a JPEG, or has no valid time.
+pub fn read_clock<E>(fetch: fn(Int, Int) -> List<u8>? fails E) -> Seconds? {
+  start = try fetch(0, 2)
+  if start.be16(0) != start_of_image { return none }
+  var at = 2
+  loop {
+    header = try fetch(at, 4)
+    [0xFF, marker, high, low] = header else return none
+    if marker == 0xFF {  // A marker may be padded.
+      at += 1
+      continue
+    }
+
+    size = Int(high) * 256 + Int(low) - 2
+    if marker == start_of_scan or marker == end_of_image or size < 0 { return none }
+    if marker == exif_marker {
+      segment = try fetch(at + 4, size)
+      if segment.strip_prefix(exif_signature) is some(block) { return clock_in(block) }
+    }
+
+    at += 4 + size
+  }
+}
+
+// An Exif block is laid out as a TIFF file: directories of tagged entries, in either byte order.
+type Tiff { bytes: [u8], is_big_endian: Bool }
+
+fn Tiff.short(self, at: Int) -> Int? {
+  Int(try if @is_big_endian { @bytes.be16(at) } else { @bytes.le16(at) })
+}
+
+fn Tiff.long(self, at: Int) -> Int? {
+  Int(try if @is_big_endian { @bytes.be32(at) } else { @bytes.le32(at) })
+}
+
+// Returns the offset that a directory holds under this tag.
+fn Tiff.find(self, directory: Int, tag: Int) -> Int? {
+  count = try @short(directory)
+  for index in 0..count {
+    entry = directory + 2 + index * entry_size
+    if (try @short(entry)) == tag { return @long(entry + 8) }
+  }
+
+  none
+}
+
+fn Tiff.find_taken(self, main_directory: Int) -> Int? {
+  directory = try @find(main_directory, exif_directory_tag)
+  @find(directory, taken_tag) else @find(directory, digitized_tag)
+}
+
+fn clock_in(block: [u8]) -> Seconds? {
+  if not (block.starts_with("MM") or block.starts_with("II")) { return none }
+  tiff = Tiff { bytes: block, is_big_endian: block.starts_with("MM") }
+  main_directory = try tiff.long(4)
+
+  // Photo editors rewrite the time of modification, so it's only for cameras that write no other.
+  at = try (tiff.find_taken(main_directory) else tiff.find(main_directory, modified_tag))
+  var stamp = copy (try block.slice(at, at + stamp_size))
+
+  // Exif writes a date as 2026:03:01.
+  for separator in [4, 7] {
+    if stamp[separator] == ':' { stamp[separator] = '-' }
+  }
+
+  wall_time.parse(stamp)
+}

@@ -1,0 +1,45 @@
+import ./samples { at, exif_segment, jpeg, jpeg_of, segment }
+
+fn clock_of(file: [u8]) -> Seconds? {
+  read_clock((from, size) => file.slice(from, from + size).map(part => copy part))
+}
+
+const taken = "2026:03:01 09:30:15"
+const edited = "2026:12:25 12:00:00"
+
+test "the time of taking wins over the time of editing, in either byte order" {
+  file = jpeg_of(exif_segment(each(0x9003, 0x9004), taken, edited, each(false, true)))
+  expect clock_of(file) == at("2026-03-01 09:30:15")
+}
+
+test "the time of editing is used only if there's no other" {
+  expect clock_of(jpeg_of(exif_segment(0x9999, taken, edited, false))) == at("2026-12-25 12:00")
+  expect clock_of(jpeg_of(exif_segment(0x9003, "0000:00:00 00:00:00", edited, false))) is none
+}
+
+test "other segments and padding may come first" {
+  others = concat([segment(0xE0, "JFIF"), segment(0xE1, "http://ns.adobe.com/xap"), [0xFF]])
+  file = jpeg_of(others + exif_segment(0x9003, taken, edited, true))
+  expect clock_of(file) == at("2026-03-01 09:30:15")
+}
+
+test "a file with no Exif block has no clock" {
+  expect clock_of("") is none
+  expect clock_of("not a picture") is none
+  expect clock_of(jpeg_of(segment(0xE0, "JFIF"))) is none
+}
+
+test "a file that's cut short has the right clock or none" {
+  whole = jpeg("2026-03-01 09:30:15")
+  header_size = whole.size - 6
+  for size in 0..=whole.size {
+    expect clock_of(whole[..size])
+      == if size >= header_size { some(at("2026-03-01 09:30:15")) } else { none }
+  }
+}
+
+test "damage never stops the reader" (damage: List<(u8, u8)>) {
+  var file = jpeg("2026-03-01 09:30:15")
+  for (position, byte) in damage { file[Int(position) % file.size] = byte }
+  _ = clock_of(file)
+}

@@ -1,0 +1,46 @@
+// Times as a clock on the wall shows them, with no time zone.
+import time
+
+// Seconds since 1970-01-01 00:00:00.
+pub type Seconds = Int
+
+// Days since 1970-01-01.
+pub type Day = Int
+
+pub const seconds_per_day = 86_400
+
+// The calendar repeats exactly every 400 years.
+const days_per_cycle = 146_097
+
+pub fn since_midnight(clock: time.TimeOfDay) -> Int { clock.ms_since_midnight() / 1000 }
+
+// Reads "2026-03-01 09:30" or "2026-03-01 09:30:15". A T may stand for the space.
+pub fn parse(text: [u8]) -> Seconds? {
+  if text.size < 11 or text[10] is not ' ' | 'T' { return none }
+  date = try time.Date.parse(text[..10])
+  clock = try time.TimeOfDay.parse(text[11..])
+  date.day_number() * seconds_per_day + since_midnight(clock)
+}
+
+// A correction can carry a wild clock outside the years that time.Date has, so this counts whole
+// cycles of the calendar by itself.
+pub fn format_day(day: Day) -> Text {
+  date = time.Date.from_day_number(day.floor_mod(days_per_cycle))
+  year = date.year + day.floor_div(days_per_cycle) * 400
+  "{year.zero_pad(4)}-{date.month.zero_pad(2)}-{date.day.zero_pad(2)}"
+}
+
+pub fn format(at: Seconds) -> Text {
+  "{format_day(at.floor_div(seconds_per_day))} {format_clock(at.floor_mod(seconds_per_day))}"
+}
+
+// Writes the size of a difference, as in "00:05:00" or "3d 01:00:00".
+pub fn format_span(seconds: Size) -> Text {
+  days = seconds / seconds_per_day
+  clock = format_clock(seconds % seconds_per_day)
+  if days == 0 { clock } else { "{days}d {clock}" }
+}
+
+fn format_clock(seconds: Int) -> Text {
+  "{(seconds / 3600).zero_pad(2)}:{(seconds / 60 % 60).zero_pad(2)}:{(seconds % 60).zero_pad(2)}"
+}
