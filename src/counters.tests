@@ -1,0 +1,72 @@
+test "a counter is the number that ends the name" {
+  expect counter_of("IMG_0042.JPG") == 42
+  expect counter_of("03150042.JPG") == 42
+  expect counter_of("IM012345.jpeg") == 12_345
+  expect counter_of("cam2.shot7.jpg") == 7
+  expect counter_of(each("fox.jpg", "IMG_0042 (1).JPG", ".jpg", "99999999999999999999.jpg")) is none
+}
+
+test "names sort by the numbers in them" {
+  names: List<Text> = ["card10", "Card9", "2026-10-01", "2026-9-30", "card009b"]
+  expect names.sorted_by(name => name_key(name))
+    == ["2026-9-30", "2026-10-01", "Card9", "card009b", "card10"]
+}
+
+test "folder numbers wrap after 999, and other folders come last" {
+  expect order_folders(["DCIM/101MEDIA", "Best", "DCIM/100RECNX"])
+    == ["DCIM/100RECNX", "DCIM/101MEDIA", "Best"]
+  expect order_folders(["100MEDIA", "998MEDIA", "999MEDIA"]) == ["998MEDIA", "999MEDIA", "100MEDIA"]
+  expect order_folders(["part10", "part2", ""]) == ["", "part2", "part10"]
+}
+
+// Each shot is a counter and a clock.
+fn order_of(shots: [(Size, Int)]) -> (List<Int>, List<Doubt>) {
+  pictures = shots.map(((counter, clock)) => Picture { path: "", counter, clock })
+  order = order_pictures(pictures, 100_000)
+  (order.pictures.map(picture => Int(picture.counter)), order.doubts)
+}
+
+const years = 800_000_000
+
+test "counters decide the order, whatever the clock says" {
+  expect order_of([]) == ([], [])
+  expect order_of([(3, 0), (1, years), (2, years + 5)]) == ([1, 2, 3], [])
+  expect order_of([(1, 20), (2, -years), (9998, 0), (9999, 10)]) == ([9998, 9999, 1, 2], [])
+  expect order_of([(1, 20), (99_999, 10)]) == ([99_999, 1], [])
+}
+
+test "a reset right at the wrap leaves the counters to decide, with a doubt" {
+  expect order_of([(1, 0), (9999, years)]) == ([9999, 1], [:unclear_wrap(1, 9999)])
+}
+
+test "a wide gap that the clock ran across isn't a wrap" {
+  expect order_of([(1, 0), (2, 10), (7000, 20)]) == ([1, 2, 7000], [:unclear_wrap(2, 7000)])
+}
+
+test "a repeated counter is ordered by the clock, with a doubt" {
+  expect order_of([(5, 20), (5, 10), (4, 0)]) == ([4, 5, 5], [:repeated_counter(5)])
+}
+
+test "a full folder begins at 1, even with a picture lost at a reset" {
+  lost = each(0, 5000)
+  var shots = List<(Size, Int)>()
+  for counter in 1..=9999 {
+    if counter != lost {
+      shots.push((counter, if counter < 5000 { years + counter } else { counter }))
+    }
+  }
+
+  expect order_of(shots).0 == shots.map(shot => Int(shot.0))
+}
+
+type Counter = Int where 1 <= it <= 9999
+
+test "a steady run is put back in order wherever it wraps" (first: Counter, count: Counter) {
+  shots = List.filled_by(count, index => (Size((first - 1 + index) % 9999 + 1), index))
+  expect order_of(shots.reversed()).0 == shots.map(shot => Int(shot.0))
+}
+
+test "a run that uses every counter, or all but one, is put back in order" {
+  shots = List.filled_by(each(9998, 9999), index => (Size((4999 + index) % 9999 + 1), index))
+  expect order_of(shots).0 == shots.map(shot => Int(shot.0))
+}
