@@ -1,0 +1,89 @@
+// Decides which anchors can be trusted, and where they put each stretch.
+
+// An anchor says that in its stretch, the true time is the elapsed time plus `shift`. So a shift
+// is the same all through a stretch, and can only grow from one stretch to the next, by the time
+// that went unrecorded between them.
+pub data Anchor { stretch: Int, shift: Int }
+
+fn is_ahead_of(first: Anchor, second: Anchor, tolerance: Int) -> Bool {
+  first.stretch <= second.stretch and first.shift > second.shift + tolerance
+}
+
+pub fn contradict(first: Anchor, second: Anchor, tolerance: Int) -> Bool {
+  claim result
+    == if first.stretch == second.stretch {
+      (first.shift - second.shift).abs() > tolerance
+    } else if first.stretch < second.stretch {
+      first.shift - second.shift > tolerance
+    } else {
+      second.shift - first.shift > tolerance
+    }
+
+  is_ahead_of(first, second, tolerance) or is_ahead_of(second, first, tolerance)
+}
+
+pub spec fn clash(first: Anchor, second: Anchor, tolerance: Int) -> Bool {
+  (first.stretch <= second.stretch and first.shift - second.shift > tolerance)
+    or (second.stretch <= first.stretch and second.shift - first.shift > tolerance)
+}
+
+pub spec fn all_agree(anchors: [Anchor], tolerance: Int) -> Bool {
+  every first in anchors {
+    every second in anchors { not clash(first, second, tolerance) }
+  }
+}
+
+// Returns the anchors that aren't in dispute. No vote is taken, since the odd one out may be right.
+//
+// A stretch whose own anchors disagree loses them all first, so that its one bad line doesn't also
+// bring down the anchors of the stretches around it.
+pub fn trusted(anchors: [Anchor], tolerance: Int) -> List<Anchor> {
+  claim every anchor in result { anchors.has(anchor) }
+  claim all_agree(result, tolerance)
+
+  // Neither side of a contradiction within a stretch wins.
+  claim every first in anchors {
+    every second in anchors {
+      if first.stretch == second.stretch and clash(first, second, tolerance) {
+        every kept in result { kept.stretch != first.stretch }
+      }
+    }
+  }
+
+  // An anchor is set aside only if it, or another in its stretch, is in a contradiction.
+  claim every anchor in anchors {
+    result.has(anchor) or any first in anchors {
+      first.stretch == anchor.stretch and any second in anchors { clash(first, second, tolerance) }
+    }
+  }
+
+  torn = anchors.filter(anchor => {
+    anchors.any(other => other.stretch == anchor.stretch and contradict(anchor, other, tolerance))
+  })
+
+  candidates = anchors.filter(anchor => torn.all(other => other.stretch != anchor.stretch))
+  candidates.filter(anchor => candidates.all(other => not contradict(anchor, other, tolerance)))
+}
+
+// The least shift that a stretch can have, or none if no anchor comes in it or before it.
+//
+// Anchors that agree may still differ a little. Taking the largest shift keeps a stretch from
+// starting before the last one has ended, and it's always one anchor's own, never a blend.
+pub fn least_shift(trusted: [Anchor], stretch: Int) -> Int? {
+  claim every anchor in trusted {
+    if anchor.stretch <= stretch { result is some(shift) and anchor.shift <= shift }
+  }
+
+  claim if result is some(shift) {
+    any anchor in trusted { anchor.stretch <= stretch and anchor.shift == shift }
+  }
+
+  trusted.filter(anchor => anchor.stretch <= stretch).map(anchor => anchor.shift).max()
+}
+
+// The greatest shift that a stretch can have, which is that of the next anchored stretch, counting
+// itself. It's none if there is no such stretch.
+pub fn greatest_shift(trusted: [Anchor], stretch: Int) -> Int? {
+  next = try trusted.filter(anchor => anchor.stretch >= stretch).min_by(anchor => anchor.stretch)
+  least_shift(trusted, next.stretch)
+}
