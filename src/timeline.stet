@@ -1,0 +1,180 @@
+// Turns one camera's clock readings, and the true times known for some of them, into corrected
+// times for them all.
+import ./anchors { Anchor }
+import ./stretches { Position, Reading }
+import ./wall_time { Seconds }
+
+pub data Limits {
+  max_gap: Size,    // the longest step forward that a steady clock takes, in seconds
+  tolerance: Size,  // how far anchors may differ and still agree, in seconds
+}
+
+// The log's word that the reading at this index was made at this true time.
+pub data Logged { reading: Size, at: Seconds }
+
+// When a reading can have been made. The ends are equal if it's anchored, and an end is none if no
+// anchor bounds it on that side.
+pub data Window { earliest: Seconds?, latest: Seconds? }
+
+pub data Timeline {
+  positions: List<Position>,  // one for each reading
+  windows: List<Window>,      // one for each reading
+  anchors: List<Anchor>,      // one for each logged time
+  trusted: List<Anchor>,
+}
+
+// Neither end of the second window is before that end of the first.
+pub spec fn in_order(first: Window, second: Window) -> Bool {
+  (if first.earliest is some(before) { second.earliest is some(after) and before <= after })
+    and (if second.latest is some(after) { first.latest is some(before) and before <= after })
+}
+
+spec fn is_later_by(first: Int?, second: Int?, gap: Int) -> Bool {
+  if first is some(before) {
+    second is some(after) and after - before == gap
+  } else {
+    second is none
+  }
+}
+
+pub spec fn holds(window: Window, at: Int) -> Bool {
+  (if window.earliest is some(earliest) { earliest <= at })
+    and (if window.latest is some(latest) { at <= latest })
+}
+
+spec fn is_placed(window: Window, position: Position, trusted: [Anchor]) -> Bool {
+  is_later_by(anchors.least_shift(trusted, position.stretch), window.earliest, position.elapsed)
+    and is_later_by(
+      anchors.greatest_shift(trusted, position.stretch),
+      window.latest,
+      position.elapsed,
+    )
+}
+
+fn place(position: Position, trusted: [Anchor]) -> Window {
+  claim is_placed(result, position, trusted)
+
+  Window {
+    earliest: anchors.least_shift(trusted, position.stretch).map(shift => position.elapsed + shift),
+    latest: anchors.greatest_shift(trusted, position.stretch)
+      .map(shift => position.elapsed + shift),
+  }
+}
+
+pub fn repair(readings: [Reading], log: [Logged], limits: Limits) -> Timeline {
+  require log.all(logged => logged.reading < readings.size)
+  claim result.windows.size == readings.size and result.positions.size == readings.size
+  claim result.anchors.size == log.size
+
+  // Corrected times never run backward.
+  claim every later in 0..readings.size {
+    every earlier in 0..later { in_order(result.windows[earlier], result.windows[later]) }
+  }
+
+  // Where the clock ran steadily, each gap stays exactly as it was recorded.
+  claim every index in 1..readings.size {
+    if stretches.continues(readings, index, limits.max_gap) {
+      gap = readings[index].clock - readings[index - 1].clock
+      is_later_by(result.windows[index - 1].earliest, result.windows[index].earliest, gap)
+        and is_later_by(result.windows[index - 1].latest, result.windows[index].latest, gap)
+    }
+  }
+
+  // No range ends before it begins.
+  claim every window in result.windows {
+    if window.earliest is some(earliest) { holds(window, earliest) }
+  }
+
+  // A trusted anchor gives its reading a single time, never further than the tolerance from the
+  // log.
+  claim every index, logged in log {
+    if result.trusted.has(result.anchors[index]) {
+      window = result.windows[logged.reading]
+      window.earliest is some(at)
+        and window.latest == window.earliest
+        and logged.at <= at <= logged.at + limits.tolerance
+    }
+  }
+
+  positions = stretches.split(readings, limits.max_gap)
+  all = log.map(logged => {
+    position = positions[logged.reading]
+    Anchor { stretch: position.stretch, shift: logged.at - position.elapsed }
+  })
+
+  trusted = anchors.trusted(all, limits.tolerance)
+  windows = positions.map(position => place(position, trusted))
+  Timeline { positions, windows, anchors: all, trusted }
+}
+
+// Says that the readings could really have been made at these times: they never run backward, the
+// clock was right about each gap where it looked steady, and the log is right.
+spec fn could_be_true(truth: [Int], readings: [Reading], log: [Logged], max_gap: Int) -> Bool {
+  truth.size == readings.size
+    and (every index in 1..truth.size {
+      truth[index - 1] <= truth[index]
+        and if stretches.continues(readings, index, max_gap) {
+          truth[index] - truth[index - 1] == readings[index].clock - readings[index - 1].clock
+        }
+    })
+    and (every logged in log {
+      logged.reading < truth.size and truth[logged.reading] == logged.at
+    })
+}
+
+// The true times are a shift away from the elapsed ones, which grows only between stretches.
+spec fn shifts_grow(truth: [Int], positions: [Position], count: Int) -> Bool {
+  count <= truth.size and count <= positions.size and every later in 0..count {
+    every earlier in 0..later {
+      growth =
+        (truth[later] - positions[later].elapsed) - (truth[earlier] - positions[earlier].elapsed)
+      growth >= 0 and if positions[earlier].stretch == positions[later].stretch { growth == 0 }
+    }
+  }
+}
+
+proof fn true_shifts_grow(truth: [Int], positions: [Position], count: Int) {
+  require 0 <= count <= truth.size, truth.size == positions.size
+  require every later in 0..count {
+    every earlier in 0..later { positions[earlier].stretch <= positions[later].stretch }
+  }
+
+  require every index in 1..count {
+    growth =
+      (truth[index] - positions[index].elapsed) - (truth[index - 1] - positions[index - 1].elapsed)
+    growth >= 0 and if positions[index - 1].stretch == positions[index].stretch { growth == 0 }
+  }
+
+  claim shifts_grow(truth, positions, count)
+
+  if count > 0 { true_shifts_grow(truth, positions, count - 1) }
+}
+
+// Whatever really happened, no true time is ruled out, and a log that's right is never disputed.
+pub proof fn truth_is_never_ruled_out(
+  truth: [Int],
+  readings: List<Reading>,
+  log: List<Logged>,
+  limits: Limits,
+) {
+  require could_be_true(truth, readings, log, limits.max_gap)
+  claim every index, window in repair(readings, log, limits).windows { holds(window, truth[index]) }
+  claim every anchor in repair(readings, log, limits).anchors {
+    repair(readings, log, limits).trusted.has(anchor)
+  }
+
+  timeline = repair(readings, log, limits)
+  positions = timeline.positions
+  true_shifts_grow(truth, positions, truth.size)
+
+  prove every anchor in timeline.anchors {
+    every index in 0..truth.size {
+      (if anchor.stretch <= positions[index].stretch {
+        anchor.shift <= truth[index] - positions[index].elapsed
+      })
+        and (if anchor.stretch >= positions[index].stretch {
+          anchor.shift >= truth[index] - positions[index].elapsed
+        })
+    }
+  }
+}
