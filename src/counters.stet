@@ -79,7 +79,7 @@ pub fn order_folders(paths: [Text]) -> List<Text> {
 fn rotated<T: Copy>(items: [T], start: Int) -> List<T> { items[start..] + items[..start] }
 
 pub data Picture {
-  path: Text,  // below the card's folder
+  path: Text,  // below the folder of cards
   counter: Size,
   clock: Seconds?,
   size: Int = 0,

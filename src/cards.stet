@@ -1,0 +1,191 @@
+// Walks the copied cards, which lie in CAMERA/CARD/, and reads each picture's counter and clock.
+//
+// Everything is reached through the handle of the top folder, which can only read and follows no
+// link, so nothing that was copied from a card can lead the walk elsewhere.
+import cores
+import io
+import ./counters { Picture }
+import ./exif
+import ./problems { Problem }
+import ./wall_time { Seconds }
+
+pub data Card { name: Text, pictures: List<Picture> }  // in picture order
+pub data Camera { name: Text, cards: List<Card> }      // in the order of their names
+
+// Fails only if the top folder can't be listed. Trouble further down is added to `problems`.
+pub fn scan(top: io.Folder, max_gap: Int, edit problems: List<Problem>) -> List<Camera> {
+  var cameras = List<Camera>()
+  for camera in subfolders(look_up(top, top.list_names(), edit problems), edit problems) {
+    var cards = List<Card>()
+    for card in subfolders(list(top, camera, edit problems), edit problems) {
+      pictures = read_card(top, card, max_gap, edit problems)
+      cards.push(Card { name: folder_and_name(card).1, pictures })
+    }
+
+    cameras.push(Camera { name: camera, cards })
+  }
+
+  cameras
+}
+
+// A plain file or folder, by its path below the top folder.
+data Entry { path: Text, is_folder: Bool, size: Int }
+
+// The library's own listings fail whole if one entry is damaged, so this looks each one up.
+fn look_up(top: io.Folder, paths: [Text], edit problems: List<Problem>) -> List<Entry> {
+  var entries = List<Entry>()
+  for path in paths {
+    if is_hidden(path) { continue }
+    stat = (top.stat(path) else fail top.error(path, :missing)) catch e {
+      problems.push(unreadable(path, e))
+      continue
+    }
+
+    if stat.kind is :file | :folder {
+      entries.push(Entry { path, is_folder: stat.kind is :folder, size: stat.size })
+    } else {
+      detail = "left out, as it isn't a plain file or folder"
+      problems.push(Problem { kind: :not_followed, path, detail })
+    }
+  }
+
+  entries
+}
+
+fn list(top: io.Folder, folder: Str, edit problems: List<Problem>) -> List<Entry> {
+  names = top.list_names(folder) catch e {
+    problems.push(unreadable(folder, e))
+    return []
+  }
+
+  look_up(top, names.map(name => "{folder}/{name}"), edit problems)
+}
+
+fn files_below(top: io.Folder, folder: Str, edit problems: List<Problem>) -> List<Entry> {
+  var files = List<Entry>(), waiting: List<Text> = [folder]
+  while waiting.pop() is some(next) {
+    for entry in list(top, next, edit problems) {
+      if entry.is_folder { waiting.push(entry.path) } else { files.push(entry) }
+    }
+  }
+
+  files
+}
+
+fn unreadable(path: Str, failure: io.Error) -> Problem {
+  Problem { kind: :unreadable, path, detail: "{failure.reason}" }
+}
+
+// Splits a/b/c into a/b and c.
+fn folder_and_name(path: Str) -> (Str, Str) {
+  (before, after) = path.cut_last('/')
+  if after is some(name) { (before, name) } else { ("", before) }
+}
+
+// Computers leave these on cards, such as .Trashes and ._IMG_0001.JPG.
+fn is_hidden(path: Str) -> Bool { folder_and_name(path).1.starts_with(".") }
+
+fn is_picture(path: Str) -> Bool {
+  lower = path.lower_ascii()
+  lower.ends_with(".jpg") or lower.ends_with(".jpeg")
+}
+
+// Returns the paths of the folders at a level that should hold no pictures.
+fn subfolders(entries: [Entry], edit problems: List<Problem>) -> List<Text> {
+  var paths = List<Text>()
+  for entry in entries {
+    if entry.is_folder {
+      paths.push(entry.path)
+    } else if is_picture(entry.path) {
+      detail = "left out, as it isn't in CAMERA/CARD/"
+      problems.push(Problem { kind: :misplaced, path: entry.path, detail })
+    }
+  }
+
+  paths.sorted_by(path => counters.name_key(path))
+}
+
+fn read_card(
+  top: io.Folder,
+  card: Str,
+  max_gap: Int,
+  edit problems: List<Problem>,
+) -> List<Picture> {
+  var pictures = find_pictures(top, card, edit problems)
+  read_clocks(top, edit pictures, edit problems)
+  var by_folder = Map<Text, List<Picture>>()
+  for picture in pictures {
+    by_folder.get_or_insert(folder_and_name(picture.path).0, []).push(picture)
+  }
+
+  var ordered = List<Picture>()
+  for folder in counters.order_folders(by_folder.keys()) {
+    order = counters.order_pictures(by_folder[folder], max_gap)
+    for doubt in order.doubts {
+      problems.push(Problem { kind: :doubtful_order, path: folder, detail: describe(doubt) })
+    }
+
+    ordered.extend(order.pictures)
+  }
+
+  ordered
+}
+
+fn describe(doubt: counters.Doubt) -> Text {
+  match doubt {
+    :repeated_counter(counter) => "more than one picture has the counter {counter}"
+    :unclear_wrap(low, high) => "check whether counter {low} came before {high}, or after a wrap"
+  }
+}
+
+// Returns the card's pictures, with no clocks yet.
+fn find_pictures(top: io.Folder, card: Str, edit problems: List<Problem>) -> List<Picture> {
+  var pictures = List<Picture>(), others = List<Text>()
+  for file in files_below(top, card, edit problems) {
+    (_, name) = folder_and_name(file.path)
+    if not is_picture(name) {
+      others.push(name)
+    } else if counters.counter_of(name) is some(counter) {
+      pictures.push(Picture { path: file.path, counter, clock: none, size: file.size })
+    } else {
+      detail = "left out, as its name doesn't end in a number"
+      problems.push(Problem { kind: :no_counter, path: file.path, detail })
+    }
+  }
+
+  if others.first() is some(example) {
+    detail = "left out {others.size.with_noun("file", "files")} other than JPEG, such as {example}"
+    problems.push(Problem { kind: :other_files, path: card, detail })
+  }
+
+  pictures
+}
+
+type ClockResult = found(Seconds) | absent | failed(io.Error)
+
+fn read_clock(top: io.Folder, path: Str) -> ClockResult {
+  {
+    file = top.open(path)
+    if exif.read_clock((at, size) => file.read_exact(at, size)) is some(clock) {
+      :found(clock)
+    } else {
+      :absent
+    }
+  } catch e {
+    :failed(e)
+  }
+}
+
+// A picture whose clock can't be read keeps its place in the order.
+fn read_clocks(top: io.Folder, edit pictures: List<Picture>, edit problems: List<Problem>) {
+  outcomes = cores.map(pictures, picture => read_clock(top, picture.path))
+  for index, outcome in outcomes {
+    path = pictures[index].path
+    match outcome {
+      :found(clock) => pictures[index].clock = clock
+      :absent =>
+        problems.push(Problem { kind: :no_clock, path, detail: "it has no valid Exif time" })
+      :failed(failure) => problems.push(unreadable(path, failure))
+    }
+  }
+}

@@ -1,0 +1,91 @@
+import file_details
+import system { FakeDisk }
+import ./samples { at, jpeg }
+
+with Fs, Disk, FileInfo, FileControl = FakeDisk.new()
+
+fn put(path: Str, contents: [u8]) { Fs.files["cards/{path}"] = copy contents }
+
+fn put_pictures(paths: [Str]) {
+  for path in paths { put(path, jpeg("2026-03-01 09:00", path)) }
+}
+
+// Returns the paths of the pictures, in order, and the kind and the path of each problem.
+fn survey() -> (List<Text>, List<Text>) {
+  var problems = List<Problem>(), paths = List<Text>()
+  for camera in scan(io.Folder.open_to_read("cards"), 1000, edit problems) {
+    for card in camera.cards { paths.extend(card.pictures.map(picture => picture.path)) }
+  }
+
+  (paths, problems.map(problem => "{problem.kind.name} {problem.path}"))
+}
+
+test "pictures come in order of camera, card, folder and counter" {
+  in_order = [
+    "creek/card9/DCIM/999MEDIA/IMG_9999.JPG",
+    "creek/card9/DCIM/100MEDIA/IMG_0001.JPG",
+    "creek/card10/12310007.jpg",
+    "creek/card10/01010008.jpeg",
+    "ridge/a/IMG_0001.JPG",
+  ]
+
+  put_pictures(in_order)
+  expect survey() == (in_order.map(path => "{path}"), [])
+}
+
+test "a picture has its counter and its clock" {
+  put("creek/a/IMG_0042.JPG", jpeg("2000-01-01 00:00:07"))
+  var problems = List<Problem>()
+  picture = scan(io.Folder.open_to_read("cards"), 1000, edit problems)[0].cards[0].pictures[0]
+  expect picture.counter == 42 and picture.clock == at("2000-01-01 00:00:07")
+}
+
+test "whatever is left out is reported, unless it's hidden" {
+  put_pictures(["IMG_1.JPG", "creek/IMG_2.JPG", "creek/a/fox.jpg", "creek/a/IMG_3.AVI"])
+  put_pictures(["creek/a/._IMG_4.JPG", "creek/a/.Trashes/IMG_5.JPG", ".old/a/IMG_6.JPG"])
+  file_details.make_symlink("a", "cards/creek/b")
+  file_details.make_symlink("fox.jpg", "cards/creek/a/IMG_7.JPG")
+  expect survey()
+    == (
+      [],
+      [
+        "misplaced IMG_1.JPG",
+        "not_followed creek/b",
+        "misplaced creek/IMG_2.JPG",
+        "not_followed creek/a/IMG_7.JPG",
+        "no_counter creek/a/fox.jpg",
+        "other_files creek/a",
+      ],
+    )
+}
+
+test "a damaged picture keeps its place" {
+  put_pictures(["creek/a/IMG_1.JPG", "creek/a/IMG_3.JPG"])
+  put("creek/a/IMG_2.JPG", "")
+  expect survey().0 == ["creek/a/IMG_1.JPG", "creek/a/IMG_2.JPG", "creek/a/IMG_3.JPG"]
+  expect survey().1 == ["no_clock creek/a/IMG_2.JPG"]
+}
+
+test "a file that can't be looked up doesn't lose the rest of its folder" {
+  put_pictures(["creek/a/IMG_1.JPG", "creek/a/IMG_2.JPG"])
+  Fs.denied = ["cards/creek/a/IMG_1.JPG"]
+  expect survey() == (["creek/a/IMG_2.JPG"], ["unreadable creek/a/IMG_1.JPG"])
+}
+
+test "a folder that can't be read doesn't stop the walk" {
+  put_pictures(["creek/a/DCIM/IMG_1.JPG", "ridge/a/IMG_1.JPG"])
+  folder = each("creek", "creek/a", "creek/a/DCIM")
+  Fs.denied = ["cards/{folder}"]
+  expect survey() == (["ridge/a/IMG_1.JPG"], ["unreadable {folder}"])
+}
+
+test "a doubt about the order is reported" {
+  put_pictures(["creek/a/DCIM/IMG_1.JPG", "creek/a/DCIM/PICT1.JPG"])
+  expect survey().1 == ["doubtful_order creek/a/DCIM"]
+}
+
+test "a picture that can't be opened keeps its place" {
+  put_pictures(["creek/a/IMG_1.JPG"])
+  file_details.chmod("cards/creek/a/IMG_1.JPG", 0)
+  expect survey() == (["creek/a/IMG_1.JPG"], ["unreadable creek/a/IMG_1.JPG"])
+}
