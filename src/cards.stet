@@ -4,22 +4,29 @@
 // link, so nothing that was copied from a card can lead the walk elsewhere.
 import cores
 import io
+import ./copies { Copied, Originals }
 import ./counters { Picture }
 import ./exif
-import ./problems { Problem }
+import ./problems { Problem, unreadable }
 import ./wall_time { Seconds }
 
-pub data Card { name: Text, pictures: List<Picture> }  // in picture order
-pub data Camera { name: Text, cards: List<Card> }      // in the order of their names
+pub data Camera { name: Text, cards: List<Card> }  // The cards are in the order of their names.
+
+pub data Card {
+  name: Text,
+  pictures: List<Picture>,  // in picture order
+  copies: List<Copied> = [],
+}
 
 // Fails only if the top folder can't be listed. Trouble further down is added to `problems`.
 pub fn scan(top: io.Folder, max_gap: Int, edit problems: List<Problem>) -> List<Camera> {
   var cameras = List<Camera>()
   for camera in subfolders(look_up(top, top.list_names(), edit problems), edit problems) {
-    var cards = List<Card>()
+    var cards = List<Card>(), originals = Originals.new()
     for card in subfolders(list(top, camera, edit problems), edit problems) {
-      pictures = read_card(top, card, max_gap, edit problems)
-      cards.push(Card { name: folder_and_name(card).1, pictures })
+      all = read_card(top, card, max_gap, edit problems)
+      (pictures, copied) = originals.sift(top, all, edit problems)
+      cards.push(Card { name: folder_and_name(card).1, pictures, copies: copied })
     }
 
     cameras.push(Camera { name: camera, cards })
@@ -70,10 +77,6 @@ fn files_below(top: io.Folder, folder: Str, edit problems: List<Problem>) -> Lis
   }
 
   files
-}
-
-fn unreadable(path: Str, failure: io.Error) -> Problem {
-  Problem { kind: :unreadable, path, detail: "{failure.reason}" }
 }
 
 // Splits a/b/c into a/b and c.

@@ -89,3 +89,18 @@ test "a picture that can't be opened keeps its place" {
   file_details.chmod("cards/creek/a/IMG_1.JPG", 0)
   expect survey() == (["creek/a/IMG_1.JPG"], ["unreadable creek/a/IMG_1.JPG"])
 }
+
+test "a card that wasn't wiped adds only its new pictures" {
+  put("creek/a/IMG_1.JPG", jpeg("2026-03-01 09:00", "fox"))
+  put("creek/b/IMG_1.JPG", jpeg("2026-03-01 09:00", "fox"))
+  put("creek/b/IMG_2.JPG", jpeg("2026-03-09 09:00", "owl"))
+  expect survey() == (["creek/a/IMG_1.JPG", "creek/b/IMG_2.JPG"], ["copies creek/b/IMG_1.JPG"])
+}
+
+test "pictures that differ in one byte, or in their camera, aren't copies" {
+  scene = "x".repeat(300_000)
+  put("creek/a/IMG_1.JPG", jpeg("2000-01-01 00:00", scene + "1"))
+  put("creek/b/IMG_1.JPG", jpeg("2000-01-01 00:00", scene + "2"))
+  put("ridge/a/IMG_1.JPG", jpeg("2000-01-01 00:00", scene + "1"))
+  expect survey() == (["creek/a/IMG_1.JPG", "creek/b/IMG_1.JPG", "ridge/a/IMG_1.JPG"], [])
+}

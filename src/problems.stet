@@ -1,4 +1,5 @@
 // What the survey tells the ecologist about, beside the corrected times.
+import io
 
 pub table Kind   | needs_attention: Bool {
   unreadable     | true
@@ -8,10 +9,15 @@ pub table Kind   | needs_attention: Bool {
   no_clock       | true
   doubtful_order | true
   other_files    | false
+  copies         | false
 }
 
 pub data Problem {
   kind: Kind,
   path: Text = "",  // below the folder of cards
   detail: Text,
+}
+
+pub fn unreadable(path: Str, failure: io.Error) -> Problem {
+  Problem { kind: :unreadable, path, detail: "{failure.reason}" }
 }
