@@ -8,6 +8,7 @@ pub table Kind   | needs_attention: Bool {
   no_counter     | true
   no_clock       | true
   doubtful_order | true
+  bad_log_line   | true
   other_files    | false
   copies         | false
 }
@@ -15,6 +16,7 @@ pub table Kind   | needs_attention: Bool {
 pub data Problem {
   kind: Kind,
   path: Text = "",  // below the folder of cards
+  log_line: Int? = none,
   detail: Text,
 }
 

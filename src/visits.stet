@@ -1,0 +1,77 @@
+// Reads the volunteers' log of service visits, which is a CSV file.
+import csv
+import ./problems { Problem }
+import ./wall_time { Seconds }
+
+pub type Event =
+  | test_shot(picture: Text)
+  | card_in   // The card went into the camera, so none of its pictures is earlier.
+  | card_out  // The card came out, so none is later.
+
+pub data Visit { line: Int, camera: Text, card: Text, event: Event, at: Seconds }
+
+table Column {
+  camera
+  card
+  picture
+  time
+}
+
+pub data BadHeader { column: Text }
+
+BadHeader is Shown {
+  fn text(self) -> LogLine { "the first row needs exactly one column named {@column}" }
+}
+
+type BadLine { reason: Text }
+
+// A line that can't be used is added to `problems`. No visit can be later than `latest`.
+pub fn parse(text: Str, latest: Seconds, edit problems: List<Problem>) -> List<Visit> {
+  var reader = csv.reader(text, csv.guess_separator(text))
+  header = if reader.next() { reader.row.map(name => name.trim().lower_ascii()) } else { [] }
+  places = Column.all.map(column => find_column(header, column))
+  var visits = List<Visit>()
+  while reader.next() {
+    if reader.row.all(cell => cell.is_blank()) { continue }
+
+    // A spreadsheet may leave off a row's empty last cells.
+    cells = places.map(place => "{(reader.row.get(place) else "").trim()}")
+    visit = parse_line(reader.line, cells, latest) catch e {
+      problems.push(Problem { kind: :bad_log_line, log_line: reader.line, detail: e.reason })
+      continue
+    }
+
+    visits.push(visit)
+  }
+
+  visits
+}
+
+fn find_column(header: [Text], column: Column) -> Int {
+  if header.count(name => name == column.name) == 1 and header.find(column.name) is some(place) {
+    return place
+  }
+
+  fail BadHeader { column: column.name }
+}
+
+// The cells are in the order of Column.
+fn parse_line(line: Int, cells: [Text], latest: Seconds) -> Visit {
+  claim if succeeds { result.at <= latest }
+
+  for column in Column.all {
+    if cells[Int(column)].is_empty() { fail BadLine { reason: "it has no {column.name}" } }
+  }
+
+  [camera, card, picture, time] = cells else panic("there's a cell for each column")
+  at = wall_time.parse(time)
+    else fail BadLine { reason: "expected a time such as 2026-03-01 09:30, but got {time}" }
+  if at > latest { fail BadLine { reason: "the time {time} is in the future" } }
+  event: Event = match picture.lower_ascii() {
+    "in" => :card_in
+    "out" => :card_out
+    else => :test_shot(picture)
+  }
+
+  Visit { line, camera, card, event, at }
+}

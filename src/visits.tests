@@ -1,0 +1,54 @@
+import ./samples { at }
+
+fn read_log(text: Str) -> (List<Visit>, List<Text>) {
+  var problems = List<Problem>()
+  visits = parse(text, at("2027-01-01 00:00"), edit problems)
+  (visits, problems.map(problem => "{problem.log_line else 0}: {problem.detail}"))
+}
+
+const header = "camera,card,picture,time\n"
+
+test "a line is a test shot, or a card going in or coming out" {
+  (visits, problems) = read_log(
+    header
+      + "creek,a,IN,2026-03-01 09:00\ncreek,a,IMG_1.JPG,2026-03-01 09:01\ncreek,a,out,2026-04-01 10:00"
+  )
+
+  expect problems == []
+  expect visits.map(visit => visit.event) == [:card_in, :test_shot("IMG_1.JPG"), :card_out]
+  expect visits[2]
+    == Visit { line: 4, camera: "creek", card: "a", event: :card_out, at: at("2026-04-01 10:00") }
+}
+
+test "a spreadsheet's log is read as it's saved" {
+  text = "\u{feff}Time; Who; Picture;Card;Camera;;\r\n;;;;;;\r\n\r\n2026-03-01 09:00;\"Ann; Bo\";7; a ;creek\r\n"
+  visit = Visit {
+    line: 4,
+    camera: "creek",
+    card: "a",
+    event: :test_shot("7"),
+    at: at("2026-03-01 09:00"),
+  }
+
+  expect read_log(text) == ([visit], [])
+}
+
+test "a bad line is reported, and the rest are still read" {
+  (visits, problems) = read_log(
+    header + "creek,a\ncreek,a,1,1/3/26\ncreek,a,1,2062-03-01 09:00\ncreek,a,1,2026-03-01 09:00\n"
+  )
+
+  expect visits.map(visit => visit.line) == [5]
+  expect problems == [
+    "2: it has no picture",
+    "3: expected a time such as 2026-03-01 09:30, but got 1/3/26",
+    "4: the time 2062-03-01 09:00 is in the future",
+  ]
+}
+
+test "a log that isn't a table of the right columns is refused" {
+  expect read_log("") fails BadHeader { column: "camera" }
+  expect read_log("camera,card,picture\n") fails BadHeader { column: "time" }
+  expect read_log("camera,card,picture,time,Time\n") fails BadHeader { column: "time" }
+  expect read_log(header + "\"creek,a,1\n") fails csv.ParseError { line: 2, .. }
+}
