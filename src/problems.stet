@@ -9,6 +9,7 @@ pub table Kind   | needs_attention: Bool {
   no_clock       | true
   doubtful_order | true
   bad_log_line   | true
+  unmatched      | true
   other_files    | false
   copies         | false
 }

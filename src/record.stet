@@ -1,0 +1,112 @@
+// Joins a camera's cards with its lines of the log, to make the readings and the logged times that
+// the timeline works on.
+import ./cards { Camera, Card }
+import ./counters { Picture }
+import ./problems { Problem }
+import ./stretches { Reading }
+import ./timeline { Logged }
+import ./visits { Visit }
+
+// A picture with no clock has no reading of its own, so its `reading` is the one that follows it.
+pub data Shot { card: Text, picture: Picture, reading: Size }
+
+pub data Record {
+  shots: List<Shot> = [],  // in picture order
+  readings: List<Reading> = [],
+  log: List<Logged> = [],
+  visits: List<Visit> = [],  // one for each item of `log`
+}
+
+// `visits` are those to this camera. Any that fit no card or picture are added to `problems`.
+pub fn join(camera: Camera, visits: [Visit], edit problems: List<Problem>) -> Record {
+  var record = Record {}
+  for card in camera.cards {
+    record.add_card_change(
+      visits.filter(visit => visit.card == card.name and visit.event is :card_in)
+    )
+    record.add_pictures(card)
+    record.add_card_change(
+      visits.filter(visit => visit.card == card.name and visit.event is :card_out)
+    )
+  }
+
+  var reading_of = Map<Text, Size>()
+  for shot in record.shots {
+    if shot.picture.clock is not none { reading_of[shot.picture.path] = shot.reading }
+  }
+
+  for visit in visits {
+    {
+      card = camera.cards.first_where(card => card.name == visit.card)
+        else fail Unmatched { reason: "{camera.name} has no card named {visit.card}" }
+      :test_shot(name) = visit.event else continue
+      path = find_picture(card, name)
+      reading = reading_of.get(path)
+        else fail Unmatched { reason: "the clock of {path} is unknown" }
+      record.add_visit(visit, reading)
+    } catch e {
+      problems.push(unmatched(visit, e.reason))
+    }
+  }
+
+  record
+}
+
+type Unmatched { reason: Text }
+
+pub fn unmatched(visit: Visit, reason: Str) -> Problem {
+  Problem { kind: :unmatched, log_line: visit.line, detail: reason }
+}
+
+fn Record.add_pictures(edit self, card: Card) {
+  first = @readings.size
+  for picture in card.pictures {
+    @shots.push(Shot { card: card.name, picture, reading: @readings.size })
+    if picture.clock is some(clock) {
+      @readings.push(Reading { clock, follows_service: @readings.size == first })
+    }
+  }
+}
+
+// A card going in or coming out is a stretch of its own, with one reading and no picture. So it
+// bounds the ranges beside it, and can be contradicted, just as a test shot can.
+fn Record.add_card_change(edit self, visits: [Visit]) {
+  if visits.is_empty() { return }
+  for visit in visits { @add_visit(visit, @readings.size) }
+  @readings.push(Reading { clock: 0, follows_service: true })
+}
+
+fn Record.add_visit(edit self, visit: Visit, reading: Size) {
+  @log.push(Logged { reading, at: visit.at })
+  @visits.push(visit)
+}
+
+// The log may give a picture's counter, its file's name, or the end of its path, in any case.
+fn is_named(path: Str, name: Str) -> Bool {
+  if name.parse_digits(10) is some(number) {
+    return counters.counter_of(path.cut_last('/').1 else path) is some(counter)
+      and u64(counter) == number
+  }
+
+  name.size < path.size
+    and path[path.size - name.size - 1] == '/'
+    and path.bytes.last_items(name.size).equals_no_case_ascii(name)
+}
+
+// Returns the picture's path, or its original's if it's a copy.
+fn find_picture(card: Card, name: Str) -> Text {
+  var paths = Set<Text>()
+  for picture in card.pictures {
+    if is_named(picture.path, name) { paths.add(picture.path) }
+  }
+
+  for copied in card.copies {
+    if is_named(copied.path, name) { paths.add(copied.original) }
+  }
+
+  match paths.keys() {
+    [] => fail Unmatched { reason: "card {card.name} has no picture {name}" }
+    [path] => path
+    [first, second, ..] => fail Unmatched { reason: "{name} could be {first} or {second}" }
+  }
+}
