@@ -10,6 +10,7 @@ pub table Kind   | needs_attention: Bool {
   doubtful_order | true
   bad_log_line   | true
   unmatched      | true
+  contradiction  | true
   other_files    | false
   copies         | false
 }

@@ -107,6 +107,22 @@ pub fn repair(readings: [Reading], log: [Logged], limits: Limits) -> Timeline {
   Timeline { positions, windows, anchors: all, trusted }
 }
 
+// The window of a picture that has no reading, and came just before the reading at `next`.
+pub fn window_before(windows: [Window], next: Size) -> Window {
+  require next <= windows.size
+
+  // It holds any time between those of its neighbors.
+  claim every at: Int {
+    if (next == 0 or any before: Int { holds(windows[next - 1], before) and before <= at })
+        and (next == windows.size
+          or any after: Int { holds(windows[next], after) and at <= after }) {
+      holds(result, at)
+    }
+  }
+
+  Window { earliest: windows.get(next - 1)?.earliest, latest: windows.get(next)?.latest }
+}
+
 // Says that the readings could really have been made at these times: they never run backward, the
 // clock was right about each gap where it looked steady, and the log is right.
 spec fn could_be_true(truth: [Int], readings: [Reading], log: [Logged], max_gap: Int) -> Bool {

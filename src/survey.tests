@@ -1,0 +1,115 @@
+import ./cards { Card }
+import ./counters { Picture }
+import ./samples { at }
+
+// A clock of "" is one that couldn't be read.
+fn card(name: Str, clocks: [Str]) -> Card {
+  pictures = List.filled_by(clocks.size, index => Picture {
+    path: "creek/{name}/IMG_{index + 1}.JPG",
+    counter: index + 1,
+    clock: wall_time.parse(clocks[index]),
+  })
+
+  Card { name, pictures }
+}
+
+fn examine(cards: [Card], lines: [Str]) -> (Findings, List<Text>) {
+  var problems = List<Problem>()
+  text = "camera,card,picture,time\n{lines.join("\n")}"
+  log = visits.parse(text, at("2027-01-01 00:00"), edit problems)
+  limits = Limits { max_gap: 180 * 86_400, tolerance: 300 }
+  findings = examine_all([Camera { name: "creek", cards }], log, limits, edit problems)
+  (findings[0], problems.map(problem => "{problem.log_line else 0}: {problem.detail}"))
+}
+
+fn show(time: Int?) -> Text {
+  time.map(known => "{wall_time.format(known)[5..16]}") else "?"
+}
+
+fn times(findings: Findings) -> List<Text> {
+  findings.rows.map(
+    row => "{row.status.name} {show(row.window.earliest)} {show(row.window.latest)}"
+  )
+}
+
+fn night_counts(findings: Findings) -> List<Int> {
+  night = Night { dusk: 18 * 3600, dawn: 6 * 3600 }
+  findings.stretches.map(stretch => stretch.nights(night).map(run => run.count()) else 0)
+}
+
+test "a stretch after a reset is bounded by the card's coming out" {
+  clocks = ["2026-03-01 09:00", "2026-03-05 09:00", "2000-01-01 00:00", "2000-01-11 00:00"]
+  (findings, problems) =
+    examine([card("a", clocks)], ["creek,a,1,2026-03-01 10:00", "creek,a,out,2026-03-18 10:00"])
+  expect problems == []
+  expect times(findings) == [
+    "anchored 03-01 10:00 03-01 10:00",
+    "anchored 03-05 10:00 03-05 10:00",
+    "unanchored 03-05 10:00 03-08 10:00",
+    "unanchored 03-15 10:00 03-18 10:00",
+  ]
+  expect findings.stretches.map(stretch => stretch.cause) == [:new_card, :clock_went_back]
+  expect night_counts(findings) == [4, 7]
+}
+
+test "a picture with no clock lies between its neighbors, and doesn't end their stretch" {
+  clocks = ["", "2040-01-01 00:00", "", "2040-01-02 00:00", ""]
+  (findings, _) = examine([card("a", clocks)], ["creek,a,2,2026-03-01 10:00"])
+  expect times(findings) == [
+    "no_clock ? 03-01 10:00",
+    "anchored 03-01 10:00 03-01 10:00",
+    "no_clock 03-01 10:00 03-02 10:00",
+    "anchored 03-02 10:00 03-02 10:00",
+    "no_clock 03-02 10:00 ?",
+  ]
+  expect findings.stretches.map(stretch => stretch.picture_count) == [2]
+}
+
+test "contradicting anchors are both reported, and their stretch shows no nights" {
+  (findings, problems) = examine(
+    [card("a", ["2000-01-01 00:00", "2000-01-11 00:00"])],
+    [
+      "creek,a,1,2026-03-01 10:00",
+      "creek,a,2,2026-03-11 11:00",
+      "creek,a,in,2026-03-01 09:00",
+      "creek,a,out,2026-03-11 12:00",
+    ],
+  )
+
+  expect problems == [
+    "2: set aside, as it contradicts line 3 by 01:00:00",
+    "3: set aside, as it contradicts line 2 by 01:00:00",
+  ]
+  expect times(findings) == ["disputed 03-01 09:00 03-01 12:00", "disputed 03-11 09:00 03-11 12:00"]
+  expect night_counts(findings) == [0]
+}
+
+test "a clock that ran a little fast delays the next card, and says by how much" {
+  cards = [card("a", ["2026-03-01 10:00", "2026-04-01 10:03"]), card("b", ["2026-04-01 10:01"])]
+  (findings, problems) = examine(cards, [
+    "creek,a,1,2026-03-01 10:00",
+    "creek,a,2,2026-04-01 10:00",
+    "creek,b,1,2026-04-01 10:01",
+  ])
+
+  expect problems == []
+  expect times(findings)[1..]
+    == ["anchored 04-01 10:03 04-01 10:03", "anchored 04-01 10:03 04-01 10:03"]
+  expect findings.stretches.map(stretch => (stretch.log_lines, stretch.off_by))
+    == [([2, 3], 180), ([4], 120)]
+}
+
+test "no night is counted across a change of card or a jump of the clock" {
+  cards = [card("a", ["2026-03-01 10:00"]), card("b", ["2026-04-01 10:00", "2031-01-01 00:00"])]
+  (findings, _) = examine(cards, [
+    "creek,a,1,2026-03-01 10:00",
+    "creek,b,1,2026-04-01 10:00",
+    "creek,b,2,2026-05-01 10:00",
+  ])
+  expect findings.stretches.map(stretch => stretch.cause) == [:new_card, :new_card, :clock_jumped]
+  expect night_counts(findings) == [0, 0, 0]
+}
+
+test "a visit to an unknown camera is reported" {
+  expect examine([], ["ridge,a,1,2026-03-01 10:00"]).1 == ["2: there's no camera named ridge"]
+}
