@@ -1,0 +1,118 @@
+// Writes the findings as CSV tables. They're opened in spreadsheets, so a cell that could run as a
+// formula is marked as text.
+import csv
+import printf
+import ./nights { Night }
+import ./problems { Problem }
+import ./survey { Findings, Stretch }
+import ./wall_time { Seconds }
+
+pub table Table | file_name: Str {
+  pictures      | "pictures.csv"
+  stretches     | "stretches.csv"
+  nights        | "nights.csv"
+  problems      | "problems.csv"
+}
+
+pub data Report { cameras: List<Findings>, problems: List<Problem>, night: Night }
+
+// Passes the table to `add`, a row at a time.
+pub fn Report.write<E>(self, table: Table, add: fn([u8]) fails E) {
+  var writer = csv.Writer.for_people(',', line_ending: :lf)
+  add("{header(table)}\n")
+  @each_row(table, cells => {
+    writer.write_row(cells)
+    add(writer.take_text())
+  })
+}
+
+fn header(table: Table) -> Text {
+  match table {
+    :pictures => "camera,card,file,counter,camera_time,stretch,status,corrected,earliest,latest"
+    :stretches => "camera,card,stretch,began_with,status,pictures,first_file,last_file,"
+      + "start_earliest,start_latest,end_earliest,end_latest,log_lines,off_by_seconds,nights"
+    :nights => "camera,night,stretch"
+    :problems => "kind,path,log_line,detail"
+  }
+}
+
+fn Report.each_row<E>(self, table: Table, add: fn([Text]) fails E) {
+  match table {
+    :pictures => for findings in @cameras {
+      for row in findings.rows { add(picture_cells(findings.camera, row)) }
+    }
+    :stretches => for findings in @cameras {
+      for stretch in findings.stretches { add(stretch_cells(findings.camera, stretch, @night)) }
+    }
+    :nights => for findings in @cameras {
+      for stretch in findings.stretches {
+        run = stretch.nights(@night) else continue
+        for day in run.first..=run.last {
+          add([findings.camera, wall_time.format_day(day), "{stretch.number}"])
+        }
+      }
+    }
+    :problems => for problem in @problems {
+      add([problem.kind.name, problem.path, number_cell(problem.log_line), problem.detail])
+    }
+  }
+}
+
+fn time_cell(at: Seconds?) -> Text { at.map(known => wall_time.format(known)) else "" }
+fn number_cell(number: Int?) -> Text { number.map(known => "{known}") else "" }
+
+fn picture_cells(camera: Str, row: survey.Row) -> List<Text> {
+  picture = row.shot.picture
+  [
+    camera,
+    row.shot.card,
+    picture.path,
+    "{picture.counter}",
+    time_cell(picture.clock),
+    number_cell(row.stretch),
+    row.status.name,
+    time_cell(if row.status is :anchored { row.window.earliest } else { none }),
+    time_cell(row.window.earliest),
+    time_cell(row.window.latest),
+  ]
+}
+
+fn stretch_cells(camera: Str, stretch: Stretch, night: Night) -> List<Text> {
+  [
+    camera,
+    stretch.first.shot.card,
+    "{stretch.number}",
+    stretch.cause.name,
+    stretch.first.status.name,
+    "{stretch.picture_count}",
+    stretch.first.shot.picture.path,
+    stretch.last.shot.picture.path,
+    time_cell(stretch.first.window.earliest),
+    time_cell(stretch.first.window.latest),
+    time_cell(stretch.last.window.earliest),
+    time_cell(stretch.last.window.latest),
+    stretch.log_lines.map(line => "{line}").join(" "),
+    number_cell(stretch.off_by),
+    "{night_count(stretch, night)}",
+  ]
+}
+
+fn night_count(stretch: Stretch, night: Night) -> Int {
+  stretch.nights(night).map(run => run.count()) else 0
+}
+
+// A line for each camera.
+pub fn Report.summary(self) -> Text {
+  var summary = ""
+  for findings in @cameras {
+    pictures = findings.rows.size.with_noun("picture", "pictures")
+    stretches = findings.stretches.size.with_noun("stretch", "stretches")
+    corrected = findings.rows.count(row => row.status is :anchored)
+    nights =
+      findings.stretches.sum(stretch => night_count(stretch, @night)).with_noun("night", "nights")
+    name = printf.replace_control_chars(findings.camera)
+    summary.add("{name}: {pictures} in {stretches}, {corrected} corrected, {nights} worked\n")
+  }
+
+  summary
+}
