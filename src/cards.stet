@@ -18,7 +18,7 @@ pub data Card {
   copies: List<Copied> = [],
 }
 
-// Fails only if the top folder can't be listed. Trouble further down is added to `problems`.
+// Fails if the top folder can't be listed, or the disk fails. Other trouble is added to `problems`.
 pub fn scan(top: io.Folder, max_gap: Int, edit problems: List<Problem>) -> List<Camera> {
   var cameras = List<Camera>()
   for camera in subfolders(look_up(top, top.list_names(), edit problems), edit problems) {

@@ -104,3 +104,9 @@ test "pictures that differ in one byte, or in their camera, aren't copies" {
   put("ridge/a/IMG_1.JPG", jpeg("2000-01-01 00:00", scene + "1"))
   expect survey() == (["creek/a/IMG_1.JPG", "creek/b/IMG_1.JPG", "ridge/a/IMG_1.JPG"], [])
 }
+
+test "a failing disk stops the walk" {
+  put_pictures(["creek/a/IMG_1.JPG"])
+  Disk.read_at.answer_next(:failed(:other))
+  expect survey() fails io.Error { reason: :other, .. }
+}

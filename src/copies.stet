@@ -19,7 +19,7 @@ pub fn Originals.sift(
   pictures: [Picture],
   edit problems: List<Problem>,
 ) -> (List<Picture>, List<Copied>) {
-  claim result.0.size + result.1.size == pictures.size
+  claim if succeeds { result.0.size + result.1.size == pictures.size }
 
   var fresh = List<Picture>(), copied = List<Copied>()
   for picture in pictures {

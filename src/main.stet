@@ -100,21 +100,53 @@ fn make_report(options: Options) -> Report {
   Report { cameras: findings, problems, night }
 }
 
+// Saving replaces the whole folder, so it may hold nothing but an earlier run's tables.
+fn why_not_replaceable(options: Options) -> Text? {
+  out = options.out.path()
+  if io.is_within(out, options.cards.path()) { return "is among the cards" }
+  if not io.exists(out) { return none }
+  if io.is_within(options.log.path(), out) { return "holds the log" }
+  for entry in io.list(out) {
+    if entry.stat.kind is not :file or not Table.all.any(table => table.file_name == entry.name) {
+      return "holds {entry.name}, which isn't one of the tables"
+    }
+  }
+
+  none
+}
+
+fn check_destination(options: Options) {
+  refusal = why_not_replaceable(options) catch e {
+    fail Failure { exit: :bad_input, message: "{e}" }
+  }
+
+  if refusal is some(reason) {
+    fail Failure { exit: :bad_input, message: "won't save in {options.out.text()}, as it {reason}" }
+  }
+}
+
+// The tables are written in a private folder, synced, and then swapped into place in one step.
 fn save(report: Report, out: Path) {
-  options = system.TreeOptions { max_total_bytes: Size.largest(), mode: 0o666 }
+  options = system.TreeOptions {
+    max_total_bytes: Size.largest(),
+    mode: 0o666,
+    replace_target: true,
+  }
+
   file_trees.save_tree_with(out, options, tree => {
     for table in Table.all {
       tree.add_file(table.file_name, fill: add => report.write(table, add))
     }
-  })
+  }) catch e {
+    fail Failure { exit: :not_saved, message: "{e.detail()}" }
+  }
 }
 
 fn run(options: Options) {
+  check_destination(options)
   report = make_report(options)
-  save(report, options.out.path()) catch e {
-    fail Failure { exit: :not_saved, message: "{e.detail()}" }
-  }
-
+  check_destination(options)  // Someone may have put a file there during a long walk.
+  save(report, options.out.path())
   io.with_stdout(add => add(report.summary())) catch e {
     fail Failure { exit: :not_saved, message: "the summary was lost: {e}" }
   }

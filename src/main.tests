@@ -1,5 +1,7 @@
 // These tests run the real main on a simulated machine.
-import server/scenarios { CommandResult, read_file, run_command, write_file }
+import server/scenarios {
+  CommandResult, check_all_or_nothing, check_concurrent, read_file, run_command, write_file,
+}
 import ./samples { jpeg }
 
 const log = """
@@ -111,4 +113,42 @@ test "input that can't be used stops the run before anything is saved" with scen
       == stopped(2, "log.csv: the first row needs exactly one column named time")
     expect read_file("tables/pictures.csv") is none
   })
+}
+
+test "a second run replaces the first one's tables" with scenarios {
+  with_survey(() => {
+    expect run_command(command).exit_code == 0
+    expect run_command("{command} --dusk 09:00 --dawn 09:00").exit_code == 0
+    expect rows("nights") == []
+  })
+}
+
+test "the tables never replace anything else" with scenarios {
+  with_survey(() => {
+    write_file("mine/thesis.txt", "years of work")
+    write_file("logs/nights.csv", log)
+    expect run_command("cards log.csv -o mine")
+      == stopped(2, "won't save in mine, as it holds thesis.txt, which isn't one of the tables")
+    expect run_command("cards logs/nights.csv -o logs")
+      == stopped(2, "won't save in logs, as it holds the log")
+    for out in ["cards", "cards/creek/tables"] {
+      expect run_command("cards log.csv -o {out}")
+        == stopped(2, "won't save in {out}, as it is among the cards")
+    }
+
+    expect run_command("cards log.csv -o log.csv").exit_code == 2
+    expect read_file("mine/thesis.txt") == "years of work"
+    expect read_file("logs/nights.csv") == log and read_file("log.csv") == log
+  })
+}
+
+test "whatever fails, the tables are all old or all new" with scenarios {
+  with_survey(() => {
+    expect run_command("{command} --dusk 09:00").exit_code == 0
+    check_all_or_nothing(command)
+  })
+}
+
+test "two runs at once act as if one ran after the other" with scenarios {
+  with_survey(() => check_concurrent(command, "{command} --dusk 09:00", busy: ["busy"]))
 }

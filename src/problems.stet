@@ -22,6 +22,9 @@ pub data Problem {
   detail: Text,
 }
 
+// Only trouble that lies with the file itself is worked around. Any other failure is passed on, so
+// that a failing disk can't replace good tables with ones that lack its pictures.
 pub fn unreadable(path: Str, failure: io.Error) -> Problem {
+  if failure.reason is not :denied | :invalid { fail failure }
   Problem { kind: :unreadable, path, detail: "{failure.reason}" }
 }
