@@ -123,7 +123,7 @@ fn read_card(
 
   var ordered = List<Picture>()
   for folder in counters.order_folders(by_folder.keys()) {
-    order = counters.order_pictures(by_folder[folder], max_gap)
+    order = counters.order_pictures(folder, by_folder[folder], max_gap)
     for doubt in order.doubts {
       problems.push(Problem { kind: :doubtful_order, path: folder, detail: describe(doubt) })
     }

@@ -90,14 +90,14 @@ pub type Doubt = repeated_counter(Int) | unclear_wrap(before: Int, after: Int)
 
 pub data Order { pictures: List<Picture>, doubts: List<Doubt> }
 
-pub fn order_pictures(pictures: [Picture], max_gap: Int) -> Order {
+pub fn order_pictures(folder: Str, pictures: [Picture], max_gap: Int) -> Order {
   // No picture is lost or repeated.
   claim is_permutation(result.pictures, pictures)
 
   sorted = pictures.sorted_by(picture => (picture.counter, picture.clock else 0))
   var doubts = List<Doubt>()
   if first_repeat(sorted) is some(counter) { doubts.push(:repeated_counter(counter)) }
-  start = find_start(sorted, max_gap, edit doubts)
+  start = find_start(sorted, folder_number(folder) is not none, max_gap, edit doubts)
   Order { pictures: rotated(sorted, start), doubts }
 }
 
@@ -109,48 +109,67 @@ fn first_repeat(sorted: [Picture]) -> Int? {
   none
 }
 
-// The counters lie on a circle, and the first picture normally follows the widest gap in it. But
-// deleting many pictures leaves a wide gap too, so where the widest gap suggests a wrap, the clock
-// is asked whether it ran steadily across that gap or across the wrap.
-fn find_start(sorted: [Picture], max_gap: Int, edit doubts: List<Doubt>) -> Int {
+table Verdict       | is_wrapped: Bool | is_sure: Bool {
+  wrapped           | true             | true
+  probably_wrapped  | true             | false
+  probably_straight | false            | false
+  straight          | false            | true
+}
+
+// Judges whether a folder's high counters came before its low ones.
+// - `is_wide`: the gap between them is over half of all counters, as after a wrap. Deleting many
+//   pictures does that too.
+// - `is_numbered`: the camera made the folder, and would normally begin another at a wrap.
+// - `across_wrap`, `across_gap`: the clock looks steady from the high counters to the low ones, or
+//   from the low to the high. Two resets to the same date can make it look so by chance.
+table judge(is_wide: Bool, is_numbered: Bool, across_wrap: Bool, across_gap: Bool) -> Verdict {
+  true  | _     | true  | _     => :wrapped
+  true  | _     | false | false => :probably_wrapped
+  true  | _     | false | true  => :probably_straight
+  false | true  | true  | false => :probably_straight
+  false | true  | _     | _     => :straight
+  false | false | true  | _     => :probably_wrapped
+  false | false | false | false => :probably_straight
+  false | false | false | true  => :straight
+}
+
+// The counters lie on a circle, and the first picture normally follows the widest gap in it.
+fn find_start(sorted: [Picture], is_numbered: Bool, max_gap: Int, edit doubts: List<Doubt>) -> Int {
   counters = sorted.map(picture => Int(picture.counter))
-  index = after_widest_gap(counters) else return 0
+  var index = after_widest_gap(counters) else return 0
   highest = counters[counters.size - 1]
   var limit = dcf_picture_limit
   while limit <= highest { limit *= 10 }
   gap = counters[index] - counters[index - 1]
   if gap <= limit - highest + counters[0] {
-    is_full = counters[0] <= 1 and highest == limit - 1
-    return if is_full { find_start_of_full_circle(sorted, max_gap, edit doubts) } else { 0 }
+    // With every counter in use there's no gap to go by, so only the clock can show a wrap.
+    if is_numbered or counters[0] > 1 or highest < limit - 1 { return 0 }
+    index = first_step_back(sorted) else return 0
   }
 
-  counters_say_wrapped = gap > limit / 2
-  clock_says_wrapped = wrapped_by_clock(sorted[..index], sorted[index..], max_gap)
-  if clock_says_wrapped != counters_say_wrapped {
+  low = sorted[..index]
+  high = sorted[index..]
+  verdict =
+    judge(gap > limit / 2, is_numbered, runs_on(high, low, max_gap), runs_on(low, high, max_gap))
+  if not verdict.is_sure {
     doubts.push(:unclear_wrap(counters[index - 1], counters[index]))
   }
 
-  if clock_says_wrapped else counters_say_wrapped { index } else { 0 }
+  if verdict.is_wrapped { index } else { 0 }
 }
 
-// With every counter in use there's no gap to go by, so only the clock can show a wrap.
-fn find_start_of_full_circle(sorted: [Picture], max_gap: Int, edit doubts: List<Doubt>) -> Int {
-  for index in 1..sorted.size {
-    (some(before), some(after)) = (sorted[index - 1].clock, sorted[index].clock) else continue
-    if after >= before { continue }
-    if wrapped_by_clock(sorted[..index], sorted[index..], max_gap) != true { break }
-    doubts.push(:unclear_wrap(sorted[index - 1].counter, sorted[index].counter))
-    return index
+fn first_step_back(pictures: [Picture]) -> Int? {
+  for index in 1..pictures.size {
+    (some(before), some(after)) = (pictures[index - 1].clock, pictures[index].clock) else continue
+    if after < before { return index }
   }
 
-  0
+  none
 }
 
-// Returns whether the high counters came first, or none if the clock can't tell.
-fn wrapped_by_clock(low: [Picture], high: [Picture], max_gap: Int) -> Bool? {
-  low_clocks = low.filter_map(picture => picture.clock)
-  high_clocks = high.filter_map(picture => picture.clock)
-  across_gap = stretches.is_steady(try low_clocks.last(), try high_clocks.first(), max_gap)
-  across_wrap = stretches.is_steady(try high_clocks.last(), try low_clocks.first(), max_gap)
-  if across_gap == across_wrap { none } else { across_wrap }
+// Whether the clock looks steady from the end of `first` to the start of `second`.
+fn runs_on(first: [Picture], second: [Picture], max_gap: Int) -> Bool {
+  before = first.filter_map(picture => picture.clock).last() else return false
+  after = second.filter_map(picture => picture.clock).first() else return false
+  stretches.is_steady(before, after, max_gap)
 }

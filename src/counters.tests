@@ -20,9 +20,9 @@ test "folder numbers wrap after 999, and other folders come last" {
 }
 
 // Each shot is a counter and a clock.
-fn order_of(shots: [(Size, Int)]) -> (List<Int>, List<Doubt>) {
+fn order_of(shots: [(Size, Int)], folder: Str = "flat") -> (List<Int>, List<Doubt>) {
   pictures = shots.map(((counter, clock)) => Picture { path: "", counter, clock })
-  order = order_pictures(pictures, 100_000)
+  order = order_pictures(folder, pictures, 100_000)
   (order.pictures.map(picture => Int(picture.counter)), order.doubts)
 }
 
@@ -69,4 +69,16 @@ test "a steady run is put back in order wherever it wraps" (first: Counter, coun
 test "a run that uses every counter, or all but one, is put back in order" {
   shots = List.filled_by(each(9998, 9999), index => (Size((4999 + index) % 9999 + 1), index))
   expect order_of(shots).0 == shots.map(shot => Int(shot.0))
+}
+
+test "a second reset to the same date doesn't make a camera's full folder look wrapped" {
+  lost = each(0, 1, 5)
+  var shots = List<(Size, Int)>()
+  for counter in 1..5000 { shots.push((Size(counter), 20_000 + counter)) }
+  for counter in 5000 + lost..=9999 { shots.push((Size(counter), counter)) }
+  expect order_of(shots, "DCIM/100MEDIA").0 == shots.map(shot => Int(shot.0))
+}
+
+test "counters that run over the wrap within a camera's folder are still followed" {
+  expect order_of([(1, 20), (2, 0), (9999, 10)], "DCIM/100MEDIA") == ([9999, 1, 2], [])
 }
