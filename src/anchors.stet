@@ -50,6 +50,21 @@ pub fn trusted(anchors: [Anchor], tolerance: Int) -> List<Anchor> {
     }
   }
 
+  // Nor does either side of one between stretches, unless the other's stretch disputes itself.
+  claim every kept in result {
+    every other in anchors {
+      if clash(kept, other, tolerance) {
+        any first in anchors {
+          any second in anchors {
+            first.stretch == other.stretch
+              and second.stretch == other.stretch
+              and clash(first, second, tolerance)
+          }
+        }
+      }
+    }
+  }
+
   // An anchor is set aside only if it, or another in its stretch, is in a contradiction.
   claim every anchor in anchors {
     result.has(anchor) or any first in anchors {

@@ -51,6 +51,14 @@ spec fn is_placed(window: Window, position: Position, trusted: [Anchor]) -> Bool
     )
 }
 
+spec fn comes_from_one(trusted: [Anchor], end: Int?, position: Position) -> Bool {
+  if end is some(at) {
+    any anchor in trusted { at == position.elapsed + anchor.shift }
+  } else {
+    true
+  }
+}
+
 fn place(position: Position, trusted: [Anchor]) -> Window {
   claim is_placed(result, position, trusted)
 
@@ -94,6 +102,13 @@ pub fn repair(readings: [Reading], log: [Logged], limits: Limits) -> Timeline {
         and window.latest == window.earliest
         and logged.at <= at <= logged.at + limits.tolerance
     }
+  }
+
+  // Nothing is averaged: each end of each window is measured from one trusted anchor alone.
+  claim result.trusted == anchors.trusted(result.anchors, limits.tolerance)
+  claim every index, window in result.windows {
+    comes_from_one(result.trusted, window.earliest, result.positions[index])
+      and comes_from_one(result.trusted, window.latest, result.positions[index])
   }
 
   positions = stretches.split(readings, limits.max_gap)
