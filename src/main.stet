@@ -105,8 +105,9 @@ fn why_not_replaceable(options: Options) -> Text? {
   out = options.out.path()
   if io.is_within(out, options.cards.path()) { return "is among the cards" }
   if not io.exists(out) { return none }
-  if io.is_within(options.log.path(), out) { return "holds the log" }
+  log = io.stat(options.log.path())
   for entry in io.list(out) {
+    if log is some(stat) and stat.is_same_file(entry.stat) { return "holds the log" }
     if entry.stat.kind is not :file or not Table.all.any(table => table.file_name == entry.name) {
       return "holds {entry.name}, which isn't one of the tables"
     }

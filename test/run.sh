@@ -34,6 +34,10 @@ expect_exit 0 cards log.csv --out tables
 expect_text out 'creek: 2 pictures in 1 stretch, 2 corrected, 2 nights worked'
 expect_text tables/pictures.csv 'IMG_0001.JPG,1,2000-01-03 00:00:07,1,anchored,2026-03-03 10:00:07'
 
+# A second run replaces the tables, and the log may come from a pipe.
+cat log.csv | expect_exit 0 cards /dev/stdin --out tables --dusk 09:00
+expect_text out '1 night worked'
+
 # A pipe mustn't hang the walk, a link mustn't lead it away, and a name needn't be UTF-8.
 mkfifo $card/IMG_0002.JPG
 ln -s ../../../log.csv $card/IMG_0003.JPG
