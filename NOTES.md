@@ -21,3 +21,28 @@
 5. A night counts only if the camera worked all through it, wherever in its range the stretch lies.
 6. No picture goes missing without a word.
 7. The cards and the log are never changed, and the tables are replaced all together or not at all.
+
+## Other rules
+- Anchors of different stretches contradict if the pictures between them can't fit in the time
+  between them, by more than the tolerance.
+- A stretch whose own anchors contradict loses them all, and they then count against no others.
+- A disputed stretch shows no nights, and its range supposes that its clock did run steadily.
+- Of anchors that agree, the one that gives the latest times is used. A stretch is also delayed,
+  within the tolerance, if it would otherwise begin before the last one ends.
+- Ranges and nights aren't widened or narrowed by the tolerance.
+- A log line is reported and not used if it's malformed, in the future, or matches no picture or more
+  than one. Camera and card names must match exactly, and a picture's name may be in any case.
+- A counter is the number that ends a file's name, or the last four of a name of eight digits. It
+  wraps after 9999, or after more nines if the folder has higher counters.
+- On a card, folders such as 100MEDIA come first, by their number, which wraps after 999. Others
+  follow by name. In names, numbers sort as numbers.
+- If a folder's counters and clock don't clearly show whether it wrapped, or a counter repeats, the
+  likelier order is used and the doubt is reported. To settle it, split the folder into subfolders.
+- A gap in the counters, as from deleting blank pictures, doesn't end a stretch.
+- The clock is Exif's time of taking, or if there's none of digitizing, or else of modification.
+  File times are never used. A picture with no clock gets the range between its neighbors.
+- A picture with the same counter and bytes as an earlier one from its camera is left out as a copy.
+- Only JPEG files count. Copies and a card's other files, such as videos, are noted once for each
+  card, and don't change the exit code. Names that begin with a dot are ignored.
+- Links among the cards are reported and never followed. A file or folder that's denied is reported
+  and passed over, but a failing disk stops the run and leaves the old tables.
