@@ -99,6 +99,10 @@ pub fn least_shift(trusted: [Anchor], stretch: Int) -> Int? {
 // The greatest shift that a stretch can have, which is that of the next anchored stretch, counting
 // itself. It's none if there is no such stretch.
 pub fn greatest_shift(trusted: [Anchor], stretch: Int) -> Int? {
+  claim if result is some(shift) {
+    any anchor in trusted { anchor.stretch >= stretch and anchor.shift <= shift }
+  }
+
   next = try trusted.filter(anchor => anchor.stretch >= stretch).min_by(anchor => anchor.stretch)
   least_shift(trusted, next.stretch)
 }

@@ -181,6 +181,18 @@ proof fn true_shifts_grow(truth: [Int], positions: [Position], count: Int) {
   if count > 0 { true_shifts_grow(truth, positions, count - 1) }
 }
 
+spec fn allows(all: [Anchor], position: Position, at: Int) -> Bool {
+  every anchor in all {
+    (if anchor.stretch <= position.stretch { position.elapsed + anchor.shift <= at })
+      and (if anchor.stretch >= position.stretch { position.elapsed + anchor.shift >= at })
+  }
+}
+
+proof fn allowed_time_is_held(trusted: List<Anchor>, position: Position, at: Int) {
+  require allows(trusted, position, at)
+  claim holds(place(position, trusted), at)
+}
+
 // Whatever really happened, no true time is ruled out, and a log that's right is never disputed.
 pub proof fn truth_is_never_ruled_out(
   truth: [Int],
@@ -198,14 +210,8 @@ pub proof fn truth_is_never_ruled_out(
   positions = timeline.positions
   true_shifts_grow(truth, positions, truth.size)
 
-  prove every anchor in timeline.anchors {
-    every index in 0..truth.size {
-      (if anchor.stretch <= positions[index].stretch {
-        anchor.shift <= truth[index] - positions[index].elapsed
-      })
-        and (if anchor.stretch >= positions[index].stretch {
-          anchor.shift >= truth[index] - positions[index].elapsed
-        })
-    }
+  prove every index in 0..truth.size { allows(timeline.anchors, positions[index], truth[index]) }
+  prove every index in 0..truth.size { holds(timeline.windows[index], truth[index]) } by {
+    allowed_time_is_held(timeline.trusted, positions[index], truth[index])
   }
 }
