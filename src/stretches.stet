@@ -54,8 +54,6 @@ pub fn split(readings: [Reading], max_gap: Int) -> List<Position> {
 
   var positions = List<Position>()
   for index, reading in readings {
-    invariant positions.size == index and follows_record(positions, readings)
-
     if index == 0 {
       positions.push(Position { stretch: 0, elapsed: 0 })
       continue

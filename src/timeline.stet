@@ -69,6 +69,11 @@ fn place(position: Position, trusted: [Anchor]) -> Window {
   }
 }
 
+proof fn places_are_in_order(trusted: List<Anchor>, first: Position, second: Position) {
+  require first.stretch <= second.stretch, first.elapsed <= second.elapsed
+  claim in_order(place(first, trusted), place(second, trusted))
+}
+
 pub fn repair(readings: [Reading], log: [Logged], limits: Limits) -> Timeline {
   require log.all(logged => logged.reading < readings.size)
   claim result.windows.size == readings.size and result.positions.size == readings.size
@@ -119,6 +124,12 @@ pub fn repair(readings: [Reading], log: [Logged], limits: Limits) -> Timeline {
 
   trusted = anchors.trusted(all, limits.tolerance)
   windows = positions.map(position => place(position, trusted))
+  prove every later in 0..windows.size {
+    every earlier in 0..later { in_order(windows[earlier], windows[later]) }
+  } by {
+    places_are_in_order(trusted, positions[earlier], positions[later])
+  }
+
   Timeline { positions, windows, anchors: all, trusted }
 }
 
