@@ -152,3 +152,102 @@ test "whatever fails, the tables are all old or all new" with scenarios {
 test "two runs at once act as if one ran after the other" with scenarios {
   with_survey(() => check_concurrent(command, "{command} --dusk 09:00", busy: ["busy"]))
 }
+
+// The path of a picture below the card a/c1.
+fn file(folder: Str, counter: Int) -> Text { "a/c1/{folder}/IMG_{counter.zero_pad(4)}.JPG" }
+
+fn column(table: Str, index: Int) -> List<Text> {
+  rows(table).map(row => "{row.split(',').list()[index]}")
+}
+
+fn march(day: Int) -> Text { "2026-03-{day.zero_pad(2)}" }
+
+// Each shot is a folder, a counter and a day of March, and they're listed in their true order.
+fn expect_one_stretch(shots: [(Str, Int, Int)], nights: Int) {
+  files = shots.map(((folder, counter, _)) => file(folder, counter))
+  times = shots.map(((_, _, day)) => "{march(day)} 10:00:00")
+  visit = "camera,card,picture,time\na,c1,{files[0].trim_prefix("a/c1/")},{times[0]}"
+  scenarios.run(main, autostart: false, files: [("log.csv", visit)], () => {
+    for index, path in files { write_file("cards/{path}", jpeg(times[index])) }
+    expect run_command(command) == CommandResult {
+      stdout: "a: 4 pictures in 1 stretch, 4 corrected, {nights} nights worked\n",
+    }
+
+    expect column("pictures", 2) == files and column("pictures", 7) == times
+    expect column("nights", 1) == List.filled_by(nights, index => march(index + 1))
+  })
+}
+
+test "pictures that were sorted by species keep their times" with scenarios {
+  expect_one_stretch([("fox", 1, 1), ("deer", 2, 5), ("fox", 3, 10), ("deer", 4, 20)], 19)
+}
+
+test "pictures that were sorted by species follow a wrap" with scenarios {
+  expect_one_stretch([("fox", 9998, 1), ("deer", 9999, 2), ("fox", 1, 3), ("deer", 2, 4)], 3)
+}
+
+test "daily folders that share counters follow each other" with scenarios {
+  expect_one_stretch([("day1", 1, 1), ("day1", 2, 2), ("day2", 1, 3), ("day2", 2, 4)], 3)
+}
+
+// Surveys pictures with no clocks, which must come out as they're listed. `copied` is the path of a
+// copy of the second one.
+fn expect_order(shots: [(Str, Int)], doubts: [Str], copied: Text? = none) {
+  files = shots.map(((folder, counter)) => file(folder, counter))
+  scenarios.run(main, autostart: false, files: [("log.csv", "camera,card,picture,time\n")], () => {
+    for index, path in files { write_file("cards/{path}", "picture {index + 1}\n") }
+    if copied is some(path) { write_file("cards/{path}", "picture 2\n") }
+    expect run_command(command) == CommandResult {
+      exit_code: 1,
+      stdout: "a: {files.size} pictures in 0 stretches, 0 corrected, 0 nights worked\n",
+      stderr: "trailclock: {4 + doubts.size} problems to look at, in problems.csv\n",
+    }
+
+    expect column("pictures", 2) == files
+    expect rows("problems").filter(row => row.starts_with("doubtful_order"))
+      == doubts.map(detail => "doubtful_order,a/c1,,\"{detail}\"")
+  })
+}
+
+test "pictures that were moved aside join the card's only numbered folder" with scenarios {
+  expect_order(
+    [("DCIM/100MEDIA", 1), ("blank", 2), ("DCIM/100MEDIA/fox", 3), ("DCIM/100MEDIA", 4)],
+    [],
+  )
+}
+
+test "numbered folders of the same name are one, wherever they lie" with scenarios {
+  expect_order(
+    [
+      ("animals/DCIM/100MEDIA", 1),
+      ("empty/DCIM/100MEDIA", 2),
+      ("animals/DCIM/100MEDIA", 3),
+      ("animals/DCIM/101MEDIA", 1),
+    ],
+    [],
+  )
+}
+
+test "pictures beside several numbered folders come last, with a doubt" with scenarios {
+  expect_order(
+    [("DCIM/100MEDIA", 7), ("DCIM/101MEDIA", 1), ("fox", 8), ("deer", 9)],
+    ["the pictures in a/c1/deer, a/c1/fox were put last, as their numbered folder isn't known"],
+  )
+}
+
+test "folders that share counters are a doubt if no clock joins them" with scenarios {
+  expect_order(
+    [("day1", 1), ("day1", 2), ("day2", 1), ("day2", 2)],
+    [
+      "check the order of a/c1/day1, a/c1/day2, as a counter repeats and no steady clock joins them",
+    ],
+  )
+}
+
+test "a folder of copied favorites raises no doubt" with scenarios {
+  expect_order(
+    [("DCIM/100MEDIA", 1), ("DCIM/100MEDIA", 2), ("DCIM/101MEDIA", 1)],
+    [],
+    copied: file("Best", 2),
+  )
+}
