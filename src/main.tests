@@ -251,3 +251,78 @@ test "a folder of copied favorites raises no doubt" with scenarios {
     copied: file("Best", 2),
   )
 }
+
+// Where a picture lies on a card.
+table Place | path: Str {
+  top       | ""
+  dcim      | "DCIM/"
+  last      | "DCIM/999MEDIA/"
+  first     | "DCIM/100MEDIA/"
+  twin      | "DCIM/100media/"
+  moved     | "kept/100MEDIA/"
+}
+
+// The subfolder of that place which someone sorts it into.
+table Shelf | path: Str {
+  unsorted  | ""
+  fox       | "fox/"
+  deer      | "deer/"
+  cubs      | "fox/cubs/"
+}
+
+type Counter = Int where 1 <= it <= 9999
+type Day = Int where 1 <= it <= 31
+
+// A picture with no day has no clock.
+data Drawn { counter: Counter, day: Day?, place: Place, shelf: Shelf, is_logged: Bool }
+type DrawnCard = List<Drawn> where 1 <= it.size <= 8
+
+fn unshelved(row: Str) -> Text {
+  row.replace("cubs/", "").replace("fox/", "").replace("deer/", "")
+}
+
+test "sorting into subfolders changes no order, time or night" (drawn: DrawnCard) with scenarios {
+  scenarios.run(main, autostart: false, () => {
+    var counters = Set<Int>(), visits = "camera,card,picture,time\n"
+    for shot in drawn {
+      if counters.has(shot.counter) { continue }
+      counters.add(shot.counter)
+      name = "IMG_{shot.counter}.JPG"
+      clock = shot.day.map(day => "{march(day)} 10:00")
+      contents = clock.map(known => jpeg(known)) else []
+      write_file("plain/a/c1/{shot.place.path}{name}", contents)
+      write_file("sorted/a/c1/{shot.place.path}{shot.shelf.path}{name}", contents)
+      if shot.is_logged and clock is some(known) { visits.add("a,c1,{name},{known}\n") }
+    }
+
+    write_file("log.csv", visits)
+    plain = run_command("plain log.csv --out tables")
+    expected = [rows("pictures"), rows("stretches"), rows("nights")]
+    expect expected[0].size == counters.size
+    expect run_command("sorted log.csv --out tables") == plain
+    for index, table in ["pictures", "stretches", "nights"] {
+      expect rows(table).map(row => unshelved(row)) == expected[index]
+    }
+  })
+}
+
+type Filing = List<(Place, Shelf)> where 1 <= it.size <= 8
+
+test "a steady run comes back whole however it's filed" (first: Counter, filing: Filing)
+    with scenarios {
+  scenarios.run(main, autostart: false, () => {
+    var files = List<Text>()
+    for index, (place, shelf) in filing {
+      // The camera made just one numbered folder.
+      folder = if place is :last | :twin { "empty/100MEDIA/" } else { place.path }
+      files.push("a/c1/{folder}{shelf.path}IMG_{(first - 1 + index) % 9999 + 1}.JPG")
+      write_file("cards/{files[index]}", jpeg("{march(index + 1)} 10:00"))
+    }
+
+    write_file("log.csv", "camera,card,picture,time\na,c1,{first},2026-03-01 10:00")
+    expect run_command(command).exit_code == 0
+    expect column("pictures", 2) == files
+    expect column("pictures", 7) == column("pictures", 4)
+    expect rows("nights").size == files.size - 1
+  })
+}
