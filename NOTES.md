@@ -19,8 +19,10 @@
 3. A stretch without an anchor gets a range that holds its true time, and never a single guess.
 4. Anchors that contradict each other are reported, and never averaged.
 5. A night counts only if the camera worked all through it, wherever in its range the stretch lies.
-6. No picture goes missing without a word.
+6. No picture goes missing without a word, and none is repeated.
 7. The cards and the log are never changed, and the tables are replaced all together or not at all.
+8. If a card has no counter twice, sorting a folder's pictures into unnumbered subfolders of it
+   changes no order, time or night.
 
 ## Other rules
 - Anchors of different stretches contradict if the pictures between them can't fit in the time
@@ -33,11 +35,15 @@
 - A log line is reported and not used if it's malformed, in the future, or matches no picture or more
   than one. Camera and card names must match exactly, and a picture's name may be in any case.
 - A counter is the number that ends a file's name, or the last four of a name of eight digits. It
-  wraps after 9999, or after more nines if the folder has higher counters.
-- On a card, folders such as 100MEDIA come first, by their number, which wraps after 999. Others
-  follow by name. In names, numbers sort as numbers.
-- If a folder's counters and clock don't clearly show whether it wrapped, or a counter repeats, the
-  likelier order is used and the doubt is reported. To settle it, split the folder into subfolders.
+  wraps after 9999, or after more nines if the group has higher counters.
+- Folder numbers wrap after 999. Groups with the same number come by their numbered folders' paths,
+  or by their names if any group on the card has several numbered folders. In names, numbers sort as
+  numbers. 100MEDIA and 100media are different groups.
+- If a group's counters and clock don't clearly show whether it wrapped, or a counter repeats in one
+  folder, the likelier order is used and the doubt is reported. Its path is the deepest folder that
+  holds all the pictures in question.
+- Folders that stay apart are each judged for a wrap alone, and as numbered only by their own names.
+  The clock runs steadily between two of them if it does from one's last clock to the other's first.
 - A gap in the counters, as from deleting blank pictures, doesn't end a stretch.
 - The clock is Exif's time of taking, or if there's none of digitizing, or else of modification.
   File times are never used. A picture with no clock gets the range between its neighbors.

@@ -7,6 +7,7 @@ import io
 import ./copies { Copied, Originals }
 import ./counters { Picture }
 import ./exif
+import ./layout
 import ./problems { Problem, unreadable }
 import ./wall_time { Seconds }
 
@@ -24,9 +25,7 @@ pub fn scan(top: io.Folder, max_gap: Int, edit problems: List<Problem>) -> List<
   for camera in subfolders(look_up(top, top.list_names(), edit problems), edit problems) {
     var cards = List<Card>(), originals = Originals.new()
     for card in subfolders(list(top, camera, edit problems), edit problems) {
-      all = read_card(top, card, max_gap, edit problems)
-      (pictures, copied) = originals.sift(top, all, edit problems)
-      cards.push(Card { name: folder_and_name(card).1, pictures, copies: copied })
+      cards.push(read_card(top, card, max_gap, edit originals, edit problems))
     }
 
     cameras.push(Camera { name: camera, cards })
@@ -112,33 +111,19 @@ fn read_card(
   top: io.Folder,
   card: Str,
   max_gap: Int,
+  edit originals: Originals,
   edit problems: List<Problem>,
-) -> List<Picture> {
-  var pictures = find_pictures(top, card, edit problems)
-  read_clocks(top, edit pictures, edit problems)
-  var by_folder = Map<Text, List<Picture>>()
-  for picture in pictures {
-    by_folder.get_or_insert(folder_and_name(picture.path).0, []).push(picture)
-  }
+) -> Card {
+  var found = find_pictures(top, card, edit problems)
+  read_clocks(top, edit found, edit problems)
 
-  var ordered = List<Picture>()
-  for folder in counters.order_folders(by_folder.keys()) {
-    order = counters.order_pictures(folder, by_folder[folder], max_gap)
-    for doubt in order.doubts {
-      problems.push(Problem { kind: :doubtful_order, path: folder, detail: describe(doubt) })
-    }
-
-    ordered.extend(order.pictures)
-  }
-
-  ordered
-}
-
-fn describe(doubt: counters.Doubt) -> Text {
-  match doubt {
-    :repeated_counter(counter) => "more than one picture has the counter {counter}"
-    :unclear_wrap(low, high) => "check whether counter {low} came before {high}, or after a wrap"
-  }
+  // Copies have no say in the order, so they go first. They're reported after any doubts about it.
+  var of_copies = List<Problem>()
+  (fresh, copied) =
+    originals.sift(top, layout.folder_by_folder(card, found, max_gap), edit of_copies)
+  pictures = layout.order_card(card, fresh, max_gap, edit problems)
+  problems.append(of_copies)
+  Card { name: folder_and_name(card).1, pictures, copies: copied }
 }
 
 // Returns the card's pictures, with no clocks yet.

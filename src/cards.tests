@@ -110,3 +110,14 @@ test "a failing disk stops the walk" {
   Disk.read_at.answer_next(:failed(:other))
   expect survey() fails io.Error { reason: :other, .. }
 }
+
+test "the copies on a card that wasn't wiped make no numbered group" {
+  put("creek/a/100MEDIA/IMG_1.JPG", jpeg("2026-03-01 09:00"))
+  put("creek/b/100MEDIA/IMG_1.JPG", jpeg("2026-03-01 09:00"))
+  put_pictures(["creek/b/fox/IMG_1.JPG", "creek/b/101MEDIA/IMG_2.JPG"])
+  expect survey()
+    == (
+      ["creek/a/100MEDIA/IMG_1.JPG", "creek/b/fox/IMG_1.JPG", "creek/b/101MEDIA/IMG_2.JPG"],
+      ["copies creek/b/100MEDIA/IMG_1.JPG"],
+    )
+}

@@ -46,6 +46,8 @@ fn folder_number(path: Str) -> Int? {
   if number >= 100 { number } else { none }
 }
 
+pub fn is_numbered(path: Str) -> Bool { folder_number(path) is not none }
+
 // Returns the index of the number that follows the widest gap, if there are two numbers or more.
 fn after_widest_gap(sorted: [Int]) -> Int? {
   var widest: Int? = none
@@ -63,7 +65,8 @@ fn after_widest_gap(sorted: [Int]) -> Int? {
 
 // The camera's numbered folders come first, and then any others by name.
 pub fn order_folders(paths: [Text]) -> List<Text> {
-  by_name = paths.sorted_by(path => name_key(path))
+  // Names such as fox and Fox have the same key, and their order mustn't depend on how they came.
+  by_name = paths.sorted().reversed().sorted_by(path => name_key(path))
   numbered = by_name
     .filter(path => folder_number(path) is not none)
     .sorted_by(path => folder_number(path) else panic("it was just found to have a number"))
@@ -168,7 +171,7 @@ fn first_step_back(pictures: [Picture]) -> Int? {
 }
 
 // Whether the clock looks steady from the end of `first` to the start of `second`.
-fn runs_on(first: [Picture], second: [Picture], max_gap: Int) -> Bool {
+pub fn runs_on(first: [Picture], second: [Picture], max_gap: Int) -> Bool {
   before = first.filter_map(picture => picture.clock).last() else return false
   after = second.filter_map(picture => picture.clock).first() else return false
   stretches.is_steady(before, after, max_gap)

@@ -1,0 +1,155 @@
+// Puts a card's pictures in order, however they've been sorted into folders.
+//
+// The pictures below numbered folders of one name form a group, which stands for the folder that
+// the camera made. A picture that's below no numbered folder is loose.
+import ./counters { Picture }
+import ./problems { Problem }
+
+// The path is below the card, and is "" for the card's own folder, whose name means nothing here.
+data Folder { path: Text, pictures: List<Picture> }
+
+fn folder_of(card: Str, path: Str) -> Str {
+  (folder, file_name) = path[card.size + 1..].cut_last('/')
+  if file_name is none { "" } else { folder }
+}
+
+// Returns DCIM/100MEDIA for DCIM/100MEDIA/fox, and for itself.
+fn nearest_numbered(folder: Str) -> Str? {
+  var path = folder
+  while not counters.is_numbered(path) {
+    (above, some(_)) = path.cut_last('/') else return none
+    path = above
+  }
+
+  path
+}
+
+fn name_of(path: Str) -> Str { path.cut_last('/').1 else path }
+
+// Returns the name of the nearest numbered folder, or "" for a folder of loose pictures.
+fn group_name(folder: Str) -> Str { name_of(nearest_numbered(folder) else "") }
+
+// Returns the folders that hold pictures, in order.
+fn folders_of(card: Str, pictures: [Picture]) -> List<Folder> {
+  by_path = pictures.group_by(picture => "{folder_of(card, picture.path)}")
+  counters.order_folders(by_path.keys()).map(path => Folder { path, pictures: by_path[path] })
+}
+
+// Lists the pictures a folder at a time. Of files that are alike, the first in this list is kept.
+pub fn folder_by_folder(card: Str, pictures: [Picture], max_gap: Int) -> List<Picture> {
+  folders_of(card, pictures)
+    .flat_map(folder => counters.order_pictures(folder.path, folder.pictures, max_gap).pictures)
+}
+
+// Returns the names of the numbered groups, in order.
+fn numbered_groups(folders: [Folder]) -> List<Text> {
+  paths = Set.of(folders.filter_map(folder => "{try nearest_numbered(folder.path)}")).keys()
+  names = Set.of(counters.order_folders(paths).map(path => "{name_of(path)}")).keys()
+
+  // Paths settle a tie between numbers, but once a group is spread out they only show how someone
+  // sorted it. Folders that are named for days, such as 20260301, all have the same number.
+  if names.size == paths.size { names } else { counters.order_folders(names) }
+}
+
+// `pictures` has no copies. Any doubts about the order are added to `problems`.
+pub fn order_card(
+  card: Str,
+  pictures: [Picture],
+  max_gap: Int,
+  edit problems: List<Problem>,
+) -> List<Picture> {
+  folders = folders_of(card, pictures)
+  names = numbered_groups(folders)
+
+  // Loose pictures come last, unless there's just one numbered group for them to join.
+  var turns = Map<Text, Int>()
+  for turn, name in names { turns[name] = turn }
+  turns[""] = if names.size == 1 { 0 } else { names.size }
+  by_turn = folders.sorted_by(folder => turns[group_name(folder.path)])
+
+  var ordered = List<Picture>(), doubts = List<Text>()
+  for group in by_turn.chunks_by(folder => turns[group_name(folder.path)]) {
+    if not share_a_counter(group) {
+      name = names.get(turns[group_name(group[0].path)]) else ""
+      ordered.extend(order_as_one(card, name, group, max_gap, edit problems))
+      continue
+    }
+
+    runs = group.map(folder => order_as_one(card, folder.path, [folder], max_gap, edit problems))
+    if not run_steadily(runs, max_gap) {
+      doubts.push(
+        "check the order of {listed(card, group)}, as a counter repeats and no steady clock joins them"
+      )
+    }
+
+    ordered.extend(runs.flatten())
+  }
+
+  loose = folders.filter(folder => nearest_numbered(folder.path) is none)
+  if names.size > 1 and not loose.is_empty() {
+    doubts.push(
+      "the pictures in {listed(card, loose)} were put last, as their numbered folder isn't known"
+    )
+  }
+
+  if not doubts.is_empty() {
+    problems.push(Problem { kind: :doubtful_order, path: card, detail: doubts.join("; ") })
+  }
+
+  ordered
+}
+
+fn share_a_counter(folders: [Folder]) -> Bool {
+  var earlier = Set<Int>()
+  for folder in folders {
+    if folder.pictures.any(picture => earlier.has(picture.counter)) { return true }
+    for picture in folder.pictures { earlier.add(picture.counter) }
+  }
+
+  false
+}
+
+fn run_steadily(runs: [List<Picture>], max_gap: Int) -> Bool {
+  every index in 1..runs.size { counters.runs_on(runs[index - 1], runs[index], max_gap) }
+}
+
+// Orders the folders' pictures as if they all lay in one folder called `name`.
+fn order_as_one(
+  card: Str,
+  name: Str,
+  folders: [Folder],
+  max_gap: Int,
+  edit problems: List<Problem>,
+) -> List<Picture> {
+  order = counters.order_pictures(name, folders.flat_map(folder => folder.pictures), max_gap)
+  for doubt in order.doubts {
+    var detail = describe(doubt)
+    if folders.size > 1 { detail.add(", in {listed(card, folders)}") }
+    problems.push(Problem { kind: :doubtful_order, path: common_folder(card, folders), detail })
+  }
+
+  order.pictures
+}
+
+fn describe(doubt: counters.Doubt) -> Text {
+  match doubt {
+    :repeated_counter(counter) => "more than one picture has the counter {counter}"
+    :unclear_wrap(low, high) => "check whether counter {low} came before {high}, or after a wrap"
+  }
+}
+
+fn full_path(card: Str, folder: Folder) -> Text {
+  if folder.path == "" { card } else { "{card}/{folder.path}" }
+}
+
+fn listed(card: Str, folders: [Folder]) -> Text {
+  folders.map(folder => full_path(card, folder)).join(", ")
+}
+
+// Returns the full path of the deepest folder that holds all of these.
+fn common_folder(card: Str, folders: [Folder]) -> Text {
+  paths = folders.map(folder => full_path(card, folder) + "/")
+  var common = paths[0].trim_suffix("/")
+  while not paths.all(path => path.starts_with("{common}/")) { common = common.cut_last('/').0 }
+  common
+}
