@@ -121,3 +121,61 @@ test "the copies on a card that wasn't wiped make no numbered group" {
       ["copies creek/b/100MEDIA/IMG_1.JPG"],
     )
 }
+
+// Writes a picture whose bytes depend only on its clock, which is `minute` past nine.
+fn put_shot(path: Str, minute: Int) { put(path, jpeg("2026-03-01 09:{minute.zero_pad(2)}")) }
+
+test "a favorite that's kept for its original takes that one's place" {
+  put_shot("creek/a/DCIM/100MEDIA/fox/IMG_1.JPG", 1)
+  put_shot("creek/a/DCIM/100MEDIA/IMG_2.JPG", 2)
+  put_shot("creek/a/DCIM/101MEDIA/IMG_1.JPG", 3)
+  put_shot("creek/a/Best/IMG_1.JPG", 1)
+  (paths, problems) = survey()
+  expect paths.map(path => "{path.trim_prefix("creek/a/")}")
+    == ["Best/IMG_1.JPG", "DCIM/100MEDIA/IMG_2.JPG", "DCIM/101MEDIA/IMG_1.JPG"]
+  expect problems == ["copies creek/a/DCIM/100MEDIA/fox/IMG_1.JPG"]
+}
+
+// Returns the clocks of a camera's pictures, in order, and the problems that need attention.
+fn clocks_and_doubts() -> (List<Seconds?>, List<Problem>) {
+  var problems = List<Problem>()
+  card = scan(io.Folder.open_to_read("cards"), 1000, edit problems)[0].cards[0]
+  (
+    card.pictures.map(picture => picture.clock),
+    problems.filter(problem => problem.kind.needs_attention),
+  )
+}
+
+table Home | path: Str {
+  monday   | "day1"
+  tuesday  | "day2"
+  first    | "DCIM/100MEDIA"
+  fox      | "DCIM/100MEDIA/fox"
+  second   | "DCIM/101MEDIA/fox"
+}
+
+type SmallCounter = Int where 1 <= it <= 6
+type Shots = List<(Home, SmallCounter, Bool)> where 1 <= it.size <= 8
+
+test "a folder of copied favorites changes no order and no doubt" (shots: Shots) {
+  var homes = Set<Home>(), paths = Set<Text>(), favorites = List<(Int, Int)>()
+  for minute, (home, counter, is_favorite) in shots {
+    path = "creek/a/{home.path}/IMG_{counter}.JPG"
+    if paths.has(path) { continue }
+    paths.add(path)
+    put_shot(path, minute)
+
+    // If a loose folder is copied whole, nothing shows which of the two came first.
+    is_loose = home is :monday | :tuesday
+    if is_favorite and (homes.has(home) or not is_loose) { favorites.push((counter, minute)) }
+    homes.add(home)
+  }
+
+  before = clocks_and_doubts()
+  best = each("Best", "the best")
+  for (counter, minute) in favorites {
+    put_shot("creek/a/{best}/{minute} IMG_{counter}.JPG", minute)
+  }
+
+  expect clocks_and_doubts() == before
+}
