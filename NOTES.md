@@ -1,6 +1,10 @@
 # Notes
 
 ## Open questions about the spec
+- **Which file is listed when a favorite was copied?** Here, the first a folder at a time, with
+  numbered folders first and then the rest by path. So pictures.csv may name `Best/IMG_0002.JPG`,
+  and call the one in `deer` the copy. The picture still takes its place from its likeliest folder:
+  one below a numbered folder, then one that holds a picture of its own, and then the first.
 - **Does a stretch go on across a change of card?** Here it doesn't. Whoever changed the card may
   have set the clock, and a full card records nothing while the clock runs on.
 - **When is a step forward a reset, and not a quiet spell?** Here, when it's over 180 days

@@ -121,7 +121,7 @@ fn read_card(
   var of_copies = List<Problem>()
   (fresh, copied) =
     originals.sift(top, layout.folder_by_folder(card, found, max_gap), edit of_copies)
-  pictures = layout.order_card(card, fresh, max_gap, edit problems)
+  pictures = layout.order_card(card, fresh, copied, max_gap, edit problems)
   problems.append(of_copies)
   Card { name: folder_and_name(card).1, pictures, copies: copied }
 }

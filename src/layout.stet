@@ -2,6 +2,7 @@
 //
 // The pictures below numbered folders of one name form a group, which stands for the folder that
 // the camera made. A picture that's below no numbered folder is loose.
+import ./copies { Copied }
 import ./counters { Picture }
 import ./problems { Problem }
 
@@ -24,20 +25,50 @@ fn nearest_numbered(folder: Str) -> Str? {
   path
 }
 
+fn is_loose(folder: Str) -> Bool { nearest_numbered(folder) is none }
+
 fn name_of(path: Str) -> Str { path.cut_last('/').1 else path }
 
 // Returns the name of the nearest numbered folder, or "" for a folder of loose pictures.
 fn group_name(folder: Str) -> Str { name_of(nearest_numbered(folder) else "") }
 
-// Returns the folders that hold pictures, in order.
-fn folders_of(card: Str, pictures: [Picture]) -> List<Folder> {
-  by_path = pictures.group_by(picture => "{folder_of(card, picture.path)}")
+// The file that's kept may be a favorite, and the one that's left out the one it was copied from.
+// So for each file with copies on its card, this finds the folder that the picture belongs in: one
+// that isn't loose if there is one, and then one that holds some picture that no other does.
+fn homes_of(card: Str, pictures: [Picture], copies: [Copied]) -> Map<Text, Text> {
+  var homes = Map<Text, Text>()
+  for copied in copies {
+    if copied.original.starts_with("{card}/") {
+      homes[copied.original] = folder_of(card, copied.original)
+    }
+  }
+
+  var with_own = Set<Text>()
+  for picture in pictures {
+    if not homes.has(picture.path) { with_own.add(folder_of(card, picture.path)) }
+  }
+
+  for copied in copies {
+    edit home = homes.get(copied.original) else continue
+    folder = folder_of(card, copied.path)
+    if (is_loose(folder), not with_own.has(folder)) < (is_loose(home), not with_own.has(home)) {
+      home = folder
+    }
+  }
+
+  homes
+}
+
+// Returns the folders that hold pictures, in order. `homes` overrides the folders of some files.
+fn folders_of(card: Str, pictures: [Picture], homes: Map<Text, Text>) -> List<Folder> {
+  by_path =
+    pictures.group_by(picture => homes.get(picture.path) else "{folder_of(card, picture.path)}")
   counters.order_folders(by_path.keys()).map(path => Folder { path, pictures: by_path[path] })
 }
 
 // Lists the pictures a folder at a time. Of files that are alike, the first in this list is kept.
 pub fn folder_by_folder(card: Str, pictures: [Picture], max_gap: Int) -> List<Picture> {
-  folders_of(card, pictures)
+  folders_of(card, pictures, Map())
     .flat_map(folder => counters.order_pictures(folder.path, folder.pictures, max_gap).pictures)
 }
 
@@ -51,14 +82,15 @@ fn numbered_groups(folders: [Folder]) -> List<Text> {
   if names.size == paths.size { names } else { counters.order_folders(names) }
 }
 
-// `pictures` has no copies. Any doubts about the order are added to `problems`.
+// `copies` are the files that were left out of `pictures`. Any doubts are added to `problems`.
 pub fn order_card(
   card: Str,
   pictures: [Picture],
+  copies: [Copied],
   max_gap: Int,
   edit problems: List<Problem>,
 ) -> List<Picture> {
-  folders = folders_of(card, pictures)
+  folders = folders_of(card, pictures, homes_of(card, pictures, copies))
   names = numbered_groups(folders)
 
   // Loose pictures come last, unless there's just one numbered group for them to join.
@@ -85,7 +117,7 @@ pub fn order_card(
     ordered.extend(runs.flatten())
   }
 
-  loose = folders.filter(folder => nearest_numbered(folder.path) is none)
+  loose = folders.filter(folder => is_loose(folder.path))
   if names.size > 1 and not loose.is_empty() {
     doubts.push(
       "the pictures in {listed(card, loose)} were put last, as their numbered folder isn't known"

@@ -12,7 +12,7 @@ fn picture(card: Str, shot: Shot) -> Picture {
 fn doubts_of(shots: [Shot], card: Str = "a/c") -> List<Text> {
   pictures = shots.map(shot => picture(card, shot))
   var problems = List<Problem>()
-  expect order_card(card, pictures.reversed(), 1000, edit problems) == pictures
+  expect order_card(card, pictures.reversed(), [], 1000, edit problems) == pictures
   problems.map(problem => "{problem.path}: {problem.detail}")
 }
 
