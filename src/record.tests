@@ -57,3 +57,21 @@ test "each card, and each logged change of card, begins a stretch" {
   expect record.log.map(logged => logged.reading) == [3, 4]
   expect record.shots.map(shot => shot.reading) == [0, 1, 1, 2, 5]
 }
+
+fn sorted_card(folders: [Str]) -> Card {
+  pictures =
+    folders.map(folder => Picture { path: "creek/a/{folder}/IMG_3.JPG", counter: 3, clock: 0 })
+  Card { name: "a", pictures }
+}
+
+test "a test shot is still found by its path once it's sorted into a subfolder" {
+  card = sorted_card(["100MEDIA/fox/cubs", "101MEDIA/fox"])
+  expect find_picture(card, each("100MEDIA/IMG_3.JPG", "100media/fox/img_3.jpg"))
+    == "creek/a/100MEDIA/fox/cubs/IMG_3.JPG"
+}
+
+test "a path means the picture that's right there, and never one of another group" {
+  expect find_picture(sorted_card(["day/late", "day"]), "day/IMG_3.JPG") == "creek/a/day/IMG_3.JPG"
+  expect find_picture(sorted_card(["day/fox", "day/deer"]), "day/IMG_3.JPG") fails Unmatched { .. }
+  expect find_picture(sorted_card(["DCIM/100MEDIA"]), "DCIM/IMG_3.JPG") fails Unmatched { .. }
+}
