@@ -273,8 +273,10 @@ table Shelf | path: Str {
 type Counter = Int where 1 <= it <= 9999
 type Day = Int where 1 <= it <= 31
 
+type Naming = counter | name | path
+
 // A picture with no day has no clock.
-data Drawn { counter: Counter, day: Day?, place: Place, shelf: Shelf, is_logged: Bool }
+data Drawn { counter: Counter, day: Day?, place: Place, shelf: Shelf, logged_by: Naming? }
 type DrawnCard = List<Drawn> where 1 <= it.size <= 8
 
 fn unshelved(row: Str) -> Text {
@@ -292,7 +294,14 @@ test "sorting into subfolders changes no order, time or night" (drawn: DrawnCard
       contents = clock.map(known => jpeg(known)) else []
       write_file("plain/a/c1/{shot.place.path}{name}", contents)
       write_file("sorted/a/c1/{shot.place.path}{shot.shelf.path}{name}", contents)
-      if shot.is_logged and clock is some(known) { visits.add("a,c1,{name},{known}\n") }
+      (some(naming), some(known)) = (shot.logged_by, clock) else continue
+      picture = match naming {
+        :counter => "{shot.counter}"
+        :name => name
+        :path => "c1/{shot.place.path}{name}"
+      }
+
+      visits.add("a,c1,{picture},{known}\n")
     }
 
     write_file("log.csv", visits)
