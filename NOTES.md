@@ -38,6 +38,8 @@
 - Ranges and nights aren't widened or narrowed by the tolerance.
 - A log line is reported and not used if it's malformed, in the future, or matches no picture or more
   than one. Camera and card names must match exactly, and a picture's name may be in any case.
+- If no picture has the path that a log line gives, it's looked for in that path's unnumbered
+  subfolders.
 - A counter is the number that ends a file's name, or the last four of a name of eight digits. It
   wraps after 9999, or after more nines if the group has higher counters.
 - Folder numbers wrap after 999. Groups with the same number come by their numbered folders' paths,

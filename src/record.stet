@@ -93,18 +93,36 @@ fn is_named(path: Str, name: Str) -> Bool {
     and path.bytes.last_items(name.size).equals_no_case_ascii(name)
 }
 
-// Returns the picture's path, or its original's if it's a copy.
-fn find_picture(card: Card, name: Str) -> Text {
+// Whether the picture had this name before it was sorted into unnumbered subfolders.
+fn was_named(path: Str, name: Str) -> Bool {
+  (parent, some(file_name)) = path.cut_last('/') else return false
+  var folder = parent
+  while not counters.is_numbered(folder) and folder.cut_last('/') is (above, some(_)) {
+    if is_named("{above}/{file_name}", name) { return true }
+    folder = above
+  }
+
+  false
+}
+
+// Returns the paths of the pictures that match, with a copy's original in place of the copy.
+fn paths_where(card: Card, matches: fn(Str) -> Bool) -> List<Text> {
   var paths = Set<Text>()
   for picture in card.pictures {
-    if is_named(picture.path, name) { paths.add(picture.path) }
+    if matches(picture.path) { paths.add(picture.path) }
   }
 
   for copied in card.copies {
-    if is_named(copied.path, name) { paths.add(copied.original) }
+    if matches(copied.path) { paths.add(copied.original) }
   }
 
-  match paths.keys() {
+  paths.keys()
+}
+
+fn find_picture(card: Card, name: Str) -> Text {
+  var paths = paths_where(card, path => is_named(path, name))
+  if paths.is_empty() { paths = paths_where(card, path => was_named(path, name)) }
+  match paths {
     [] => fail Unmatched { reason: "card {card.name} has no picture {name}" }
     [path] => path
     [first, second, ..] => fail Unmatched { reason: "{name} could be {first} or {second}" }
