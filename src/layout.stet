@@ -9,6 +9,17 @@ import ./problems { Problem }
 // The path is below the card, and is "" for the card's own folder, whose name means nothing here.
 data Folder { path: Text, pictures: List<Picture> }
 
+// How many times the folders hold the picture.
+spec fn tally(folders: [Folder], x: Picture) -> Int {
+  folders.sum(folder => folder.pictures.count_of(x))
+}
+
+proof fn count_in_pieces<T: Exact>(items: [T], piece: fn(T) -> List<Picture>, x: Picture) {
+  claim items.flat_map(piece).count_of(x) == items.sum(item => piece(item).count_of(x))
+
+  if items.size > 0 { count_in_pieces(items[..items.size - 1], piece, x) }
+}
+
 fn folder_of(card: Str, path: Str) -> Str {
   (folder, file_name) = path[card.size + 1..].cut_last('/')
   if file_name is none { "" } else { folder }
@@ -61,15 +72,45 @@ fn homes_of(card: Str, pictures: [Picture], copies: [Copied]) -> Map<Text, Text>
 
 // Returns the folders that hold pictures, in order. `homes` overrides the folders of some files.
 fn folders_of(card: Str, pictures: [Picture], homes: Map<Text, Text>) -> List<Folder> {
-  by_path =
-    pictures.group_by(picture => homes.get(picture.path) else "{folder_of(card, picture.path)}")
-  counters.order_folders(by_path.keys()).map(path => Folder { path, pictures: by_path[path] })
+  claim every x: Picture { tally(result, x) == pictures.count_of(x) }
+
+  var folders = List<Folder>(), index_of = Map<Text, Int>()
+  for done, picture in pictures {
+    invariant every x: Picture { tally(folders, x) == pictures[..done].count_of(x) }
+
+    path = homes.get(picture.path) else "{folder_of(card, picture.path)}"
+    if index_of.get(path) is some(index) {
+      folders[index].pictures.push(picture)
+    } else {
+      index_of[path] = folders.size
+      folders.push(Folder { path, pictures: [picture] })
+    }
+  }
+
+  turns = turns_of(counters.order_folders(index_of.keys()))
+  folders.sorted_by(folder => turns[folder.path])
+}
+
+// Maps each name to its position.
+fn turns_of(names: [Text]) -> Map<Text, Int> {
+  var turns = Map<Text, Int>()
+  for turn, name in names { turns[name] = turn }
+  turns
 }
 
 // Lists the pictures a folder at a time. Of files that are alike, the first in this list is kept.
 pub fn folder_by_folder(card: Str, pictures: [Picture], max_gap: Int) -> List<Picture> {
-  folders_of(card, pictures, Map())
-    .flat_map(folder => counters.order_pictures(folder.path, folder.pictures, max_gap).pictures)
+  claim is_permutation(result, pictures)
+
+  folders = folders_of(card, pictures, Map())
+  var ordered = List<Picture>()
+  for index, folder in folders {
+    invariant every x: Picture { ordered.count_of(x) == tally(folders[..index], x) }
+
+    ordered.extend(counters.order_pictures(folder.path, folder.pictures, max_gap).pictures)
+  }
+
+  ordered
 }
 
 // Returns the names of the numbered groups, in order.
@@ -82,6 +123,23 @@ fn numbered_groups(folders: [Folder]) -> List<Text> {
   if names.size == paths.size { names } else { counters.order_folders(names) }
 }
 
+// Returns the folders of each numbered group, and then any loose ones that didn't join one.
+fn groups_of(folders: [Folder], names: [Text]) -> List<List<Folder>> {
+  claim every x: Picture { result.sum(group => tally(group, x)) == tally(folders, x) }
+
+  var turns = turns_of(names), groups = List.filled(names.size + 1, List<Folder>())
+  turns[""] = if names.size == 1 { 0 } else { names.size }
+  for done, folder in folders {
+    invariant every x: Picture {
+      groups.sum(group => tally(group, x)) == tally(folders[..done], x)
+    }
+
+    groups[turns[group_name(folder.path)]].push(folder)
+  }
+
+  groups
+}
+
 // `copies` are the files that were left out of `pictures`. Any doubts are added to `problems`.
 pub fn order_card(
   card: Str,
@@ -90,31 +148,20 @@ pub fn order_card(
   max_gap: Int,
   edit problems: List<Problem>,
 ) -> List<Picture> {
+  // No picture is lost or repeated.
+  claim is_permutation(result, pictures)
+
   folders = folders_of(card, pictures, homes_of(card, pictures, copies))
   names = numbered_groups(folders)
-
-  // Loose pictures come last, unless there's just one numbered group for them to join.
-  var turns = Map<Text, Int>()
-  for turn, name in names { turns[name] = turn }
-  turns[""] = if names.size == 1 { 0 } else { names.size }
-  by_turn = folders.sorted_by(folder => turns[group_name(folder.path)])
-
+  groups = groups_of(folders, names)
   var ordered = List<Picture>(), doubts = List<Text>()
-  for group in by_turn.chunks_by(folder => turns[group_name(folder.path)]) {
-    if not share_a_counter(group) {
-      name = names.get(turns[group_name(group[0].path)]) else ""
-      ordered.extend(order_as_one(card, name, group, max_gap, edit problems))
-      continue
+  for turn, group in groups {
+    invariant every x: Picture {
+      ordered.count_of(x) == groups[..turn].sum(done => tally(done, x))
     }
 
-    runs = group.map(folder => order_as_one(card, folder.path, [folder], max_gap, edit problems))
-    if not run_steadily(runs, max_gap) {
-      doubts.push(
-        "check the order of {listed(card, group)}, as a counter repeats and no steady clock joins them"
-      )
-    }
-
-    ordered.extend(runs.flatten())
+    name = names.get(turn) else ""
+    ordered.extend(order_group(card, name, group, max_gap, edit doubts, edit problems))
   }
 
   loose = folders.filter(folder => is_loose(folder.path))
@@ -131,6 +178,39 @@ pub fn order_card(
   ordered
 }
 
+// Doubts about the order of the group's folders go in `doubts`, and any others in `problems`.
+fn order_group(
+  card: Str,
+  name: Str,
+  group: [Folder],
+  max_gap: Int,
+  edit doubts: List<Text>,
+  edit problems: List<Problem>,
+) -> List<Picture> {
+  claim every x: Picture { result.count_of(x) == tally(group, x) }
+
+  if not share_a_counter(group) {
+    return order_as_one(card, name, group, max_gap, edit problems)
+  }
+
+  var ordered = List<Picture>(), previous = List<Picture>(), is_steady = true
+  for index, folder in group {
+    invariant every x: Picture { ordered.count_of(x) == tally(group[..index], x) }
+
+    run = order_as_one(card, folder.path, [folder], max_gap, edit problems)
+    if index > 0 and not counters.runs_on(previous, run, max_gap) { is_steady = false }
+    ordered.extend(run)
+    previous = run
+  }
+
+  if not is_steady {
+    folders = listed(card, group)
+    doubts.push("check the order of {folders}, as a counter repeats and no steady clock joins them")
+  }
+
+  ordered
+}
+
 fn share_a_counter(folders: [Folder]) -> Bool {
   var earlier = Set<Int>()
   for folder in folders {
@@ -141,10 +221,6 @@ fn share_a_counter(folders: [Folder]) -> Bool {
   false
 }
 
-fn run_steadily(runs: [List<Picture>], max_gap: Int) -> Bool {
-  every index in 1..runs.size { counters.runs_on(runs[index - 1], runs[index], max_gap) }
-}
-
 // Orders the folders' pictures as if they all lay in one folder called `name`.
 fn order_as_one(
   card: Str,
@@ -153,7 +229,15 @@ fn order_as_one(
   max_gap: Int,
   edit problems: List<Problem>,
 ) -> List<Picture> {
-  order = counters.order_pictures(name, folders.flat_map(folder => folder.pictures), max_gap)
+  claim every x: Picture { result.count_of(x) == tally(folders, x) }
+
+  pictures = folders.flat_map(folder => folder.pictures)
+  order = counters.order_pictures(name, pictures, max_gap)
+  prove every x: Picture { order.pictures.count_of(x) == tally(folders, x) } by {
+    count_in_pieces(folders, folder => folder.pictures, x)
+    permutation_count_of(order.pictures, pictures, x)
+  }
+
   for doubt in order.doubts {
     var detail = describe(doubt)
     if folders.size > 1 { detail.add(", in {listed(card, folders)}") }
