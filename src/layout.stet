@@ -235,7 +235,6 @@ fn order_as_one(
   order = counters.order_pictures(name, pictures, max_gap)
   prove every x: Picture { order.pictures.count_of(x) == tally(folders, x) } by {
     count_in_pieces(folders, folder => folder.pictures, x)
-    permutation_count_of(order.pictures, pictures, x)
   }
 
   for doubt in order.doubts {
