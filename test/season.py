@@ -15,6 +15,7 @@ CARDS = 5
 PICTURES_PER_CARD = int(sys.argv[1]) if len(sys.argv) > 1 else 1500
 HOUR = timedelta(hours=1)
 rng = random.Random(1)
+sorter = random.Random(2)
 
 
 @dataclass
@@ -35,6 +36,13 @@ def write_jpeg(path, clock):
         file.write(b"\xff\xd8\xff\xe1" + struct.pack(">H", len(body) + 2) + body + b"\xff\xd9")
 
 
+def sort_by_species(name):
+    """Returns where a picture lies once it's been sorted. The log still has its old name."""
+    folder, file_name = os.path.split(name)
+    above, below = sorter.choice([("", ""), ("", "fox"), ("", "deer/fawns"), ("blank", "")])
+    return os.path.join(above, folder, below, file_name)
+
+
 def simulate(camera, log):
     """Writes a camera's cards, adds its visits to the log, and returns its stretches."""
     now = datetime(2020, 1, 1) + rng.randrange(5000) * HOUR
@@ -45,6 +53,7 @@ def simulate(camera, log):
     for card in (f"card{8 + number}" for number in range(CARDS)):
         if rng.random() < 0.5:
             log.append([camera, card, "in", now])
+        is_sorted = sorter.random() < 0.5
         stretches.append([])
         for index in range(PICTURES_PER_CARD):
             now += timedelta(seconds=rng.choice([0, 1, rng.randrange(20_000_000 // PICTURES_PER_CARD)]))
@@ -60,6 +69,8 @@ def simulate(camera, log):
             is_logged = index in (0, PICTURES_PER_CARD - 1) and rng.random() < 0.7
             if is_logged:
                 log.append([camera, card, name, now])
+            if is_sorted:
+                name = sort_by_species(name)
             stretches[-1].append(Picture(f"{camera}/{card}/{name}", now + error, now, is_logged))
             write_jpeg(f"cards/{camera}/{card}/{name}", now + error)
         now += rng.randrange(100) * HOUR
