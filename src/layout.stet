@@ -14,10 +14,10 @@ spec fn tally(folders: [Folder], x: Picture) -> Int {
   folders.sum(folder => folder.pictures.count_of(x))
 }
 
-proof fn count_in_pieces<T: Exact>(items: [T], piece: fn(T) -> List<Picture>, x: Picture) {
-  claim items.flat_map(piece).count_of(x) == items.sum(item => piece(item).count_of(x))
+proof fn tally_counts_all(folders: [Folder], x: Picture) {
+  claim folders.flat_map(folder => folder.pictures).count_of(x) == tally(folders, x)
 
-  if items.size > 0 { count_in_pieces(items[..items.size - 1], piece, x) }
+  if folders.size > 0 { tally_counts_all(folders[..folders.size - 1], x) }
 }
 
 fn folder_of(card: Str, path: Str) -> Str {
@@ -234,7 +234,7 @@ fn order_as_one(
   pictures = folders.flat_map(folder => folder.pictures)
   order = counters.order_pictures(name, pictures, max_gap)
   prove every x: Picture { order.pictures.count_of(x) == tally(folders, x) } by {
-    count_in_pieces(folders, folder => folder.pictures, x)
+    tally_counts_all(folders, x)
   }
 
   for doubt in order.doubts {
