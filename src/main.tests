@@ -2,6 +2,7 @@
 import server/scenarios {
   CommandResult, check_all_or_nothing, check_concurrent, read_file, run_command, write_file,
 }
+import ./model { Season, Tables }
 import ./samples { jpeg }
 
 const log = """
@@ -333,5 +334,31 @@ test "a steady run comes back whole however it's filed" (first: Counter, filing:
     expect column("pictures", 2) == files
     expect column("pictures", 7) == column("pictures", 4)
     expect rows("nights").size == files.size - 1
+  })
+}
+
+test "a wrong log makes the model's tables and exit code" (season: Season) with scenarios {
+  scenarios.run(main, autostart: false, files: [("log.csv", season.log())], () => {
+    var is_damaged = false
+    for point in season.points() {
+      if point.counter is none {
+        write_file("cards/{point.camera}/{point.card}/.keep", "")  // A card may be empty.
+      } else if point.clock is some(clock) {
+        write_file("cards/{point.path()}", jpeg(wall_time.format(clock)))
+      } else {
+        write_file("cards/{point.path()}", "damaged")
+        is_damaged = true
+      }
+    }
+
+    expected = season.tables()
+    outcome = run_command("{command} --max-gap {model.max_gap_days}")
+    expect outcome.exit_code == if is_damaged or not expected.problems.is_empty() { 1 } else { 0 }
+    expect expected == Tables {
+      pictures: rows("pictures"),
+      stretches: rows("stretches"),
+      nights: rows("nights"),
+      problems: model.digest(rows("problems")),
+    }
   })
 }
