@@ -103,6 +103,14 @@ pub fn greatest_shift(trusted: [Anchor], stretch: Int) -> Int? {
     any anchor in trusted { anchor.stretch >= stretch and anchor.shift <= shift }
   }
 
+  // For each anchor that comes later, it's the shift of one that comes no later than that.
+  claim every anchor in trusted {
+    if anchor.stretch >= stretch {
+      result is some(shift)
+        and any other in trusted { other.stretch <= anchor.stretch and other.shift == shift }
+    }
+  }
+
   next = try trusted.filter(anchor => anchor.stretch >= stretch).min_by(anchor => anchor.stretch)
   least_shift(trusted, next.stretch)
 }

@@ -42,6 +42,25 @@ pub spec fn holds(window: Window, at: Int) -> Bool {
     and (if window.latest is some(latest) { at <= latest })
 }
 
+pub spec fn is_exact(window: Window) -> Bool {
+  window.earliest is not none and window.latest == window.earliest
+}
+
+spec fn is_within_anchors(
+  window: Window,
+  position: Position,
+  trusted: [Anchor],
+  tolerance: Int,
+) -> Bool {
+  every anchor in trusted {
+    at = position.elapsed + anchor.shift
+    (if anchor.stretch <= position.stretch { window.earliest is some(earliest) and at <= earliest })
+      and (if anchor.stretch >= position.stretch {
+        window.latest is some(latest) and latest <= at + tolerance
+      })
+  }
+}
+
 spec fn is_placed(window: Window, position: Position, trusted: [Anchor]) -> Bool {
   is_later_by(anchors.least_shift(trusted, position.stretch), window.earliest, position.elapsed)
     and is_later_by(
@@ -78,6 +97,15 @@ pub fn repair(readings: [Reading], log: [Logged], limits: Limits) -> Timeline {
   require log.all(logged => logged.reading < readings.size)
   claim result.windows.size == readings.size and result.positions.size == readings.size
   claim result.anchors.size == log.size
+  claim result.positions == stretches.split(readings, limits.max_gap)
+
+  // Each anchor is what its line of the log says: it's in its reading's stretch, and by itself it
+  // would put that reading at the logged time.
+  claim every index, logged in log {
+    position = result.positions[logged.reading]
+    result.anchors[index].stretch == position.stretch
+      and position.elapsed + result.anchors[index].shift == logged.at
+  }
 
   // Corrected times never run backward.
   claim every later in 0..readings.size {
@@ -114,6 +142,18 @@ pub fn repair(readings: [Reading], log: [Logged], limits: Limits) -> Timeline {
   claim every index, window in result.windows {
     comes_from_one(result.trusted, window.earliest, result.positions[index])
       and comes_from_one(result.trusted, window.latest, result.positions[index])
+  }
+
+  // A range is no wider than the trusted anchors allow, and so is open only where there's none.
+  claim every index, window in result.windows {
+    is_within_anchors(window, result.positions[index], result.trusted, limits.tolerance)
+  }
+
+  // Every reading of a stretch that has a trusted anchor gets a single time.
+  claim every index, window in result.windows {
+    every anchor in result.trusted {
+      if anchor.stretch == result.positions[index].stretch { is_exact(window) }
+    }
   }
 
   positions = stretches.split(readings, limits.max_gap)
