@@ -11,7 +11,11 @@ import ./layout
 import ./problems { Problem, unreadable }
 import ./wall_time { Seconds }
 
-pub data Camera { name: Text, cards: List<Card> }  // The cards are in the order of their names.
+// The cards are in the order of their names. The log knows a card by its name alone.
+pub data Camera { name: Text, cards: List<Card> }
+  where every later in 0..cards.size {
+    every earlier in 0..later { cards[earlier].name != cards[later].name }
+  }
 
 pub data Card {
   name: Text,

@@ -17,10 +17,65 @@ pub data Record {
   visits: List<Visit> = [],  // one for each item of `log`
 }
 
+pub spec fn has_clock(shot: Shot) -> Bool { shot.picture.clock is not none }
+
+// The first reading that comes after the shot.
+pub spec fn reading_after(shot: Shot) -> Int {
+  shot.reading + if has_clock(shot) { 1 } else { 0 }
+}
+
+// Each picture with a clock has a reading of its own, which is that clock, in picture order.
+pub spec fn are_read(shots: [Shot], readings: [Reading]) -> Bool {
+  every later, shot in shots {
+    reading_after(shot) <= readings.size
+      and (if shot.picture.clock is some(clock) { readings[shot.reading].clock == clock })
+      and every earlier in 0..later { reading_after(shots[earlier]) <= shot.reading }
+  }
+}
+
+// Both have clocks, and no shot between them does.
+pub spec fn are_neighbors(shots: [Shot], earlier: Int, later: Int) -> Bool {
+  0 <= earlier < later < shots.size
+    and has_clock(shots[earlier])
+    and has_clock(shots[later])
+    and every between in earlier + 1..later { not has_clock(shots[between]) }
+}
+
+// A service comes between two pictures just if they're on different cards.
+pub spec fn break_at_cards(shots: [Shot], readings: [Reading]) -> Bool {
+  every later, shot in shots {
+    every earlier in 0..later {
+      if are_neighbors(shots, earlier, later) {
+        readings.get(shot.reading) is some(reading)
+          and if shots[earlier].card == shot.card {
+            not reading.follows_service and shot.reading == shots[earlier].reading + 1
+          } else {
+            reading.follows_service
+          }
+      }
+    }
+  }
+}
+
+// The shots are the cards' pictures, each once, in order and under its own card's name.
+pub spec fn lists_cards(shots: [Shot], cards: [Card]) -> Bool {
+  shots.map(shot => shot.picture) == cards.flat_map(card => card.pictures) and every shot in shots {
+    any card in cards { card.name == shot.card and card.pictures.has(shot.picture) }
+  }
+}
+
 // `visits` are those to this camera. Any that fit no card or picture are added to `problems`.
 pub fn join(camera: Camera, visits: [Visit], edit problems: List<Problem>) -> Record {
+  claim lists_cards(result.shots, camera.cards)
+  claim are_read(result.shots, result.readings)
+  claim break_at_cards(result.shots, result.readings)
+
   var record = Record {}
-  for card in camera.cards {
+  for done, card in camera.cards {
+    invariant lists_cards(record.shots, camera.cards[..done])
+    invariant are_read(record.shots, record.readings)
+    invariant break_at_cards(record.shots, record.readings)
+
     record.add_card_change(
       visits.filter(visit => visit.card == card.name and visit.event is :card_in)
     )
@@ -58,9 +113,35 @@ pub fn unmatched(visit: Visit, reason: Str) -> Problem {
   Problem { kind: :unmatched, log_line: visit.line, detail: reason }
 }
 
+spec fn has_added(after: Record, before: Record, card: Text, pictures: [Picture]) -> Bool {
+  after.shots.size == before.shots.size + pictures.size
+    and before.shots.is_prefix_of(after.shots)
+    and before.readings.is_prefix_of(after.readings)
+    and every index in before.shots.size..after.shots.size {
+      shot = after.shots[index]
+      shot.card == card
+        and shot.picture == pictures[index - before.shots.size]
+        and shot.reading >= before.readings.size
+    }
+}
+
 fn Record.add_pictures(edit self, card: Card) {
+  proved require are_read(@shots, @readings), break_at_cards(@shots, @readings)
+  proved require every shot in @shots { shot.card != card.name }
+  claim are_read(@shots, @readings) and break_at_cards(@shots, @readings)
+  claim has_added(self, old self, card.name, card.pictures)
+
   first = @readings.size
-  for picture in card.pictures {
+  for done, picture in card.pictures {
+    invariant are_read(@shots, @readings)
+    invariant break_at_cards(@shots, @readings)
+    invariant has_added(self, old self, card.name, card.pictures[..done])
+    invariant if @readings.size > first {
+      any index in (old @shots).size..@shots.size {
+        has_clock(@shots[index]) and @shots[index].reading == @readings.size - 1
+      }
+    }
+
     @shots.push(Shot { card: card.name, picture, reading: @readings.size })
     if picture.clock is some(clock) {
       @readings.push(Reading { clock, follows_service: @readings.size == first })
