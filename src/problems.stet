@@ -22,6 +22,10 @@ pub data Problem {
   detail: Text,
 }
 
+pub spec fn is_reported(problems: [Problem], kind: Kind, line: Int) -> Bool {
+  any problem in problems { problem.kind == kind and problem.log_line == line }
+}
+
 // Only trouble that lies with the file itself is worked around. Any other failure is passed on, so
 // that a failing disk can't replace good tables with ones that lack its pictures.
 pub fn unreadable(path: Str, failure: io.Error) -> Problem {

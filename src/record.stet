@@ -2,7 +2,7 @@
 // the timeline works on.
 import ./cards { Camera, Card }
 import ./counters { Picture }
-import ./problems { Problem }
+import ./problems { Problem, is_reported }
 import ./stretches { Reading }
 import ./timeline { Logged }
 import ./visits { Visit }
@@ -64,17 +64,101 @@ pub spec fn lists_cards(shots: [Shot], cards: [Card]) -> Bool {
   }
 }
 
+// The reading is a stretch of its own, and no picture's.
+pub spec fn stands_alone(reading: Int, shots: [Shot], readings: [Reading]) -> Bool {
+  0 <= reading < readings.size
+    and readings[reading].follows_service
+    and (if reading + 1 < readings.size { readings[reading + 1].follows_service })
+    and every shot in shots { not (has_clock(shot) and shot.reading == reading) }
+}
+
+// The change of card happened before the pictures on the card of this name were taken.
+pub spec fn precedes(change: Visit, card: Text, cards: [Card]) -> Bool {
+  (change.card == card and change.event is :card_in) or any later in 0..cards.size {
+    cards[later].name == card and any earlier in 0..later { cards[earlier].name == change.card }
+  }
+}
+
+// The visit is a test shot, and this is the picture that it names.
+pub spec fn names(visit: Visit, shot: Shot, cards: [Card]) -> Bool {
+  visit.event is :test_shot(name) and any card in cards {
+    card.name == visit.card and find_picture(card, name) returns path and path == shot.picture.path
+  }
+}
+
+// A test shot has its picture's reading. A change of card has one of its own, which comes after
+// all the pictures that were taken before it, and before all the rest.
+pub spec fn is_reading_of(reading: Int, visit: Visit, record: Record, cards: [Card]) -> Bool {
+  if visit.event is :test_shot(_) {
+    any shot in record.shots {
+      shot.reading == reading and has_clock(shot) and names(visit, shot, cards)
+    }
+  } else {
+    stands_alone(reading, record.shots, record.readings) and every shot in record.shots {
+      if precedes(visit, shot.card, cards) {
+        reading < shot.reading
+      } else {
+        reading_after(shot) <= reading
+      }
+    }
+  }
+}
+
+pub spec fn is_usable(visit: Visit, shots: [Shot], cards: [Card]) -> Bool {
+  if visit.event is :test_shot(_) {
+    any shot in shots { has_clock(shot) and names(visit, shot, cards) }
+  } else {
+    any card in cards { card.name == visit.card }
+  }
+}
+
+// Each logged time is that of one of the visits, and is given to the right reading.
+pub spec fn follows_log(record: Record, visits: [Visit], cards: [Card]) -> Bool {
+  record.log.size == record.visits.size and every index, logged in record.log {
+    visit = record.visits[index]
+    visits.has(visit)
+      and logged.at == visit.at
+      and logged.reading < record.readings.size
+      and is_reading_of(logged.reading, visit, record, cards)
+  }
+}
+
 // `visits` are those to this camera. Any that fit no card or picture are added to `problems`.
 pub fn join(camera: Camera, visits: [Visit], edit problems: List<Problem>) -> Record {
   claim lists_cards(result.shots, camera.cards)
   claim are_read(result.shots, result.readings)
   claim break_at_cards(result.shots, result.readings)
+  claim follows_log(result, visits, camera.cards)
+
+  // Every line of the log that can be used is, and no other is dropped without a word.
+  claim every visit in visits {
+    if is_usable(visit, result.shots, camera.cards) { result.visits.has(visit) }
+  }
+
+  claim every visit in visits {
+    result.visits.has(visit) or is_reported(problems, :unmatched, visit.line)
+  }
+
+  claim (old problems).is_prefix_of(problems)
 
   var record = Record {}
   for done, card in camera.cards {
     invariant lists_cards(record.shots, camera.cards[..done])
     invariant are_read(record.shots, record.readings)
     invariant break_at_cards(record.shots, record.readings)
+    invariant follows_log(record, visits, camera.cards)
+    invariant every visit in record.visits {
+      visit.event is not :test_shot(_)
+        and any index in 0..done { camera.cards[index].name == visit.card }
+    }
+
+    invariant every visit in visits {
+      every index in 0..done {
+        if camera.cards[index].name == visit.card and visit.event is not :test_shot(_) {
+          record.visits.has(visit)
+        }
+      }
+    }
 
     record.add_card_change(
       visits.filter(visit => visit.card == card.name and visit.event is :card_in)
@@ -85,12 +169,58 @@ pub fn join(camera: Camera, visits: [Visit], edit problems: List<Problem>) -> Re
     )
   }
 
+  record.add_test_shots(camera, visits, edit problems)
+  record
+}
+
+// The changes of card are in the record already, unless their card is unknown.
+fn Record.add_test_shots(edit self, camera: Camera, visits: [Visit], edit problems: List<Problem>) {
+  proved require are_read(@shots, @readings), follows_log(self, visits, camera.cards)
+  claim follows_log(self, visits, camera.cards)
+  claim every visit in visits {
+    if visit.event is :test_shot(_) and is_usable(visit, @shots, camera.cards) {
+      @visits.has(visit)
+    }
+  }
+
+  claim (old @visits).is_prefix_of(@visits) and (old problems).is_prefix_of(problems)
+  claim every visit in visits {
+    @visits.has(visit)
+      or is_reported(problems, :unmatched, visit.line)
+      or (visit.event is not :test_shot(_) and any card in camera.cards { card.name == visit.card })
+  }
+
   var reading_of = Map<Text, Size>()
-  for shot in record.shots {
+  for done, shot in @shots {
+    invariant every other in @shots[..done] {
+      if has_clock(other) { reading_of.has(other.picture.path) }
+    }
+
+    invariant every path, reading in reading_of {
+      any other in @shots {
+        has_clock(other) and other.picture.path == path and other.reading == reading
+      }
+    }
+
     if shot.picture.clock is not none { reading_of[shot.picture.path] = shot.reading }
   }
 
-  for visit in visits {
+  for done, visit in visits {
+    invariant follows_log(self, visits, camera.cards)
+    invariant every earlier in visits[..done] {
+      if earlier.event is :test_shot(_) and is_usable(earlier, @shots, camera.cards) {
+        @visits.has(earlier)
+      }
+    }
+
+    invariant (old @visits).is_prefix_of(@visits) and (old problems).is_prefix_of(problems)
+    invariant every earlier in visits[..done] {
+      @visits.has(earlier)
+        or is_reported(problems, :unmatched, earlier.line)
+        or (earlier.event is not :test_shot(_)
+          and any card in camera.cards { card.name == earlier.card })
+    }
+
     {
       card = camera.cards.first_where(card => card.name == visit.card)
         else fail Unmatched { reason: "{camera.name} has no card named {visit.card}" }
@@ -98,13 +228,11 @@ pub fn join(camera: Camera, visits: [Visit], edit problems: List<Problem>) -> Re
       path = find_picture(card, name)
       reading = reading_of.get(path)
         else fail Unmatched { reason: "the clock of {path} is unknown" }
-      record.add_visit(visit, reading)
+      @add_visit(visit, reading)
     } catch e {
       problems.push(unmatched(visit, e.reason))
     }
   }
-
-  record
 }
 
 type Unmatched { reason: Text }
@@ -117,6 +245,7 @@ spec fn has_added(after: Record, before: Record, card: Text, pictures: [Picture]
   after.shots.size == before.shots.size + pictures.size
     and before.shots.is_prefix_of(after.shots)
     and before.readings.is_prefix_of(after.readings)
+    and (after.readings.get(before.readings.size)?.follows_service else true)
     and every index in before.shots.size..after.shots.size {
       shot = after.shots[index]
       shot.card == card
@@ -152,6 +281,20 @@ fn Record.add_pictures(edit self, card: Card) {
 // A card going in or coming out is a stretch of its own, with one reading and no picture. So it
 // bounds the ranges beside it, and can be contradicted, just as a test shot can.
 fn Record.add_card_change(edit self, visits: [Visit]) {
+  claim @visits == old @visits + visits
+  claim @log.size == (old @log).size + visits.size and (old @log).is_prefix_of(@log)
+  claim every index in (old @log).size..@log.size {
+    @log[index].reading == (old @readings).size
+      and @log[index].at == visits[index - (old @log).size].at
+  }
+
+  claim @readings
+    == if visits.is_empty() {
+      old @readings
+    } else {
+      old @readings + [Reading { clock: 0, follows_service: true }]
+    }
+
   if visits.is_empty() { return }
   for visit in visits { @add_visit(visit, @readings.size) }
   @readings.push(Reading { clock: 0, follows_service: true })
@@ -188,19 +331,35 @@ fn was_named(path: Str, name: Str) -> Bool {
 
 // Returns the paths of the pictures that match, with a copy's original in place of the copy.
 fn paths_where(card: Card, matches: fn(Str) -> Bool) -> List<Text> {
-  var paths = Set<Text>()
-  for picture in card.pictures {
-    if matches(picture.path) { paths.add(picture.path) }
+  claim every picture in card.pictures {
+    if matches(picture.path) { result.has(picture.path) }
   }
 
-  for copied in card.copies {
-    if matches(copied.path) { paths.add(copied.original) }
+  claim every path in result {
+    (any picture in card.pictures { matches(picture.path) and picture.path == path })
+      or any copied in card.copies { matches(copied.path) and copied.original == path }
   }
 
-  paths.keys()
+  own = card.pictures.filter(picture => matches(picture.path)).map(picture => picture.path)
+  originals = card.copies.filter(copied => matches(copied.path)).map(copied => copied.original)
+  Set.of(own + originals).keys()
 }
 
 fn find_picture(card: Card, name: Str) -> Text {
+  // It never chooses among pictures that have the name.
+  claim every picture in card.pictures {
+    if succeeds and is_named(picture.path, name) { result == picture.path }
+  }
+
+  claim if succeeds {
+    (any picture in card.pictures {
+      result == picture.path and (is_named(picture.path, name) or was_named(picture.path, name))
+    })
+      or any copied in card.copies {
+        result == copied.original and (is_named(copied.path, name) or was_named(copied.path, name))
+      }
+  }
+
   var paths = paths_where(card, path => is_named(path, name))
   if paths.is_empty() { paths = paths_where(card, path => was_named(path, name)) }
   match paths {
