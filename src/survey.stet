@@ -2,8 +2,9 @@
 import ./anchors
 import ./cards { Camera }
 import ./nights { Night, Run }
-import ./problems { Problem }
-import ./record { Record, Shot }
+import ./problems { Problem, is_reported }
+import ./record { Record, Shot, has_clock }
+import ./stretches { Position }
 import ./timeline { Limits, Timeline, Window }
 import ./visits { Visit }
 import ./wall_time
@@ -29,7 +30,55 @@ pub data Stretch {
   off_by: Int?,          // the most seconds between one of those and its corrected time
 }
 
-pub data Findings { camera: Text, rows: List<Row>, stretches: List<Stretch> }
+pub type Findings {
+  pub readonly camera: Text,
+  pub readonly rows: List<Row>,  // in picture order
+  pub readonly stretches: List<Stretch>,
+}
+  claim never_run_backward(@rows)
+  claim every row in @rows { fits_status(row) }
+
+// No picture's time, nor either end of its range, is before that of an earlier picture.
+spec fn never_run_backward(rows: [Row]) -> Bool {
+  every later in 0..rows.size {
+    every earlier in 0..later { timeline.in_order(rows[earlier].window, rows[later].window) }
+  }
+}
+
+spec fn fits_status(row: Row) -> Bool {
+  (row.status is :no_clock) == not has_clock(row.shot)
+    and (row.stretch is none) == not has_clock(row.shot)
+    and (if row.status is :anchored { timeline.is_exact(row.window) })
+    and (if row.window.earliest is some(earliest) { timeline.holds(row.window, earliest) })
+}
+
+// Any two pictures of a stretch are as far apart as their clocks.
+spec fn keep_gaps(rows: [Row]) -> Bool {
+  every first in rows {
+    every second in rows {
+      if first.stretch == second.stretch
+          and first.shot.picture.clock is some(before)
+          and second.shot.picture.clock is some(after) {
+        timeline.is_later_by(first.window.earliest, second.window.earliest, after - before)
+          and timeline.is_later_by(first.window.latest, second.window.latest, after - before)
+      }
+    }
+  }
+}
+
+// A stretch goes on for just as long as the card is the same and the clock is steady.
+spec fn split_at_resets(rows: [Row], max_gap: Int) -> Bool {
+  every later, second in rows {
+    every earlier, first in rows {
+      if record.are_neighbors(rows.map(row => row.shot), earlier, later)
+          and first.shot.picture.clock is some(before)
+          and second.shot.picture.clock is some(after) {
+        (first.stretch == second.stretch)
+          == (first.shot.card == second.shot.card and 0 <= after - before <= max_gap)
+      }
+    }
+  }
+}
 
 // A disputed stretch shows nothing, since its clock may have jumped over the nights in question.
 pub fn Stretch.nights(self, night: Night) -> Run? {
@@ -49,12 +98,28 @@ pub fn examine_all(
   }
 
   cameras.map(camera => {
-    joined = record.join(camera, log.filter(visit => visit.camera == camera.name), edit problems)
-    repaired = timeline.repair(joined.readings, joined.log, limits)
-    problems.extend(contradictions(joined, repaired, limits.tolerance))
-    rows = rows_of(joined.shots, repaired)
-    Findings { camera: camera.name, rows, stretches: stretches_of(rows, joined, repaired) }
+    examine(camera, log.filter(visit => visit.camera == camera.name), limits, edit problems)
   })
+}
+
+// `visits` are those to this camera.
+fn examine(
+  camera: Camera,
+  visits: [Visit],
+  limits: Limits,
+  edit problems: List<Problem>,
+) -> Findings {
+  claim result.camera == camera.name
+  claim record.lists_cards(result.rows.map(row => row.shot), camera.cards)
+  claim keep_gaps(result.rows)
+  claim split_at_resets(result.rows, limits.max_gap)
+
+  joined = record.join(camera, visits, edit problems)
+  repaired = timeline.repair(joined.readings, joined.log, limits)
+  problems.extend(contradictions(joined, repaired, limits.tolerance))
+  rows = rows_of(joined.shots, repaired)
+  prove rows.map(row => row.shot) == joined.shots
+  Findings { camera: camera.name, rows, stretches: stretches_of(rows, joined, repaired) }
 }
 
 fn status_of(repaired: Timeline, stretch: Int) -> Status {
@@ -62,19 +127,79 @@ fn status_of(repaired: Timeline, stretch: Int) -> Status {
   if repaired.anchors.any(anchor => anchor.stretch == stretch) { :disputed } else { :unanchored }
 }
 
+// The row has the window that the timeline gave its reading, or else the one between its neighbors.
+spec fn shows(row: Row, repaired: Timeline) -> Bool {
+  reading = row.shot.reading
+  if has_clock(row.shot) {
+    repaired.windows.get(reading) == row.window
+      and row.stretch is not none
+      and repaired.positions.get(reading) is some(position)
+      and row.status is not :no_clock
+      and (row.status is :anchored)
+        == (any anchor in repaired.trusted { anchor.stretch == position.stretch })
+      and if row.status is not :anchored {
+        (row.status is :disputed)
+          == (any anchor in repaired.anchors { anchor.stretch == position.stretch })
+      }
+  } else {
+    row.status is :no_clock
+      and row.stretch is none
+      and row.window.earliest == repaired.windows.get(reading - 1)?.earliest
+      and row.window.latest == repaired.windows.get(reading)?.latest
+  }
+}
+
+// The rows' stretches are numbered in order, and are the same just where the timeline's are.
+spec fn are_numbered(rows: [Row], positions: [Position]) -> Bool {
+  every later in 0..rows.size {
+    every earlier in 0..later {
+      if rows[earlier].stretch is some(first) and rows[later].stretch is some(second) {
+        first <= second
+          and (first == second)
+            == (positions.get(rows[earlier].shot.reading)?.stretch
+              == positions.get(rows[later].shot.reading)?.stretch)
+      }
+    }
+  }
+}
+
 fn rows_of(shots: [Shot], repaired: Timeline) -> List<Row> {
+  proved require every later in 0..shots.size {
+    every earlier in 0..later { shots[earlier].reading <= shots[later].reading }
+  }
+
+  proved require every later in 0..repaired.positions.size {
+    every earlier in 0..later {
+      repaired.positions[earlier].stretch <= repaired.positions[later].stretch
+    }
+  }
+
   // Each picture has one row, in picture order, with the window that the timeline gave it.
   claim result.size == shots.size
-  claim every index, row in result {
-    row.shot == shots[index]
-      and if row.shot.picture.clock is not none {
-        repaired.windows.get(row.shot.reading) == row.window
-      }
-  }
+  claim every index, row in result { row.shot == shots[index] and shows(row, repaired) }
+  claim are_numbered(result, repaired.positions)
 
   // The timeline's own numbers also count the changes of card, which have no pictures.
   var rows = List<Row>(), number = 0, current: Int? = none
-  for shot in shots {
+  for done, shot in shots {
+    invariant rows.size == done
+    invariant every index, row in rows { row.shot == shots[index] and shows(row, repaired) }
+    invariant are_numbered(rows, repaired.positions)
+    invariant every row in rows {
+      if row.stretch is some(own) {
+        current is some(latest)
+          and own <= number
+          and repaired.positions[row.shot.reading].stretch <= latest
+          and (own == number) == (repaired.positions[row.shot.reading].stretch == latest)
+      }
+    }
+
+    invariant if current is some(latest) {
+      any row in rows {
+        has_clock(row.shot) and repaired.positions[row.shot.reading].stretch == latest
+      }
+    }
+
     if shot.picture.clock is none {
       window = timeline.window_before(repaired.windows, shot.reading)
       rows.push(Row { shot, stretch: none, status: :no_clock, window })
@@ -98,7 +223,7 @@ fn cause_of(joined: Record, reading: Int) -> Cause {
 }
 
 fn stretches_of(rows: [Row], joined: Record, repaired: Timeline) -> List<Stretch> {
-  var stretches = List<Stretch>()
+  var found = List<Stretch>()
   dated = rows.filter(row => row.stretch is not none)
   for group in dated.chunks_by(row => row.stretch) {
     first = group[0]
@@ -112,8 +237,8 @@ fn stretches_of(rows: [Row], joined: Record, repaired: Timeline) -> List<Stretch
       errors.push(corrected - logged.at)
     }
 
-    stretches.push(Stretch {
-      number: stretches.size + 1,
+    found.push(Stretch {
+      number: found.size + 1,
       cause: cause_of(joined, first.shot.reading),
       first,
       last,
@@ -123,7 +248,7 @@ fn stretches_of(rows: [Row], joined: Record, repaired: Timeline) -> List<Stretch
     })
   }
 
-  stretches
+  found
 }
 
 // Names each anchor that was set aside, with every line that it contradicts. The wrong line is

@@ -13,7 +13,7 @@ fn card(name: Str, clocks: [Str]) -> Card {
   Card { name, pictures }
 }
 
-fn examine(cards: [Card], lines: [Str]) -> (Findings, List<Text>) {
+fn examine_creek(cards: [Card], lines: [Str]) -> (Findings, List<Text>) {
   var problems = List<Problem>()
   text = "camera,card,picture,time\n{lines.join("\n")}"
   log = visits.parse(text, at("2027-01-01 00:00"), edit problems)
@@ -39,8 +39,10 @@ fn night_counts(findings: Findings) -> List<Int> {
 
 test "a stretch after a reset is bounded by the card's coming out" {
   clocks = ["2026-03-01 09:00", "2026-03-05 09:00", "2000-01-01 00:00", "2000-01-11 00:00"]
-  (findings, problems) =
-    examine([card("a", clocks)], ["creek,a,1,2026-03-01 10:00", "creek,a,out,2026-03-18 10:00"])
+  (findings, problems) = examine_creek(
+    [card("a", clocks)],
+    ["creek,a,1,2026-03-01 10:00", "creek,a,out,2026-03-18 10:00"],
+  )
   expect problems == []
   expect times(findings) == [
     "anchored 03-01 10:00 03-01 10:00",
@@ -54,7 +56,7 @@ test "a stretch after a reset is bounded by the card's coming out" {
 
 test "a picture with no clock lies between its neighbors, and doesn't end their stretch" {
   clocks = ["", "2040-01-01 00:00", "", "2040-01-02 00:00", ""]
-  (findings, _) = examine([card("a", clocks)], ["creek,a,2,2026-03-01 10:00"])
+  (findings, _) = examine_creek([card("a", clocks)], ["creek,a,2,2026-03-01 10:00"])
   expect times(findings) == [
     "no_clock ? 03-01 10:00",
     "anchored 03-01 10:00 03-01 10:00",
@@ -66,7 +68,7 @@ test "a picture with no clock lies between its neighbors, and doesn't end their 
 }
 
 test "contradicting anchors are both reported, and their stretch shows no nights" {
-  (findings, problems) = examine(
+  (findings, problems) = examine_creek(
     [card("a", ["2000-01-01 00:00", "2000-01-11 00:00"])],
     [
       "creek,a,1,2026-03-01 10:00",
@@ -86,7 +88,7 @@ test "contradicting anchors are both reported, and their stretch shows no nights
 
 test "a clock that ran a little fast delays the next card, and says by how much" {
   cards = [card("a", ["2026-03-01 10:00", "2026-04-01 10:03"]), card("b", ["2026-04-01 10:01"])]
-  (findings, problems) = examine(cards, [
+  (findings, problems) = examine_creek(cards, [
     "creek,a,1,2026-03-01 10:00",
     "creek,a,2,2026-04-01 10:00",
     "creek,b,1,2026-04-01 10:01",
@@ -101,7 +103,7 @@ test "a clock that ran a little fast delays the next card, and says by how much"
 
 test "no night is counted across a change of card or a jump of the clock" {
   cards = [card("a", ["2026-03-01 10:00"]), card("b", ["2026-04-01 10:00", "2031-01-01 00:00"])]
-  (findings, _) = examine(cards, [
+  (findings, _) = examine_creek(cards, [
     "creek,a,1,2026-03-01 10:00",
     "creek,b,1,2026-04-01 10:00",
     "creek,b,2,2026-05-01 10:00",
@@ -111,5 +113,5 @@ test "no night is counted across a change of card or a jump of the clock" {
 }
 
 test "a visit to an unknown camera is reported" {
-  expect examine([], ["ridge,a,1,2026-03-01 10:00"]).1 == ["2: there's no camera named ridge"]
+  expect examine_creek([], ["ridge,a,1,2026-03-01 10:00"]).1 == ["2: there's no camera named ridge"]
 }

@@ -29,7 +29,7 @@ pub spec fn in_order(first: Window, second: Window) -> Bool {
     and (if second.latest is some(after) { first.latest is some(before) and before <= after })
 }
 
-spec fn is_later_by(first: Int?, second: Int?, gap: Int) -> Bool {
+pub spec fn is_later_by(first: Int?, second: Int?, gap: Int) -> Bool {
   if first is some(before) {
     second is some(after) and after - before == gap
   } else {
@@ -118,6 +118,16 @@ pub fn repair(readings: [Reading], log: [Logged], limits: Limits) -> Timeline {
       gap = readings[index].clock - readings[index - 1].clock
       is_later_by(result.windows[index - 1].earliest, result.windows[index].earliest, gap)
         and is_later_by(result.windows[index - 1].latest, result.windows[index].latest, gap)
+    }
+  }
+
+  claim every later, second in result.positions {
+    every earlier, first in result.positions {
+      if first.stretch == second.stretch {
+        gap = readings[later].clock - readings[earlier].clock
+        is_later_by(result.windows[earlier].earliest, result.windows[later].earliest, gap)
+          and is_later_by(result.windows[earlier].latest, result.windows[later].latest, gap)
+      }
     }
   }
 
