@@ -74,6 +74,7 @@ pub spec fn stands_alone(reading: Int, shots: [Shot], readings: [Reading]) -> Bo
 
 // The change of card happened before the pictures on the card of this name were taken.
 pub spec fn precedes(change: Visit, card: Text, cards: [Card]) -> Bool {
+  opaque
   (change.card == card and change.event is :card_in) or any later in 0..cards.size {
     cards[later].name == card and any earlier in 0..later { cards[earlier].name == change.card }
   }
@@ -81,6 +82,7 @@ pub spec fn precedes(change: Visit, card: Text, cards: [Card]) -> Bool {
 
 // The visit is a test shot, and this is the picture that it names.
 pub spec fn names(visit: Visit, shot: Shot, cards: [Card]) -> Bool {
+  opaque
   visit.event is :test_shot(name) and any card in cards {
     card.name == visit.card and find_picture(card, name) returns path and path == shot.picture.path
   }

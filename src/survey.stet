@@ -1,6 +1,6 @@
 // Works out all that the ecologist is told about each camera. It uses no ports.
 import ./anchors
-import ./cards { Camera }
+import ./cards { Camera, Card }
 import ./nights { Night, Run }
 import ./problems { Problem, is_reported }
 import ./record { Record, Shot, has_clock }
@@ -36,6 +36,7 @@ pub type Findings {
   pub readonly stretches: List<Stretch>,
 }
   claim never_run_backward(@rows)
+  claim keep_gaps(@rows)
   claim every row in @rows { fits_status(row) }
 
 // No picture's time, nor either end of its range, is before that of an earlier picture.
@@ -80,6 +81,61 @@ spec fn split_at_resets(rows: [Row], max_gap: Int) -> Bool {
   }
 }
 
+// The row is the visit's test shot, and has its logged time, or one later within the tolerance.
+spec fn is_anchored_by(row: Row, visit: Visit, cards: [Card], tolerance: Int) -> Bool {
+  record.names(visit, row.shot, cards)
+    and row.status is :anchored
+    and row.window.earliest is some(at)
+    and visit.at <= at <= visit.at + tolerance
+}
+
+// The rows bear out what the line of the log says.
+spec fn is_honored(visit: Visit, rows: [Row], cards: [Card], tolerance: Int) -> Bool {
+  opaque
+  if visit.event is :test_shot(_) {
+    any row in rows { is_anchored_by(row, visit, cards, tolerance) }
+  } else {
+    every row in rows {
+      if record.precedes(visit, row.shot.card, cards) {
+        row.window.earliest is some(earliest) and visit.at <= earliest
+      } else {
+        row.window.latest is some(latest) and latest <= visit.at + tolerance
+      }
+    }
+  }
+}
+
+spec fn is_refused(visit: Visit, problems: [Problem]) -> Bool {
+  is_reported(problems, :unmatched, visit.line) or is_reported(problems, :contradiction, visit.line)
+}
+
+spec fn has_test_shot(
+  stretch: Int?,
+  rows: [Row],
+  log: [Visit],
+  camera: Camera,
+  tolerance: Int,
+) -> Bool {
+  opaque
+  any visit in log {
+    visit.camera == camera.name and any row in rows {
+      row.stretch == stretch and is_anchored_by(row, visit, camera.cards, tolerance)
+    }
+  }
+}
+
+// The rows are the camera's pictures, and one is anchored only by a test shot in its own stretch.
+spec fn are_about(findings: Findings, camera: Camera, log: [Visit], limits: Limits) -> Bool {
+  findings.camera == camera.name
+    and record.lists_cards(findings.rows.map(row => row.shot), camera.cards)
+    and split_at_resets(findings.rows, limits.max_gap)
+    and every row in findings.rows {
+      if row.status is :anchored {
+        has_test_shot(row.stretch, findings.rows, log, camera, limits.tolerance)
+      }
+    }
+}
+
 // A disputed stretch shows nothing, since its clock may have jumped over the nights in question.
 pub fn Stretch.nights(self, night: Night) -> Run? {
   if @first.status is :disputed { none } else { nights.worked(@first.window, @last.window, night) }
@@ -91,34 +147,117 @@ pub fn examine_all(
   limits: Limits,
   edit problems: List<Problem>,
 ) -> List<Findings> {
-  for visit in log {
+  claim result.size == cameras.size
+  claim every index, camera in cameras { are_about(result[index], camera, log, limits) }
+
+  // Each line of the log is borne out by its own camera's rows, or else it's reported.
+  claim every visit in log {
+    is_refused(visit, problems) or any index, camera in cameras {
+      camera.name == visit.camera
+        and is_honored(visit, result[index].rows, camera.cards, limits.tolerance)
+    }
+  }
+
+  claim (old problems).is_prefix_of(problems)
+
+  for done, visit in log {
+    invariant (old problems).is_prefix_of(problems)
+    invariant every earlier in log[..done] {
+      is_refused(earlier, problems) or any camera in cameras { camera.name == earlier.camera }
+    }
+
     if not cameras.any(camera => camera.name == visit.camera) {
       problems.push(record.unmatched(visit, "there's no camera named {visit.camera}"))
     }
   }
 
-  cameras.map(camera => {
-    examine(camera, log.filter(visit => visit.camera == camera.name), limits, edit problems)
-  })
+  var all = List<Findings>()
+  for done, camera in cameras {
+    invariant all.size == done and (old problems).is_prefix_of(problems)
+    invariant every index in 0..done { are_about(all[index], cameras[index], log, limits) }
+    invariant every visit in log {
+      is_refused(visit, problems) or any index, other in cameras {
+        other.name == visit.camera
+          and if index < done {
+            is_honored(visit, all[index].rows, other.cards, limits.tolerance)
+          }
+      }
+    }
+
+    all.push(examine(camera, log, limits, edit problems))
+  }
+
+  all
 }
 
-// `visits` are those to this camera.
-fn examine(
-  camera: Camera,
-  visits: [Visit],
-  limits: Limits,
-  edit problems: List<Problem>,
-) -> Findings {
-  claim result.camera == camera.name
-  claim record.lists_cards(result.rows.map(row => row.shot), camera.cards)
-  claim keep_gaps(result.rows)
-  claim split_at_resets(result.rows, limits.max_gap)
+fn examine(camera: Camera, log: [Visit], limits: Limits, edit problems: List<Problem>) -> Findings {
+  claim are_about(result, camera, log, limits)
+  claim every visit in log {
+    if visit.camera == camera.name {
+      is_honored(visit, result.rows, camera.cards, limits.tolerance) or is_refused(visit, problems)
+    }
+  }
 
-  joined = record.join(camera, visits, edit problems)
+  claim (old problems).is_prefix_of(problems)
+
+  joined = record.join(camera, log.filter(visit => visit.camera == camera.name), edit problems)
   repaired = timeline.repair(joined.readings, joined.log, limits)
   problems.extend(contradictions(joined, repaired, limits.tolerance))
   rows = rows_of(joined.shots, repaired)
   prove rows.map(row => row.shot) == joined.shots
+  prove every index, visit in joined.visits {
+    if repaired.trusted.has(repaired.anchors[index]) and visit.event is :test_shot(_) {
+      any row in rows {
+        row.shot.reading == joined.log[index].reading
+          and is_anchored_by(row, visit, camera.cards, limits.tolerance)
+      }
+    }
+  }
+
+  prove every index, visit in joined.visits {
+    if repaired.trusted.has(repaired.anchors[index]) and visit.event is not :test_shot(_) {
+      is_honored(visit, rows, camera.cards, limits.tolerance)
+    }
+  } by {
+    reading = joined.log[index].reading
+    prove every row in rows {
+      (if reading < row.shot.reading { timeline.in_order(repaired.windows[reading], row.window) })
+        and (if record.reading_after(row.shot) <= reading {
+          timeline.in_order(row.window, repaired.windows[reading])
+        })
+    }
+  }
+
+  // A change of card anchors no picture.
+  prove every index, visit in joined.visits {
+    every row in rows {
+      if visit.event is not :test_shot(_) and has_clock(row.shot) {
+        repaired.positions[row.shot.reading].stretch != repaired.anchors[index].stretch
+      }
+    }
+  }
+
+  prove every row in rows {
+    if row.status is :anchored {
+      has_test_shot(row.stretch, rows, log, camera, limits.tolerance)
+    }
+  } by {
+    stretch = repaired.positions[row.shot.reading].stretch
+    prove every index, anchor in repaired.anchors {
+      if anchor.stretch == stretch and repaired.trusted.has(anchor) {
+        has_test_shot(row.stretch, rows, log, camera, limits.tolerance)
+      }
+    } by {
+      visit = joined.visits[index]
+      prove log.has(visit) and visit.camera == camera.name and visit.event is :test_shot(_)
+      prove every other in rows {
+        if has_clock(other.shot) and other.shot.reading == joined.log[index].reading {
+          other.stretch == row.stretch
+        }
+      }
+    }
+  }
+
   Findings { camera: camera.name, rows, stretches: stretches_of(rows, joined, repaired) }
 }
 
@@ -254,8 +393,21 @@ fn stretches_of(rows: [Row], joined: Record, repaired: Timeline) -> List<Stretch
 // Names each anchor that was set aside, with every line that it contradicts. The wrong line is
 // usually the one with the longest list.
 fn contradictions(joined: Record, repaired: Timeline, tolerance: Int) -> List<Problem> {
+  proved require joined.visits.size == repaired.anchors.size
+
+  // There's a problem for each anchor that was set aside, and for no other.
+  claim result.size == repaired.anchors.count(anchor => not repaired.trusted.has(anchor))
+  claim every index, anchor in repaired.anchors {
+    repaired.trusted.has(anchor) or is_reported(result, :contradiction, joined.visits[index].line)
+  }
+
   var found = List<Problem>()
   for index, anchor in repaired.anchors {
+    invariant every done in 0..index {
+      repaired.trusted.has(repaired.anchors[done])
+        or is_reported(found, :contradiction, joined.visits[done].line)
+    }
+
     if repaired.trusted.has(anchor) { continue }
     var clashes = List<Text>()
     for other_index, other in repaired.anchors {
