@@ -4,6 +4,7 @@ import ./wall_time { Day, seconds_per_day }
 
 // A night runs from dusk on its own day to dawn on the next. Both are in seconds since midnight.
 pub data Night { dusk: Int, dawn: Int }
+  where 0 <= dusk < seconds_per_day, 0 <= dawn < seconds_per_day
 
 // The days from `first` to `last`, both included.
 pub data Run { first: Day, last: Day }

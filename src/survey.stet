@@ -7,7 +7,7 @@ import ./record { Record, Shot, has_clock }
 import ./stretches { Position }
 import ./timeline { Limits, Timeline, Window }
 import ./visits { Visit }
-import ./wall_time
+import ./wall_time { Day }
 
 pub type Status =
   | anchored
@@ -38,9 +38,12 @@ pub type Findings {
   claim never_run_backward(@rows)
   claim keep_gaps(@rows)
   claim every row in @rows { fits_status(row) }
+  claim are_grouped(@rows)
+  claim summarize(@stretches, @rows)
 
 // No picture's time, nor either end of its range, is before that of an earlier picture.
 spec fn never_run_backward(rows: [Row]) -> Bool {
+  opaque
   every later in 0..rows.size {
     every earlier in 0..later { timeline.in_order(rows[earlier].window, rows[later].window) }
   }
@@ -51,6 +54,44 @@ spec fn fits_status(row: Row) -> Bool {
     and (row.stretch is none) == not has_clock(row.shot)
     and (if row.status is :anchored { timeline.is_exact(row.window) })
     and (if row.window.earliest is some(earliest) { timeline.holds(row.window, earliest) })
+}
+
+// Stretches are numbered in picture order, and all the pictures of one have the same status.
+spec fn are_grouped(rows: [Row]) -> Bool {
+  every later in 0..rows.size {
+    every earlier in 0..later {
+      if rows[earlier].stretch is some(first) and rows[later].stretch is some(second) {
+        first <= second and if first == second { rows[earlier].status == rows[later].status }
+      }
+    }
+  }
+}
+
+// The stretch's ends are two of its own pictures, and the rest lie between them.
+spec fn spans(stretch: Stretch, rows: [Row]) -> Bool {
+  rows.has(stretch.first)
+    and rows.has(stretch.last)
+    and stretch.first.stretch == stretch.number
+    and stretch.last.stretch == stretch.number
+    and every row in rows {
+      if row.stretch == stretch.number {
+        timeline.in_order(stretch.first.window, row.window)
+          and timeline.in_order(row.window, stretch.last.window)
+      }
+    }
+}
+
+// Each stretch is listed once, in order.
+spec fn summarize(stretches: [Stretch], rows: [Row]) -> Bool {
+  (every later, stretch in stretches {
+    spans(stretch, rows)
+      and every earlier in 0..later { stretches[earlier].number < stretch.number }
+  })
+    and every row in rows {
+      if row.stretch is some(number) {
+        any stretch in stretches { stretch.number == number }
+      }
+    }
 }
 
 // Any two pictures of a stretch are as far apart as their clocks.
@@ -139,6 +180,91 @@ spec fn are_about(findings: Findings, camera: Camera, log: [Visit], limits: Limi
 // A disputed stretch shows nothing, since its clock may have jumped over the nights in question.
 pub fn Stretch.nights(self, night: Night) -> Run? {
   if @first.status is :disputed { none } else { nights.worked(@first.window, @last.window, night) }
+}
+
+pub data Worked { day: Day, stretch: Int }
+
+// Wherever the two pictures lie in their ranges, one is no later than dusk, and the other no
+// earlier than the next dawn.
+spec fn cover(first: Row, last: Row, day: Int, night: Night) -> Bool {
+  first.window.latest is some(start)
+    and start <= day * 86_400 + night.dusk
+    and last.window.earliest is some(end)
+    and (day + 1) * 86_400 + night.dawn <= end
+}
+
+pub spec fn shows_night(rows: [Row], stretch: Int, day: Int, night: Night) -> Bool {
+  any first in rows {
+    any last in rows {
+      first.stretch == stretch and last.stretch == stretch and cover(first, last, day, night)
+    }
+  }
+}
+
+pub spec fn is_disputed(rows: [Row], stretch: Int) -> Bool {
+  any row in rows { row.stretch == stretch and row.status is :disputed }
+}
+
+// The nights that the camera can be shown to have worked.
+pub fn Findings.nights(self, night: Night) -> List<Worked> {
+  // No night is counted twice.
+  claim every later in 0..result.size {
+    every earlier in 0..later { result[earlier].day < result[later].day }
+  }
+
+  // They're just those that two pictures of one stretch cover, unless that stretch is disputed.
+  claim every worked in result { not is_disputed(@rows, worked.stretch) }
+  claim every worked in result { shows_night(@rows, worked.stretch, worked.day, night) }
+  claim every worked: Worked {
+    if shows_night(@rows, worked.stretch, worked.day, night)
+        and not is_disputed(@rows, worked.stretch) {
+      result.has(worked)
+    }
+  }
+
+  var all = List<Worked>()
+  for done, stretch in @stretches {
+    invariant every later in 0..all.size {
+      every earlier in 0..later { all[earlier].day < all[later].day }
+    }
+
+    invariant every worked in all {
+      any earlier in @stretches[..done] { earlier.counts(worked, night) }
+    }
+
+    invariant every earlier in @stretches[..done] {
+      every worked: Worked {
+        if earlier.counts(worked, night) { all.has(worked) }
+      }
+    }
+
+    prove every earlier in @stretches[..done] {
+      timeline.in_order(earlier.last.window, stretch.first.window)
+    }
+
+    all.extend(stretch.worked(night))
+  }
+
+  all
+}
+
+spec fn Stretch.counts(self, worked: Worked, night: Night) -> Bool {
+  worked.stretch == @number
+    and @first.status is not :disputed
+    and cover(@first, @last, worked.day, night)
+}
+
+fn Stretch.worked(self, night: Night) -> List<Worked> {
+  claim every worked: Worked { result.has(worked) == @counts(worked, night) }
+  claim every index, worked in result { worked.day == result[0].day + index }
+
+  run = @nights(night) else return []
+  days = List.filled_by(run.count(), index => Worked { day: run.first + index, stretch: @number })
+  prove every worked: Worked {
+    if @counts(worked, night) { days[worked.day - run.first] == worked }
+  }
+
+  days
 }
 
 pub fn examine_all(
@@ -361,33 +487,79 @@ fn cause_of(joined: Record, reading: Int) -> Cause {
   if went_back { :clock_went_back } else { :clock_jumped }
 }
 
-fn stretches_of(rows: [Row], joined: Record, repaired: Timeline) -> List<Stretch> {
-  var found = List<Stretch>()
-  dated = rows.filter(row => row.stretch is not none)
-  for group in dated.chunks_by(row => row.stretch) {
-    first = group[0]
-    last = group[group.size - 1]
-    var log_lines = List<Int>(), errors = List<Int>()
-    for index, logged in joined.log {
-      is_inside = first.shot.reading <= logged.reading <= last.shot.reading
-      if not (is_inside and repaired.trusted.has(repaired.anchors[index])) { continue }
-      corrected = repaired.windows[logged.reading].earliest else panic("it's anchored")
-      log_lines.push(joined.visits[index].line)
-      errors.push(corrected - logged.at)
-    }
+proof fn runs_are_stretches(rows: [Row]) {
+  require are_grouped(rows), never_run_backward(rows), every row in rows { row.stretch is not none }
 
-    found.push(Stretch {
-      number: found.size + 1,
-      cause: cause_of(joined, first.shot.reading),
-      first,
-      last,
-      picture_count: group.size,
-      log_lines,
-      off_by: errors.max(),
-    })
+  spec runs = rows.chunks_by(row => row.stretch)
+  claim every run in runs {
+    every row in run { rows.has(row) and row.stretch == run[0].stretch }
+  }
+
+  claim every run in runs { never_run_backward(run) }
+  claim every row in rows {
+    any run in runs { run.has(row) }
+  }
+
+  claim every later in 0..runs.size {
+    every earlier in 0..later {
+      (runs[earlier][0].stretch else 0) < (runs[later][0].stretch else 0)
+    }
+  }
+
+  if rows.size > 0 { runs_are_stretches(rows[runs[0].size..]) }
+}
+
+fn stretches_of(rows: [Row], joined: Record, repaired: Timeline) -> List<Stretch> {
+  proved require are_grouped(rows), never_run_backward(rows)
+  claim summarize(result, rows)
+
+  dated = rows.filter(row => row.stretch is not none)
+  prove are_grouped(dated) and never_run_backward(dated)
+  proof runs_are_stretches(dated)
+  groups = dated.chunks_by(row => row.stretch)
+  prove every group in groups {
+    every row in rows {
+      if row.stretch == group[0].stretch { group.has(row) }
+    }
+  }
+
+  found = groups.map(group => stretch_of(group, joined, repaired))
+  prove every index, stretch in found { spans(stretch, rows) } by {
+    prove spans(stretch, groups[index])
   }
 
   found
+}
+
+// `rows` are those of the one stretch.
+fn stretch_of(rows: [Row], joined: Record, repaired: Timeline) -> Stretch {
+  proved require rows.size > 0, never_run_backward(rows)
+  proved require every row in rows { row.stretch == rows[0].stretch }
+  claim spans(result, rows)
+  claim result.first == rows[0]
+    and result.last == rows[rows.size - 1]
+    and result.picture_count == rows.size
+
+  first = rows[0]
+  last = rows[rows.size - 1]
+  var log_lines = List<Int>(), errors = List<Int>()
+  for index, logged in joined.log {
+    is_inside = first.shot.reading <= logged.reading <= last.shot.reading
+    if not (is_inside and repaired.trusted.has(repaired.anchors[index])) { continue }
+    corrected = repaired.windows[logged.reading].earliest else panic("it's anchored")
+    log_lines.push(joined.visits[index].line)
+    errors.push(corrected - logged.at)
+  }
+
+  Stretch {
+    number: first.stretch else panic("it has a clock"),
+    cause: cause_of(joined, first.shot.reading),
+    first,
+    last,
+    picture_count: rows.size,
+    log_lines,
+    off_by: errors.max(),
+  }
 }
 
 // Names each anchor that was set aside, with every line that it contradicts. The wrong line is

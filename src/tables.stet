@@ -45,12 +45,7 @@ fn Report.each_row<E>(self, table: Table, add: fn([Text]) fails E) {
       for stretch in findings.stretches { add(stretch_cells(findings.camera, stretch, @night)) }
     }
     :nights => for findings in @cameras {
-      for stretch in findings.stretches {
-        run = stretch.nights(@night) else continue
-        for day in run.first..=run.last {
-          add([findings.camera, wall_time.format_day(day), "{stretch.number}"])
-        }
-      }
+      for worked in findings.nights(@night) { add(night_cells(findings.camera, worked)) }
     }
     :problems => for problem in @problems {
       add([problem.kind.name, problem.path, number_cell(problem.log_line), problem.detail])
@@ -95,6 +90,10 @@ fn stretch_cells(camera: Str, stretch: Stretch, night: Night) -> List<Text> {
     number_cell(stretch.off_by),
     "{night_count(stretch, night)}",
   ]
+}
+
+fn night_cells(camera: Str, worked: survey.Worked) -> List<Text> {
+  [camera, wall_time.format_day(worked.day), "{worked.stretch}"]
 }
 
 fn night_count(stretch: Stretch, night: Night) -> Int {
