@@ -41,7 +41,7 @@ spec fn never_run_backward(rows: [Row]) -> Bool {
   }
 }
 
-spec fn fits_status(row: Row) -> Bool {
+pub spec fn fits_status(row: Row) -> Bool {
   (row.status is :no_clock) == not has_clock(row.shot)
     and (row.stretch is none) == not has_clock(row.shot)
     and (if row.status is :anchored { timeline.is_exact(row.window) })

@@ -37,6 +37,15 @@ fn header(table: Table) -> Text {
 }
 
 fn Report.each_row<E>(self, table: Table, add: fn([Text]) fails E) {
+  // A disputed stretch has no row among the nights, and every other row is one that's shown.
+  claim before night_cells(camera, worked) {
+    any findings in @cameras {
+      findings.camera == camera
+        and survey.shows_night(findings.rows, worked.stretch, worked.day, @night)
+        and not survey.is_disputed(findings.rows, worked.stretch)
+    }
+  }
+
   match table {
     :pictures => for findings in @cameras {
       for row in findings.rows { add(picture_cells(findings.camera, row)) }
@@ -53,10 +62,37 @@ fn Report.each_row<E>(self, table: Table, add: fn([Text]) fails E) {
   }
 }
 
-fn time_cell(at: Seconds?) -> Text { at.map(known => wall_time.format(known)) else "" }
+// The cell has the time, and is empty just if there's none.
+spec fn shows_time(cell: Text, at: Seconds?) -> Bool {
+  if at is some(known) { cell != "" and cell == wall_time.format(known) } else { cell == "" }
+}
+
+fn time_cell(at: Seconds?) -> Text {
+  claim shows_time(result, at)
+
+  at.map(known => wall_time.format(known)) else ""
+}
+
 fn number_cell(number: Int?) -> Text { number.map(known => "{known}") else "" }
 
 fn picture_cells(camera: Str, row: survey.Row) -> List<Text> {
+  proved require survey.fits_status(row)
+  claim result is [_, card, file, _, camera_time, _, status, _, earliest, latest]
+    and card == row.shot.card
+    and file == row.shot.picture.path
+    and status == row.status.name
+    and shows_time(camera_time, row.shot.picture.clock)
+    and shows_time(earliest, row.window.earliest)
+    and shows_time(latest, row.window.latest)
+
+  // Only an anchored picture has a corrected time, and then that's the whole of its range.
+  claim result is [_, _, _, _, _, _, _, corrected, earliest, latest]
+    and if row.status is :anchored {
+      corrected != "" and corrected == earliest and corrected == latest
+    } else {
+      corrected == ""
+    }
+
   picture = row.shot.picture
   [
     camera,
@@ -73,6 +109,30 @@ fn picture_cells(camera: Str, row: survey.Row) -> List<Text> {
 }
 
 fn stretch_cells(camera: Str, stretch: Stretch, night: Night) -> List<Text> {
+  claim result is [
+    _,
+    _,
+    _,
+    _,
+    status,
+    _,
+    _,
+    _,
+    start_earliest,
+    start_latest,
+    end_earliest,
+    end_latest,
+    _,
+    _,
+    nights,
+  ]
+    and status == stretch.first.status.name
+    and shows_time(start_earliest, stretch.first.window.earliest)
+    and shows_time(start_latest, stretch.first.window.latest)
+    and shows_time(end_earliest, stretch.last.window.earliest)
+    and shows_time(end_latest, stretch.last.window.latest)
+    and if stretch.first.status is :disputed { nights == "0" }
+
   [
     camera,
     stretch.first.shot.card,
@@ -93,6 +153,10 @@ fn stretch_cells(camera: Str, stretch: Stretch, night: Night) -> List<Text> {
 }
 
 fn night_cells(camera: Str, worked: survey.Worked) -> List<Text> {
+  claim result is [_, day, stretch]
+    and day == wall_time.format_day(worked.day)
+    and stretch == "{worked.stretch}"
+
   [camera, wall_time.format_day(worked.day), "{worked.stretch}"]
 }
 
