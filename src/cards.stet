@@ -118,6 +118,15 @@ fn read_card(
   edit originals: Originals,
   edit problems: List<Problem>,
 ) -> Card {
+  // Each picture that's found is listed once, either in the card's order or among its copies.
+  claim if succeeds {
+    any find_pictures(_, _, _) returned found {
+      every path: Text {
+        copies.tally(result.pictures, result.copies, path) == copies.tally(found, [], path)
+      }
+    }
+  }
+
   var found = find_pictures(top, card, edit problems)
   read_clocks(top, edit found, edit problems)
 
@@ -130,10 +139,26 @@ fn read_card(
   Card { name: folder_and_name(card).1, pictures, copies: copied }
 }
 
+spec fn is_accounted_for(path: Text, pictures: [Picture], problems: [Problem]) -> Bool {
+  not is_picture(folder_and_name(path).1)
+    or (any picture in pictures { picture.path == path })
+    or any problem in problems { problem.kind is :no_counter and problem.path == path }
+}
+
 // Returns the card's pictures, with no clocks yet.
 fn find_pictures(top: io.Folder, card: Str, edit problems: List<Problem>) -> List<Picture> {
+  // Each JPEG file that the walk finds is a picture, or else it's reported.
+  claim if succeeds {
+    any files_below(_, _, _) returned files {
+      every file in files { is_accounted_for(file.path, result, problems) }
+    }
+  }
+
   var pictures = List<Picture>(), others = List<Text>()
-  for file in files_below(top, card, edit problems) {
+  files = files_below(top, card, edit problems)
+  for done, file in files {
+    invariant every earlier in files[..done] { is_accounted_for(earlier.path, pictures, problems) }
+
     (_, name) = folder_and_name(file.path)
     if not is_picture(name) {
       others.push(name)
@@ -170,6 +195,8 @@ fn read_clock(top: io.Folder, path: Str) -> ClockResult {
 
 // A picture whose clock can't be read keeps its place in the order.
 fn read_clocks(top: io.Folder, edit pictures: List<Picture>, edit problems: List<Problem>) {
+  claim pictures.map(picture => picture.path) == (old pictures).map(picture => picture.path)
+
   outcomes = cores.map(pictures, picture => read_clock(top, picture.path))
   for index, outcome in outcomes {
     path = pictures[index].path

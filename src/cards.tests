@@ -179,3 +179,53 @@ test "a folder of copied favorites changes no order and no doubt" (shots: Shots)
 
   expect clocks_and_doubts() == before
 }
+
+// What a file holds. All but the last have one size, and the first three have one clock.
+type Scene = fox | owl | damaged_tail | later | no_clock | longer
+
+fn contents_of(scene: Scene) -> List<u8> {
+  match scene {
+    :fox => jpeg("2026-03-01 09:00", "fox")
+    :owl => jpeg("2026-03-01 09:00", "owl")
+    :damaged_tail => jpeg("2026-03-01 09:00", "fox").replace([0xFF, 0xD9], [0, 0])
+    :later => jpeg("2026-03-01 09:01", "fox")
+    :no_clock => List.filled(jpeg("2026-03-01 09:00", "fox").size, u8(0))
+    :longer => jpeg("2026-03-01 09:00", "fox") + [0]
+  }
+}
+
+type Holder = a | b | c
+type Files = List<(Holder, Home, Bool, Scene)> where 1 <= it.size <= 10
+
+test "one file is kept of each counter and contents, on the first card with it" (files: Files) {
+  var written = Map<Text, (Holder, Int, Scene)>()
+  for (holder, home, is_second, scene) in files {
+    counter = if is_second { 2 } else { 1 }
+    path = "creek/{holder.name}/{home.path}/IMG_{counter}.JPG"
+    written[path] = (holder, counter, scene)
+    put(path, contents_of(scene))
+  }
+
+  var problems = List<Problem>(), kept = Map<(Int, Scene), Text>(), listed = List<Text>()
+  for card in scan(io.Folder.open_to_read("cards"), 1000, edit problems)[0].cards {
+    for picture in card.pictures {
+      (_, counter, scene) = written[picture.path]
+      expect not kept.has((counter, scene))
+      kept[(counter, scene)] = picture.path
+      listed.push(picture.path)
+    }
+
+    for copied in card.copies {
+      (_, counter, scene) = written[copied.path]
+      expect kept.get((counter, scene)) == copied.original
+      listed.push(copied.path)
+    }
+
+    notes = problems.count(
+      problem => problem.kind is :copies and problem.path.starts_with("creek/{card.name}/")
+    )
+    expect notes == min(card.copies.size, 1)
+  }
+
+  expect listed.sorted() == written.keys().sorted()
+}

@@ -10,7 +10,22 @@ pub data Copied { path: Text, original: Text }
 // The paths of one camera's pictures so far, by their counter, clock and size.
 pub type Originals { paths: Map<(Int, Seconds?, Int), List<Text>> }
 
-pub fn Originals.new() -> Originals { Originals { paths: Map() } }
+pub fn Originals.new() -> Originals {
+  claim every picture: Picture { not result.holds(picture) }
+
+  Originals { paths: Map() }
+}
+
+// A file of this path was kept, and had this counter, clock and size.
+pub spec fn Originals.holds(self, picture: Picture) -> Bool {
+  @paths.get((picture.counter, picture.clock, picture.size)) is some(alike)
+    and alike.has(picture.path)
+}
+
+// How many of the pictures and the copies have this path.
+pub spec fn tally(pictures: [Picture], copies: [Copied], path: Text) -> Int {
+  pictures.count(picture => picture.path == path) + copies.count(copied => copied.path == path)
+}
 
 // Splits a card's pictures into new ones, and copies of those that came before.
 pub fn Originals.sift(
@@ -21,8 +36,54 @@ pub fn Originals.sift(
 ) -> (List<Picture>, List<Copied>) {
   claim if succeeds { result.0.size + result.1.size == pictures.size }
 
+  // Each file is either kept as it is or left out as a copy, and never both.
+  claim if succeeds {
+    (every path: Text { tally(result.0, result.1, path) == tally(pictures, [], path) })
+      and every picture in result.0 { pictures.has(picture) }
+  }
+
+  // The originals are just the pictures that were kept, from this card or an earlier one.
+  claim if succeeds {
+    every picture: Picture {
+      @holds(picture) == ((old self).holds(picture) or result.0.has(picture))
+    }
+  }
+
+  // A file is left out only if it was compared with an original that's like it, and was the same.
+  claim if succeeds {
+    every each in result.1 {
+      (any picture in pictures {
+        picture.path == each.path and @holds(Picture { ..picture, path: each.original })
+      })
+        and any have_same_bytes(_, first, second) returned true {
+          first == each.path and second == each.original
+        }
+    }
+  }
+
+  claim if succeeds and result.1.size > 0 {
+    any problem in problems { problem.kind is :copies }
+  }
+
   var fresh = List<Picture>(), copied = List<Copied>()
-  for picture in pictures {
+  for done, picture in pictures {
+    invariant every path: Text {
+      tally(fresh, copied, path) == tally(pictures[..done], [], path)
+    }
+
+    invariant every other: Picture {
+      @holds(other) == ((old self).holds(other) or fresh.has(other))
+    }
+
+    invariant every each in copied {
+      (any other in pictures {
+        other.path == each.path and @holds(Picture { ..other, path: each.original })
+      })
+        and any have_same_bytes(_, first, second) returned true {
+          first == each.path and second == each.original
+        }
+    }
+
     edit alike = @paths.get_or_insert((picture.counter, picture.clock, picture.size), [])
     if find_original(top, picture.path, alike, edit problems) is some(original) {
       copied.push(Copied { path: picture.path, original })
@@ -43,6 +104,20 @@ pub fn Originals.sift(
 
 // A reset can repeat both a counter and a clock, so only the bytes can show that a file is a copy.
 fn find_original(top: io.Folder, path: Str, alike: [Text], edit problems: List<Problem>) -> Text? {
+  claim if succeeds and result is some(original) {
+    alike.has(original) and any have_same_bytes(_, first, second) returned true {
+      first == path and second == original
+    }
+  }
+
+  // A file is new only if it was compared with all that are like it, and none was the same.
+  claim if succeeds and result is none {
+    every other in alike {
+      (any have_same_bytes(_, first, second) returned false { first == path and second == other })
+        or any have_same_bytes(_, first, second) failed { first == path and second == other }
+    }
+  }
+
   for other in alike {
     is_copy = have_same_bytes(top, path, other) catch e {
       problems.push(unreadable(path, e))
