@@ -229,3 +229,17 @@ test "one file is kept of each counter and contents, on the first card with it" 
 
   expect listed.sorted() == written.keys().sorted()
 }
+
+test "a file that can't be compared is kept, and isn't said to be denied itself" {
+  put("creek/a/IMG_1.JPG", "damaged")
+  put("creek/b/IMG_1.JPG", "damaged")
+  file_details.chmod("cards/creek/a/IMG_1.JPG", 0)
+  expect survey().0 == ["creek/a/IMG_1.JPG", "creek/b/IMG_1.JPG"]
+  var problems = List<Problem>()
+  _ = scan(io.Folder.open_to_read("cards"), 1000, edit problems)
+  expect problems.map(problem => "{problem.path}: {problem.detail}") == [
+    "creek/a/IMG_1.JPG: access is denied",
+    "creek/b/IMG_1.JPG: it has no valid Exif time",
+    "creek/b/IMG_1.JPG: kept, as it couldn't be compared with creek/a/IMG_1.JPG: access is denied",
+  ]
+}

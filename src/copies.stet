@@ -120,7 +120,10 @@ fn find_original(top: io.Folder, path: Str, alike: [Text], edit problems: List<P
 
   for other in alike {
     is_copy = have_same_bytes(top, path, other) catch e {
-      problems.push(unreadable(path, e))
+      // Either of the two may be the one at fault.
+      problem = unreadable(path, e)
+      detail = "kept, as it couldn't be compared with {other}: {problem.detail}"
+      problems.push(Problem { ..problem, detail })
       continue
     }
 
