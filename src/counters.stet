@@ -48,10 +48,20 @@ fn folder_number(path: Str) -> Int? {
 
 pub fn is_numbered(path: Str) -> Bool { folder_number(path) is not none }
 
+spec fn is_widest(sorted: [Int], index: Int, count: Int) -> Bool {
+  1 <= index < count <= sorted.size and every other in 1..count {
+    sorted[other] - sorted[other - 1] <= sorted[index] - sorted[index - 1]
+  }
+}
+
 // Returns the index of the number that follows the widest gap, if there are two numbers or more.
 fn after_widest_gap(sorted: [Int]) -> Int? {
+  claim if result is some(index) { is_widest(sorted, index, sorted.size) } else { sorted.size < 2 }
+
   var widest: Int? = none
   for index in 1..sorted.size {
+    invariant if widest is some(best) { is_widest(sorted, best, index) } else { index <= 1 }
+
     if widest is some(best)
         and sorted[index] - sorted[index - 1] <= sorted[best] - sorted[best - 1] {
       continue
@@ -93,18 +103,99 @@ pub type Doubt = repeated_counter(Int) | unclear_wrap(before: Int, after: Int)
 
 pub data Order { pictures: List<Picture>, doubts: List<Doubt> }
 
+// The counters rise all the way, but for a wrap just before the index `wrap`.
+pub spec fn rise_but_for(pictures: [Picture], wrap: Int) -> Bool {
+  every later in 0..pictures.size {
+    every earlier in 0..later {
+      if earlier < wrap <= later {
+        pictures[later].counter <= pictures[earlier].counter
+      } else {
+        pictures[earlier].counter <= pictures[later].counter
+      }
+    }
+  }
+}
+
+// How far a four-digit counter has moved on since it was at `first`.
+pub spec fn advance(first: Int, picture: Picture) -> Int {
+  if picture.counter >= first { picture.counter - first } else { picture.counter + 10_000 - first }
+}
+
+// The camera took these while its counter went on from `first`, and less than halfway round.
+pub spec fn is_short_run(pictures: [Picture], first: Int) -> Bool {
+  every picture in pictures { picture.counter < 10_000 and advance(first, picture) < 5000 }
+}
+
+pub spec fn are_as_taken(pictures: [Picture], first: Int) -> Bool {
+  every later in 0..pictures.size {
+    every earlier in 0..later {
+      advance(first, pictures[earlier]) <= advance(first, pictures[later])
+    }
+  }
+}
+
+// The counter didn't wrap, or the clock ran steadily from the highest counter to the lowest.
+pub spec fn is_steady_at_wrap(pictures: [Picture], first: Int, max_gap: Int) -> Bool {
+  every high in pictures {
+    every low in pictures {
+      if low.counter < first <= high.counter
+          and every other in pictures { low.counter <= other.counter <= high.counter } {
+        high.clock is some(before) and low.clock is some(after) and 0 <= after - before <= max_gap
+      }
+    }
+  }
+}
+
 pub fn order_pictures(folder: Str, pictures: [Picture], max_gap: Int) -> Order {
   // No picture is lost or repeated.
   claim is_permutation(result.pictures, pictures)
+
+  // The counters decide the order, and they wrap once at most.
+  claim any wrap in 0..=pictures.size { rise_but_for(result.pictures, wrap) }
+
+  // A short run comes out as it was taken, or with a doubt if the clock doesn't bear out its wrap.
+  claim every first in 0..10_000 {
+    if is_short_run(pictures, first) {
+      are_as_taken(result.pictures, first)
+        or (not result.doubts.is_empty() and not is_steady_at_wrap(pictures, first, max_gap))
+    }
+  }
+
+  // A counter that repeats is never passed over.
+  claim every later in 0..pictures.size {
+    every earlier in 0..later {
+      if pictures[earlier].counter == pictures[later].counter { not result.doubts.is_empty() }
+    }
+  }
 
   sorted = pictures.sorted_by(picture => (picture.counter, picture.clock else 0))
   var doubts = List<Doubt>()
   if first_repeat(sorted) is some(counter) { doubts.push(:repeated_counter(counter)) }
   start = find_start(sorted, folder_number(folder) is not none, max_gap, edit doubts)
-  Order { pictures: rotated(sorted, start), doubts }
+  ordered = rotated(sorted, start)
+  prove rise_but_for(ordered, sorted.size - start)
+  prove every first in 0..10_000 {
+    if is_short_run(pictures, first) {
+      is_short_run(sorted, first)
+        and if is_steady_at_wrap(pictures, first, max_gap) {
+          is_steady_at_wrap(sorted, first, max_gap)
+        }
+    }
+  }
+
+  prove every first in 0..10_000 {
+    if is_short_run(sorted, first) and begins_at(sorted, start, first) {
+      are_as_taken(ordered, first)
+    }
+  }
+
+  Order { pictures: ordered, doubts }
 }
 
 fn first_repeat(sorted: [Picture]) -> Int? {
+  claim (result is none)
+    == every index in 1..sorted.size { sorted[index].counter != sorted[index - 1].counter }
+
   for index in 1..sorted.size {
     if sorted[index].counter == sorted[index - 1].counter { return sorted[index].counter }
   }
@@ -136,14 +227,49 @@ table judge(is_wide: Bool, is_numbered: Bool, across_wrap: Bool, across_gap: Boo
   false | false | false | true  => :straight
 }
 
+// The pictures from `start` on were taken before the wrap, if there was one, and the rest after it.
+spec fn begins_at(sorted: [Picture], start: Int, first: Int) -> Bool {
+  (start == 0 and every picture in sorted { picture.counter < first })
+    or every index, picture in sorted { (picture.counter >= first) == (index >= start) }
+}
+
 // The counters lie on a circle, and the first picture normally follows the widest gap in it.
 fn find_start(sorted: [Picture], is_numbered: Bool, max_gap: Int, edit doubts: List<Doubt>) -> Int {
+  proved require rise_but_for(sorted, 0)
+  claim 0 <= result <= sorted.size and doubts.size >= (old doubts).size
+  claim every first in 0..10_000 {
+    if is_short_run(sorted, first) {
+      begins_at(sorted, result, first)
+        or (not doubts.is_empty() and not is_steady_at_wrap(sorted, first, max_gap))
+    }
+  }
+
   counters = sorted.map(picture => Int(picture.counter))
   var index = after_widest_gap(counters) else return 0
   highest = counters[counters.size - 1]
   var limit = dcf_picture_limit
-  while limit <= highest { limit *= 10 }
+  while limit <= highest {
+    invariant limit >= 10_000 and (highest >= 10_000 or limit == 10_000)
+
+    limit *= 10
+  }
+
   gap = counters[index] - counters[index - 1]
+  prove every first in 0..10_000 {
+    if is_short_run(sorted, first) {
+      if counters[0] < first <= highest {
+        gap > 5000 and counters[index - 1] < first <= counters[index]
+      } else {
+        highest - counters[0] < 5000
+      }
+    }
+  } by {
+    spec wrap = counters.find_where(counter => counter >= first) else 0
+    prove if is_short_run(sorted, first) and counters[0] < first <= highest {
+      wrap > 0 and counters[wrap] - counters[wrap - 1] > 5000
+    }
+  }
+
   if gap <= limit - highest + counters[0] {
     // With every counter in use there's no gap to go by, so only the clock can show a wrap.
     if is_numbered or counters[0] > 1 or highest < limit - 1 { return 0 }
@@ -172,6 +298,10 @@ fn first_step_back(pictures: [Picture]) -> Int? {
 
 // Whether the clock looks steady from the end of `first` to the start of `second`.
 pub fn runs_on(first: [Picture], second: [Picture], max_gap: Int) -> Bool {
+  claim if first.last()?.clock is some(end) and second.first()?.clock is some(start) {
+    result == (0 <= start - end <= max_gap)
+  }
+
   before = first.filter_map(picture => picture.clock).last() else return false
   after = second.filter_map(picture => picture.clock).first() else return false
   stretches.is_steady(before, after, max_gap)
