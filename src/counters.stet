@@ -40,6 +40,8 @@ pub fn name_key(name: Str) -> List<(Int, List<u8>)> {
 
 // Returns 100 for DCIM/100MEDIA.
 fn folder_number(path: Str) -> Int? {
+  claim if result is some(number) { 100 <= number <= 999 }
+
   name = try path.bytes.split('/').last()
   if name.size != dcf_name_size { return none }
   number = Int(try name[..3].parse_digits(10))
@@ -73,20 +75,96 @@ fn after_widest_gap(sorted: [Int]) -> Int? {
   widest
 }
 
+// How far a folder's number has moved on since it was at `first`.
+spec fn folders_since(first: Int, number: Int) -> Int {
+  if number >= first { number - first } else { number + 900 - first }
+}
+
+// The camera made these while its folders' numbers went on from `first`, less than halfway round.
+spec fn are_few_folders(paths: [Text], first: Int) -> Bool {
+  every path in paths {
+    if folder_number(path) is some(number) { folders_since(first, number) < 450 }
+  }
+}
+
+spec fn are_as_made(paths: [Text], first: Int) -> Bool {
+  every later in 0..paths.size {
+    every earlier in 0..later {
+      if folder_number(paths[earlier]) is some(before)
+          and folder_number(paths[later]) is some(after) {
+        folders_since(first, before) <= folders_since(first, after)
+      }
+    }
+  }
+}
+
 // The camera's numbered folders come first, and then any others by name.
 pub fn order_folders(paths: [Text]) -> List<Text> {
+  claim is_permutation(result, paths)
+  claim every later in 0..result.size {
+    every earlier in 0..later {
+      if is_numbered(result[later]) { is_numbered(result[earlier]) }
+    }
+  }
+
+  claim every first in 100..1000 {
+    if are_few_folders(paths, first) { are_as_made(result, first) }
+  }
+
   // Names such as fox and Fox have the same key, and their order mustn't depend on how they came.
   by_name = paths.sorted().reversed().sorted_by(path => name_key(path))
   numbered = by_name
     .filter(path => folder_number(path) is not none)
     .sorted_by(path => folder_number(path) else panic("it was just found to have a number"))
-  numbers = numbered.filter_map(path => folder_number(path))
-  var start = 0
-  if after_widest_gap(numbers) is some(index) {
-    if numbers[index] - numbers[index - 1] > dcf_folder_count / 2 { start = index }
+  numbers = numbered.map(path => folder_number(path) else panic("it has a number"))
+  prove every path in by_name { paths.has(path) }
+  prove every index, path in numbered { paths.has(path) and folder_number(path) == numbers[index] }
+  start = first_folder(numbers)
+  in_order = rotated(numbered, start)
+  prove every first in 100..1000 {
+    if are_few_folders(paths, first) { are_as_made(in_order, first) }
+  } by {
+    prove every index, number in numbers { folders_since(first, number) < 450 } by {
+      prove paths.has(numbered[index]) and folder_number(numbered[index]) == number
+    }
+
+    prove every index, path in in_order {
+      folder_number(path)
+        == numbers[
+          if index < numbers.size - start { index + start } else { index + start - numbers.size }
+        ]
+    }
   }
 
-  rotated(numbered, start) + by_name.filter(path => folder_number(path) is none)
+  in_order + by_name.filter(path => folder_number(path) is none)
+}
+
+// Returns the index of the number that came first.
+fn first_folder(sorted: [Int]) -> Int {
+  proved require every later, number in sorted {
+    100 <= number < 1000 and every earlier in 0..later { sorted[earlier] <= number }
+  }
+
+  claim 0 <= result <= sorted.size
+  claim every first in 100..1000 {
+    if every number in sorted { folders_since(first, number) < 450 } {
+      (result == 0 and every number in sorted { number < first })
+        or every index, number in sorted { (number >= first) == (index >= result) }
+    }
+  }
+
+  index = after_widest_gap(sorted) else return 0
+  prove every first in 100..1000 {
+    if (every number in sorted { folders_since(first, number) < 450 })
+        and sorted[0] < first <= sorted[sorted.size - 1] {
+      sorted[index] - sorted[index - 1] > 450
+    }
+  } by {
+    spec wrap = sorted.find_where(number => number >= first) else 0
+    prove wrap > 0 and sorted[wrap] - sorted[wrap - 1] > 450
+  }
+
+  if sorted[index] - sorted[index - 1] > dcf_folder_count / 2 { index } else { 0 }
 }
 
 fn rotated<T: Copy>(items: [T], start: Int) -> List<T> { items[start..] + items[..start] }
