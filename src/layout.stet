@@ -70,15 +70,29 @@ fn homes_of(card: Str, pictures: [Picture], copies: [Copied]) -> Map<Text, Text>
   homes
 }
 
-// Returns the folders that hold pictures, in order. `homes` overrides the folders of some files.
+// The folder that a picture counts as being in. `homes` overrides the folders of some files.
+fn home_of(card: Str, homes: Map<Text, Text>, picture: Picture) -> Text {
+  homes.get(picture.path) else "{folder_of(card, picture.path)}"
+}
+
+spec fn are_homes(folders: [Folder], card: Str, homes: Map<Text, Text>) -> Bool {
+  every folder in folders {
+    every picture in folder.pictures { home_of(card, homes, picture) == folder.path }
+  }
+}
+
+// Returns the folders that hold pictures, in order.
 fn folders_of(card: Str, pictures: [Picture], homes: Map<Text, Text>) -> List<Folder> {
   claim every x: Picture { tally(result, x) == pictures.count_of(x) }
+  claim are_homes(result, card, homes)
 
   var folders = List<Folder>(), index_of = Map<Text, Int>()
   for done, picture in pictures {
     invariant every x: Picture { tally(folders, x) == pictures[..done].count_of(x) }
+    invariant are_homes(folders, card, homes)
+    invariant every known, index in index_of { folders.get(index)?.path == known }
 
-    path = homes.get(picture.path) else "{folder_of(card, picture.path)}"
+    path = home_of(card, homes, picture)
     if index_of.get(path) is some(index) {
       folders[index].pictures.push(picture)
     } else {
@@ -93,8 +107,19 @@ fn folders_of(card: Str, pictures: [Picture], homes: Map<Text, Text>) -> List<Fo
 
 // Maps each name to its position.
 fn turns_of(names: [Text]) -> Map<Text, Int> {
+  claim every name: Text {
+    result.get(name) == names.find_last_where(other => other == name)
+  }
+
   var turns = Map<Text, Int>()
-  for turn, name in names { turns[name] = turn }
+  for turn, name in names {
+    invariant every known: Text {
+      turns.get(known) == names[..turn].find_last_where(other => other == known)
+    }
+
+    turns[name] = turn
+  }
+
   turns
 }
 
@@ -123,9 +148,21 @@ fn numbered_groups(folders: [Folder]) -> List<Text> {
   if names.size == paths.size { names } else { counters.order_folders(names) }
 }
 
+// Where the folder's group comes among the numbered groups. Loose pictures join the only one, or
+// else come last.
+spec fn turn_of(folder: Str, names: [Text]) -> Int? {
+  opaque
+  name = group_name(folder)
+  if name != "" { return names.find_last_where(other => other == name) }
+  if names.size == 1 { 0 } else { names.size }
+}
+
 // Returns the folders of each numbered group, and then any loose ones that didn't join one.
 fn groups_of(folders: [Folder], names: [Text]) -> List<List<Folder>> {
   claim every x: Picture { result.sum(group => tally(group, x)) == tally(folders, x) }
+  claim every turn, group in result {
+    every folder in group { folders.has(folder) and turn_of(folder.path, names) == turn }
+  }
 
   var turns = turns_of(names), groups = List.filled(names.size + 1, List<Folder>())
   turns[""] = if names.size == 1 { 0 } else { names.size }
@@ -134,10 +171,54 @@ fn groups_of(folders: [Folder], names: [Text]) -> List<List<Folder>> {
       groups.sum(group => tally(group, x)) == tally(folders[..done], x)
     }
 
+    invariant every turn, group in groups {
+      every other in group { folders.has(other) and turn_of(other.path, names) == turn }
+    }
+
     groups[turns[group_name(folder.path)]].push(folder)
   }
 
   groups
+}
+
+// If the pictures are a short run with no counter twice, they're in the order they were taken.
+spec fn follow_counters(pictures: [Picture]) -> Bool {
+  opaque
+  every first in 0..10_000 {
+    if counters.is_short_run(pictures, first) and not repeat_a_counter(pictures) {
+      counters.are_as_taken(pictures, first)
+    }
+  }
+}
+
+spec fn repeat_a_counter(pictures: [Picture]) -> Bool {
+  any later in 0..pictures.size {
+    any earlier in 0..later { pictures[earlier].counter == pictures[later].counter }
+  }
+}
+
+// The pictures come a group at a time, in the order of `names`.
+spec fn come_by_group(
+  pictures: [Picture],
+  card: Str,
+  homes: Map<Text, Text>,
+  names: [Text],
+) -> Bool {
+  every later, picture in pictures {
+    turn_of(home_of(card, homes, picture), names) is some(turn) and every earlier in 0..later {
+      turn_of(home_of(card, homes, pictures[earlier]), names) is some(before) and before <= turn
+    }
+  }
+}
+
+spec fn members(
+  pictures: [Picture],
+  turn: Int,
+  card: Str,
+  homes: Map<Text, Text>,
+  names: [Text],
+) -> [Picture] {
+  pictures.filter(picture => turn_of(home_of(card, homes, picture), names) == turn)
 }
 
 // `copies` are the files that were left out of `pictures`. Any doubts are added to `problems`.
@@ -151,7 +232,16 @@ pub fn order_card(
   // No picture is lost or repeated.
   claim is_permutation(result, pictures)
 
-  folders = folders_of(card, pictures, homes_of(card, pictures, copies))
+  // Groups are never mixed, and each is in the order of its counters unless a doubt is reported.
+  spec all_homes = homes_of(card, pictures, copies)
+  spec all_names = numbered_groups(folders_of(card, pictures, all_homes))
+  claim come_by_group(result, card, all_homes, all_names)
+  claim problems.size > (old problems).size or every turn: Int {
+    follow_counters(members(result, turn, card, all_homes, all_names))
+  }
+
+  homes = homes_of(card, pictures, copies)
+  folders = folders_of(card, pictures, homes)
   names = numbered_groups(folders)
   groups = groups_of(folders, names)
   var ordered = List<Picture>(), doubts = List<Text>()
@@ -160,8 +250,27 @@ pub fn order_card(
       ordered.count_of(x) == groups[..turn].sum(done => tally(done, x))
     }
 
+    invariant come_by_group(ordered, card, homes, names)
+    invariant every picture in ordered {
+      turn_of(home_of(card, homes, picture), names) is some(own) and own < turn
+    }
+
+    invariant problems.size >= (old problems).size
+    invariant problems.size > (old problems).size
+      or every done: Int { follow_counters(members(ordered, done, card, homes, names)) }
+
     name = names.get(turn) else ""
-    ordered.extend(order_group(card, name, group, max_gap, edit doubts, edit problems))
+    run = order_group(card, name, group, max_gap, edit doubts, edit problems)
+    prove every picture in run { turn_of(home_of(card, homes, picture), names) == turn } by {
+      prove any folder in group { folder.pictures.has(picture) }
+    }
+
+    prove every other: Int {
+      members(ordered + run, other, card, homes, names)
+        == if other == turn { run } else { members(ordered, other, card, homes, names) }
+    }
+
+    ordered.extend(run)
   }
 
   loose = folders.filter(folder => is_loose(folder.path))
@@ -188,6 +297,8 @@ fn order_group(
   edit problems: List<Problem>,
 ) -> List<Picture> {
   claim every x: Picture { result.count_of(x) == tally(group, x) }
+  claim problems.size >= (old problems).size
+  claim problems.size > (old problems).size or follow_counters(result)
 
   if not share_a_counter(group) {
     return order_as_one(card, name, group, max_gap, edit problems)
@@ -196,6 +307,12 @@ fn order_group(
   var ordered = List<Picture>(), previous = List<Picture>(), is_steady = true
   for index, folder in group {
     invariant every x: Picture { ordered.count_of(x) == tally(group[..index], x) }
+    invariant problems.size >= (old problems).size
+    invariant every done in group[..index] {
+      every picture in done.pictures { ordered.has(picture) }
+    }
+
+    invariant if overlap(group, index) { repeat_a_counter(ordered) }
 
     run = order_as_one(card, folder.path, [folder], max_gap, edit problems)
     if index > 0 and not counters.runs_on(previous, run, max_gap) { is_steady = false }
@@ -211,11 +328,31 @@ fn order_group(
   ordered
 }
 
+// Two of the first `count` folders share a counter.
+spec fn overlap(folders: [Folder], count: Int) -> Bool {
+  any later, folder in folders {
+    later < count and any earlier in 0..later {
+      any picture in folder.pictures {
+        any other in folders[earlier].pictures { other.counter == picture.counter }
+      }
+    }
+  }
+}
+
 fn share_a_counter(folders: [Folder]) -> Bool {
+  claim result == overlap(folders, folders.size)
+
   var earlier = Set<Int>()
-  for folder in folders {
+  for index, folder in folders {
+    invariant not overlap(folders, index)
+    invariant every counter: Int {
+      earlier.has(counter) == any done in 0..index {
+        any other in folders[done].pictures { other.counter == counter }
+      }
+    }
+
     if folder.pictures.any(picture => earlier.has(picture.counter)) { return true }
-    for picture in folder.pictures { earlier.add(picture.counter) }
+    earlier.extend(folder.pictures.map(picture => Int(picture.counter)))
   }
 
   false
@@ -230,6 +367,8 @@ fn order_as_one(
   edit problems: List<Problem>,
 ) -> List<Picture> {
   claim every x: Picture { result.count_of(x) == tally(folders, x) }
+  claim problems.size >= (old problems).size
+  claim problems.size > (old problems).size or follow_counters(result)
 
   pictures = folders.flat_map(folder => folder.pictures)
   order = counters.order_pictures(name, pictures, max_gap)
