@@ -51,6 +51,9 @@ table Exit        | code: u8 {
   not_saved       | 3
 }
 
+// Nothing on disk is changed but by saving the tables, which is one step.
+claim never uses files except [files.read, save]
+
 type Failure { exit: Exit, message: Text }
 
 fn read_log(log: cli.File, edit problems: List<Problem>) -> List<Visit> {
@@ -117,6 +120,8 @@ fn why_not_replaceable(options: Options) -> Text? {
 }
 
 fn check_destination(options: Options) {
+  claim if succeeds { why_not_replaceable returned none }
+
   refusal = why_not_replaceable(options) catch e {
     fail Failure { exit: :bad_input, message: "{e}" }
   }
@@ -128,6 +133,9 @@ fn check_destination(options: Options) {
 
 // The tables are written in a private folder, synced, and then swapped into place in one step.
 fn save(report: Report, out: Path) {
+  claim never uses files except [file_trees.save_tree_with, file_trees.TreeWriter.add_file]
+  claim file_trees.save_tree_with.calls.size <= 1
+
   options = system.TreeOptions {
     max_total_bytes: Size.largest(),
     mode: 0o666,
@@ -144,6 +152,19 @@ fn save(report: Report, out: Path) {
 }
 
 fn run(options: Options) {
+  // The tables are saved once, from a finished survey, where they were just found to be welcome.
+  claim save.calls.size <= 1
+  claim before save(_, _) {
+    after make_report(_) returned _ { check_destination returned _ } and make_report returned _
+  }
+
+  // All is well only if they were saved, and list nothing to look at.
+  claim if succeeds {
+    any save(report, _) returned _ {
+      every problem in report.problems { not problem.kind.needs_attention }
+    }
+  }
+
   check_destination(options)
   report = make_report(options)
   check_destination(options)  // Someone may have put a file there during a long walk.
