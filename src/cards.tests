@@ -243,3 +243,17 @@ test "a file that can't be compared is kept, and isn't said to be denied itself"
     "creek/b/IMG_1.JPG: kept, as it couldn't be compared with creek/a/IMG_1.JPG: access is denied",
   ]
 }
+
+test "large pictures that differ in any one place aren't copies" {
+  var contents = jpeg("2000-01-01 00:00", "x".repeat(3_000_000))
+  put("creek/a/IMG_1.JPG", contents)
+  put("creek/b/IMG_1.JPG", contents)
+  contents[each(200, 1_500_000, 3_000_000)] = 'y'
+  put("creek/c/IMG_1.JPG", contents)
+  expect survey() == (["creek/a/IMG_1.JPG", "creek/c/IMG_1.JPG"], ["copies creek/b/IMG_1.JPG"])
+}
+
+test "only a name that ends in .jpg or .jpeg is a picture's" {
+  put_pictures(["creek/a/IMG_1.xjpg", "creek/a/IMG_2.JPG.bak"])
+  expect survey() == ([], ["other_files creek/a"])
+}

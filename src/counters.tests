@@ -82,3 +82,42 @@ test "a second reset to the same date doesn't make a camera's full folder look w
 test "counters that run over the wrap within a camera's folder are still followed" {
   expect order_of([(1, 20), (2, 0), (9999, 10)], "DCIM/100MEDIA") == ([9999, 1, 2], [])
 }
+
+test "a numbered folder has eight characters, and begins with a number from 100 to 999" {
+  expect is_numbered(each("100MEDIA", "DCIM/999_FUJI", "20260301"))
+  expect not is_numbered(each("099MEDIA", "100MEDIA2", "100MEDI", "10xMEDIA", "100MEDIA/fox", ""))
+}
+
+// The widest gap is from 1000 to 5500, which is under half of the counters.
+fn order_of_spread(clocks: [Int], folder: Str) -> (List<Int>, Bool) {
+  (counters, doubts) = order_of([(1000, clocks[0]), (5500, clocks[1]), (9000, clocks[2])], folder)
+  (counters, not doubts.is_empty())
+}
+
+test "a narrow gap is a wrap only if the clock says so, in a folder that isn't the camera's" {
+  straight: List<Int> = [1000, 5500, 9000]
+  expect order_of_spread([0, 1, 2], each("flat", "100MEDIA")) == (straight, false)
+  expect order_of_spread([2, 0, 1], "flat") == ([5500, 9000, 1000], true)
+  expect order_of_spread([2, 0, 1], "100MEDIA") == (straight, true)
+  expect order_of_spread([years, 0, 1], "flat") == (straight, true)
+  expect order_of_spread([years, 0, 1], "100MEDIA") == (straight, false)
+}
+
+test "a full folder's wrap is where the clock goes back, unless the camera made the folder" {
+  // The pictures come in bursts, and one has no clock.
+  var taken = List.filled_by(9999, index => {
+    Picture { path: "", counter: (4999 + index) % 9999 + 1, clock: index / 3 }
+  })
+
+  taken[6000].clock = none
+  expect order_pictures("flat", taken, 100).pictures == taken
+  expect order_pictures("100MEDIA", taken, 100).pictures == taken.sorted_by(shot => shot.counter)
+}
+
+test "pictures with no clock are passed over in judging whether the clock ran on" {
+  damaged = Picture { path: "", counter: 1, clock: none }
+  first = [Picture { ..damaged, clock: 0 }, damaged]
+  expect runs_on(first, [damaged, Picture { ..damaged, clock: 100 }], 100)
+  expect not runs_on(first, [damaged, Picture { ..damaged, clock: 101 }], 100)
+  expect not runs_on(first, [damaged], 100)
+}

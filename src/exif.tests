@@ -1,4 +1,4 @@
-import ./samples { at, exif_segment, jpeg, jpeg_of, segment }
+import ./samples { at, exif_segment, jpeg, jpeg_of, put_directory, segment }
 
 fn clock_of(file: [u8]) -> Seconds? {
   read_clock((from, size) => file.slice(from, from + size).map(part => copy part))
@@ -42,4 +42,18 @@ test "damage never stops the reader" (damage: List<(u8, u8)>) {
   var file = jpeg("2026-03-01 09:30:15")
   for (position, byte) in damage { file[Int(position) % file.size] = byte }
   _ = clock_of(file)
+}
+
+test "the time of taking wins over the time of digitizing" {
+  var tiff = concat(["MM", [0, 42, 0, 0, 0, 8]])
+  put_directory(edit tiff, [(0x8769, 26)], true)
+  put_directory(edit tiff, [(0x9004, 56), (0x9003, 76)], true)
+  block = segment(0xE1, concat(["Exif\u{0}\u{0}", tiff, "{edited}\u{0}{taken}\u{0}"]))
+  expect clock_of(jpeg_of(block)) == at("2026-03-01 09:30:15")
+}
+
+test "an Exif block counts only in a JPEG's header" {
+  block = exif_segment(0x9003, taken, edited, true)
+  expect clock_of(concat([[0xFF, 0xD8], segment(0xDA, ""), block])) is none
+  expect clock_of(concat(["MZ", block])) is none
 }

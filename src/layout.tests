@@ -89,3 +89,8 @@ test "a card's doubts about its folders share one row" {
       + "the pictures in a/c, a/c/fox were put last, as their numbered folder isn't known",
   ]
 }
+
+test "a copy of another card's picture has no say, though that card's name begins with this one's" {
+  copies = [Copied { path: "a/c/Best/1.JPG", original: "a/c01/fox/1.JPG" }]
+  expect homes_of("a/c", [], copies).size == 0
+}

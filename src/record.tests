@@ -75,3 +75,13 @@ test "a path means the picture that's right there, and never one of another grou
   expect find_picture(sorted_card(["day/fox", "day/deer"]), "day/IMG_3.JPG") fails Unmatched { .. }
   expect find_picture(sorted_card(["DCIM/100MEDIA"]), "DCIM/IMG_3.JPG") fails Unmatched { .. }
 }
+
+test "a counter has to match in full" {
+  expect outcome("a", each("1003", "10003", "30")).starts_with("card a has no picture")
+}
+
+test "a picture and its copy on the same card are one test shot" {
+  original = "creek/a/100MEDIA/IMG_3.JPG"
+  copies = [Copied { path: "creek/a/Best/IMG_3.JPG", original }]
+  expect find_picture(Card { ..sorted_card(["100MEDIA"]), copies }, "3") == original
+}

@@ -10,7 +10,7 @@ fn put(edit out: List<u8>, value: Int, size: Int, is_big_endian: Bool) {
   }
 }
 
-fn put_directory(edit out: List<u8>, entries: [(Int, Int)], is_big_endian: Bool) {
+pub fn put_directory(edit out: List<u8>, entries: [(Int, Int)], is_big_endian: Bool) {
   put(edit out, entries.size, 2, is_big_endian)
   for (tag, offset) in entries {
     (kind, count) = if tag == 0x8769 { (4, 1) } else { (2, 20) }

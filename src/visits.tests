@@ -52,3 +52,8 @@ test "a log that isn't a table of the right columns is refused" {
   expect read_log("camera,card,picture,time,Time\n") fails BadHeader { column: "time" }
   expect read_log(header + "\"creek,a,1\n") fails csv.ParseError { line: 2, .. }
 }
+
+test "a visit may be as late as the limit, and no later" {
+  expect read_log(header + "creek,a,1,2027-01-01 00:00:00").1 == []
+  expect read_log(header + "creek,a,1,2027-01-01 00:00:01").0 == []
+}
