@@ -1,6 +1,7 @@
 // These tests run the real main on a simulated machine.
 import server/scenarios {
-  CommandResult, check_all_or_nothing, check_concurrent, read_file, run_command, write_file,
+  CommandResult, check_all_or_nothing, check_concurrent, main_host, read_file, run_command,
+  write_file,
 }
 import ./model { Season, Tables }
 import ./samples { jpeg }
@@ -360,5 +361,101 @@ test "a wrong log makes the model's tables and exit code" (season: Season) with 
       nights: rows("nights"),
       problems: model.digest(rows("problems")),
     }
+  })
+}
+
+test "a picture that's left out changes the exit code, but a video doesn't" with scenarios {
+  (path, kind, exit_code) = each(
+    ("creek/march/fox.JPG", "no_counter", 1),
+    ("creek/IMG_0004.JPG", "misplaced", 1),
+    ("creek/march/IMG_0004.AVI", "other_files", 0),
+  )
+
+  with_survey(() => {
+    write_file("cards/{path}", jpeg("2000-01-06 00:00"))
+    expect Int(run_command(command).exit_code) == exit_code
+    expect column("problems", 0) == [kind]
+  })
+}
+
+test "a file that's denied changes the exit code" with scenarios {
+  with_survey(() => {
+    main_host().edit_disk(disk => { disk.denied = ["cards/creek/march/IMG_0003.JPG"] })
+    expect run_command(command).exit_code == 1
+    expect column("problems", 0) == ["unreadable"]
+  })
+}
+
+test "by default a night is from 18:00 to 06:00" with scenarios {
+  (first, last, count) =
+    each(("18:00:00", "06:00:00", 1), ("18:00:01", "06:00:00", 0), ("18:00:00", "05:59:59", 0))
+
+  visit = "camera,card,picture,time\na,c1,1,2019-03-01 {first}"
+  scenarios.run(main, autostart: false, files: [("log.csv", visit)], () => {
+    write_file("cards/a/c1/1.JPG", jpeg("2019-03-01 {first}"))
+    write_file("cards/a/c1/2.JPG", jpeg("2019-03-02 {last}"))
+    expect run_command(command).exit_code == 0
+    expect rows("nights").size == count
+  })
+}
+
+test "by default a step of over 180 days is a reset" with scenarios {
+  with_survey(() => {
+    write_file("log.csv", "camera,card,picture,time")
+    write_file("cards/creek/march/IMG_0004.JPG", jpeg("2000-07-03 00:00:00"))
+    write_file("cards/creek/march/IMG_0005.JPG", jpeg("2000-12-30 00:00:01"))
+    expect run_command(command).exit_code == 0
+    expect column("pictures", 5)[4..] == ["2", "2", "3"]
+  })
+}
+
+// The simulated clock starts just after 09:00 UTC on this day.
+test "a visit isn't in the future if it's already that time somewhere" with scenarios {
+  with_survey(() => {
+    header = "camera,card,picture,time"
+    write_file("log.csv", "{header}\ncreek,march,out,2027-03-01 23:00")
+    expect run_command(command).exit_code == 0
+    write_file("log.csv", "{header}\ncreek,march,out,2027-03-01 23:30")
+    expect run_command(command).exit_code == 1
+    expect column("problems", 0) == ["bad_log_line"]
+  })
+}
+
+test "remarks in another encoding don't spoil the log" with scenarios {
+  with_survey(() => {
+    lines = "camera,card,picture,time,who\ncreek,march,9998,2019-03-01 10:00,Ren"
+    write_file("log.csv", concat([lines, [0xE9]]))
+    expect run_command(command).exit_code == 0
+    expect column("pictures", 7)[0] == "2019-03-01 10:00:00"
+  })
+}
+
+test "a camera with no cards yet is listed, under a name that's safe to print" with scenarios {
+  with_survey(() => {
+    write_file("cards/new\u{1b}[2J/.keep", "")
+    outcome = run_command(command)
+    expect outcome.exit_code == 0 and not outcome.stdout.contains("\u{1b}")
+    expect outcome.stdout.ends_with(
+      "[2J: 0 pictures in 0 stretches, 0 corrected, 0 nights worked\n"
+    )
+  })
+}
+
+test "a folder that's named like a table is never replaced" with scenarios {
+  with_survey(() => {
+    write_file("tables/nights.csv/thesis.txt", "years of work")
+    expect run_command(command)
+      == stopped(2, "won't save in tables, as it holds nights.csv, which isn't one of the tables")
+    expect read_file("tables/nights.csv/thesis.txt") == "years of work"
+  })
+}
+
+test "a full disk exits with 3, and leaves the old tables" with scenarios {
+  with_survey(() => {
+    expect run_command(command).exit_code == 0
+    before = rows("nights")
+    main_host().edit_disk(disk => { disk.free_bytes = 0 })
+    expect run_command("{command} --dusk 09:00 --dawn 09:00").exit_code == 3
+    expect rows("nights") == before
   })
 }

@@ -49,5 +49,17 @@ for name in IMG_0002.JPG IMG_0003.JPG loop; do
   expect_text odd/problems.csv "not_followed,creek/march/$name"
 done
 
+# Cards whose names differ only in bytes that aren't UTF-8 are still two, and no input is changed.
+first=more/creek/$(printf 'caf\350')
+second=more/creek/$(printf 'caf\351')
+mkdir -p "$first" "$second"
+picture "$first/IMG_0001.JPG" '2000:01:01 00:00:00'
+picture "$second/IMG_0002.JPG" '2000:01:02 00:00:00'
+inputs() { ls -lR --time-style=full-iso more log.csv; cksum more/creek/*/* log.csv; }
+inputs > before
+expect_exit 1 more log.csv --out apart
+expect_text out '2 pictures in 2 stretches'
+inputs | cmp - before
+
 expect_exit 0 --help
 expect_text out usage
