@@ -94,3 +94,40 @@ test "a copy of another card's picture has no say, though that card's name begin
   copies = [Copied { path: "a/c/Best/1.JPG", original: "a/c01/fox/1.JPG" }]
   expect homes_of("a/c", [], copies).size == 0
 }
+
+// Where someone files a picture, around the name of the folder that the camera put it in.
+table Filing | above: Str    | below: Str {
+  untouched  | "DCIM/"       | ""
+  fox        | "DCIM/"       | "/fox"
+  moved      | "blank/DCIM/" | ""
+  nested     | "zoo/"        | "/deer/fawns"
+}
+
+type FolderNumber = Int where 100 <= it <= 999
+type Counter = Int where 1 <= it <= 9999
+type Skip = Int where 1 <= it <= 400
+type Step = same_folder | new_folder | new_folder_from_one
+type Steps = List<(Step, Skip, Filing)> where it.size <= 12
+
+test "a camera's folders come back in order, however they're filed and whatever its clock says" (
+  first_folder: FolderNumber,
+  first_counter: Counter,
+  steps: Steps,
+  clocks: [i32; 12],
+) {
+  var number: Int = first_folder, counter: Size = first_counter, taken = List<Picture>()
+  for index, (step, skip, filing) in steps {
+    counter += skip
+    if step is :new_folder_from_one or counter > 9999 { counter = 1 }
+    if step is not :same_folder or counter == 1 {
+      number = if number == 999 { 100 } else { number + 1 }
+    }
+
+    folder = "{filing.above}{number}MEDIA{filing.below}"
+    taken.push(picture("a/c", (folder, counter, clocks[index])))
+  }
+
+  var problems = List<Problem>()
+  expect order_card("a/c", taken.sorted_by(shot => shot.path[..]), [], 1000, edit problems) == taken
+  expect problems == []
+}
