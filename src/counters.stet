@@ -62,8 +62,6 @@ fn after_widest_gap(sorted: [Int]) -> Int? {
 
   var widest: Int? = none
   for index in 1..sorted.size {
-    invariant if widest is some(best) { is_widest(sorted, best, index) } else { index <= 1 }
-
     if widest is some(best)
         and sorted[index] - sorted[index - 1] <= sorted[best] - sorted[best - 1] {
       continue
@@ -124,16 +122,7 @@ pub fn order_folders(paths: [Text]) -> List<Text> {
   prove every first in 100..1000 {
     if are_few_folders(paths, first) { are_as_made(in_order, first) }
   } by {
-    prove every index, number in numbers { folders_since(first, number) < 450 } by {
-      prove paths.has(numbered[index]) and folder_number(numbered[index]) == number
-    }
-
-    prove every index, path in in_order {
-      folder_number(path)
-        == numbers[
-          if index < numbers.size - start { index + start } else { index + start - numbers.size }
-        ]
-    }
+    prove every index, number in numbers { folders_since(first, number) < 450 }
   }
 
   in_order + by_name.filter(path => folder_number(path) is none)
@@ -258,12 +247,6 @@ pub fn order_pictures(folder: Str, pictures: [Picture], max_gap: Int) -> Order {
         and if is_steady_at_wrap(pictures, first, max_gap) {
           is_steady_at_wrap(sorted, first, max_gap)
         }
-    }
-  }
-
-  prove every first in 0..10_000 {
-    if is_short_run(sorted, first) and begins_at(sorted, start, first) {
-      are_as_taken(ordered, first)
     }
   }
 

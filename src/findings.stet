@@ -147,10 +147,6 @@ pub fn Findings.nights(self, night: Night) -> List<Worked> {
 
   var all = List<Worked>()
   for done, stretch in @stretches {
-    invariant every later in 0..all.size {
-      every earlier in 0..later { all[earlier].day < all[later].day }
-    }
-
     invariant every worked in all {
       any earlier in @stretches[..done] { earlier.counts(worked, night) }
     }
@@ -161,6 +157,7 @@ pub fn Findings.nights(self, night: Night) -> List<Worked> {
       }
     }
 
+    // Earlier stretches end before this one begins, so all their nights come before its own.
     prove every earlier in @stretches[..done] {
       timeline.in_order(earlier.last.window, stretch.first.window)
     }

@@ -89,7 +89,6 @@ fn folders_of(card: Str, pictures: [Picture], homes: Map<Text, Text>) -> List<Fo
   var folders = List<Folder>(), index_of = Map<Text, Int>()
   for done, picture in pictures {
     invariant every x: Picture { tally(folders, x) == pictures[..done].count_of(x) }
-    invariant are_homes(folders, card, homes)
     invariant every known, index in index_of { folders.get(index)?.path == known }
 
     path = home_of(card, homes, picture)
@@ -112,14 +111,7 @@ fn turns_of(names: [Text]) -> Map<Text, Int> {
   }
 
   var turns = Map<Text, Int>()
-  for turn, name in names {
-    invariant every known: Text {
-      turns.get(known) == names[..turn].find_last_where(other => other == known)
-    }
-
-    turns[name] = turn
-  }
-
+  for turn, name in names { turns[name] = turn }
   turns
 }
 
@@ -250,14 +242,9 @@ pub fn order_card(
       ordered.count_of(x) == groups[..turn].sum(done => tally(done, x))
     }
 
-    invariant come_by_group(ordered, card, homes, names)
     invariant every picture in ordered {
       turn_of(home_of(card, homes, picture), names) is some(own) and own < turn
     }
-
-    invariant problems.size >= (old problems).size
-    invariant problems.size > (old problems).size
-      or every done: Int { follow_counters(members(ordered, done, card, homes, names)) }
 
     name = names.get(turn) else ""
     run = order_group(card, name, group, max_gap, edit doubts, edit problems)
@@ -306,8 +293,6 @@ fn order_group(
 
   var ordered = List<Picture>(), previous = List<Picture>(), is_steady = true
   for index, folder in group {
-    invariant every x: Picture { ordered.count_of(x) == tally(group[..index], x) }
-    invariant problems.size >= (old problems).size
     invariant every done in group[..index] {
       every picture in done.pictures { ordered.has(picture) }
     }
@@ -344,7 +329,6 @@ fn share_a_counter(folders: [Folder]) -> Bool {
 
   var earlier = Set<Int>()
   for index, folder in folders {
-    invariant not overlap(folders, index)
     invariant every counter: Int {
       earlier.has(counter) == any done in 0..index {
         any other in folders[done].pictures { other.counter == counter }

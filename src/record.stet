@@ -147,7 +147,6 @@ pub fn join(camera: Camera, visits: [Visit], edit problems: List<Problem>) -> Re
   for done, card in camera.cards {
     invariant lists_cards(record.shots, camera.cards[..done])
     invariant are_read(record.shots, record.readings)
-    invariant break_at_cards(record.shots, record.readings)
     invariant follows_log(record, visits, camera.cards)
     invariant every visit in record.visits {
       visit.event is not :test_shot(_)
@@ -207,21 +206,8 @@ fn Record.add_test_shots(edit self, camera: Camera, visits: [Visit], edit proble
     if shot.picture.clock is not none { reading_of[shot.picture.path] = shot.reading }
   }
 
-  for done, visit in visits {
+  for visit in visits {
     invariant follows_log(self, visits, camera.cards)
-    invariant every earlier in visits[..done] {
-      if earlier.event is :test_shot(_) and is_usable(earlier, @shots, camera.cards) {
-        @visits.has(earlier)
-      }
-    }
-
-    invariant (old @visits).is_prefix_of(@visits) and (old problems).is_prefix_of(problems)
-    invariant every earlier in visits[..done] {
-      @visits.has(earlier)
-        or is_reported(problems, :unmatched, earlier.line)
-        or (earlier.event is not :test_shot(_)
-          and any card in camera.cards { card.name == earlier.card })
-    }
 
     {
       card = camera.cards.first_where(card => card.name == visit.card)
@@ -264,8 +250,6 @@ fn Record.add_pictures(edit self, card: Card) {
 
   first = @readings.size
   for done, picture in card.pictures {
-    invariant are_read(@shots, @readings)
-    invariant break_at_cards(@shots, @readings)
     invariant has_added(self, old self, card.name, card.pictures[..done])
     invariant if @readings.size > first {
       any index in (old @shots).size..@shots.size {

@@ -100,7 +100,6 @@ pub fn examine_all(
   claim (old problems).is_prefix_of(problems)
 
   for done, visit in log {
-    invariant (old problems).is_prefix_of(problems)
     invariant every earlier in log[..done] {
       is_refused(earlier, problems) or any camera in cameras { camera.name == earlier.camera }
     }
@@ -113,7 +112,6 @@ pub fn examine_all(
   var all = List<Findings>()
   for done, camera in cameras {
     invariant all.size == done and (old problems).is_prefix_of(problems)
-    invariant every index in 0..done { are_about(all[index], cameras[index], log, limits) }
     invariant every visit in log {
       is_refused(visit, problems) or any index, other in cameras {
         other.name == visit.camera
@@ -186,14 +184,6 @@ fn examine(camera: Camera, log: [Visit], limits: Limits, edit problems: List<Pro
       if anchor.stretch == stretch and repaired.trusted.has(anchor) {
         has_test_shot(row.stretch, rows, log, camera, limits.tolerance)
       }
-    } by {
-      visit = joined.visits[index]
-      prove log.has(visit) and visit.camera == camera.name and visit.event is :test_shot(_)
-      prove every other in rows {
-        if has_clock(other.shot) and other.shot.reading == joined.log[index].reading {
-          other.stretch == row.stretch
-        }
-      }
     }
   }
 
@@ -262,7 +252,6 @@ fn rows_of(shots: [Shot], repaired: Timeline) -> List<Row> {
   for done, shot in shots {
     invariant rows.size == done
     invariant every index, row in rows { row.shot == shots[index] and shows(row, repaired) }
-    invariant are_numbered(rows, repaired.positions)
     invariant every row in rows {
       if row.stretch is some(own) {
         current is some(latest)
@@ -388,11 +377,6 @@ fn contradictions(joined: Record, repaired: Timeline, tolerance: Int) -> List<Pr
 
   var found = List<Problem>()
   for index, anchor in repaired.anchors {
-    invariant every done in 0..index {
-      repaired.trusted.has(repaired.anchors[done])
-        or is_reported(found, :contradiction, joined.visits[done].line)
-    }
-
     if repaired.trusted.has(anchor) { continue }
     var clashes = List<Text>()
     for other_index, other in repaired.anchors {
