@@ -111,7 +111,8 @@ test "a full folder's wrap is where the clock goes back, unless the camera made 
 
   taken[6000].clock = none
   expect order_pictures("flat", taken, 100).pictures == taken
-  expect order_pictures("100MEDIA", taken, 100).pictures == taken.sorted_by(shot => shot.counter)
+  expect order_pictures("100MEDIA", taken, 100)
+    == Order { pictures: taken.sorted_by(shot => shot.counter), doubts: [] }
 }
 
 test "pictures with no clock are passed over in judging whether the clock ran on" {
