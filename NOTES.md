@@ -23,6 +23,7 @@
 3. A stretch without an anchor gets a range that holds its true time, and never a single guess.
 4. Anchors that contradict each other are reported, and never averaged.
 5. A night counts only if the camera worked all through it, wherever in its range the stretch lies.
+   No night counts twice.
 6. No picture goes missing without a word, and none is repeated.
 7. The cards and the log are never changed, and the tables are replaced all together or not at all.
 8. If a card has no counter twice, sorting a folder's pictures into unnumbered subfolders of it
@@ -54,6 +55,7 @@
 - The clock is Exif's time of taking, or if there's none of digitizing, or else of modification.
   File times are never used. A picture with no clock gets the range between its neighbors.
 - A picture with the same counter and bytes as an earlier one from its camera is left out as a copy.
+  If the two can't be compared, as one is denied, both are kept and that's reported.
 - Only JPEG files count. Copies and a card's other files, such as videos, are noted once for each
   card, and don't change the exit code. Names that begin with a dot are ignored.
 - Links among the cards are reported and never followed. A file or folder that's denied is reported
