@@ -147,16 +147,22 @@ spec fn is_accounted_for(path: Text, pictures: [Picture], problems: [Problem]) -
 
 // Returns the card's pictures, with no clocks yet.
 fn find_pictures(top: io.Folder, card: Str, edit problems: List<Problem>) -> List<Picture> {
-  // Each JPEG file that the walk finds is a picture, or else it's reported.
+  // Each JPEG file that the walk finds is one picture, or else it's reported.
   claim if succeeds {
     any files_below(_, _, _) returned files {
-      every file in files { is_accounted_for(file.path, result, problems) }
+      (every file in files { is_accounted_for(file.path, result, problems) }) and every path: Text {
+        copies.tally(result, [], path) <= files.count(file => file.path == path)
+      }
     }
   }
 
   var pictures = List<Picture>(), others = List<Text>()
   files = files_below(top, card, edit problems)
   for done, file in files {
+    invariant every path: Text {
+      copies.tally(pictures, [], path) <= files[..done].count(earlier => earlier.path == path)
+    }
+
     invariant every earlier in files[..done] { is_accounted_for(earlier.path, pictures, problems) }
 
     (_, name) = folder_and_name(file.path)

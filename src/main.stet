@@ -181,6 +181,8 @@ fn run(options: Options) {
 }
 
 fn main() -> u8 {
+  claim if result == 0 { run never failed }
+
   options = cli.read<Options>("trailclock") catch e { return cli.report(e) }
   run(options) catch failure {
     return io.report(failure.exit.code, "trailclock: {system.unquoted_line(failure.message)}")

@@ -337,6 +337,15 @@ fn find_picture(card: Card, name: Str) -> Text {
     if succeeds and is_named(picture.path, name) { result == picture.path }
   }
 
+  // Nor does it among those that had it before they were sorted, if no file has it now.
+  claim every picture in card.pictures {
+    if succeeds and was_named(picture.path, name) {
+      result == picture.path
+        or (any other in card.pictures { is_named(other.path, name) })
+        or any copied in card.copies { is_named(copied.path, name) }
+    }
+  }
+
   claim if succeeds {
     (any picture in card.pictures {
       result == picture.path and (is_named(picture.path, name) or was_named(picture.path, name))
