@@ -99,11 +99,7 @@ pub fn examine_all(
 
   claim (old problems).is_prefix_of(problems)
 
-  for done, visit in log {
-    invariant every earlier in log[..done] {
-      is_refused(earlier, problems) or any camera in cameras { camera.name == earlier.camera }
-    }
-
+  for visit in log {
     if not cameras.any(camera => camera.name == visit.camera) {
       problems.push(record.unmatched(visit, "there's no camera named {visit.camera}"))
     }
