@@ -122,3 +122,36 @@ test "pictures with no clock are passed over in judging whether the clock ran on
   expect not runs_on(first, [damaged, Picture { ..damaged, clock: 101 }], 100)
   expect not runs_on(first, [damaged], 100)
 }
+
+// A camera with a steady clock takes each range of counters in turn.
+fn steady_shots(ranges: [(Int, Int)]) -> List<Picture> {
+  var taken = List<Picture>()
+  for (first, last) in ranges {
+    for counter in first..=last { taken.push(Picture { path: "", counter, clock: taken.size }) }
+  }
+
+  taken
+}
+
+fn first_and_doubts(folder: Str, pictures: [Picture]) -> (Int, List<Doubt>) {
+  order = order_pictures(folder, pictures, 100_000)
+  (order.pictures[0].counter, order.doubts)
+}
+
+test "a long run's wrap is found though blanks were deleted around it" {
+  taken = steady_shots([(5000, 9980), (15, 4990)])
+  expect first_and_doubts("flat", taken) == (5000, [:unclear_wrap(4990, 5000)])
+  expect first_and_doubts("100MEDIA", taken) == (15, [:unclear_wrap(4990, 5000)])
+}
+
+test "a windy day's deleted blanks aren't taken for the start of a long run" {
+  taken = steady_shots([(6000, 9899), (10, 999), (2500, 4999)])
+  expect first_and_doubts("flat", taken) == (6000, [:unclear_wrap(4999, 6000)])
+  expect first_and_doubts("100MEDIA", taken) == (10, [:unclear_wrap(4999, 6000)])
+}
+
+test "a full folder's wrap is found though its last picture is damaged" {
+  var taken = steady_shots([(5000, 9999), (1, 4999)])
+  taken[9998].clock = none
+  expect first_and_doubts("flat", taken) == (5000, [:unclear_wrap(4999, 5000)])
+}
