@@ -155,3 +155,29 @@ test "a full folder's wrap is found though its last picture is damaged" {
   taken[9998].clock = none
   expect first_and_doubts("flat", taken) == (5000, [:unclear_wrap(4999, 5000)])
 }
+
+// Each deletion has a first counter and a length. Together they take under half of the counters,
+// since the rest would otherwise look like a short run.
+type DeletedCount = Int where 1 <= it <= 1600
+type Deletions = List<(Counter, DeletedCount)> where it.size <= 3
+type UnusedCount = Int where 1 <= it <= 9998
+
+test "a steady run with blanks deleted is never put out of order without a doubt" (
+  first: Counter,
+  unused: UnusedCount,
+  deletions: Deletions,
+) {
+  taken = List
+    .filled_by(9999 - unused, index => Picture {
+      path: "",
+      counter: (first - 1 + index) % 9999 + 1,
+      clock: index,
+    })
+    .filter(shot => {
+      deletions.all(((from, count)) => (shot.counter - from).floor_mod(9999) >= count)
+    })
+
+  expect order_pictures("flat", taken.reversed(), 100_000).pictures == taken
+  numbered = order_pictures("100MEDIA", taken.reversed(), 100_000)
+  expect numbered.pictures == taken or not numbered.doubts.is_empty()
+}
