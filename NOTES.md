@@ -49,6 +49,9 @@
 - If a group's counters and clock don't clearly show whether it wrapped, or a counter repeats in one
   folder, the likelier order is used and the doubt is reported. Its path is the deepest folder that
   holds all the pictures in question.
+- If no gap in a group's counters is over half of them, and the clock runs steadily across the wrap,
+  the widest gap that the clock doesn't run across is a doubt. An unnumbered group then begins there,
+  and a numbered one keeps the order of its counters.
 - Folders that stay apart are each judged for a wrap alone, and as numbered only by their own names.
   The clock runs steadily between two of them if it does from one's last clock to the other's first.
 - A gap in the counters, as from deleting blank pictures, doesn't end a stretch.

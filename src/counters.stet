@@ -331,7 +331,11 @@ fn find_start(sorted: [Picture], is_numbered: Bool, max_gap: Int, edit doubts: L
     }
   }
 
-  if gap <= limit - highest + counters[0] {
+  // If no gap is over half of the circle, the widest may just be where blanks were deleted.
+  gap_at_wrap = limit - highest + counters[0]
+  if max(gap, gap_at_wrap) <= limit / 2 and start_by_clock(sorted, max_gap) is some(start) {
+    index = start
+  } else if gap <= gap_at_wrap {
     // With every counter in use there's no gap to go by, so only the clock can show a wrap.
     if is_numbered or counters[0] > 1 or highest < limit - 1 { return 0 }
     index = first_step_back(sorted) else return 0
@@ -348,13 +352,32 @@ fn find_start(sorted: [Picture], is_numbered: Bool, max_gap: Int, edit doubts: L
   if verdict.is_wrapped { index } else { 0 }
 }
 
+// Pictures with no clock are passed over.
 fn first_step_back(pictures: [Picture]) -> Int? {
-  for index in 1..pictures.size {
-    (some(before), some(after)) = (pictures[index - 1].clock, pictures[index].clock) else continue
-    if after < before { return index }
+  var before: Seconds? = none
+  for index, picture in pictures {
+    clock = picture.clock else continue
+    if before is some(last) and clock < last { return index }
+    before = clock
   }
 
   none
+}
+
+// If the clock runs steadily across the wrap, this finds the widest gap in the counters that it
+// doesn't run across.
+fn start_by_clock(sorted: [Picture], max_gap: Int) -> Int? {
+  if not runs_on(sorted, sorted, max_gap) { return none }
+  var start: Int? = none, widest = 1
+  for index in 1..sorted.size {
+    gap = sorted[index].counter - sorted[index - 1].counter
+    if gap > widest and not runs_on(sorted[..index], sorted[index..], max_gap) {
+      start = index
+      widest = gap
+    }
+  }
+
+  start
 }
 
 // Whether the clock looks steady from the end of `first` to the start of `second`.
@@ -363,7 +386,7 @@ pub fn runs_on(first: [Picture], second: [Picture], max_gap: Int) -> Bool {
     result == (0 <= start - end <= max_gap)
   }
 
-  before = first.filter_map(picture => picture.clock).last() else return false
-  after = second.filter_map(picture => picture.clock).first() else return false
+  before = first.last_where(picture => picture.clock is not none)?.clock else return false
+  after = second.first_where(picture => picture.clock is not none)?.clock else return false
   stretches.is_steady(before, after, max_gap)
 }
