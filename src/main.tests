@@ -459,3 +459,31 @@ test "a full disk exits with 3, and leaves the old tables" with scenarios {
     expect rows("nights") == before
   })
 }
+
+// Each card has these counters of one steady run, in which picture N was taken on day N.
+fn survey_cards(cards: [(Str, [Int])]) -> Int {
+  write_file("log.csv", "camera,card,picture,time\na,c1,1,2026-03-01 10:00")
+  for (card, counters) in cards {
+    for counter in counters {
+      write_file("cards/a/{card}/IMG_{counter}.JPG", jpeg("{march(counter)} 10:00"))
+    }
+  }
+
+  run_command(command).exit_code
+}
+
+test "blanks that come back on a card that wasn't wiped are a doubt" with scenarios {
+  scenarios.run(main, autostart: false, () => {
+    expect survey_cards([("c1", [1, 4]), ("c2", [1, 2, 3, 4, 5])]) == 1
+    expect rows("problems").filter(row => not row.starts_with("copies")) == [
+      `doubtful_order,a/c2,,"a/c2/IMG_3.JPG seems older than a/c1/IMG_4.JPG, on an earlier card"`,
+    ]
+  })
+}
+
+test "a folder of favorites beside the cards is a doubt" with scenarios {
+  scenarios.run(main, autostart: false, () => {
+    expect survey_cards([("Best", [2, 4]), ("c1", [1, 2, 3, 4, 5])]) == 1
+    expect column("problems", 0) == ["doubtful_order", "copies"]
+  })
+}
