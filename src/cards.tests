@@ -257,3 +257,33 @@ test "only a name that ends in .jpg or .jpeg is a picture's" {
   put_pictures(["creek/a/IMG_1.xjpg", "creek/a/IMG_2.JPG.bak"])
   expect survey() == ([], ["other_files creek/a"])
 }
+
+// Where someone files a picture on a card with one numbered folder.
+table Filing | path: Str {
+  untouched  | "DCIM/100MEDIA"
+  sorted     | "DCIM/100MEDIA/fox"
+  moved      | "blank"
+}
+
+// Every picture is on the second card, which wasn't wiped. Some were kept from the first too.
+data Frame { on_first: Filing?, on_second: Filing, is_favorite: Bool }
+type Frames = List<Frame> where 1 <= it.size <= 8
+type Counter = Int where 1 <= it <= 9999
+
+test "overlapping cards raise a doubt just if they're out of order" (
+  first: Counter,
+  frames: Frames,
+) {
+  for minute, frame in frames {
+    name = "IMG_{(first - 1 + minute) % 9999 + 1}.JPG"
+    if frame.on_first is some(filing) { put_shot("creek/a/{filing.path}/{name}", minute) }
+    put_shot("creek/b/{frame.on_second.path}/{name}", minute)
+    if frame.is_favorite { put_shot("creek/b/Best/{name}", minute) }
+  }
+
+  var problems = List<Problem>()
+  cards = scan(io.Folder.open_to_read("cards"), 1000, edit problems)[0].cards
+  clocks = cards.flat_map(card => card.pictures).filter_map(picture => picture.clock)
+  expect clocks.size == frames.size
+  expect problems.any(problem => problem.kind is :doubtful_order) == not clocks.is_sorted()
+}
