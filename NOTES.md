@@ -59,6 +59,9 @@
   File times are never used. A picture with no clock gets the range between its neighbors.
 - A picture with the same counter and bytes as an earlier one from its camera is left out as a copy.
   If the two can't be compared, as one is denied, both are kept and that's reported.
+- A card that has copies of an earlier card's pictures is also ordered with those left in. If one of
+  its own then comes just before such a copy, and the clock is steady between them, that's a doubt.
+  The tables still list the cards one after the other.
 - Only JPEG files count. Copies and a card's other files, such as videos, are noted once for each
   card, and don't change the exit code. Names that begin with a dot are ignored.
 - Links among the cards are reported and never followed. A file or folder that's denied is reported

@@ -8,6 +8,7 @@ import ./copies { Copied, Originals }
 import ./counters { Picture }
 import ./exif
 import ./layout
+import ./overlap
 import ./problems { Problem, unreadable }
 import ./wall_time { Seconds }
 
@@ -135,6 +136,7 @@ fn read_card(
   (fresh, copied) =
     originals.sift(top, layout.folder_by_folder(card, found, max_gap), edit of_copies)
   pictures = layout.order_card(card, fresh, copied, max_gap, edit problems)
+  if overlap.doubt_about(card, found, copied, max_gap) is some(doubt) { problems.push(doubt) }
   problems.append(of_copies)
   Card { name: folder_and_name(card).1, pictures, copies: copied }
 }

@@ -1,0 +1,32 @@
+fn picture(path: Str, clock: Int?) -> Picture {
+  counter = counters.counter_of(path) else panic("a test's picture has a counter")
+  Picture { path: "a/c2/{path}", counter, clock }
+}
+
+// The files at `old_paths` are copies of one picture on the card before.
+fn is_doubted(found: [Picture], old_paths: [Str]) -> Bool {
+  copies = old_paths.map(path => Copied { path: "a/c2/{path}", original: "a/c1/5.JPG" })
+  doubt_about("a/c2", found, copies, 1000) is not none
+}
+
+test "a counter that begins again in a later folder isn't an overlap, even after a reset" {
+  found = [picture("100MEDIA/5.JPG", 50), picture("101MEDIA/1.JPG", each(0, 60))]
+  expect not is_doubted(found, ["100MEDIA/5.JPG"])
+}
+
+test "an old favorite that's put last for want of a group isn't an overlap" {
+  found = [picture("100MEDIA/6.JPG", 60), picture("101MEDIA/1.JPG", 70), picture("Best/5.JPG", 50)]
+  expect not is_doubted(found, ["Best/5.JPG"])
+}
+
+test "neither a favorite nor a damaged picture hides an overlap" {
+  found = [
+    picture("100MEDIA/fox/3.JPG", 30),
+    picture("100MEDIA/fox/4.JPG", none),
+    picture("100MEDIA/fox/5.JPG", 50),
+    picture("101MEDIA/1.JPG", 60),
+    picture("Best/5.JPG", 50),
+  ]
+
+  expect is_doubted(found, ["Best/5.JPG", "100MEDIA/fox/5.JPG"])
+}
