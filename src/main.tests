@@ -487,3 +487,14 @@ test "a folder of favorites beside the cards is a doubt" with scenarios {
     expect column("problems", 0) == ["doubtful_order", "copies"]
   })
 }
+
+test "a file of one's own that's named like a table is never replaced" with scenarios {
+  with_survey(() => {
+    write_file("tables/nights.csv", "night,moon\n2019-03-01,full\n")
+    expect run_command(command) == stopped(
+      2,
+      "won't save in tables, as it holds nights.csv, which lacks that table's headings",
+    )
+    expect read_file("tables/nights.csv") == "night,moon\n2019-03-01,full\n"
+  })
+}
