@@ -498,3 +498,27 @@ test "a file of one's own that's named like a table is never replaced" with scen
     expect read_file("tables/nights.csv") == "night,moon\n2019-03-01,full\n"
   })
 }
+
+// What someone leaves in place of an earlier run's table.
+type Change = untouched | column_first | column_last | another_table | notes(Text)
+
+test "a table is replaced just if it still has its headings" (table: Table, change: Change)
+    with scenarios {
+  with_survey(() => {
+    expect run_command(command).exit_code == 0
+    path: Text = "tables/{table.file_name}"
+    saved = read_file(path) else panic("the table was saved")
+    other = if table is :nights { "pictures" } else { "nights" }
+    left: Text = match change {
+      :untouched => saved
+      :column_first => saved.lines().map(line => "fox,{line}\n").join("")
+      :column_last => saved.lines().map(line => "{line},fox\n").join("")
+      :another_table => read_file("tables/{other}.csv") else panic("the table was saved")
+      :notes(text) => text
+    }
+
+    write_file(path, left)
+    expect run_command(command).exit_code == if change is :untouched { 0 } else { 2 }
+    expect read_file(path) == left
+  })
+}
