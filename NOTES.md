@@ -66,3 +66,5 @@
   card, and don't change the exit code. Names that begin with a dot are ignored.
 - Links among the cards are reported and never followed. A file or folder that's denied is reported
   and passed over, but a failing disk stops the run and leaves the old tables.
+- A file in `--out` counts as an earlier table if it has a table's name, and begins with that table's
+  headings exactly as they're written. Changes below the headings aren't seen, and are lost.

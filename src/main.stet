@@ -103,6 +103,10 @@ fn make_report(options: Options) -> Report {
   Report { cameras: findings, problems, night }
 }
 
+fn begins_with(file: Path, text: Str) -> Bool {
+  io.open(file).read_exact(0, text.size) is some(start) and start == text.bytes
+}
+
 // Saving replaces the whole folder, so it may hold nothing but an earlier run's tables.
 fn why_not_replaceable(options: Options) -> Text? {
   out = options.out.path()
@@ -111,8 +115,11 @@ fn why_not_replaceable(options: Options) -> Text? {
   log = io.stat(options.log.path())
   for entry in io.list(out) {
     if log is some(stat) and stat.is_same_file(entry.stat) { return "holds the log" }
-    if entry.stat.kind is not :file or not Table.all.any(table => table.file_name == entry.name) {
-      return "holds {entry.name}, which isn't one of the tables"
+    table = Table.all.first_where(
+      known => entry.stat.kind is :file and known.file_name == entry.name
+    ) else return "holds {entry.name}, which isn't one of the tables"
+    if not begins_with("{out}/{entry.name}", table.first_line()) {
+      return "holds {entry.name}, which lacks that table's headings"
     }
   }
 

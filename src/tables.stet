@@ -19,12 +19,14 @@ pub data Report { cameras: List<Findings>, problems: List<Problem>, night: Night
 // Passes the table to `add`, a row at a time.
 pub fn Report.write<E>(self, table: Table, add: fn([u8]) fails E) {
   var writer = csv.Writer.for_people(',', line_ending: :lf)
-  add("{header(table)}\n")
+  add(table.first_line())
   @each_row(table, cells => {
     writer.write_row(cells)
     add(writer.take_text())
   })
 }
+
+pub fn Table.first_line(self) -> Text { "{header(self)}\n" }
 
 fn header(table: Table) -> Text {
   match table {
