@@ -85,3 +85,7 @@ test "a picture and its copy on the same card are one test shot" {
   copies = [Copied { path: "creek/a/Best/IMG_3.JPG", original }]
   expect find_picture(Card { ..sorted_card(["100MEDIA"]), copies }, "3") == original
 }
+
+test "a test shot is found by its whole path, as the tables give it" {
+  expect outcome("a", "creek/a/101MEDIA/IMG_0001.JPG") == "2"
+}
