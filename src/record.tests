@@ -89,3 +89,14 @@ test "a picture and its copy on the same card are one test shot" {
 test "a test shot is found by its whole path, as the tables give it" {
   expect outcome("a", "creek/a/101MEDIA/IMG_0001.JPG") == "2"
 }
+
+test "an end of a path names its picture just if it begins with a whole name" {
+  path = "creek/a/100MEDIA/fox/IMG_3.JPG"
+  unsorted = "creek/a/100MEDIA/IMG_3.JPG"
+  for written in [path, unsorted] {
+    for start in 0..written.size {
+      found = some(find_picture(sorted_card(["100MEDIA/fox"]), written[start..])) catch _ { none }
+      expect (found == path) == (start == 0 or written[start - 1] == '/')
+    }
+  }
+}
