@@ -298,8 +298,8 @@ fn is_named(path: Str, name: Str) -> Bool {
       and u64(counter) == number
   }
 
-  name.size < path.size
-    and path[path.size - name.size - 1] == '/'
+  name.size <= path.size
+    and (name.size == path.size or path[path.size - name.size - 1] == '/')
     and path.bytes.last_items(name.size).equals_no_case_ascii(name)
 }
 
