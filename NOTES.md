@@ -1,6 +1,38 @@
 # Notes
 
 ## Open questions about the spec
+In these, the tables can be wrong though the log is right. Only the first two raise a problem.
+- **Should a disputed stretch's clock still bound its neighbors?** Here it does. If it really jumped
+  25 days ahead, an unanchored stretch after it can get a range that's 25 days late, and nights on
+  which the camera was dead. Not counting its length would widen those ranges, but its own ranges
+  could then no longer keep both their order and their gaps.
+- **Should the tolerance grow with time?** Here it doesn't. A clock that gains 4 minutes on each of
+  four cards, with a minute between cards, loses all its anchors. An allowance for each month would
+  keep them.
+- **Should a step back of the clock at a gap in the counters always be a doubt?** Here it's taken
+  for a reset, if the group spans under half of the counters, or at the edge of a group. So a
+  counter that wraps at 999 or began again, folders such as `2026-fox` and `2026-elk`, and two
+  copies with a 100MEDIA each in one card's folder, can all be put out of order. A doubt would catch
+  them, but also real resets among deleted blanks.
+- **Is a picture a copy if it was tagged or renamed?** Here it isn't. One that was tagged on one
+  card, and comes again on the next, is listed twice, and the later card's ranges are too late.
+  `IMG_0501 2.JPG` is listed as counter 2. Comparing only the image, whatever its name, would find
+  both.
+- **Do cards move between cameras without being wiped?** Here it's supposed that they don't. If one
+  does, the first camera's pictures and nights count for the second too. Copies could be looked for
+  across cameras, but only the log could say whose they are.
+- **Is a clock that stands still steady?** Here it is, as in a burst. So if a failing camera stamps
+  500 pictures with one second, a test shot gives them all its time. A longest burst could be set.
+- **Is every number that ends a name a counter?** Here it is, so names such as `20260301_100000.JPG`
+  are ordered by their time of day. They could be refused, or read as a date and a time.
+- **Should Exif's time of modification stand in for a missing time of taking?** Here it does, for
+  cameras that write no other. If an editor left only that, the day of the edit can become a
+  corrected time, with all the nights up to it. Such a picture could have no clock when others on
+  its card have a time of taking.
+- **May a remark in the log span lines?** Here it may, as in any CSV. So two ditto marks (`"`),
+  typed by hand on two lines, make the second line part of a remark. Such remarks could be reported.
+
+Other choices:
 - **Which file is listed when a favorite was copied?** Here, the first a folder at a time, with
   numbered folders first and then the rest by path. So pictures.csv may name `Best/IMG_0002.JPG`,
   and call the one in `deer` the copy. The picture still takes its place from its likeliest folder:
@@ -37,8 +69,9 @@
 - Of anchors that agree, the one that gives the latest times is used. A stretch is also delayed,
   within the tolerance, if it would otherwise begin before the last one ends.
 - Ranges and nights aren't widened or narrowed by the tolerance.
-- A log line is reported and not used if it's malformed, in the future, or matches no picture or more
-  than one. Camera and card names must match exactly, and a picture's name may be in any case.
+- A log line is reported and not used if it's malformed, in the future, or matches no picture or
+  more than one. Camera and card names must match exactly, and a picture's name may be in any case.
+- A quote that breaks the rules of CSV, as in an unquoted `6" of snow`, stops the run with its line.
 - If no picture has the path that a log line gives, it's looked for in that path's unnumbered
   subfolders.
 - A counter is the number that ends a file's name, or the last four of a name of eight digits. It
@@ -50,8 +83,8 @@
   folder, the likelier order is used and the doubt is reported. Its path is the deepest folder that
   holds all the pictures in question.
 - If no gap in a group's counters is over half of them, and the clock runs steadily across the wrap,
-  the widest gap that the clock doesn't run across is a doubt. An unnumbered group then begins there,
-  and a numbered one keeps the order of its counters.
+  the widest gap that the clock doesn't run across is a doubt. An unnumbered group then begins
+  there, and a numbered one keeps the order of its counters.
 - Folders that stay apart are each judged for a wrap alone, and as numbered only by their own names.
   The clock runs steadily between two of them if it does from one's last clock to the other's first.
 - A gap in the counters, as from deleting blank pictures, doesn't end a stretch.
@@ -66,5 +99,7 @@
   card, and don't change the exit code. Names that begin with a dot are ignored.
 - Links among the cards are reported and never followed. A file or folder that's denied is reported
   and passed over, but a failing disk stops the run and leaves the old tables.
-- A file in `--out` counts as an earlier table if it has a table's name, and begins with that table's
-  headings exactly as they're written. Changes below the headings aren't seen, and are lost.
+- A file in `--out` counts as an earlier table if it has a table's name, and begins with that
+  table's headings exactly as they're written. Changes below the headings aren't seen, and are lost.
+- `--out` is replaced by a new folder, so it can't be a link, `.` or another user's folder, and it
+  doesn't keep a group's right to write in it.
