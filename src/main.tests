@@ -522,3 +522,75 @@ test "a table is replaced just if it still has its headings" (table: Table, chan
     expect read_file(path) == left
   })
 }
+
+// 10:00 on a day such as 03-01, which is in 2026, or 2020-01-01.
+fn morning(day: Str) -> Text {
+  if day.size == 5 { "2026-{day} 10:00" } else { "{day} 10:00" }
+}
+
+// Each shot is a counter and the day on its clock.
+fn put_shots(folder: Str, shots: [(Int, Str)]) {
+  for (counter, day) in shots {
+    write_file("cards/{folder}/IMG_{counter.zero_pad(4)}.JPG", jpeg(morning(day), "{counter}"))
+  }
+}
+
+// Each line is its first three cells, and its day.
+fn put_log(lines: [(Str, Str)]) {
+  text = lines.map(((cells, day)) => "{cells},{morning(day)}\n").join("")
+  write_file("log.csv", "camera,card,picture,time\n{text}")
+}
+
+// These cells of each row, with each of 2026's mornings cut down to its day.
+fn brief(table: Str, indexes: [Int]) -> List<Text> {
+  rows(table).map(row => {
+    cells = row.split(',').list()
+    indexes.map(index => "{cells[index].trim_prefix("2026-").trim_suffix(" 10:00:00")}").join(",")
+  })
+}
+
+// Each picture's status, corrected time and range.
+fn corrections() -> List<Text> { brief("pictures", [6, 7, 8, 9]) }
+
+fn days(month: Str, first: Int, last: Int) -> List<Text> {
+  List.filled_by(last - first + 1, index => "2026-{month}-{(first + index).zero_pad(2)}")
+}
+
+test "a clock that jumped doesn't delay the next stretch" with scenarios {
+  scenarios.run(main, autostart: false, () => {
+    put_shots("a/c1", [(1, "03-01"), (2, "03-30"), (3, "2020-01-01"), (4, "2020-01-11")])
+    put_log([("a,c1,in", "03-01"), ("a,c1,1", "03-01"), ("a,c1,2", "03-05"), ("a,c1,out", "04-12")])
+    expect run_command(command).exit_code == 1
+    expect corrections() == [
+      "disputed,,03-01,04-02",
+      "disputed,,03-01,04-02",
+      "unanchored,,03-01,04-02",
+      "unanchored,,03-11,04-12",
+    ]
+    expect brief("pictures", [4])[..2] == ["03-01", "03-30"]
+    expect brief("stretches", [8, 9, 10, 11])
+      == ["03-01,04-02,03-01,04-02", "03-01,04-02,03-11,04-12"]
+    expect rows("nights") == []
+    expect brief("problems", [0, 2]) == ["contradiction,3", "contradiction,4"]
+  })
+}
+
+test "a clock that jumped costs the cards beside it nothing" with scenarios {
+  scenarios.run(main, autostart: false, () => {
+    put_shots("a/c1", [(1, "02-20"), (2, "02-28")])
+    put_shots("a/c2", [(3, "03-01"), (4, "03-30")])
+    put_shots("a/c3", [(5, "03-31"), (6, "04-10")])
+    put_log([("a,c1,1", "02-20"), ("a,c2,3", "03-01"), ("a,c2,4", "03-05"), ("a,c3,5", "03-06")])
+    expect run_command(command).exit_code == 1
+    expect corrections() == [
+      "anchored,02-20,02-20,02-20",
+      "anchored,02-28,02-28,02-28",
+      "disputed,,02-28,03-06",
+      "disputed,,02-28,03-06",
+      "anchored,03-06,03-06,03-06",
+      "anchored,03-16,03-16,03-16",
+    ]
+    expect column("nights", 1) == days("02", 20, 27) + days("03", 6, 15)
+    expect brief("problems", [0, 2]) == ["contradiction,3", "contradiction,4"]
+  })
+}
