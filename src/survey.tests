@@ -115,3 +115,52 @@ test "no night is counted across a change of card or a jump of the clock" {
 test "a visit to an unknown camera is reported" {
   expect examine_creek([], ["ridge,a,1,2026-03-01 10:00"]).1 == ["2: there's no camera named ridge"]
 }
+
+type Days = Int where 0 <= it <= 40
+
+// What the clock does by itself before a picture. A jump is too short to look like a reset.
+type Fault = jump(Days) | reset
+
+data Frame { wait: Days, fault: Fault?, is_logged: Bool }
+type Frames = List<Frame> where 1 <= it.size <= 4
+data Tour { has_in: Bool, frames: Frames, has_out: Bool }
+type Tours = List<Tour> where 1 <= it.size <= 4
+
+test "with a true log, only a faulty clock that's trusted makes anything false" (tours: Tours) {
+  var now = at("2020-01-01 10:00"), error = 0, cards = List<Card>(), lines = List<Text>()
+  var truth = List<Int>(), jumped = List<Int>()
+  for number, tour in tours {
+    var pictures = List<Picture>()
+    if tour.has_in { lines.push("creek,{number},in,{wall_time.format(now)}") }
+    for index, frame in tour.frames {
+      now += frame.wait * 86_400
+      if frame.fault is :reset { error -= 1000 * 86_400 }
+      if frame.fault is :jump(days) {
+        error += days * 86_400
+        if index > 0 and days > 0 { jumped.push(truth.size) }
+      }
+
+      truth.push(now)
+      path = "creek/{number}/IMG_{index}.JPG"
+      pictures.push(Picture { path, counter: index, clock: now + error })
+      if frame.is_logged { lines.push("creek,{number},{index},{wall_time.format(now)}") }
+    }
+
+    if tour.has_out { lines.push("creek,{number},out,{wall_time.format(now)}") }
+    cards.push(Card { name: "{number}", pictures })
+  }
+
+  (findings, _) = examine_creek(cards, lines.map(line => line[..]))
+  if jumped.any(index => findings.rows[index].status is not :disputed) { return }
+  for index, row in findings.rows {
+    time = truth[index]
+    expect (row.window.earliest else time) <= time <= (row.window.latest else time)
+  }
+
+  for worked in findings.nights(Night { dusk: 18 * 3600, dawn: 6 * 3600 }) {
+    first = findings.rows.find_where(row => row.stretch == worked.stretch) else panic("it has one")
+    last = first + findings.rows.count(row => row.stretch == worked.stretch) - 1
+    dusk = worked.day * 86_400 + 18 * 3600
+    expect truth[first] <= dusk and dusk + 12 * 3600 <= truth[last]
+  }
+}

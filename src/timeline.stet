@@ -276,3 +276,39 @@ pub proof fn truth_is_never_ruled_out(
     allowed_time_is_held(timeline.trusted, positions[index], truth[index])
   }
 }
+
+// The stretch has anchors, and they were all set aside.
+pub spec fn is_disputed(timeline: Timeline, stretch: Int) -> Bool {
+  (any anchor in timeline.anchors { anchor.stretch == stretch })
+    and every anchor in timeline.trusted { anchor.stretch != stretch }
+}
+
+// Where the clock looked steady it was right about each gap, or else its stretch is disputed.
+spec fn only_disputed_clocks_erred(truth: [Int], readings: [Reading], timeline: Timeline) -> Bool {
+  truth.size == readings.size
+    and timeline.positions.size == readings.size
+    and every index in 1..truth.size {
+      stretch = timeline.positions[index].stretch
+      if timeline.positions[index - 1].stretch == stretch and not is_disputed(timeline, stretch) {
+        truth[index] - truth[index - 1] == readings[index].clock - readings[index - 1].clock
+      }
+    }
+}
+
+// Whatever a disputed stretch's clock did, it rules out no true time, of its own or of another's.
+pub proof fn disputed_clocks_do_no_harm(
+  truth: [Int],
+  readings: List<Reading>,
+  log: List<Logged>,
+  limits: Limits,
+) {
+  require truth.size == readings.size
+  require every index in 1..truth.size { truth[index - 1] <= truth[index] }
+  require every logged in log {
+    logged.reading < truth.size and truth[logged.reading] == logged.at
+  }
+
+  claim if only_disputed_clocks_erred(truth, readings, repair(readings, log, limits)) {
+    every index, window in repair(readings, log, limits).windows { holds(window, truth[index]) }
+  }
+}
