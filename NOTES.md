@@ -2,10 +2,6 @@
 
 ## Open questions about the spec
 In these, the tables can be wrong though the log is right. Only the first two raise a problem.
-- **Should a disputed stretch's clock still bound its neighbors?** Here it does. If it really jumped
-  25 days ahead, an unanchored stretch after it can get a range that's 25 days late, and nights on
-  which the camera was dead. Not counting its length would widen those ranges, but its own ranges
-  could then no longer keep both their order and their gaps.
 - **Should the tolerance grow with time?** Here it doesn't. A clock that gains 4 minutes on each of
   four cards, with a minute between cards, loses all its anchors. An allowance for each month would
   keep them.
@@ -50,8 +46,9 @@ Other choices:
   has to be kept without daylight saving.
 
 ## Rules that must always hold
-1. Corrected times never run backward in picture order.
-2. The gap between two pictures of a stretch stays exactly as the camera recorded it.
+1. Corrected times, and both ends of ranges, never run backward in picture order.
+2. The gap between two pictures of a stretch stays exactly as the camera recorded it. The one
+   exception is a disputed stretch, which takes no time, so that all its pictures share one range.
 3. A stretch without an anchor gets a range that holds its true time, and never a single guess.
 4. Anchors that contradict each other are reported, and never averaged.
 5. A night counts only if the camera worked all through it, wherever in its range the stretch lies.
@@ -60,12 +57,17 @@ Other choices:
 7. The cards and the log are never changed, and the tables are replaced all together or not at all.
 8. If a card has no counter twice, sorting a folder's pictures into unnumbered subfolders of it
    changes no order, time or night.
+9. If the log and the order are right, and only disputed stretches had faulty clocks, every time or
+   range holds the true time, and no night is false.
 
 ## Other rules
 - Anchors of different stretches contradict if the pictures between them can't fit in the time
   between them, by more than the tolerance.
-- A stretch whose own anchors contradict loses them all, and they then count against no others.
-- A disputed stretch shows no nights, and its range supposes that its clock did run steadily.
+- A stretch whose own anchors contradict loses them all, and they then count against no others. It
+  takes no time when other lines are checked against each other. The report of its own lines does
+  go by its clock, as that can show which of them is wrong.
+- A stretch that lost its anchors to another stretch's keeps its length in that check. It takes no
+  time only in ranges and nights.
 - Of anchors that agree, the one that gives the latest times is used. A stretch is also delayed,
   within the tolerance, if it would otherwise begin before the last one ends.
 - Ranges and nights aren't widened or narrowed by the tolerance.

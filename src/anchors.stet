@@ -33,42 +33,13 @@ pub spec fn all_agree(anchors: [Anchor], tolerance: Int) -> Bool {
   }
 }
 
-// Returns the anchors that aren't in dispute. No vote is taken, since the odd one out may be right.
-//
-// A stretch whose own anchors disagree loses them all first, so that its one bad line doesn't also
-// bring down the anchors of the stretches around it.
-pub fn trusted(anchors: [Anchor], tolerance: Int) -> List<Anchor> {
-  claim every anchor in result { anchors.has(anchor) }
-  claim all_agree(result, tolerance)
-
-  // Neither side of a contradiction within a stretch wins.
-  claim every first in anchors {
-    every second in anchors {
-      if first.stretch == second.stretch and clash(first, second, tolerance) {
-        every kept in result { kept.stretch != first.stretch }
+// Returns the stretches whose own anchors contradict each other.
+pub fn torn_stretches(anchors: [Anchor], tolerance: Int) -> List<Int> {
+  claim every stretch: Int {
+    result.has(stretch) == any first in anchors {
+      any second in anchors {
+        first.stretch == stretch and second.stretch == stretch and clash(first, second, tolerance)
       }
-    }
-  }
-
-  // Nor does either side of one between stretches, unless the other's stretch disputes itself.
-  claim every kept in result {
-    every other in anchors {
-      if clash(kept, other, tolerance) {
-        any first in anchors {
-          any second in anchors {
-            first.stretch == other.stretch
-              and second.stretch == other.stretch
-              and clash(first, second, tolerance)
-          }
-        }
-      }
-    }
-  }
-
-  // An anchor is set aside only if it, or another in its stretch, is in a contradiction.
-  claim every anchor in anchors {
-    result.has(anchor) or any first in anchors {
-      first.stretch == anchor.stretch and any second in anchors { clash(first, second, tolerance) }
     }
   }
 
@@ -76,7 +47,32 @@ pub fn trusted(anchors: [Anchor], tolerance: Int) -> List<Anchor> {
     anchors.any(other => other.stretch == anchor.stretch and contradict(anchor, other, tolerance))
   })
 
-  candidates = anchors.filter(anchor => torn.all(other => other.stretch != anchor.stretch))
+  torn.map(anchor => anchor.stretch)
+}
+
+// Returns the anchors that aren't in dispute. No vote is taken, since the odd one out may be right.
+//
+// A torn stretch loses all its anchors first, so that its one bad line doesn't also bring down the
+// anchors of the stretches around it.
+pub fn trusted(anchors: [Anchor], torn: [Int], tolerance: Int) -> List<Anchor> {
+  claim every anchor in result { anchors.has(anchor) and not torn.has(anchor.stretch) }
+  claim all_agree(result, tolerance)
+
+  // Neither side of a contradiction wins, unless the other's stretch is torn.
+  claim every kept in result {
+    every other in anchors {
+      if clash(kept, other, tolerance) { torn.has(other.stretch) }
+    }
+  }
+
+  // An anchor is set aside only if its stretch is torn, or it contradicts one whose stretch isn't.
+  claim every anchor in anchors {
+    result.has(anchor) or torn.has(anchor.stretch) or any other in anchors {
+      not torn.has(other.stretch) and clash(anchor, other, tolerance)
+    }
+  }
+
+  candidates = anchors.filter(anchor => not torn.has(anchor.stretch))
   candidates.filter(anchor => candidates.all(other => not contradict(anchor, other, tolerance)))
 }
 

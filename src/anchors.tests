@@ -3,7 +3,8 @@ fn anchors_of(pairs: [(Int, Int)]) -> List<Anchor> {
 }
 
 fn kept(pairs: [(Int, Int)]) -> List<(Int, Int)> {
-  trusted(anchors_of(pairs), 10).map(anchor => (anchor.stretch, anchor.shift))
+  anchors = anchors_of(pairs)
+  trusted(anchors, torn_stretches(anchors, 10), 10).map(anchor => (anchor.stretch, anchor.shift))
 }
 
 test "anchors of one stretch may differ by the tolerance, and no more" {

@@ -86,15 +86,16 @@ spec fn summarize(stretches: [Stretch], rows: [Row]) -> Bool {
     }
 }
 
-// Any two pictures of a stretch are as far apart as their clocks.
+// Any two pictures of a stretch are as far apart as their clocks. A disputed one's share a range.
 spec fn keep_gaps(rows: [Row]) -> Bool {
   every first in rows {
     every second in rows {
       if first.stretch == second.stretch
           and first.shot.picture.clock is some(before)
           and second.shot.picture.clock is some(after) {
-        timeline.is_later_by(first.window.earliest, second.window.earliest, after - before)
-          and timeline.is_later_by(first.window.latest, second.window.latest, after - before)
+        gap = if first.status is :disputed { 0 } else { after - before }
+        timeline.is_later_by(first.window.earliest, second.window.earliest, gap)
+          and timeline.is_later_by(first.window.latest, second.window.latest, gap)
       }
     }
   }

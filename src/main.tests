@@ -78,7 +78,7 @@ test "a contradiction is listed, and the exit code says so" with scenarios {
       `contradiction,creek/march,2,"set aside, as it contradicts line 4 by 00:06:00"`,
       `contradiction,creek/march,4,"set aside, as it contradicts line 2 by 00:06:00"`,
     ]
-    expect rows("pictures")[0].ends_with(",1,disputed,,,2019-03-03 12:00:00")
+    expect rows("pictures")[0].ends_with(",1,disputed,,,2019-03-05 10:00:00")
     expect rows("nights") == []
   })
 }

@@ -175,30 +175,40 @@ fn is_steady(before: Point, after: Point) -> Bool {
     and 0 <= to - from <= max_gap_days * day
 }
 
-// The time that the clock was seen to run from one point to another, which may be before it.
-fn World.recorded(self, from: Int, to: Int) -> Int {
-  if to < from { return -@recorded(to, from) }
+// The time that the clock was seen to run from one point to another, which may be before it. It
+// counts for nothing at a point that's `skipped`.
+fn World.recorded(self, from: Int, to: Int, skipped: fn(Int) -> Bool) -> Int {
   var total = 0, last: Int? = none
-  for index in from..=to {
+  for index in min(from, to)..=max(from, to) {
     clock = @points[index].clock else continue
-    if last is some(before) and @stretches[before] == @stretches[index] {
+    if last is some(before) and @stretches[before] == @stretches[index] and not skipped(index) {
       total += clock - (@points[before].clock else panic("it had a clock"))
     }
 
     last = index
   }
 
-  total
+  if to < from { -total } else { total }
+}
+
+// The same for ranges and nights, in which a disputed stretch takes no time.
+fn World.counted(self, trusted: [Anchor], from: Int, to: Int) -> Int {
+  @recorded(from, to, point => @status(trusted, point) == "disputed")
 }
 
 fn World.share_camera(self, a: Int, b: Int) -> Bool { @points[a].camera == @points[b].camera }
 fn World.share_stretch(self, a: Int, b: Int) -> Bool { @stretches[a] == @stretches[b] }
 
-// By how much the two contradict each other, if they do.
+// By how much the two contradict each other, if they do. A torn stretch takes no time for the lines
+// of others.
 fn World.misfit(self, a: Anchor, b: Anchor) -> Int? {
   if b.point < a.point { return @misfit(b, a) }
   if not @share_camera(a.point, b.point) { return none }
-  excess = @recorded(a.point, b.point) - (b.at - a.at)
+  needed = @recorded(a.point, b.point, point => {
+    not @share_stretch(point, a.point) and not @share_stretch(point, b.point) and @is_torn(point)
+  })
+
+  excess = needed - (b.at - a.at)
   misfit = if @share_stretch(a.point, b.point) { excess.abs() } else { excess }
   if misfit > tolerance { misfit } else { none }
 }
@@ -217,7 +227,7 @@ fn World.earliest(self, trusted: [Anchor], point: Int) -> Int? {
   trusted
     .filter(anchor => @share_camera(anchor.point, point))
     .filter(anchor => anchor.point <= point or @share_stretch(anchor.point, point))
-    .map(anchor => anchor.at + @recorded(anchor.point, point))
+    .map(anchor => anchor.at + @counted(trusted, anchor.point, point))
     .max()
 }
 
@@ -229,7 +239,7 @@ fn World.latest(self, trusted: [Anchor], point: Int) -> Int? {
       other => @share_camera(other, point) and (other >= point or @share_stretch(other, point))
     )
     .min()
-  (try @earliest(trusted, next)) - @recorded(point, next)
+  (try @earliest(trusted, next)) - @counted(trusted, point, next)
 }
 
 fn World.window(self, trusted: [Anchor], point: Int) -> (Int?, Int?) {

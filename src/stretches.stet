@@ -70,3 +70,59 @@ pub fn split(readings: [Reading], max_gap: Int) -> List<Position> {
 
   positions
 }
+
+// Neither stretches nor elapsed time go back, and no time elapses from one stretch to the next.
+pub spec fn run_forward(positions: [Position]) -> Bool {
+  (every later in 0..positions.size {
+    every earlier in 0..later {
+      positions[earlier].stretch <= positions[later].stretch
+        and positions[earlier].elapsed <= positions[later].elapsed
+    }
+  })
+    and every index in 1..positions.size {
+      if positions[index - 1].stretch != positions[index].stretch {
+        positions[index - 1].elapsed == positions[index].elapsed
+      }
+    }
+}
+
+// The stretches are the same, and no gap is longer. Within a stretch it's nothing if that's among
+// the `collapsed`, and otherwise what it was.
+pub spec fn are_collapsed(moved: [Position], positions: [Position], collapsed: [Int]) -> Bool {
+  moved.size <= positions.size and every later in 0..moved.size {
+    moved[later].stretch == positions[later].stretch and every earlier in 0..later {
+      gap = moved[later].elapsed - moved[earlier].elapsed
+      was = positions[later].elapsed - positions[earlier].elapsed
+      0 <= gap <= was
+        and if positions[earlier].stretch == positions[later].stretch {
+          gap == if collapsed.has(positions[later].stretch) { 0 } else { was }
+        }
+    }
+  }
+}
+
+// Makes these stretches take no time, and brings the later ones forward by as much.
+pub fn collapse(positions: [Position], collapsed: [Int]) -> List<Position> {
+  claim result.size == positions.size
+  claim if run_forward(positions) {
+    run_forward(result) and are_collapsed(result, positions, collapsed)
+  }
+
+  var moved = List<Position>(), lost = 0
+  for index, position in positions {
+    invariant moved.size == index
+    invariant if index > 0 {
+      moved[index - 1].elapsed == positions[index - 1].elapsed - lost
+    }
+
+    invariant if run_forward(positions) { are_collapsed(moved, positions, collapsed) }
+
+    if index > 0 and collapsed.has(position.stretch) {
+      lost += position.elapsed - positions[index - 1].elapsed
+    }
+
+    moved.push(Position { ..position, elapsed: position.elapsed - lost })
+  }
+
+  moved
+}

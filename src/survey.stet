@@ -1,5 +1,4 @@
 // Works out all that the ecologist is told about each camera. It uses no ports.
-import ./anchors
 import ./cards { Camera, Card }
 import ./nights { Night, Run }
 import ./problems { Problem, is_reported }
@@ -135,7 +134,7 @@ fn examine(camera: Camera, log: [Visit], limits: Limits, edit problems: List<Pro
 
   joined = record.join(camera, log.filter(visit => visit.camera == camera.name), edit problems)
   repaired = timeline.repair(joined.readings, joined.log, limits)
-  problems.extend(contradictions(joined, repaired, limits.tolerance))
+  problems.extend(contradictions(joined, repaired))
   rows = rows_of(joined.shots, repaired)
   prove rows.map(row => row.shot) == joined.shots
   prove every index, visit in joined.visits {
@@ -167,6 +166,14 @@ fn examine(camera: Camera, log: [Visit], limits: Limits, edit problems: List<Pro
       if visit.event is not :test_shot(_) and has_clock(row.shot) {
         repaired.positions[row.shot.reading].stretch != repaired.anchors[index].stretch
       }
+    }
+  } by {
+    reading = joined.log[index].reading
+    prove if visit.event is not :test_shot(_) {
+      record.stands_alone(reading, joined.shots, joined.readings)
+        and every other, position in repaired.positions {
+          other == reading or position.stretch != repaired.positions[reading].stretch
+        }
     }
   }
 
@@ -362,7 +369,7 @@ fn stretch_of(rows: [Row], joined: Record, repaired: Timeline) -> Stretch {
 
 // Names each anchor that was set aside, with every line that it contradicts. The wrong line is
 // usually the one with the longest list.
-fn contradictions(joined: Record, repaired: Timeline, tolerance: Int) -> List<Problem> {
+fn contradictions(joined: Record, repaired: Timeline) -> List<Problem> {
   proved require joined.visits.size == repaired.anchors.size
 
   // There's a problem for each anchor that was set aside, and for no other.
@@ -374,12 +381,9 @@ fn contradictions(joined: Record, repaired: Timeline, tolerance: Int) -> List<Pr
   var found = List<Problem>()
   for index, anchor in repaired.anchors {
     if repaired.trusted.has(anchor) { continue }
-    var clashes = List<Text>()
-    for other_index, other in repaired.anchors {
-      if not anchors.contradict(anchor, other, tolerance) { continue }
-      difference = wall_time.format_span((anchor.shift - other.shift).abs())
-      clashes.push("line {joined.visits[other_index].line} by {difference}")
-    }
+    clashes = repaired.clashes[index].map(clash => {
+      "line {joined.visits[clash.other].line} by {wall_time.format_span(clash.seconds)}"
+    })
 
     detail = if clashes.is_empty() {
       "set aside, as other anchors of its stretch contradict each other"

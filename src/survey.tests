@@ -82,7 +82,7 @@ test "contradicting anchors are both reported, and their stretch shows no nights
     "2: set aside, as it contradicts line 3 by 01:00:00",
     "3: set aside, as it contradicts line 2 by 01:00:00",
   ]
-  expect times(findings) == ["disputed 03-01 09:00 03-01 12:00", "disputed 03-11 09:00 03-11 12:00"]
+  expect times(findings) == ["disputed 03-01 09:00 03-11 12:00", "disputed 03-01 09:00 03-11 12:00"]
   expect night_counts(findings) == [0]
 }
 
@@ -163,4 +163,28 @@ test "with a true log, only a faulty clock that's trusted makes anything false" 
     dusk = worked.day * 86_400 + 18 * 3600
     expect truth[first] <= dusk and dusk + 12 * 3600 <= truth[last]
   }
+}
+
+test "a torn stretch's clock counts against its own lines, and against no others" {
+  cards = [
+    card("a", ["2026-03-01 10:00", "2026-03-12 10:00"]),
+    card("b", ["2026-03-01 10:00", "2026-03-30 10:00"]),
+    card("c", ["2026-03-10 10:00"]),
+  ]
+
+  (_, problems) = examine_creek(cards, [
+    "creek,a,1,2026-03-01 10:00",
+    "creek,a,2,2026-03-02 10:00",
+    "creek,b,1,2026-03-20 10:00",
+    "creek,b,2,2026-03-21 10:00",
+    "creek,c,1,2026-03-22 10:00",
+  ])
+
+  expect problems == [
+    "2: set aside, as it contradicts line 3 by 10d 00:00:00 and line 5 by 20d 00:00:00",
+    "3: set aside, as it contradicts line 2 by 10d 00:00:00 and line 5 by 10d 00:00:00",
+    "4: set aside, as it contradicts line 5 by 28d 00:00:00 and line 6 by 27d 00:00:00",
+    "5: set aside, as it contradicts line 2 by 20d 00:00:00 and line 3 by 10d 00:00:00 "
+      + "and line 4 by 28d 00:00:00",
+  ]
 }

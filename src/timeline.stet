@@ -1,6 +1,7 @@
 // Turns one camera's clock readings, and the true times known for some of them, into corrected
 // times for them all.
 import ./anchors { Anchor }
+import ./clashes { Clash }
 import ./stretches { Position, Reading }
 import ./wall_time { Seconds }
 
@@ -17,9 +18,10 @@ pub data Logged { reading: Size, at: Seconds }
 pub data Window { earliest: Seconds?, latest: Seconds? }
 
 pub data Timeline {
-  positions: List<Position>,  // one for each reading
-  windows: List<Window>,      // one for each reading
-  anchors: List<Anchor>,      // one for each logged time
+  positions: List<Position>,   // one for each reading, with the disputed stretches collapsed
+  windows: List<Window>,       // one for each reading
+  anchors: List<Anchor>,       // one for each logged time
+  clashes: List<List<Clash>>,  // one for each logged time
   trusted: List<Anchor>,
 }
 
@@ -93,11 +95,75 @@ proof fn places_are_in_order(trusted: List<Anchor>, first: Position, second: Pos
   claim in_order(place(first, trusted), place(second, trusted))
 }
 
+// The stretch has anchors, and they were all set aside.
+pub spec fn is_disputed(timeline: Timeline, stretch: Int) -> Bool {
+  (any anchor in timeline.anchors { anchor.stretch == stretch })
+    and every anchor in timeline.trusted { anchor.stretch != stretch }
+}
+
+fn anchor_of(logged: Logged, positions: [Position]) -> Anchor {
+  position = positions[logged.reading]
+  Anchor { stretch: position.stretch, shift: logged.at - position.elapsed }
+}
+
+fn anchors_of(log: [Logged], positions: [Position]) -> List<Anchor> {
+  log.map(logged => anchor_of(logged, positions))
+}
+
+// Returns the stretches that have lines in the log, but none among the `agreed`.
+fn disputed_stretches(log: [Logged], positions: [Position], agreed: [Anchor]) -> List<Int> {
+  claim every stretch: Int {
+    result.has(stretch)
+      == ((any logged in log { positions.get(logged.reading)?.stretch == stretch })
+        and every anchor in agreed { anchor.stretch != stretch })
+  }
+
+  log
+    .map(logged => positions[logged.reading].stretch)
+    .filter(stretch => agreed.all(anchor => anchor.stretch != stretch))
+}
+
+// Measures the `agreed` anchors again, from the `moved` positions in place of the `checked` ones.
+fn carry_over(
+  agreed: [Anchor],
+  log: [Logged],
+  checked: [Position],
+  moved: [Position],
+) -> List<Anchor> {
+  claim every logged in log {
+    if agreed.has(anchor_of(logged, checked)) { result.has(anchor_of(logged, moved)) }
+  }
+
+  claim every anchor in result {
+    any logged in log {
+      agreed.has(anchor_of(logged, checked)) and anchor == anchor_of(logged, moved)
+    }
+  }
+
+  anchors_of(log.filter(logged => agreed.has(anchor_of(logged, checked))), moved)
+}
+
 pub fn repair(readings: [Reading], log: [Logged], limits: Limits) -> Timeline {
   require log.all(logged => logged.reading < readings.size)
   claim result.windows.size == readings.size and result.positions.size == readings.size
   claim result.anchors.size == log.size
-  claim result.positions == stretches.split(readings, limits.max_gap)
+
+  // The positions are as recorded, but that a disputed stretch takes no time.
+  spec as_recorded = stretches.split(readings, limits.max_gap)
+  claim stretches.run_forward(result.positions)
+  claim every index, position in result.positions { position.stretch == as_recorded[index].stretch }
+  claim every later, second in result.positions {
+    every earlier, first in result.positions {
+      if first.stretch == second.stretch {
+        second.elapsed - first.elapsed
+          == if is_disputed(result, first.stretch) {
+            0
+          } else {
+            readings[later].clock - readings[earlier].clock
+          }
+      }
+    }
+  }
 
   // Each anchor is what its line of the log says: it's in its reading's stretch, and by itself it
   // would put that reading at the logged time.
@@ -112,19 +178,26 @@ pub fn repair(readings: [Reading], log: [Logged], limits: Limits) -> Timeline {
     every earlier in 0..later { in_order(result.windows[earlier], result.windows[later]) }
   }
 
-  // Where the clock ran steadily, each gap stays exactly as it was recorded.
+  // Where the clock ran steadily, each gap stays exactly as it was recorded, unless it's disputed.
   claim every index in 1..readings.size {
-    if stretches.continues(readings, index, limits.max_gap) {
+    if stretches.continues(readings, index, limits.max_gap)
+        and not is_disputed(result, result.positions[index].stretch) {
       gap = readings[index].clock - readings[index - 1].clock
       is_later_by(result.windows[index - 1].earliest, result.windows[index].earliest, gap)
         and is_later_by(result.windows[index - 1].latest, result.windows[index].latest, gap)
     }
   }
 
+  // So does that between any two readings of a stretch, but a disputed one's all share a window.
   claim every later, second in result.positions {
     every earlier, first in result.positions {
       if first.stretch == second.stretch {
-        gap = readings[later].clock - readings[earlier].clock
+        gap = if is_disputed(result, first.stretch) {
+          0
+        } else {
+          readings[later].clock - readings[earlier].clock
+        }
+
         is_later_by(result.windows[earlier].earliest, result.windows[later].earliest, gap)
           and is_later_by(result.windows[earlier].latest, result.windows[later].latest, gap)
       }
@@ -147,8 +220,18 @@ pub fn repair(readings: [Reading], log: [Logged], limits: Limits) -> Timeline {
     }
   }
 
+  // A line is trusted just if it holds up against the others, with torn stretches taking no time.
+  spec all_torn = anchors.torn_stretches(anchors_of(log, as_recorded), limits.tolerance)
+  spec as_checked = anchors_of(log, stretches.collapse(as_recorded, all_torn))
+  claim every index, anchor in result.anchors {
+    result.trusted.has(anchor)
+      == anchors.trusted(as_checked, all_torn, limits.tolerance).has(as_checked[index])
+  }
+
+  claim every anchor in result.trusted { result.anchors.has(anchor) }
+  claim anchors.all_agree(result.trusted, limits.tolerance)
+
   // Nothing is averaged: each end of each window is measured from one trusted anchor alone.
-  claim result.trusted == anchors.trusted(result.anchors, limits.tolerance)
   claim every index, window in result.windows {
     comes_from_one(result.trusted, window.earliest, result.positions[index])
       and comes_from_one(result.trusted, window.latest, result.positions[index])
@@ -166,13 +249,39 @@ pub fn repair(readings: [Reading], log: [Logged], limits: Limits) -> Timeline {
     }
   }
 
-  positions = stretches.split(readings, limits.max_gap)
-  all = log.map(logged => {
-    position = positions[logged.reading]
-    Anchor { stretch: position.stretch, shift: logged.at - position.elapsed }
-  })
+  // A torn stretch's clock may have jumped, so it takes no time while the other lines are checked.
+  recorded = stretches.split(readings, limits.max_gap)
+  torn = anchors.torn_stretches(anchors_of(log, recorded), limits.tolerance)
+  checked = stretches.collapse(recorded, torn)
+  agreed = anchors.trusted(anchors_of(log, checked), torn, limits.tolerance)
 
-  trusted = anchors.trusted(all, limits.tolerance)
+  // The same goes for the windows, and there for every stretch that lost its anchors.
+  disputed = disputed_stretches(log, checked, agreed)
+  positions = stretches.collapse(checked, disputed)
+  all = anchors_of(log, positions)
+  trusted = carry_over(agreed, log, checked, positions)
+  prove every anchor in agreed { not disputed.has(anchor.stretch) }
+  prove every anchor in trusted {
+    all.has(anchor) and not disputed.has(anchor.stretch) and not torn.has(anchor.stretch)
+  }
+
+  prove every anchor in agreed {
+    any other in trusted { other.stretch == anchor.stretch }
+  }
+
+  prove every stretch: Int {
+    disputed.has(stretch)
+      == ((any anchor in all { anchor.stretch == stretch })
+        and every anchor in trusted { anchor.stretch != stretch })
+  }
+
+  prove every stretch in torn { disputed.has(stretch) }
+  prove every index, logged in log {
+    trusted.has(all[index]) == agreed.has(anchor_of(logged, checked))
+  }
+
+  prove anchors.all_agree(trusted, limits.tolerance)
+
   windows = positions.map(position => place(position, trusted))
   prove every later in 0..windows.size {
     every earlier in 0..later { in_order(windows[earlier], windows[later]) }
@@ -180,7 +289,13 @@ pub fn repair(readings: [Reading], log: [Logged], limits: Limits) -> Timeline {
     places_are_in_order(trusted, positions[earlier], positions[later])
   }
 
-  Timeline { positions, windows, anchors: all, trusted }
+  Timeline {
+    positions,
+    windows,
+    anchors: all,
+    clashes: clashes.find(anchors_of(log, recorded), recorded, checked, limits.tolerance),
+    trusted,
+  }
 }
 
 // The window of a picture that has no reading, and came just before the reading at `next`.
@@ -214,18 +329,21 @@ spec fn could_be_true(truth: [Int], readings: [Reading], log: [Logged], max_gap:
     })
 }
 
-// The true times are a shift away from the elapsed ones, which grows only between stretches.
-spec fn shifts_grow(truth: [Int], positions: [Position], count: Int) -> Bool {
+// The true times are a shift away from the elapsed ones. It never falls, and within a stretch it
+// grows only if that's among the `faulty`.
+spec fn shifts_grow(truth: [Int], positions: [Position], faulty: [Int], count: Int) -> Bool {
   count <= truth.size and count <= positions.size and every later in 0..count {
     every earlier in 0..later {
       growth =
         (truth[later] - positions[later].elapsed) - (truth[earlier] - positions[earlier].elapsed)
-      growth >= 0 and if positions[earlier].stretch == positions[later].stretch { growth == 0 }
+      stretch = positions[later].stretch
+      growth >= 0
+        and if positions[earlier].stretch == stretch and not faulty.has(stretch) { growth == 0 }
     }
   }
 }
 
-proof fn true_shifts_grow(truth: [Int], positions: [Position], count: Int) {
+proof fn true_shifts_grow(truth: [Int], positions: [Position], faulty: [Int], count: Int) {
   require 0 <= count <= truth.size, truth.size == positions.size
   require every later in 0..count {
     every earlier in 0..later { positions[earlier].stretch <= positions[later].stretch }
@@ -234,12 +352,14 @@ proof fn true_shifts_grow(truth: [Int], positions: [Position], count: Int) {
   require every index in 1..count {
     growth =
       (truth[index] - positions[index].elapsed) - (truth[index - 1] - positions[index - 1].elapsed)
-    growth >= 0 and if positions[index - 1].stretch == positions[index].stretch { growth == 0 }
+    stretch = positions[index].stretch
+    growth >= 0
+      and if positions[index - 1].stretch == stretch and not faulty.has(stretch) { growth == 0 }
   }
 
-  claim shifts_grow(truth, positions, count)
+  claim shifts_grow(truth, positions, faulty, count)
 
-  if count > 0 { true_shifts_grow(truth, positions, count - 1) }
+  if count > 0 { true_shifts_grow(truth, positions, faulty, count - 1) }
 }
 
 spec fn allows(all: [Anchor], position: Position, at: Int) -> Bool {
@@ -262,25 +382,23 @@ pub proof fn truth_is_never_ruled_out(
   limits: Limits,
 ) {
   require could_be_true(truth, readings, log, limits.max_gap)
-  claim every index, window in repair(readings, log, limits).windows { holds(window, truth[index]) }
-  claim every anchor in repair(readings, log, limits).anchors {
-    repair(readings, log, limits).trusted.has(anchor)
+  claim if repair(readings, log, limits) returns timeline {
+    (every index, window in timeline.windows { holds(window, truth[index]) })
+      and every anchor in timeline.anchors { timeline.trusted.has(anchor) }
   }
 
-  timeline = repair(readings, log, limits)
-  positions = timeline.positions
-  true_shifts_grow(truth, positions, truth.size)
-
-  prove every index in 0..truth.size { allows(timeline.anchors, positions[index], truth[index]) }
-  prove every index in 0..truth.size { holds(timeline.windows[index], truth[index]) } by {
-    allowed_time_is_held(timeline.trusted, positions[index], truth[index])
+  if repair(readings, log, limits) returns timeline {
+    recorded = stretches.split(readings, limits.max_gap)
+    true_shifts_grow(truth, recorded, [], truth.size)
+    torn = anchors.torn_stretches(anchors_of(log, recorded), limits.tolerance)
+    prove every stretch: Int { not torn.has(stretch) }
+    checked = stretches.collapse(recorded, torn)
+    prove shifts_grow(truth, checked, [], truth.size)
+    prove anchors.all_agree(anchors_of(log, checked), limits.tolerance)
+    prove every anchor in timeline.anchors { timeline.trusted.has(anchor) }
+    prove only_disputed_clocks_erred(truth, readings, timeline)
+    disputed_clocks_do_no_harm(truth, readings, log, limits)
   }
-}
-
-// The stretch has anchors, and they were all set aside.
-pub spec fn is_disputed(timeline: Timeline, stretch: Int) -> Bool {
-  (any anchor in timeline.anchors { anchor.stretch == stretch })
-    and every anchor in timeline.trusted { anchor.stretch != stretch }
 }
 
 // Where the clock looked steady it was right about each gap, or else its stretch is disputed.
@@ -308,7 +426,22 @@ pub proof fn disputed_clocks_do_no_harm(
     logged.reading < truth.size and truth[logged.reading] == logged.at
   }
 
-  claim if only_disputed_clocks_erred(truth, readings, repair(readings, log, limits)) {
-    every index, window in repair(readings, log, limits).windows { holds(window, truth[index]) }
+  claim if repair(readings, log, limits) returns timeline
+      and only_disputed_clocks_erred(truth, readings, timeline) {
+    every index, window in timeline.windows { holds(window, truth[index]) }
+  }
+
+  if repair(readings, log, limits) returns timeline
+      and only_disputed_clocks_erred(truth, readings, timeline) {
+    positions = timeline.positions
+    faulty = timeline.anchors
+      .map(anchor => anchor.stretch)
+      .filter(stretch => is_disputed(timeline, stretch))
+    prove every stretch: Int { faulty.has(stretch) == is_disputed(timeline, stretch) }
+    true_shifts_grow(truth, positions, faulty, truth.size)
+    prove every index in 0..truth.size { allows(timeline.trusted, positions[index], truth[index]) }
+    prove every index in 0..truth.size { holds(timeline.windows[index], truth[index]) } by {
+      allowed_time_is_held(timeline.trusted, positions[index], truth[index])
+    }
   }
 }

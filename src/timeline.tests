@@ -25,6 +25,11 @@ test "anchors with too little room for the stretch between them are set aside" {
   expect windows_of([900, 0, 500, 9000], [(0, 100), (3, 200)]).all(window => window == (none, none))
 }
 
+test "a stretch that's disputed by a later line takes no time either" {
+  expect windows_of([0, 5000, 5500, 0, 9000], [(0, 100), (1, 200), (3, 650), (4, 2000)])
+    == [(100, 100), (100, 2000), (100, 2000), (100, 2000), (2000, 2000)]
+}
+
 // One picture of a camera whose true history is known.
 data Event { wait: u8, reset_to: u8?, is_logged: Bool }
 
