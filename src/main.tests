@@ -594,3 +594,21 @@ test "a clock that jumped costs the cards beside it nothing" with scenarios {
     expect brief("problems", [0, 2]) == ["contradiction,3", "contradiction,4"]
   })
 }
+
+test "a copied favorite isn't listed in place of its original" with scenarios {
+  scenarios.run(main, autostart: false, files: [("log.csv", "camera,card,picture,time\n")], () => {
+    write_file("cards/a/c1/deer/IMG_0001.JPG", "picture 1\n")
+    write_file("cards/a/c1/deer/IMG_0002.JPG", "picture 2\n")
+    write_file("cards/a/c1/Best/IMG_0002.JPG", "picture 2\n")
+    expect run_command(command) == CommandResult {
+      exit_code: 1,
+      stdout: "a: 2 pictures in 0 stretches, 0 corrected, 0 nights worked\n",
+      stderr: "trailclock: 3 problems to look at, in problems.csv\n",
+    }
+
+    expect column("pictures", 2) == [file("deer", 1), file("deer", 2)]
+    expect rows("problems").last()
+      == "copies,{file("Best", 2)},,"
+        + "\"left out 1 copy on this card, beginning with this one of {file("deer", 2)}\""
+  })
+}
