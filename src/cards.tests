@@ -180,6 +180,52 @@ test "a folder of copied favorites changes no order and no doubt" (shots: Shots)
   expect clocks_and_doubts() == before
 }
 
+// Each picture's path, and the original that each copy names, on any card.
+fn listed_and_originals() -> (List<Text>, List<Text>) {
+  var problems = List<Problem>()
+  cards = scan(io.Folder.open_to_read("cards"), 1000, edit problems)[0].cards
+  (
+    cards.flat_map(card => card.pictures).map(picture => picture.path),
+    cards.flat_map(card => card.copies).map(copied => copied.original),
+  )
+}
+
+// The folders of favorites that a picture is copied to. The last is on the next card.
+table Album | path: Str {
+  best      | "a/Best"
+  prints    | "a/Prints"
+  zoo       | "a/zoo"
+  unwiped   | "b/Best"
+}
+
+type Albums = List<Album> where it.size <= 3
+type Favorites = List<(Home, SmallCounter, Albums)> where 1 <= it.size <= 8
+
+test "copying favorites changes no listed file, and each copy names its own" (shots: Favorites) {
+  var homes = Set<Home>(), paths = Set<Text>(), original_of = Map<Text, (Text, Int)>()
+  for minute, (home, counter, albums) in shots {
+    path = "creek/a/{home.path}/IMG_{counter}.JPG"
+    if paths.has(path) { continue }
+    paths.add(path)
+    put_shot(path, minute)
+
+    // As above, a loose folder keeps a picture that wasn't copied.
+    if homes.has(home) or home is not :monday | :tuesday {
+      for album in albums {
+        original_of["creek/{album.path}/{minute} IMG_{counter}.JPG"] = (path, minute)
+      }
+    }
+
+    homes.add(home)
+  }
+
+  (before, _) = listed_and_originals()
+  for path, (_, minute) in original_of { put_shot(path, minute) }
+  (after, originals) = listed_and_originals()
+  expect after == before
+  expect originals.sorted() == original_of.values().map(((original, _)) => original).sorted()
+}
+
 // What a file holds. All but the last have one size, and the first three have one clock.
 type Scene = fox | owl | damaged_tail | later | no_clock | longer
 
