@@ -29,10 +29,6 @@ In these, the tables can be wrong though the log is right. Only the first two ra
   typed by hand on two lines, make the second line part of a remark. Such remarks could be reported.
 
 Other choices:
-- **Which file is listed when a favorite was copied?** Here, the first a folder at a time, with
-  numbered folders first and then the rest by path. So pictures.csv may name `Best/IMG_0002.JPG`,
-  and call the one in `deer` the copy. The picture still takes its place from its likeliest folder:
-  one below a numbered folder, then one that holds a picture of its own, and then the first.
 - **Does a stretch go on across a change of card?** Here it doesn't. Whoever changed the card may
   have set the clock, and a full card records nothing while the clock runs on.
 - **When is a step forward a reset, and not a quiet spell?** Here, when it's over 180 days
@@ -94,6 +90,9 @@ Other choices:
   File times are never used. A picture with no clock gets the range between its neighbors.
 - A picture with the same counter and bytes as an earlier one from its camera is left out as a copy.
   If the two can't be compared, as one is denied, both are kept and that's reported.
+- Of a picture's files on one card, the one that's listed is in the folder that gives it its place:
+  one below a numbered folder, then one that holds a picture of its own, and then the first, with
+  numbered folders first and the rest by path.
 - A card that has copies of an earlier card's pictures is also ordered with those left in. If one of
   its own then comes just before such a copy, and the clock is steady between them, that's a doubt.
   The tables still list the cards one after the other.

@@ -128,16 +128,23 @@ fn read_card(
     }
   }
 
+  claim if succeeds and result.copies.size > 0 {
+    any problem in problems { problem.kind is :copies }
+  }
+
   var found = find_pictures(top, card, edit problems)
   read_clocks(top, edit found, edit problems)
 
   // Copies have no say in the order, so they go first. They're reported after any doubts about it.
   var of_copies = List<Problem>()
-  (fresh, copied) =
+  (kept, left_out) =
     originals.sift(top, layout.folder_by_folder(card, found, max_gap), edit of_copies)
-  pictures = layout.order_card(card, fresh, copied, max_gap, edit problems)
+  (fresh, copied) = layout.list_at_home(card, kept, left_out)
+  originals.relist(kept, fresh)
+  pictures = layout.order_card(card, fresh, max_gap, edit problems)
   if overlap.doubt_about(card, found, copied, max_gap) is some(doubt) { problems.push(doubt) }
   problems.append(of_copies)
+  if copies.note_about(copied) is some(note) { problems.push(note) }
   Card { name: folder_and_name(card).1, pictures, copies: copied }
 }
 

@@ -125,15 +125,15 @@ test "the copies on a card that wasn't wiped make no numbered group" {
 // Writes a picture whose bytes depend only on its clock, which is `minute` past nine.
 fn put_shot(path: Str, minute: Int) { put(path, jpeg("2026-03-01 09:{minute.zero_pad(2)}")) }
 
-test "a favorite that's kept for its original takes that one's place" {
+test "a favorite's original is listed, though the favorite is found first" {
   put_shot("creek/a/DCIM/100MEDIA/fox/IMG_1.JPG", 1)
   put_shot("creek/a/DCIM/100MEDIA/IMG_2.JPG", 2)
   put_shot("creek/a/DCIM/101MEDIA/IMG_1.JPG", 3)
   put_shot("creek/a/Best/IMG_1.JPG", 1)
   (paths, problems) = survey()
   expect paths.map(path => "{path.trim_prefix("creek/a/")}")
-    == ["Best/IMG_1.JPG", "DCIM/100MEDIA/IMG_2.JPG", "DCIM/101MEDIA/IMG_1.JPG"]
-  expect problems == ["copies creek/a/DCIM/100MEDIA/fox/IMG_1.JPG"]
+    == ["DCIM/100MEDIA/fox/IMG_1.JPG", "DCIM/100MEDIA/IMG_2.JPG", "DCIM/101MEDIA/IMG_1.JPG"]
+  expect problems == ["copies creek/a/Best/IMG_1.JPG"]
 }
 
 // Returns the clocks of a camera's pictures, in order, and the problems that need attention.

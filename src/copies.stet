@@ -61,10 +61,6 @@ pub fn Originals.sift(
     }
   }
 
-  claim if succeeds and result.1.size > 0 {
-    any problem in problems { problem.kind is :copies }
-  }
-
   var fresh = List<Picture>(), copied = List<Copied>()
   for done, picture in pictures {
     invariant every path: Text {
@@ -93,13 +89,25 @@ pub fn Originals.sift(
     }
   }
 
-  if copied.first() is some(first) {
-    detail = "left out {copied.size.with_noun("copy", "copies")} on this card, "
-      + "beginning with this one of {first.original}"
-    problems.push(Problem { kind: :copies, path: first.path, detail })
-  }
-
   (fresh, copied)
+}
+
+// Later copies are to name `listed`, which are the `kept` pictures, some by another of their files.
+pub fn Originals.relist(edit self, kept: [Picture], listed: [Picture]) {
+  for index, picture in kept {
+    if listed[index].path == picture.path { continue }
+    edit alike = @paths[(picture.counter, picture.clock, picture.size)]
+    turn = alike.find(picture.path) else panic("it was kept")
+    alike[turn] = listed[index].path
+  }
+}
+
+// The one note on a card's copies.
+pub fn note_about(copies: [Copied]) -> Problem? {
+  first = try copies.first()
+  detail = "left out {copies.size.with_noun("copy", "copies")} on this card, "
+    + "beginning with this one of {first.original}"
+  Problem { kind: :copies, path: first.path, detail }
 }
 
 // A reset can repeat both a counter and a clock, so only the bytes can show that a file is a copy.

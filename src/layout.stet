@@ -43,55 +43,79 @@ fn name_of(path: Str) -> Str { path.cut_last('/').1 else path }
 // Returns the name of the nearest numbered folder, or "" for a folder of loose pictures.
 fn group_name(folder: Str) -> Str { name_of(nearest_numbered(folder) else "") }
 
-// The file that's kept may be a favorite, and the one that's left out the one it was copied from.
-// So for each file with copies on its card, this finds the folder that the picture belongs in: one
-// that isn't loose if there is one, and then one that holds some picture that no other does.
-fn homes_of(card: Str, pictures: [Picture], copies: [Copied]) -> Map<Text, Text> {
-  var homes = Map<Text, Text>()
-  for copied in copies {
-    if copied.original.starts_with("{card}/") {
-      homes[copied.original] = folder_of(card, copied.original)
-    }
-  }
+// The file that was kept may be a favorite, and the one that was left out the one it was copied
+// from. A picture belongs in a folder that isn't loose if there is one, and then in one that holds
+// some picture that no other does. This maps each kept file that lies elsewhere to the index of its
+// copy in that folder.
+fn copies_at_home(card: Str, pictures: [Picture], copies: [Copied]) -> Map<Text, Int> {
+  claim every path, index in result { copies.get(index)?.original == path }
 
+  originals = Set.of(copies.map(copied => copied.original))
   var with_own = Set<Text>()
   for picture in pictures {
-    if not homes.has(picture.path) { with_own.add(folder_of(card, picture.path)) }
+    if not originals.has(picture.path) { with_own.add(folder_of(card, picture.path)) }
   }
 
-  for copied in copies {
-    edit home = homes.get(copied.original) else continue
+  var at_home = Map<Text, Int>()
+  for index, copied in copies {
+    if not copied.original.starts_with("{card}/") { continue }
+    best = at_home.get(copied.original).map(known => copies[known].path) else copied.original
+    home = folder_of(card, best)
     folder = folder_of(card, copied.path)
     if (is_loose(folder), not with_own.has(folder)) < (is_loose(home), not with_own.has(home)) {
-      home = folder
+      at_home[copied.original] = index
     }
   }
 
-  homes
+  at_home
 }
 
-// The folder that a picture counts as being in. `homes` overrides the folders of some files.
-fn home_of(card: Str, homes: Map<Text, Text>, picture: Picture) -> Text {
-  homes.get(picture.path) else "{folder_of(card, picture.path)}"
+// Lists each picture by its file in the folder that it belongs in, and makes the others its copies.
+pub fn list_at_home(
+  card: Str,
+  pictures: [Picture],
+  left_out: [Copied],
+) -> (List<Picture>, List<Copied>) {
+  claim result.0.size == pictures.size and result.1.size == left_out.size
+  claim every path: Text {
+    copies.tally(result.0, result.1, path) == copies.tally(pictures, left_out, path)
+  }
+
+  at_home = copies_at_home(card, pictures, left_out)
+  var listed = copy pictures, others = copy left_out
+  for turn, picture in pictures {
+    invariant every path: Text {
+      copies.tally(listed, others, path) == copies.tally(pictures, left_out, path)
+    }
+
+    index = at_home.get(picture.path) else continue
+    swap(edit listed[turn].path, edit others[index].path)
+  }
+
+  for edit copied in others {
+    if at_home.get(copied.original) is some(index) { copied.original = left_out[index].path }
+  }
+
+  (listed, others)
 }
 
-spec fn are_homes(folders: [Folder], card: Str, homes: Map<Text, Text>) -> Bool {
+spec fn hold_their_own(folders: [Folder], card: Str) -> Bool {
   every folder in folders {
-    every picture in folder.pictures { home_of(card, homes, picture) == folder.path }
+    every picture in folder.pictures { folder_of(card, picture.path) == folder.path }
   }
 }
 
 // Returns the folders that hold pictures, in order.
-fn folders_of(card: Str, pictures: [Picture], homes: Map<Text, Text>) -> List<Folder> {
+fn folders_of(card: Str, pictures: [Picture]) -> List<Folder> {
   claim every x: Picture { tally(result, x) == pictures.count_of(x) }
-  claim are_homes(result, card, homes)
+  claim hold_their_own(result, card)
 
   var folders = List<Folder>(), index_of = Map<Text, Int>()
   for done, picture in pictures {
     invariant every x: Picture { tally(folders, x) == pictures[..done].count_of(x) }
     invariant every known, index in index_of { folders.get(index)?.path == known }
 
-    path = home_of(card, homes, picture)
+    path = "{folder_of(card, picture.path)}"
     if index_of.get(path) is some(index) {
       folders[index].pictures.push(picture)
     } else {
@@ -119,7 +143,7 @@ fn turns_of(names: [Text]) -> Map<Text, Int> {
 pub fn folder_by_folder(card: Str, pictures: [Picture], max_gap: Int) -> List<Picture> {
   claim is_permutation(result, pictures)
 
-  folders = folders_of(card, pictures, Map())
+  folders = folders_of(card, pictures)
   var ordered = List<Picture>()
   for index, folder in folders {
     invariant every x: Picture { ordered.count_of(x) == tally(folders[..index], x) }
@@ -190,34 +214,22 @@ spec fn repeat_a_counter(pictures: [Picture]) -> Bool {
 }
 
 // The pictures come a group at a time, in the order of `names`.
-spec fn come_by_group(
-  pictures: [Picture],
-  card: Str,
-  homes: Map<Text, Text>,
-  names: [Text],
-) -> Bool {
+spec fn come_by_group(pictures: [Picture], card: Str, names: [Text]) -> Bool {
   every later, picture in pictures {
-    turn_of(home_of(card, homes, picture), names) is some(turn) and every earlier in 0..later {
-      turn_of(home_of(card, homes, pictures[earlier]), names) is some(before) and before <= turn
+    turn_of(folder_of(card, picture.path), names) is some(turn) and every earlier in 0..later {
+      turn_of(folder_of(card, pictures[earlier].path), names) is some(before) and before <= turn
     }
   }
 }
 
-spec fn members(
-  pictures: [Picture],
-  turn: Int,
-  card: Str,
-  homes: Map<Text, Text>,
-  names: [Text],
-) -> [Picture] {
-  pictures.filter(picture => turn_of(home_of(card, homes, picture), names) == turn)
+spec fn members(pictures: [Picture], turn: Int, card: Str, names: [Text]) -> [Picture] {
+  pictures.filter(picture => turn_of(folder_of(card, picture.path), names) == turn)
 }
 
-// `copies` are the files that were left out of `pictures`. Any doubts are added to `problems`.
+// Any doubts are added to `problems`.
 pub fn order_card(
   card: Str,
   pictures: [Picture],
-  copies: [Copied],
   max_gap: Int,
   edit problems: List<Problem>,
 ) -> List<Picture> {
@@ -225,15 +237,12 @@ pub fn order_card(
   claim is_permutation(result, pictures)
 
   // Groups are never mixed, and each is in the order of its counters unless a doubt is reported.
-  spec all_homes = homes_of(card, pictures, copies)
-  spec all_names = numbered_groups(folders_of(card, pictures, all_homes))
-  claim come_by_group(result, card, all_homes, all_names)
-  claim problems.size > (old problems).size or every turn: Int {
-    follow_counters(members(result, turn, card, all_homes, all_names))
-  }
+  spec all_names = numbered_groups(folders_of(card, pictures))
+  claim come_by_group(result, card, all_names)
+  claim problems.size > (old problems).size
+    or every turn: Int { follow_counters(members(result, turn, card, all_names)) }
 
-  homes = homes_of(card, pictures, copies)
-  folders = folders_of(card, pictures, homes)
+  folders = folders_of(card, pictures)
   names = numbered_groups(folders)
   groups = groups_of(folders, names)
   var ordered = List<Picture>(), doubts = List<Text>()
@@ -243,18 +252,18 @@ pub fn order_card(
     }
 
     invariant every picture in ordered {
-      turn_of(home_of(card, homes, picture), names) is some(own) and own < turn
+      turn_of(folder_of(card, picture.path), names) is some(own) and own < turn
     }
 
     name = names.get(turn) else ""
     run = order_group(card, name, group, max_gap, edit doubts, edit problems)
-    prove every picture in run { turn_of(home_of(card, homes, picture), names) == turn } by {
+    prove every picture in run { turn_of(folder_of(card, picture.path), names) == turn } by {
       prove any folder in group { folder.pictures.has(picture) }
     }
 
     prove every other: Int {
-      members(ordered + run, other, card, homes, names)
-        == if other == turn { run } else { members(ordered, other, card, homes, names) }
+      members(ordered + run, other, card, names)
+        == if other == turn { run } else { members(ordered, other, card, names) }
     }
 
     ordered.extend(run)

@@ -12,7 +12,7 @@ fn picture(card: Str, shot: Shot) -> Picture {
 fn doubts_of(shots: [Shot], card: Str = "a/c") -> List<Text> {
   pictures = shots.map(shot => picture(card, shot))
   var problems = List<Problem>()
-  expect order_card(card, pictures.reversed(), [], 1000, edit problems) == pictures
+  expect order_card(card, pictures.reversed(), 1000, edit problems) == pictures
   problems.map(problem => "{problem.path}: {problem.detail}")
 }
 
@@ -91,8 +91,8 @@ test "a card's doubts about its folders share one row" {
 }
 
 test "a copy of another card's picture has no say, though that card's name begins with this one's" {
-  copies = [Copied { path: "a/c/Best/1.JPG", original: "a/c01/fox/1.JPG" }]
-  expect homes_of("a/c", [], copies).size == 0
+  copies = [Copied { path: "a/c/100MEDIA/1.JPG", original: "a/c01/fox/1.JPG" }]
+  expect copies_at_home("a/c", [], copies).size == 0
 }
 
 // Where someone files a picture, around the name of the folder that the camera put it in.
@@ -128,6 +128,6 @@ test "a camera's folders come back in order, however they're filed and whatever 
   }
 
   var problems = List<Problem>()
-  expect order_card("a/c", taken.sorted_by(shot => shot.path[..]), [], 1000, edit problems) == taken
+  expect order_card("a/c", taken.sorted_by(shot => shot.path[..]), 1000, edit problems) == taken
   expect problems == []
 }

@@ -13,11 +13,12 @@ pub fn doubt_about(card: Str, found: [Picture], copies: [Copied], max_gap: Int) 
   (original_of, repeats) = split_copies(card, copies)
   if original_of.is_empty() { return none }
   repeated = Set.of(repeats.map(copied => copied.path))
-  distinct = found.filter(picture => not repeated.has(picture.path))
+  (distinct, _) =
+    layout.list_at_home(card, found.filter(picture => not repeated.has(picture.path)), repeats)
 
   // The doubts that matter are those about the card's own pictures, which are reported elsewhere.
   var ignored = List<Problem>()
-  dated = layout.order_card(card, distinct, repeats, max_gap, edit ignored)
+  dated = layout.order_card(card, distinct, max_gap, edit ignored)
     .filter(picture => picture.clock is not none)
   for index in 1..dated.size {
     before = dated[index - 1]
@@ -31,18 +32,21 @@ pub fn doubt_about(card: Str, found: [Picture], copies: [Copied], max_gap: Int) 
   none
 }
 
-// Maps this card's first copy of each earlier card's picture to that picture. The other copies are
-// returned as repeats of a file on this card.
+// Maps each copy of an earlier card's picture to that picture. All copies but this card's first of
+// each such picture are also returned as repeats of a file on this card.
 fn split_copies(card: Str, copies: [Copied]) -> (Map<Text, Text>, List<Copied>) {
   var original_of = Map<Text, Text>(), first_copy_of = Map<Text, Text>(), repeats = List<Copied>()
   for copied in copies {
     if copied.original.starts_with("{card}/") {
       repeats.push(copied)
-    } else if first_copy_of.get(copied.original) is some(first) {
+      continue
+    }
+
+    original_of[copied.path] = copied.original
+    if first_copy_of.get(copied.original) is some(first) {
       repeats.push(Copied { path: copied.path, original: first })
     } else {
       first_copy_of[copied.original] = copied.path
-      original_of[copied.path] = copied.original
     }
   }
 
