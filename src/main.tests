@@ -612,3 +612,40 @@ test "a copied favorite isn't listed in place of its original" with scenarios {
         + "\"left out 1 copy on this card, beginning with this one of {file("deer", 2)}\""
   })
 }
+
+fn step_back(from: Str, to: Str) -> Text {
+  "doubtful_order,a/c1,,\"the clock steps back from a/c1/{from} to a/c1/{to}, "
+    + "so check that they're in order\""
+}
+
+test "a counter that wraps at 999 is a doubt" with scenarios {
+  scenarios.run(main, autostart: false, () => {
+    put_shots("a/c1/DCIM/100MEDIA", [(998, "03-01"), (999, "03-06"), (1, "03-11"), (2, "03-16")])
+    put_log([("a,c1,998", "03-01")])
+    expect run_command(command).exit_code == 1
+    expect rows("problems")
+      == [step_back("DCIM/100MEDIA/IMG_0002.JPG", "DCIM/100MEDIA/IMG_0998.JPG")]
+    expect brief("pictures", [3, 7, 8, 9])
+      == ["1,,,02-24", "2,,,03-01", "998,03-01,03-01,03-01", "999,03-06,03-06,03-06"]
+    expect column("nights", 1) == days("03", 1, 5)
+  })
+}
+
+test "a step back between two counters in a row is no doubt" with scenarios {
+  scenarios.run(main, autostart: false, () => {
+    put_shots("a/c1/DCIM/100MEDIA", [(3, "03-01"), (4, "03-06"), (1, "03-11"), (2, "03-16")])
+    put_log([("a,c1,3", "03-01")])
+    expect run_command(command).exit_code == 0
+  })
+}
+
+test "species folders that look numbered are a doubt" with scenarios {
+  scenarios.run(main, autostart: false, () => {
+    put_shots("a/c1/2026-fox", [(1, "03-01"), (3, "03-10")])
+    put_shots("a/c1/2026-elk", [(2, "03-05"), (4, "03-20")])
+    put_log([("a,c1,1", "03-01")])
+    expect run_command(command).exit_code == 1
+    expect rows("problems") == [step_back("2026-elk/IMG_0004.JPG", "2026-fox/IMG_0001.JPG")]
+    expect column("pictures", 3) == ["2", "4", "1", "3"]
+  })
+}
