@@ -333,3 +333,34 @@ test "overlapping cards raise a doubt just if they're out of order" (
   expect clocks.size == frames.size
   expect problems.any(problem => problem.kind is :doubtful_order) == not clocks.is_sorted()
 }
+
+// Folders whose names say nothing true about the order.
+table Misfiling | path: Str {
+  camera        | "DCIM/100MEDIA"
+  loose         | "deer"
+  fox           | "2026-fox"
+  elk           | "2026-elk"
+  plot          | "417north"
+}
+
+type Skip = Int where 1 <= it <= 3
+type Misfiled = List<(Misfiling, Skip)> where 1 <= it.size <= 8
+type Highest = Int where 30 <= it <= 9999
+type Lead = Int where 0 <= it <= 29
+
+// The run begins `lead` short of the counter's highest number, and never comes all the way round.
+test "a steady run is in order or in doubt, wherever it wraps and however it's filed" (
+  highest: Highest,
+  lead: Lead,
+  shots: Misfiled,
+) {
+  var count = highest - lead - 1
+  for minute, (filing, skip) in shots {
+    count += skip
+    put_shot("creek/a/{filing.path}/IMG_{count % highest + 1}.JPG", minute)
+  }
+
+  (clocks, doubts) = clocks_and_doubts()
+  expect clocks.filter_map(clock => clock).is_sorted()
+    or doubts.any(problem => problem.kind is :doubtful_order)
+}
