@@ -5,11 +5,6 @@ In these, the tables can be wrong though the log is right. Only the first two ra
 - **Should the tolerance grow with time?** Here it doesn't. A clock that gains 4 minutes on each of
   four cards, with a minute between cards, loses all its anchors. An allowance for each month would
   keep them.
-- **Should a step back of the clock at a gap in the counters always be a doubt?** Here it's taken
-  for a reset, if the group spans under half of the counters, or at the edge of a group. So a
-  counter that wraps at 999 or began again, folders such as `2026-fox` and `2026-elk`, and two
-  copies with a 100MEDIA each in one card's folder, can all be put out of order. A doubt would catch
-  them, but also real resets among deleted blanks.
 - **Is a picture a copy if it was tagged or renamed?** Here it isn't. One that was tagged on one
   card, and comes again on the next, is listed twice, and the later card's ranges are too late.
   `IMG_0501 2.JPG` is listed as counter 2. Comparing only the image, whatever its name, would find
@@ -85,6 +80,8 @@ Other choices:
   there, and a numbered one keeps the order of its counters.
 - Folders that stay apart are each judged for a wrap alone, and as numbered only by their own names.
   The clock runs steadily between two of them if it does from one's last clock to the other's first.
+- In looking for a doubtful step back of the clock, a picture with no clock is passed over, but its
+  counter has to be one of those that go up one by one.
 - A gap in the counters, as from deleting blank pictures, doesn't end a stretch.
 - The clock is Exif's time of taking, or if there's none of digitizing, or else of modification.
   File times are never used. A picture with no clock gets the range between its neighbors.

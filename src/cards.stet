@@ -10,6 +10,7 @@ import ./exif
 import ./layout
 import ./overlap
 import ./problems { Problem, unreadable }
+import ./step_back
 import ./wall_time { Seconds }
 
 // The cards are in the order of their names. The log knows a card by its name alone.
@@ -141,8 +142,14 @@ fn read_card(
     originals.sift(top, layout.folder_by_folder(card, found, max_gap), edit of_copies)
   (fresh, copied) = layout.list_at_home(card, kept, left_out)
   originals.relist(kept, fresh)
-  pictures = layout.order_card(card, fresh, max_gap, edit problems)
-  if overlap.doubt_about(card, found, copied, max_gap) is some(doubt) { problems.push(doubt) }
+  var doubts = List<Problem>()
+  pictures = layout.order_card(card, fresh, max_gap, edit doubts)
+  if overlap.doubt_about(card, found, copied, max_gap) is some(doubt) { doubts.push(doubt) }
+  if doubts.is_empty() and step_back.doubt_about(card, pictures, max_gap) is some(doubt) {
+    doubts.push(doubt)
+  }
+
+  problems.append(doubts)
   problems.append(of_copies)
   if copies.note_about(copied) is some(note) { problems.push(note) }
   Card { name: folder_and_name(card).1, pictures, copies: copied }

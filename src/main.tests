@@ -649,3 +649,29 @@ test "species folders that look numbered are a doubt" with scenarios {
     expect column("pictures", 3) == ["2", "4", "1", "3"]
   })
 }
+
+test "a card that has a doubt gets no other for a step back, but the next card does"
+    with scenarios {
+  scenarios.run(main, autostart: false, () => {
+    put_shots("a/c0/DCIM", [(1, "02-05"), (3, "02-01")])
+    write_file("cards/a/c0/DCIM/PICT3.JPG", jpeg(morning("02-02")))
+    put_shots("a/c1", [(4, "03-09"), (6, "03-05"), (8, "03-01")])
+    put_log([])
+    expect run_command(command).exit_code == 1
+    expect rows("problems") == [
+      "doubtful_order,a/c0/DCIM,,more than one picture has the counter 3",
+      step_back("IMG_0004.JPG", "IMG_0006.JPG"),
+    ]
+  })
+}
+
+test "a step back is settled by numbered folders, or if it's a reset, by two cards" with scenarios {
+  scenarios.run(main, autostart: false, () => {
+    put_shots("a/c1/100PART1", [(998, "03-01"), (999, "03-06")])
+    put_shots("a/c1/100PART2", [(1, "03-11"), (2, "03-16")])
+    put_shots("a/c1b", [(9, "03-02")])
+    put_log([("a,c1,998", "03-01")])
+    expect run_command(command).exit_code == 0
+    expect column("pictures", 3) == ["998", "999", "1", "2", "9"]
+  })
+}
