@@ -4,7 +4,7 @@ import server/scenarios {
   write_file,
 }
 import ./model { Season, Tables }
-import ./samples { jpeg }
+import ./samples { edited_jpeg, jpeg }
 
 const log = """
   camera,card,picture,time
@@ -673,5 +673,23 @@ test "a step back is settled by numbered folders, or if it's a reset, by two car
     put_log([("a,c1,998", "03-01")])
     expect run_command(command).exit_code == 0
     expect column("pictures", 3) == ["998", "999", "1", "2", "9"]
+  })
+}
+
+test "the day of an edit doesn't become a corrected time" with scenarios {
+  scenarios.run(main, autostart: false, () => {
+    put_shots("a/c1", [(1, "03-01"), (2, "03-05"), (4, "03-10")])
+    write_file("cards/a/c1/IMG_0003.JPG", edited_jpeg(morning("06-01")))
+    put_log([("a,c1,1", "03-01")])
+    expect run_command(command).exit_code == 1
+    expect corrections() == [
+      "anchored,03-01,03-01,03-01",
+      "anchored,03-05,03-05,03-05",
+      "no_clock,,03-05,03-10",
+      "anchored,03-10,03-10,03-10",
+    ]
+    expect brief("pictures", [4]) == ["03-01", "03-05", "", "03-10"]
+    expect column("nights", 1) == days("03", 1, 9)
+    expect brief("problems", [0, 1]) == ["no_clock,a/c1/IMG_0003.JPG"]
   })
 }

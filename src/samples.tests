@@ -48,3 +48,9 @@ pub fn jpeg(clock: Str, scene: Str = "") -> List<u8> {
   stamp = wall_time.format(at(clock)).replace("-", ":")
   jpeg_of(exif_segment(0x9003, stamp, stamp, false), scene)
 }
+
+// A picture that has nothing but a time of modification.
+pub fn edited_jpeg(modified: Str) -> List<u8> {
+  stamp = wall_time.format(at(modified)).replace("-", ":")
+  jpeg_of(exif_segment(0x9999, stamp, stamp, false))
+}
