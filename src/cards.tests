@@ -1,6 +1,6 @@
 import file_details
 import system { FakeDisk }
-import ./samples { at, jpeg }
+import ./samples { at, edited_jpeg, exif_segment, jpeg, jpeg_of }
 
 with Fs, Disk, FileInfo, FileControl = FakeDisk.new()
 
@@ -363,4 +363,50 @@ test "a steady run is in order or in doubt, wherever it wraps and however it's f
   (clocks, doubts) = clocks_and_doubts()
   expect clocks.filter_map(clock => clock).is_sorted()
     or doubts.any(problem => problem.kind is :doubtful_order)
+}
+
+// The times in a picture's Exif block. The first three have a time of modification too.
+type Stamps = taken | digitized | blank_taken | modified | damaged
+
+fn stamped(stamps: Stamps, minute: Int) -> List<u8> {
+  time = "2026:03:01 09:{minute.zero_pad(2)}:00"
+  edit_day = "2026:06:01 10:00:00"
+  match stamps {
+    :taken => jpeg_of(exif_segment(0x9003, time, edit_day, false))
+    :digitized => jpeg_of(exif_segment(0x9004, time, edit_day, false))
+    :blank_taken => jpeg_of(exif_segment(0x9003, "0000:00:00 00:00:00", edit_day, false))
+    :modified => edited_jpeg("2026-03-01 09:{minute.zero_pad(2)}")
+    :damaged => concat(["damaged"])
+  }
+}
+
+type StampedCard = List<Stamps> where 1 <= it.size <= 4
+
+test "a time of modification is a clock just if its card has no better, and copies stay copies" (
+  first: StampedCard,
+  second: StampedCard,
+  is_wiped: Bool,
+) {
+  all = first + second
+  var expected = List<Seconds?>(), reported = List<Text>()
+  for (card, from, own, to) in [
+    ("a", 0, 0, first.size),
+    ("b", if is_wiped { first.size } else { 0 }, first.size, all.size),
+  ] {
+    has_better = all[from..to].any(stamps => stamps is :taken | :digitized)
+    for minute in from..to {
+      path = "creek/{card}/IMG_{minute}.JPG"
+      put(path, stamped(all[minute], minute))
+      has_clock =
+        all[minute] is :taken | :digitized or (all[minute] is :modified and not has_better)
+      if not has_clock { reported.push("no_clock {path}") }
+      if minute < own { continue }
+      expected.push(if has_clock { at("2026-03-01 09:00") + minute * 60 } else { none })
+    }
+  }
+
+  var problems = List<Problem>()
+  cards = scan(io.Folder.open_to_read("cards"), 1000, edit problems)[0].cards
+  expect cards.flat_map(card => card.pictures).map(picture => picture.clock) == expected
+  expect survey().1.filter(row => not row.starts_with("copies")).sorted() == reported
 }
