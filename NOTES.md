@@ -16,10 +16,6 @@ In these, the tables can be wrong though the log is right. Only the first two ra
   500 pictures with one second, a test shot gives them all its time. A longest burst could be set.
 - **Is every number that ends a name a counter?** Here it is, so names such as `20260301_100000.JPG`
   are ordered by their time of day. They could be refused, or read as a date and a time.
-- **Should Exif's time of modification stand in for a missing time of taking?** Here it does, for
-  cameras that write no other. If an editor left only that, the day of the edit can become a
-  corrected time, with all the nights up to it. Such a picture could have no clock when others on
-  its card have a time of taking.
 - **May a remark in the log span lines?** Here it may, as in any CSV. So two ditto marks (`"`),
   typed by hand on two lines, make the second line part of a remark. Such remarks could be reported.
 
@@ -83,7 +79,8 @@ Other choices:
 - In looking for a doubtful step back of the clock, a picture with no clock is passed over, but its
   counter has to be one of those that go up one by one.
 - A gap in the counters, as from deleting blank pictures, doesn't end a stretch.
-- The clock is Exif's time of taking, or if there's none of digitizing, or else of modification.
+- The clock is Exif's time of taking, or if there's none of digitizing. It's that of modification
+  only if no file on the card, copies included, has a valid clock of those two kinds.
   File times are never used. A picture with no clock gets the range between its neighbors.
 - A picture with the same counter and bytes as an earlier one from its camera is left out as a copy.
   If the two can't be compared, as one is denied, both are kept and that's reported.

@@ -6,12 +6,11 @@ import cores
 import io
 import ./copies { Copied, Originals }
 import ./counters { Picture }
-import ./exif
+import ./exif { Stamp }
 import ./layout
 import ./overlap
 import ./problems { Problem, unreadable }
 import ./step_back
-import ./wall_time { Seconds }
 
 // The cards are in the order of their names. The log knows a card by its name alone.
 pub data Camera { name: Text, cards: List<Card> }
@@ -134,17 +133,21 @@ fn read_card(
   }
 
   var found = find_pictures(top, card, edit problems)
-  read_clocks(top, edit found, edit problems)
+  edited = read_clocks(top, edit found, edit problems)
 
   // Copies have no say in the order, so they go first. They're reported after any doubts about it.
   var of_copies = List<Problem>()
   (kept, left_out) =
     originals.sift(top, layout.folder_by_folder(card, found, max_gap), edit of_copies)
-  (fresh, copied) = layout.list_at_home(card, kept, left_out)
-  originals.relist(kept, fresh)
+  (listed, copied) = layout.list_at_home(card, kept, left_out)
+  originals.relist(kept, listed)
+
+  // Until here the day of an edit was kept, as a copy on another card may have it for its clock.
+  fresh = without_clocks(listed, edited)
+  files = without_clocks(found, edited)
   var doubts = List<Problem>()
   pictures = layout.order_card(card, fresh, max_gap, edit doubts)
-  if overlap.doubt_about(card, found, copied, max_gap) is some(doubt) { doubts.push(doubt) }
+  if overlap.doubt_about(card, files, copied, max_gap) is some(doubt) { doubts.push(doubt) }
   if doubts.is_empty() and step_back.doubt_about(card, pictures, max_gap) is some(doubt) {
     doubts.push(doubt)
   }
@@ -200,13 +203,13 @@ fn find_pictures(top: io.Folder, card: Str, edit problems: List<Problem>) -> Lis
   pictures
 }
 
-type ClockResult = found(Seconds) | absent | failed(io.Error)
+type ClockResult = found(Stamp) | absent | failed(io.Error)
 
 fn read_clock(top: io.Folder, path: Str) -> ClockResult {
   {
     file = top.open(path)
-    if exif.read_clock((at, size) => file.read_exact(at, size)) is some(clock) {
-      :found(clock)
+    if exif.read_clock((at, size) => file.read_exact(at, size)) is some(stamp) {
+      :found(stamp)
     } else {
       :absent
     }
@@ -215,18 +218,46 @@ fn read_clock(top: io.Folder, path: Str) -> ClockResult {
   }
 }
 
-// A picture whose clock can't be read keeps its place in the order.
-fn read_clocks(top: io.Folder, edit pictures: List<Picture>, edit problems: List<Problem>) {
+// A picture whose clock can't be read keeps its place in the order. Returns the paths of those
+// whose time is only that of an edit, as their camera wrote better ones.
+fn read_clocks(
+  top: io.Folder,
+  edit pictures: List<Picture>,
+  edit problems: List<Problem>,
+) -> Set<Text> {
   claim pictures.map(picture => picture.path) == (old pictures).map(picture => picture.path)
 
   outcomes = cores.map(pictures, picture => read_clock(top, picture.path))
+  has_better = outcomes.any(outcome => outcome is :found(stamp) and not stamp.is_modification)
+  var edited = Set<Text>()
   for index, outcome in outcomes {
     path = pictures[index].path
     match outcome {
-      :found(clock) => pictures[index].clock = clock
+      :found(stamp) => {
+        pictures[index].clock = stamp.clock
+        if stamp.is_modification and has_better {
+          edited.add(path)
+          detail = "it has only a time of modification, unlike others on its card"
+          problems.push(Problem { kind: :no_clock, path, detail })
+        }
+      }
       :absent =>
         problems.push(Problem { kind: :no_clock, path, detail: "it has no valid Exif time" })
       :failed(failure) => problems.push(unreadable(path, failure))
     }
   }
+
+  edited
+}
+
+fn without_clocks(pictures: [Picture], paths: Set<Text>) -> List<Picture> {
+  claim every path: Text {
+    copies.tally(result, [], path) == copies.tally(pictures, [], path)
+  }
+
+  pictures.map(picture => if paths.has(picture.path) {
+    Picture { ..picture, clock: none }
+  } else {
+    picture
+  })
 }

@@ -1,6 +1,7 @@
 import file_details
 import system { FakeDisk }
 import ./samples { at, edited_jpeg, exif_segment, jpeg, jpeg_of }
+import ./wall_time { Seconds }
 
 with Fs, Disk, FileInfo, FileControl = FakeDisk.new()
 

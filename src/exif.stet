@@ -14,9 +14,12 @@ const modified_tag = 0x0132
 const entry_size = 12
 const stamp_size = 19
 
+// `is_modification` says that the picture has no time of taking or digitizing, and only this one.
+pub data Stamp { clock: Seconds, is_modification: Bool }
+
 // `fetch(at, size)` gives that part of the file, or none if the file ends first. The result is none
 // if the file isn't a JPEG, or has no valid time.
-pub fn read_clock<E>(fetch: fn(Int, Int) -> List<u8>? fails E) -> Seconds? {
+pub fn read_clock<E>(fetch: fn(Int, Int) -> List<u8>? fails E) -> Stamp? {
   start = try fetch(0, 2)
   if start.be16(0) != start_of_image { return none }
   var at = 2
@@ -66,13 +69,14 @@ fn Tiff.find_taken(self, main_directory: Int) -> Int? {
   @find(directory, taken_tag) else @find(directory, digitized_tag)
 }
 
-fn clock_in(block: [u8]) -> Seconds? {
+fn clock_in(block: [u8]) -> Stamp? {
   if not (block.starts_with("MM") or block.starts_with("II")) { return none }
   tiff = Tiff { bytes: block, is_big_endian: block.starts_with("MM") }
   main_directory = try tiff.long(4)
 
   // Photo editors rewrite the time of modification, so it's only for cameras that write no other.
-  at = try (tiff.find_taken(main_directory) else tiff.find(main_directory, modified_tag))
+  taken = tiff.find_taken(main_directory)
+  at = try (taken else tiff.find(main_directory, modified_tag))
   var stamp = copy (try block.slice(at, at + stamp_size))
 
   // Exif writes a date as 2026:03:01.
@@ -80,5 +84,5 @@ fn clock_in(block: [u8]) -> Seconds? {
     if stamp[separator] == ':' { stamp[separator] = '-' }
   }
 
-  wall_time.parse(stamp)
+  Stamp { clock: try wall_time.parse(stamp), is_modification: taken is none }
 }

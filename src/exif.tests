@@ -1,7 +1,7 @@
 import ./samples { at, exif_segment, jpeg, jpeg_of, put_directory, segment }
 
 fn clock_of(file: [u8]) -> Seconds? {
-  read_clock((from, size) => file.slice(from, from + size).map(part => copy part))
+  read_clock((from, size) => file.slice(from, from + size).map(part => copy part))?.clock
 }
 
 const taken = "2026:03:01 09:30:15"
