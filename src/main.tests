@@ -693,3 +693,22 @@ test "the day of an edit doesn't become a corrected time" with scenarios {
     expect brief("problems", [0, 1]) == ["no_clock,a/c1/IMG_0003.JPG"]
   })
 }
+
+test "an unwiped card in another camera is reported for both" with scenarios {
+  scenarios.run(main, autostart: false, () => {
+    put_shots("a/c1", [(1, "03-01"), (2, "03-10")])
+    put_shots("b/c1", [(1, "03-01"), (2, "03-10"), (3, "03-11"), (4, "03-20")])
+    put_log([("a,c1,1", "03-01"), ("b,c1,3", "03-11")])
+    expect run_command(command) == CommandResult {
+      exit_code: 1,
+      stdout: "a: 2 pictures in 1 stretch, 2 corrected, 9 nights worked\n"
+        + "b: 4 pictures in 1 stretch, 4 corrected, 19 nights worked\n",
+      stderr: "trailclock: 2 problems to look at, in problems.csv\n",
+    }
+
+    expect rows("problems") == [
+      `shared_pictures,a/c1,,"a/c1/IMG_0001.JPG is the same as b/c1/IMG_0001.JPG, in another camera"`,
+      `shared_pictures,b/c1,,"b/c1/IMG_0001.JPG is the same as a/c1/IMG_0001.JPG, in another camera"`,
+    ]
+  })
+}
