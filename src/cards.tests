@@ -411,3 +411,37 @@ test "a time of modification is a clock just if its card has no better, and copi
   expect cards.flat_map(card => card.pictures).map(picture => picture.clock) == expected
   expect survey().1.filter(row => not row.starts_with("copies")).sorted() == reported
 }
+
+type Site = creek | ford | ridge
+type Spread = List<(Site, Holder, Bool, Scene)> where 1 <= it.size <= 10
+
+test "a card is reported just if it lists another camera's picture with a clock" (files: Spread) {
+  var written = Map<Text, (Site, Bool, Scene)>()
+  for (site, holder, is_second, scene) in files {
+    path = "{site.name}/{holder.name}/IMG_{if is_second { 2 } else { 1 }}.JPG"
+    written[path] = (site, is_second, scene)
+    put(path, contents_of(scene))
+  }
+
+  var problems = List<Problem>(), expected = List<Text>()
+  cameras = scan(io.Folder.open_to_read("cards"), 1000, edit problems)
+  listed = cameras.flat_map(camera => camera.cards).flat_map(card => card.pictures)
+  for camera in cameras {
+    for card in camera.cards {
+      pairs = card.pictures.filter_map(picture => {
+        (site, is_second, scene) = written[picture.path]
+        twin = try listed.first_where(other => {
+          (other_site, other_is_second, other_scene) = written[other.path]
+          other_site != site and (other_is_second, other_scene) == (is_second, scene)
+        })
+
+        if scene is :no_clock { none } else { "{picture.path} is the same as {twin.path}" }
+      })
+
+      if pairs.first() is some(pair) { expected.push("{camera.name}/{card.name}: {pair}") }
+    }
+  }
+
+  shared = problems.filter(problem => problem.kind.name == "shared_pictures")
+  expect shared.map(problem => "{problem.path}: {problem.detail.cut(',').0}") == expected
+}
