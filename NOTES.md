@@ -9,9 +9,6 @@ In these, the tables can be wrong though the log is right. Only the first two ra
   card, and comes again on the next, is listed twice, and the later card's ranges are too late.
   `IMG_0501 2.JPG` is listed as counter 2. Comparing only the image, whatever its name, would find
   both.
-- **Do cards move between cameras without being wiped?** Here it's supposed that they don't. If one
-  does, the first camera's pictures and nights count for the second too. Copies could be looked for
-  across cameras, but only the log could say whose they are.
 - **Is a clock that stands still steady?** Here it is, as in a burst. So if a failing camera stamps
   500 pictures with one second, a test shot gives them all its time. A longest burst could be set.
 - **Is every number that ends a name a counter?** Here it is, so names such as `20260301_100000.JPG`
@@ -90,6 +87,8 @@ Other choices:
 - A card that has copies of an earlier card's pictures is also ordered with those left in. If one of
   its own then comes just before such a copy, and the clock is steady between them, that's a doubt.
   The tables still list the cards one after the other.
+- Only listed pictures count as shared between cameras, so a card whose shared files are all left
+  out as copies gets no row. Both files need a clock, and the twin that's named is the first.
 - Only JPEG files count. Copies and a card's other files, such as videos, are noted once for each
   card, and don't change the exit code. Names that begin with a dot are ignored.
 - Links among the cards are reported and never followed. A file or folder that's denied is reported

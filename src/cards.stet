@@ -10,6 +10,7 @@ import ./exif { Stamp }
 import ./layout
 import ./overlap
 import ./problems { Problem, unreadable }
+import ./sharing
 import ./step_back
 
 // The cards are in the order of their names. The log knows a card by its name alone.
@@ -36,6 +37,7 @@ pub fn scan(top: io.Folder, max_gap: Int, edit problems: List<Problem>) -> List<
     cameras.push(Camera { name: camera, cards })
   }
 
+  sharing.report(top, cameras, edit problems)
   cameras
 }
 

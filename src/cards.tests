@@ -103,7 +103,11 @@ test "pictures that differ in one byte, or in their camera, aren't copies" {
   put("creek/a/IMG_1.JPG", jpeg("2000-01-01 00:00", scene + "1"))
   put("creek/b/IMG_1.JPG", jpeg("2000-01-01 00:00", scene + "2"))
   put("ridge/a/IMG_1.JPG", jpeg("2000-01-01 00:00", scene + "1"))
-  expect survey() == (["creek/a/IMG_1.JPG", "creek/b/IMG_1.JPG", "ridge/a/IMG_1.JPG"], [])
+  expect survey()
+    == (
+      ["creek/a/IMG_1.JPG", "creek/b/IMG_1.JPG", "ridge/a/IMG_1.JPG"],
+      ["shared_pictures creek/a", "shared_pictures ridge/a"],
+    )
 }
 
 test "a failing disk stops the walk" {
@@ -442,6 +446,14 @@ test "a card is reported just if it lists another camera's picture with a clock"
     }
   }
 
-  shared = problems.filter(problem => problem.kind.name == "shared_pictures")
+  shared = problems.filter(problem => problem.kind is :shared_pictures)
   expect shared.map(problem => "{problem.path}: {problem.detail.cut(',').0}") == expected
+}
+
+test "large pictures that differ in any one place aren't shared" {
+  var contents = jpeg("2000-01-01 00:00", "x".repeat(3_000_000))
+  put("creek/a/IMG_1.JPG", contents)
+  contents[each(200, 1_500_000, 3_000_000)] = 'y'
+  put("ridge/a/IMG_1.JPG", contents)
+  expect survey().1 == []
 }

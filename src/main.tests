@@ -354,7 +354,11 @@ test "a wrong log makes the model's tables and exit code" (season: Season) with 
 
     expected = season.tables()
     outcome = run_command("{command} --max-gap {model.max_gap_days}")
-    expect outcome.exit_code == if is_damaged or not expected.problems.is_empty() { 1 } else { 0 }
+    shared = season.shared_cards()
+    is_clean = not is_damaged and expected.problems.is_empty() and shared.is_empty()
+    expect outcome.exit_code == if is_clean { 0 } else { 1 }
+    expect brief("problems", [0, 1]).filter(row => row.starts_with("shared_pictures"))
+      == shared.map(card => "shared_pictures,{card}")
     expect expected == Tables {
       pictures: rows("pictures"),
       stretches: rows("stretches"),

@@ -102,6 +102,19 @@ pub fn Season.points(self) -> List<Point> {
   points
 }
 
+// The cards with a picture whose counter and clock another camera has too. Their bytes are the
+// same.
+pub fn Season.shared_cards(self) -> List<Text> {
+  dated = @points().filter(point => point.clock is not none)
+  shared = dated.filter(point => {
+    dated.any(other => {
+      other.camera != point.camera and (other.counter, other.clock) == (point.counter, point.clock)
+    })
+  })
+
+  Set.of(shared.map(point => "{point.camera}/{point.card}")).keys()
+}
+
 // A line of the log. If it can't be used, `refusal` is the kind of problem that it should raise.
 data Line { text: Text, point: Int? = none, at: Int = 0, refusal: Text? = none }
 

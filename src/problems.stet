@@ -1,18 +1,19 @@
 // What the survey tells the ecologist about, beside the corrected times.
 import io
 
-pub table Kind   | needs_attention: Bool {
-  unreadable     | true
-  not_followed   | true
-  misplaced      | true
-  no_counter     | true
-  no_clock       | true
-  doubtful_order | true
-  bad_log_line   | true
-  unmatched      | true
-  contradiction  | true
-  other_files    | false
-  copies         | false
+pub table Kind    | needs_attention: Bool {
+  unreadable      | true
+  not_followed    | true
+  misplaced       | true
+  no_counter      | true
+  no_clock        | true
+  doubtful_order  | true
+  shared_pictures | true
+  bad_log_line    | true
+  unmatched       | true
+  contradiction   | true
+  other_files     | false
+  copies          | false
 }
 
 pub data Problem {
