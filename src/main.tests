@@ -716,3 +716,32 @@ test "an unwiped card in another camera is reported for both" with scenarios {
     ]
   })
 }
+
+// Surveys one picture with no clock, and a log in which these are the remarks on `in` and `out`.
+fn expect_remarks(on_in: Str, on_out: Str, problems: Str, then: fn()) {
+  visits = "camera,card,picture,time,remark\n"
+    + "a,c1,in,2026-03-01 10:00,{on_in}\na,c1,out,2026-03-09 10:00,{on_out}\n"
+  scenarios.run(main, autostart: false, files: [("log.csv", visits)], () => {
+    write_file("cards/a/c1/IMG_0001.JPG", "picture 1\n")
+    expect run_command(command) == CommandResult {
+      exit_code: 1,
+      stdout: "a: 1 picture in 0 stretches, 0 corrected, 0 nights worked\n",
+      stderr: "trailclock: {problems} to look at, in problems.csv\n",
+    }
+
+    then()
+  })
+}
+
+test "ditto marks that swallow a log line are reported" with scenarios {
+  expect_remarks(`"`, `"`, "2 problems", () => {
+    expect brief("problems", [0, 2]).sorted() == ["bad_log_line,2", "no_clock,"]
+    expect corrections() == ["no_clock,,03-01,"]
+  })
+}
+
+test "a true remark on two lines isn't reported" with scenarios {
+  expect_remarks("\"rain\na fox, too\"", "", "1 problem", () => {
+    expect corrections() == ["no_clock,,03-01,03-09"]
+  })
+}
