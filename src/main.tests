@@ -745,3 +745,51 @@ test "a true remark on two lines isn't reported" with scenarios {
     expect corrections() == ["no_clock,,03-01,03-09"]
   })
 }
+
+table Remark | cell: Str {
+  blank      | ""
+  ditto      | `"`
+  word       | "rain"
+  two_lines  | "\"rain\na fox, too\""
+}
+
+type Remarks = List<(Bool, Remark)> where 1 <= it.size <= 6
+type Dialect = commas | semicolons | windows
+
+// Each line names a card that isn't there, so it's unmatched just if it's read.
+test "a log line is read, or the row that swallowed it is reported once" (
+  heading: Remark,
+  remarks: Remarks,
+  dialect: Dialect,
+) with scenarios {
+  separator = if dialect is :semicolons { ";" } else { "," }
+  var text = "camera,card,picture,time,".replace(",", separator) + heading.cell
+  var open_row: Int? = if heading is :ditto { 1 } else { none }, expected = List<Text>()
+  for (is_first, remark) in remarks {
+    line = text.count("\n") + 2
+    text.add(
+      "\n{if is_first { "a" } else { "old oak" }},c9,in,2026-03-01 10:00,".replace(",", separator)
+    )
+    if open_row is none {
+      text.add(remark.cell)
+      expected.push("unmatched,{line}")
+      if remark is :ditto { open_row = line }
+    } else if remark is :ditto {
+      text.add(remark.cell)
+      expected.push("bad_log_line,{open_row else 0}")
+      open_row = none
+    }
+  }
+
+  if dialect is :windows { text = text.replace("\n", "\r\n") }
+  scenarios.run(main, autostart: false, files: [("log.csv", text)], () => {
+    for camera in ["a", "old oak"] { write_file("cards/{camera}/c1/.keep", "") }
+    exit_code = run_command(command).exit_code
+
+    // A quote that's never closed stops the run.
+    expect exit_code == if open_row is none { 1 } else { 2 }
+    if open_row is none {
+      expect brief("problems", [0, 2]).sorted() == expected.sorted()
+    }
+  })
+}
