@@ -13,8 +13,6 @@ In these, the tables can be wrong though the log is right. Only the first two ra
   500 pictures with one second, a test shot gives them all its time. A longest burst could be set.
 - **Is every number that ends a name a counter?** Here it is, so names such as `20260301_100000.JPG`
   are ordered by their time of day. They could be refused, or read as a date and a time.
-- **May a remark in the log span lines?** Here it may, as in any CSV. So two ditto marks (`"`),
-  typed by hand on two lines, make the second line part of a remark. Such remarks could be reported.
 
 Other choices:
 - **Does a stretch go on across a change of card?** Here it doesn't. Whoever changed the card may
@@ -57,6 +55,9 @@ Other choices:
 - Ranges and nights aren't widened or narrowed by the tolerance.
 - A log line is reported and not used if it's malformed, in the future, or matches no picture or
   more than one. Camera and card names must match exactly, and a picture's name may be in any case.
+- In looking for a log line that a cell has swallowed, a camera's name is that of its folder, spaces
+  around it don't count, and the log's own separator does as well as a comma. The heading row is
+  looked at too. A row that's also malformed is reported for each.
 - A quote that breaks the rules of CSV, as in an unquoted `6" of snow`, stops the run with its line.
 - If no picture has the path that a log line gives, it's looked for in that path's unnumbered
   subfolders.

@@ -10,7 +10,7 @@ import ./problems { Problem }
 import ./survey
 import ./tables { Report, Table }
 import ./timeline { Limits }
-import ./visits { Visit }
+import ./visits
 import ./wall_time
 
 // Recovers the true times of trail camera pictures, and the nights that each camera worked.
@@ -56,7 +56,7 @@ claim never uses files except [files.read, save]
 
 type Failure { exit: Exit, message: Text }
 
-fn read_log(log: cli.File, edit problems: List<Problem>) -> List<Visit> {
+fn read_log(log: cli.File, edit problems: List<Problem>) -> visits.Log {
   bytes = io.reader(log.path()).read_all() catch e {
     fail Failure { exit: :bad_input, message: "{e}" }
   }
@@ -99,7 +99,8 @@ fn make_report(options: Options) -> Report {
     }
   }
 
-  findings = survey.examine_all(cameras, log, limits, edit problems)
+  problems.append(log.swallowing_rows(cameras.map(camera => camera.name)))
+  findings = survey.examine_all(cameras, log.visits, limits, edit problems)
   Report { cameras: findings, problems, night }
 }
 

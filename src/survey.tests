@@ -16,7 +16,7 @@ fn card(name: Str, clocks: [Str]) -> Card {
 fn examine_creek(cards: [Card], lines: [Str]) -> (Findings, List<Text>) {
   var problems = List<Problem>()
   text = "camera,card,picture,time\n{lines.join("\n")}"
-  log = visits.parse(text, at("2027-01-01 00:00"), edit problems)
+  log = visits.parse(text, at("2027-01-01 00:00"), edit problems).visits
   limits = Limits { max_gap: 180 * 86_400, tolerance: 300 }
   findings = examine_all([Camera { name: "creek", cards }], log, limits, edit problems)
   (findings[0], problems.map(problem => "{problem.log_line else 0}: {problem.detail}"))

@@ -26,7 +26,7 @@ fn Report.rows(self, table: Table) -> List<Text> {
 
 fn tables_of(season: Season) -> Tables {
   var problems = List<Problem>()
-  log = visits.parse(season.log(), at("2027-01-01 00:00"), edit problems)
+  log = visits.parse(season.log(), at("2027-01-01 00:00"), edit problems).visits
   limits = Limits { max_gap: model.max_gap_days * 86_400, tolerance: model.tolerance }
   cameras = survey.examine_all(cameras_of(season), log, limits, edit problems)
   report = Report { cameras, problems, night: Night { dusk: model.dusk, dawn: model.dawn } }

@@ -10,6 +10,11 @@ pub type Event =
 
 pub data Visit { line: Int, camera: Text, card: Text, event: Event, at: Seconds }
 
+// A row that begins on this line, and the lines that its cells go on for.
+pub data LongRow { line: Int, later_lines: List<Text> }
+
+pub data Log { visits: List<Visit>, long_rows: List<LongRow>, separator: csv.Separator }
+
 table Column {
   camera
   card
@@ -26,12 +31,15 @@ BadHeader is Shown {
 type BadLine { reason: Text }
 
 // A line that can't be used is added to `problems`. No visit can be later than `latest`.
-pub fn parse(text: Str, latest: Seconds, edit problems: List<Problem>) -> List<Visit> {
-  var reader = csv.reader(text, csv.guess_separator(text))
+pub fn parse(text: Str, latest: Seconds, edit problems: List<Problem>) -> Log {
+  separator = csv.guess_separator(text)
+  var reader = csv.reader(text, separator)
   header = if reader.next() { reader.row.map(name => name.trim().lower_ascii()) } else { [] }
   places = Column.all.map(column => find_column(header, column))
-  var visits = List<Visit>()
+  var visits = List<Visit>(), long_rows = List<LongRow>()
+  if long_row(reader) is some(row) { long_rows.push(row) }
   while reader.next() {
+    if long_row(reader) is some(row) { long_rows.push(row) }
     if reader.row.all(cell => cell.is_blank()) { continue }
 
     // A spreadsheet may leave off a row's empty last cells.
@@ -44,7 +52,32 @@ pub fn parse(text: Str, latest: Seconds, edit problems: List<Problem>) -> List<V
     visits.push(visit)
   }
 
-  visits
+  Log { visits, long_rows, separator }
+}
+
+fn long_row(reader: csv.Reader) -> LongRow? {
+  later_lines =
+    reader.row.flat_map(cell => (cell.cut('\n').1 else "").lines().map(line => "{line}"))
+  if later_lines.is_empty() { none } else { LongRow { line: reader.line, later_lines } }
+}
+
+// Two ditto marks read as one quoted cell, which swallows the lines from the first to the second.
+// This reports each row that seems to have done that. `cameras` are the names of those surveyed.
+pub fn Log.swallowing_rows(self, cameras: [Text]) -> List<Problem> {
+  @long_rows.filter_map(row => {
+    camera = try cameras.first_where(
+      name => row.later_lines.any(line => begins_with_cell(line, name, @separator))
+    )
+    detail = "a cell spans lines, and a later one begins with the camera {camera}, "
+      + "so ditto marks may have swallowed a line of the log"
+    Problem { kind: :bad_log_line, log_line: row.line, detail }
+  })
+}
+
+// Spaces around the cell don't count, as in any line of the log.
+fn begins_with_cell(line: Str, cell: Str, separator: csv.Separator) -> Bool {
+  rest = line.trim_start().strip_prefix(cell) else return false
+  rest.trim_chars(" ").get(0) is some(next) and (next == ',' or next == separator)
 }
 
 fn find_column(header: [Text], column: Column) -> Int {

@@ -2,7 +2,7 @@ import ./samples { at }
 
 fn read_log(text: Str) -> (List<Visit>, List<Text>) {
   var problems = List<Problem>()
-  visits = parse(text, at("2027-01-01 00:00"), edit problems)
+  visits = parse(text, at("2027-01-01 00:00"), edit problems).visits
   (visits, problems.map(problem => "{problem.log_line else 0}: {problem.detail}"))
 }
 
@@ -56,4 +56,29 @@ test "a log that isn't a table of the right columns is refused" {
 test "a visit may be as late as the limit, and no later" {
   expect read_log(header + "creek,a,1,2027-01-01 00:00:00").1 == []
   expect read_log(header + "creek,a,1,2027-01-01 00:00:01").0 == []
+}
+
+// The details of what's reported about a row with these remarks.
+fn swallowed_by(remarks: Str) -> List<Text> {
+  var problems = List<Problem>()
+  log = parse(
+    header + "creek,a,in,2026-03-01 09:00,{remarks}",
+    at("2027-01-01 00:00"),
+    edit problems,
+  )
+  expect log.visits.size == 1 and problems == []
+  log.swallowing_rows(["ford", "creek"]).map(problem => problem.detail)
+}
+
+test "a later line of a cell is reported if it begins with a camera's name and a comma" {
+  line = each("creek,a,out", "creek,", " creek , a")
+  expect swallowed_by("\"rain\nand wind\n{line}\",\"\ncreek,b\"") == [
+    "a cell spans lines, and a later one begins with the camera creek, "
+      + "so ditto marks may have swallowed a line of the log",
+  ]
+}
+
+test "no other line of a cell is" {
+  remark = each("creek,a\nrain", "\nridge,a", "\ncreeks,a", "\nthe creek,a", "\ncreek", "\ncreek;a")
+  expect swallowed_by("\"{remark}\"") == []
 }
