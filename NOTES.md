@@ -1,31 +1,7 @@
 # Notes
 
 ## Open questions about the spec
-In these, the tables can be wrong though the log is right. Only the first two raise a problem.
-- **Should the tolerance grow with time?** Here it doesn't. A clock that gains 4 minutes on each of
-  four cards, with a minute between cards, loses all its anchors. An allowance for each month would
-  keep them.
-- **Is a picture a copy if it was tagged or renamed?** Here it isn't. One that was tagged on one
-  card, and comes again on the next, is listed twice, and the later card's ranges are too late.
-  `IMG_0501 2.JPG` is listed as counter 2. Comparing only the image, whatever its name, would find
-  both.
-- **Is a clock that stands still steady?** Here it is, as in a burst. So if a failing camera stamps
-  500 pictures with one second, a test shot gives them all its time. A longest burst could be set.
-- **Is every number that ends a name a counter?** Here it is, so names such as `20260301_100000.JPG`
-  are ordered by their time of day. They could be refused, or read as a date and a time.
-
-Other choices:
-- **Does a stretch go on across a change of card?** Here it doesn't. Whoever changed the card may
-  have set the clock, and a full card records nothing while the clock runs on.
-- **When is a step forward a reset, and not a quiet spell?** Here, when it's over 180 days
-  (`--max-gap`). A reset that looks like a shorter step forward can't be seen in the pictures. It
-  shows only if test shots on its two sides contradict each other.
-- **How far may anchors differ before they contradict?** Here, 5 minutes (`--tolerance`), as logs
-  are kept to the minute and clocks drift.
-- **Who wins a contradiction?** Here nobody does. Both sides are set aside until the log is mended.
-- **What is a night?** Here, 18:00 to 06:00 (`--dusk`, `--dawn`), named by its evening.
-- **Which time zone?** Here, none. Corrected times are in whatever time the log is kept in, so it
-  has to be kept without daylight saving.
+None.
 
 ## Rules that must always hold
 1. Corrected times, and both ends of ranges, never run backward in picture order.
@@ -43,6 +19,14 @@ Other choices:
    range holds the true time, and no night is false.
 
 ## Other rules
+- A stretch never goes on across a change of card. Whoever changed it may have set the clock, and a
+  full card records nothing while the clock runs on.
+- A step forward is a reset if it's over 180 days (`--max-gap`).
+- Anchors may differ by 5 minutes (`--tolerance`), and that doesn't grow with time. So a clock that
+  gains 4 minutes on each of four cards, with a minute between cards, loses all its anchors.
+- Nobody wins a contradiction. Both sides are set aside until the log is mended.
+- A night is from 18:00 to 06:00 (`--dusk`, `--dawn`), and is named by its evening.
+- There's no time zone. Corrected times are in whatever time the log is kept in.
 - Anchors of different stretches contradict if the pictures between them can't fit in the time
   between them, by more than the tolerance.
 - A stretch whose own anchors contradict loses them all, and they then count against no others. It
@@ -78,8 +62,8 @@ Other choices:
   counter has to be one of those that go up one by one.
 - A gap in the counters, as from deleting blank pictures, doesn't end a stretch.
 - The clock is Exif's time of taking, or if there's none of digitizing. It's that of modification
-  only if no file on the card, copies included, has a valid clock of those two kinds.
-  File times are never used. A picture with no clock gets the range between its neighbors.
+  only if no file on the card, copies included, has a valid clock of those two kinds. File times are
+  never used. A picture with no clock gets the range between its neighbors.
 - A picture with the same counter and bytes as an earlier one from its camera is left out as a copy.
   If the two can't be compared, as one is denied, both are kept and that's reported.
 - Of a picture's files on one card, the one that's listed is in the folder that gives it its place:
