@@ -26,14 +26,15 @@ class Picture:
     is_logged: bool
 
 
-def write_jpeg(path, clock):
+def write_jpeg(path, clock, scene):
     tiff = b"MM" + struct.pack(">HI", 42, 8)
     tiff += struct.pack(">HHHIII", 1, 0x8769, 4, 1, 26, 0)
     tiff += struct.pack(">HHHIII", 1, 0x9003, 2, 20, 44, 0)
     body = b"Exif\0\0" + tiff + clock.strftime("%Y:%m:%d %H:%M:%S\0").encode()
     os.makedirs(os.path.dirname(path), exist_ok=True)
     with open(path, "wb") as file:
-        file.write(b"\xff\xd8\xff\xe1" + struct.pack(">H", len(body) + 2) + body + b"\xff\xd9")
+        file.write(b"\xff\xd8\xff\xe1" + struct.pack(">H", len(body) + 2) + body)
+        file.write(b"\xff\xda\0\2" + scene.encode() + b"\xff\xd9")
 
 
 def sort_by_species(name):
@@ -72,7 +73,7 @@ def simulate(camera, log):
             if is_sorted:
                 name = sort_by_species(name)
             stretches[-1].append(Picture(f"{camera}/{card}/{name}", now + error, now, is_logged))
-            write_jpeg(f"cards/{camera}/{card}/{name}", now + error)
+            write_jpeg(f"cards/{camera}/{card}/{name}", now + error, scene=camera)
         now += rng.randrange(100) * HOUR
         if rng.random() < 0.5:
             log.append([camera, card, "out", now])
