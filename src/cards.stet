@@ -149,7 +149,7 @@ fn read_card(
   files = without_clocks(found, edited)
   var doubts = List<Problem>()
   pictures = layout.order_card(card, fresh, max_gap, edit doubts)
-  if overlap.doubt_about(card, files, copied, max_gap) is some(doubt) { doubts.push(doubt) }
+  if overlap.doubt_about(card, files, left_out, max_gap) is some(doubt) { doubts.push(doubt) }
   if doubts.is_empty() and step_back.doubt_about(card, pictures, max_gap) is some(doubt) {
     doubts.push(doubt)
   }

@@ -339,6 +339,21 @@ test "overlapping cards raise a doubt just if they're out of order" (
   expect problems.any(problem => problem.kind is :doubtful_order) == not clocks.is_sorted()
 }
 
+test "which of a picture's files is listed doesn't hide that it's older than an earlier card's" {
+  put_shot("creek/a/IMG_5.JPG", 4)
+  for (path, minute) in [
+    ("deer/IMG_1", 1),
+    ("deer/IMG_5", 4),
+    ("zoo/IMG_1", 1),
+    ("zoo/IMG_2", 2),
+    ("zoo/IMG_5", 5),
+  ] {
+    put_shot("creek/b/{path}.JPG", minute)
+  }
+
+  expect survey().1.has("doubtful_order creek/b")
+}
+
 // Folders whose names say nothing true about the order.
 table Misfiling | path: Str {
   camera        | "DCIM/100MEDIA"

@@ -6,7 +6,8 @@ import ./counters { Picture }
 import ./layout
 import ./problems { Problem }
 
-// `found` are all the card's files, and `copies` those of them that were left out.
+// `found` are all the card's files, and `copies` those of them that were sifted out, before any
+// traded places with its original.
 //
 // An earlier card's pictures are put back among this card's own. They should all come first.
 pub fn doubt_about(card: Str, found: [Picture], copies: [Copied], max_gap: Int) -> Problem? {
