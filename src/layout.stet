@@ -84,10 +84,6 @@ pub fn list_at_home(
   at_home = copies_at_home(card, pictures, left_out)
   var listed = copy pictures, others = copy left_out
   for turn, picture in pictures {
-    invariant every path: Text {
-      copies.tally(listed, others, path) == copies.tally(pictures, left_out, path)
-    }
-
     index = at_home.get(picture.path) else continue
     swap(edit listed[turn].path, edit others[index].path)
   }

@@ -46,10 +46,6 @@ fn first_doubtful(pictures: [Picture], max_gap: Int) -> (Int, Int)? {
       every between in 0..index { pictures[between].clock is none }
     }
 
-    invariant every later in 0..index {
-      every earlier in 0..later { not is_doubtful(pictures, earlier, later, max_gap) }
-    }
-
     if index > 0 and not is_next(pictures[index - 1], picture) { has_skipped = true }
     clock = picture.clock else continue
     if has_skipped and last is some((earlier, before)) and 0 < before - clock <= max_gap {

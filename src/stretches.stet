@@ -110,12 +110,9 @@ pub fn collapse(positions: [Position], collapsed: [Int]) -> List<Position> {
 
   var moved = List<Position>(), lost = 0
   for index, position in positions {
-    invariant moved.size == index
     invariant if index > 0 {
       moved[index - 1].elapsed == positions[index - 1].elapsed - lost
     }
-
-    invariant if run_forward(positions) { are_collapsed(moved, positions, collapsed) }
 
     if index > 0 and collapsed.has(position.stretch) {
       lost += position.elapsed - positions[index - 1].elapsed

@@ -260,13 +260,8 @@ pub fn repair(readings: [Reading], log: [Logged], limits: Limits) -> Timeline {
   positions = stretches.collapse(checked, disputed)
   all = anchors_of(log, positions)
   trusted = carry_over(agreed, log, checked, positions)
-  prove every anchor in agreed { not disputed.has(anchor.stretch) }
   prove every anchor in trusted {
     all.has(anchor) and not disputed.has(anchor.stretch) and not torn.has(anchor.stretch)
-  }
-
-  prove every anchor in agreed {
-    any other in trusted { other.stretch == anchor.stretch }
   }
 
   prove every stretch: Int {
@@ -396,7 +391,6 @@ pub proof fn truth_is_never_ruled_out(
     prove shifts_grow(truth, checked, [], truth.size)
     prove anchors.all_agree(anchors_of(log, checked), limits.tolerance)
     prove every anchor in timeline.anchors { timeline.trusted.has(anchor) }
-    prove only_disputed_clocks_erred(truth, readings, timeline)
     disputed_clocks_do_no_harm(truth, readings, log, limits)
   }
 }
