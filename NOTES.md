@@ -4,6 +4,8 @@
 None.
 
 ## Rules that must always hold
+With `--videos`, a picture is a still or a video, here and below.
+
 1. Corrected times, and both ends of ranges, never run backward in picture order.
 2. The gap between two pictures of a stretch stays exactly as the camera recorded it. The one
    exception is a disputed stretch, which takes no time, so that all its pictures share one range.
@@ -17,6 +19,8 @@ None.
    changes no order, time or night.
 9. If the log and the order are right, and only disputed stretches had faulty clocks, every time or
    range holds the true time, and no night is false.
+10. A video never breaks a stretch. If the clock is steady from one still to the next on a card,
+    they're in one stretch, whatever videos lie between them.
 
 ## Other rules
 - A stretch never goes on across a change of card. Whoever changed it may have set the clock, and a
@@ -61,11 +65,12 @@ None.
 - In looking for a doubtful step back of the clock, a picture with no clock is passed over, but its
   counter has to be one of those that go up one by one.
 - A gap in the counters, as from deleting blank pictures, doesn't end a stretch.
-- The clock is Exif's time of taking, or if there's none of digitizing. It's that of modification
-  only if no file on the card, copies included, has a valid clock of those two kinds. File times are
-  never used. A picture with no clock gets the range between its neighbors.
+- A still's clock is Exif's time of taking, or if there's none of digitizing. It's that of
+  modification only if no still on the card, copies included, has a valid clock of those two kinds.
+  File times are never used. A picture with no clock gets the range between its neighbors.
 - A picture with the same counter and bytes as an earlier one from its camera is left out as a copy.
-  If the two can't be compared, as one is denied, both are kept and that's reported.
+  If the two can't be compared, as one is denied, both are kept and that's reported. A still and a
+  video are never copies of each other, even if both are empty.
 - Of a picture's files on one card, the one that's listed is in the folder that gives it its place:
   one below a numbered folder, then one that holds a picture of its own, and then the first, with
   numbered folders first and the rest by path.
@@ -74,8 +79,29 @@ None.
   The tables still list the cards one after the other.
 - Only listed pictures count as shared between cameras, so a card whose shared files are all left
   out as copies gets no row. Both files need a clock, and the twin that's named is the first.
-- Only JPEG files count. Copies and a card's other files, such as videos, are noted once for each
-  card, and don't change the exit code. Names that begin with a dot are ignored.
+- Only JPEG files count, and with `--videos`, those whose names end in `.mp4`, `.mov` or `.avi`.
+  Copies and a card's other files are noted once for each card, and don't change the exit code.
+  Names that begin with a dot are ignored.
+- A video is one instant. Its clock is the creation time in an MP4's or MOV's `mvhd` box, unless
+  that's zero or after the year 9999, or the `IDIT` chunk of an AVI's `hdrl` list. Its contents say
+  which format it has. A file that's cut short keeps its clock if that part is whole.
+- So that a long video takes no longer, a clock isn't looked for past 100,000 boxes or chunks in a
+  row, past a header of zeros, or past the first 1,024 bytes of `IDIT`.
+- A counter repeats only if two stills have it, or two videos. A still and a video that are ordered
+  together and share a counter are a pair, so those of different groups, or of folders that stay
+  apart, aren't. The still comes first, unless the video's clock is earlier by 10 minutes or less.
+- If several stills have a video's counter, it comes before or after them all, going by the
+  earliest, and its pair is the one that it's then nearest to.
+- A pair counts as one picture where counters must go up one by one, and a wrap never splits it. A
+  log line that gives only its counter means the still, also on a card that has copies of the two.
+- Once a card is in order, its videos are out of step if a pair's clocks differ by over 10 minutes,
+  or the clock is steady from one still to the next but steps back among the videos between them.
+  Pictures with no clock are passed over. Of a step back between two videos, the first is named.
+- All of such a card's videos lose their clocks, and one `video_clock` row replaces their `no_clock`
+  rows, even of those that never had a clock. They're still known for copies, but no longer count
+  as shared, nor for the doubts about a step back or an earlier card.
+- Such a card is also ordered again without its videos' clocks, with each pair as it was. If that
+  gives another order, it's used, with its own doubts. Otherwise the first order's doubts stand.
 - Links among the cards are reported and never followed. A file or folder that's denied is reported
   and passed over, but a failing disk stops the run and leaves the old tables.
 - A file in `--out` counts as an earlier table if it has a table's name, and begins with that
