@@ -1,4 +1,4 @@
-// Builds the times and the JPEG files that tests use.
+// Builds the times, the JPEG files and the videos that tests use.
 import ./wall_time { Seconds }
 
 pub fn at(text: Str) -> Seconds { wall_time.parse(text) else panic("a test's time is valid") }
@@ -53,4 +53,26 @@ pub fn jpeg(clock: Str, scene: Str = "") -> List<u8> {
 pub fn edited_jpeg(modified: Str) -> List<u8> {
   stamp = wall_time.format(at(modified)).replace("-", ":")
   jpeg_of(exif_segment(0x9999, stamp, stamp, false))
+}
+
+pub fn box(name: Str, body: [u8]) -> List<u8> {
+  concat([u32(body.size + 8).be_bytes(), name, body])
+}
+
+// The start of a box with a 64-bit size.
+pub fn wide_header(name: Str, size: u64) -> List<u8> {
+  concat([[0, 0, 0, 1], name, size.be_bytes()])
+}
+
+// `created` is in seconds since 1904 began. The time of modification that follows it is another.
+pub fn movie_header(version: u8, created: u64) -> List<u8> {
+  stamp = created.be_bytes()
+  box("mvhd", concat([[version, 0, 0, 0], stamp[if version == 0 { 4 } else { 0 }..], "modified"]))
+}
+
+pub fn since_1904(clock: Str) -> u64 { u64(at(clock) - at("1904-01-01 00:00")) }
+
+// A video that began when the camera's clock showed `clock`.
+pub fn mp4(clock: Str, scene: Str = "") -> List<u8> {
+  concat([box("ftyp", "mp42"), box("mdat", scene), box("moov", movie_header(1, since_1904(clock)))])
 }
