@@ -76,3 +76,16 @@ pub fn since_1904(clock: Str) -> u64 { u64(at(clock) - at("1904-01-01 00:00")) }
 pub fn mp4(clock: Str, scene: Str = "") -> List<u8> {
   concat([box("ftyp", "mp42"), box("mdat", scene), box("moov", movie_header(1, since_1904(clock)))])
 }
+
+pub fn chunk(name: Str, body: [u8]) -> List<u8> {
+  concat([name, u32(body.size).le_bytes(), body, List.filled(body.size % 2, u8(0))])
+}
+
+pub fn avi_of(headers: [u8], scene: Str = "") -> List<u8> {
+  list = chunk("LIST", concat(["hdrl", chunk("avih", "main"), headers]))
+  chunk("RIFF", concat(["AVI ", list, chunk("LIST", "movi{scene}")]))
+}
+
+pub fn avi(clock: Str, scene: Str = "") -> List<u8> {
+  avi_of(chunk("IDIT", wall_time.format(at(clock)).replace("-", ":")), scene)
+}

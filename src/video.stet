@@ -1,9 +1,13 @@
 // Finds what the camera's clock showed, in a video's headers. It steps over the media unread.
+import time
 import ./wall_time { Seconds }
 
-// A camera writes a handful of boxes in a row. A damaged file could have millions, and finding its
-// clock mustn't take longer for that.
+// A camera writes a handful of boxes or chunks in a row, and a time of some 26 bytes. A damaged
+// file could have far more of either, and finding its clock mustn't take longer for that.
 const max_parts = 100_000
+const max_stamp_size = 1024
+
+const stamp_padding = ascii_set("\r\n\u{0}")
 
 const start_of_1904 = -2_082_844_800
 const end_of_9999 = 253_402_300_799
@@ -14,7 +18,14 @@ data Span { start: Int, end: Int }
 // `fetch(at, size)` gives that part of the file, or none if the file ends first. The result is none
 // if the file isn't a video, or has no valid time.
 pub fn read_clock<E>(file_size: Int, fetch: fn(Int, Int) -> List<u8>? fails E) -> Seconds? {
-  mp4_clock(Span { start: 0, end: file_size }, fetch)
+  file = Span { start: 0, end: file_size }
+  start = try file.first(12, fetch)
+  if start.starts_with("RIFF") and start.ends_with("AVI ") {
+    // The size that it gives is passed over, as a camera writes that last.
+    avi_clock(Span { ..file, start: start.size }, fetch)
+  } else {
+    mp4_clock(file, fetch)
+  }
 }
 
 // Returns the span's first bytes, or none if it has too few.
@@ -56,4 +67,53 @@ fn find_box<E>(within: Span, name: Str, fetch: fn(Int, Int) -> List<u8>? fails E
   }
 
   none
+}
+
+// An AVI file is made of chunks, each of which begins with its name and its size.
+fn avi_clock<E>(file: Span, fetch: fn(Int, Int) -> List<u8>? fails E) -> Seconds? {
+  headers = try find_chunk(file, "LIST", "hdrl", fetch)
+  chunk = try find_chunk(headers, "IDIT", "", fetch)
+  stamp = try fetch(chunk.start, min(chunk.end - chunk.start, max_stamp_size))
+  last = try stamp.find_last_where(byte => not stamp_padding.has(byte))
+  parse_stamp(stamp[..last + 1].utf8_lossy())
+}
+
+// Finds the first chunk of this name that begins with `label`, as a list does. Returns the rest of
+// its contents, or as much of them as there is.
+fn find_chunk<E>(
+  within: Span,
+  name: Str,
+  label: Str,
+  fetch: fn(Int, Int) -> List<u8>? fails E,
+) -> Span? {
+  var rest = within
+  for _ in 0..max_parts {
+    header = try rest.first(8 + label.size, fetch)
+    if header.be64(0) == 0 { return none }  // The camera never wrote this far.
+    size = Int(try header.le32(4))
+    end = min(rest.start + 8 + size, rest.end)
+    if header.starts_with(name) and header.ends_with(label) {
+      return Span { start: rest.start + header.size, end }
+    }
+
+    rest.start = end + size % 2  // A chunk is padded to an even size.
+  }
+
+  none
+}
+
+// Reads "Sun Mar 01 10:00:00 2026" or "2026:03:01 10:00:00".
+fn parse_stamp(stamp: Str) -> Seconds? {
+  (date, clock) = match stamp.split(' ').list() {
+    [date, clock] if not date.has('-') => (date.replace(":", "-"), clock)
+    [_, month, day, clock, year] | [_, month, "", day, clock, year] =>
+      ("{year}-{(try month_number(month)).zero_pad(2)}-{day.pad_start(2, '0')}", clock)
+    else => return none
+  }
+
+  if clock.size == "10:00:00".size { wall_time.parse("{date} {clock}") } else { none }
+}
+
+fn month_number(name: Str) -> Int? {
+  1 + try time.month_names.find_where(month => month[..3].equals_no_case_ascii(name))
 }

@@ -1,4 +1,4 @@
-import ./samples { at, box, jpeg, movie_header, mp4, since_1904, wide_header }
+import ./samples { at, avi, avi_of, box, chunk, jpeg, movie_header, mp4, since_1904, wide_header }
 
 fn clock_of(file: [u8]) -> Seconds? {
   read_clock(file.size, (from, size) => file.slice(from, from + size).map(part => copy part))
@@ -56,7 +56,7 @@ test "a video that's cut short has the right clock or none" {
 }
 
 test "damage to a video never stops the reader" (damage: List<(u8, u8)>) {
-  var file = mp4(taken)
+  var file = each(mp4(taken), avi(taken))
   for (position, byte) in damage { file[Int(position) % file.size] = byte }
   _ = clock_of(file)
 }
@@ -90,4 +90,66 @@ test "no more is read of a huge MP4 than of a small one, even if it's damaged" {
   expect small.0 == at(taken) and cost_of(wide_header("mdat", 16 + huge), "x", huge, movie) == small
   expect cost_of("", [0], huge, "") == cost_of("", [0], 64, "")
   expect cost_of("", box("free", ""), huge, "") == cost_of("", box("free", ""), 1_000_000, "")
+}
+
+const stamp = "Sun Mar 01 09:30:15 2026"
+
+fn stamped(text: Str) -> Seconds? { clock_of(avi_of(chunk("IDIT", text))) }
+
+test "an AVI's time has either form, whatever its case, its weekday and its ending" {
+  text = each(stamp, "SUN MAR  1 09:30:15 2026", "xyz mar 1 09:30:15 2026", "2026:03:01 09:30:15")
+  expect stamped(text + each("", "\n\u{0}", "\r\n", "\u{0}".repeat(2000))) == at(taken)
+}
+
+test "each month is known by its name" {
+  for index, name in "Jan Feb Mar Apr May Jun Jul Aug Sep Oct Nov Dec".split(' ').list() {
+    expect stamped("Sun {name} 28 09:30:15 2026")
+      == at("2026-{(index + 1).zero_pad(2)}-28 09:30:15")
+  }
+}
+
+test "no other text is an AVI's time" {
+  for text in [
+    "",
+    "\u{0}\u{0}",
+    "Sun Feb 30 09:30:15 2026",
+    "Sun Mrz 01 09:30:15 2026",
+    "Sun Mar 01 24:30:15 2026",
+    "Sun Mar 01 09:30:15 26",
+    "Sun Mar 01 09:30:15 2026 UTC",
+    "0000:00:00 00:00:00",
+    "2026-03-01 09:30:15",
+    "2026:03:01 09:30",
+  ] {
+    expect stamped(text) is none
+  }
+}
+
+test "other chunks and lists may come first, and be of an odd size" {
+  others = chunk("JUNK", "odd") + chunk("LIST", concat(["strl", chunk("IDIT", "never")]))
+  headers = chunk("LIST", concat(["hdrl", others, chunk("IDIT", stamp)]))
+  expect clock_of(concat(["RIFF", [0, 0, 0, 0], "AVI ", others, headers])) == at(taken)
+}
+
+test "an AVI's time counts only in its list of headers" {
+  expect clock_of(avi_of("") + chunk("IDIT", stamp)) is none
+  expect clock_of(avi(taken).replace("hdrl", "INFO")) is none
+  expect clock_of(avi(taken).replace("AVI ", "WAVE")) is none
+}
+
+test "an AVI that's cut short has the right clock or none" {
+  whole = avi(taken)
+  needed = (whole.find_bytes(":15") else panic("it has its time")) + 3
+  for size in 0..=whole.size {
+    expect clock_of(whole[..size]) == if size >= needed { some(at(taken)) } else { none }
+  }
+}
+
+test "no more is read of a huge AVI than of a small one, even if it's damaged" {
+  endless = concat(["RIFFsizeAVI LISTsizehdrl"])
+  expect cost_of(avi(taken), "x", huge, "") == cost_of(avi(taken), "x", 8, "")
+  expect cost_of(endless, [0], huge, "") == cost_of(endless, [0], 64, "")
+  for (head, filler) in [(endless, chunk("JUNK", "")), (concat([endless, "IDIT"]), concat(["x"]))] {
+    expect cost_of(head, filler, huge, "") == cost_of(head, filler, 1_000_000, "")
+  }
 }
