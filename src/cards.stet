@@ -5,13 +5,14 @@
 import cores
 import io
 import ./copies { Copied, Originals }
-import ./counters { Picture }
+import ./counters { Picture, Role }
 import ./exif { Stamp }
 import ./layout
 import ./overlap
 import ./problems { Problem, unreadable }
 import ./sharing
 import ./step_back
+import ./video
 
 // The cards are in the order of their names. The log knows a card by its name alone.
 pub data Camera { name: Text, cards: List<Card> }
@@ -26,12 +27,18 @@ pub data Card {
 }
 
 // Fails if the top folder can't be listed, or the disk fails. Other trouble is added to `problems`.
-pub fn scan(top: io.Folder, max_gap: Int, edit problems: List<Problem>) -> List<Camera> {
+pub fn scan(
+  top: io.Folder,
+  max_gap: Int,
+  edit problems: List<Problem>,
+  with_videos: Bool = false,
+) -> List<Camera> {
   var cameras = List<Camera>()
-  for camera in subfolders(look_up(top, top.list_names(), edit problems), edit problems) {
+  entries = look_up(top, top.list_names(), edit problems)
+  for camera in subfolders(entries, with_videos, edit problems) {
     var cards = List<Card>(), originals = Originals.new()
-    for card in subfolders(list(top, camera, edit problems), edit problems) {
-      cards.push(read_card(top, card, max_gap, edit originals, edit problems))
+    for card in subfolders(list(top, camera, edit problems), with_videos, edit problems) {
+      cards.push(read_card(top, card, with_videos, max_gap, edit originals, edit problems))
     }
 
     cameras.push(Camera { name: camera, cards })
@@ -94,18 +101,23 @@ fn folder_and_name(path: Str) -> (Str, Str) {
 // Computers leave these on cards, such as .Trashes and ._IMG_0001.JPG.
 fn is_hidden(path: Str) -> Bool { folder_and_name(path).1.starts_with(".") }
 
-fn is_picture(path: Str) -> Bool {
-  lower = path.lower_ascii()
-  lower.ends_with(".jpg") or lower.ends_with(".jpeg")
+// Returns none for a file that isn't a picture.
+fn role_of(path: Str, with_videos: Bool) -> Role? {
+  (_, extension) = path.cut_last('.')
+  match (try extension).lower_ascii() {
+    "jpg" | "jpeg" => :still
+    "mp4" | "mov" | "avi" if with_videos => :video
+    else => none
+  }
 }
 
 // Returns the paths of the folders at a level that should hold no pictures.
-fn subfolders(entries: [Entry], edit problems: List<Problem>) -> List<Text> {
+fn subfolders(entries: [Entry], with_videos: Bool, edit problems: List<Problem>) -> List<Text> {
   var paths = List<Text>()
   for entry in entries {
     if entry.is_folder {
       paths.push(entry.path)
-    } else if is_picture(entry.path) {
+    } else if role_of(entry.path, with_videos) is not none {
       detail = "left out, as it isn't in CAMERA/CARD/"
       problems.push(Problem { kind: :misplaced, path: entry.path, detail })
     }
@@ -117,13 +129,14 @@ fn subfolders(entries: [Entry], edit problems: List<Problem>) -> List<Text> {
 fn read_card(
   top: io.Folder,
   card: Str,
+  with_videos: Bool,
   max_gap: Int,
   edit originals: Originals,
   edit problems: List<Problem>,
 ) -> Card {
   // Each picture that's found is listed once, either in the card's order or among its copies.
   claim if succeeds {
-    any find_pictures(_, _, _) returned found {
+    any find_pictures(_, _, _, _) returned found {
       every path: Text {
         copies.tally(result.pictures, result.copies, path) == copies.tally(found, [], path)
       }
@@ -134,7 +147,7 @@ fn read_card(
     any problem in problems { problem.kind is :copies }
   }
 
-  var found = find_pictures(top, card, edit problems)
+  var found = find_pictures(top, card, with_videos, edit problems)
   edited = read_clocks(top, edit found, edit problems)
 
   // Copies have no say in the order, so they go first. They're reported after any doubts about it.
@@ -160,20 +173,31 @@ fn read_card(
   Card { name: folder_and_name(card).1, pictures, copies: copied }
 }
 
-spec fn is_accounted_for(path: Text, pictures: [Picture], problems: [Problem]) -> Bool {
-  not is_picture(folder_and_name(path).1)
+spec fn is_accounted_for(
+  path: Text,
+  with_videos: Bool,
+  pictures: [Picture],
+  problems: [Problem],
+) -> Bool {
+  role_of(folder_and_name(path).1, with_videos) is none
     or (any picture in pictures { picture.path == path })
     or any problem in problems { problem.kind is :no_counter and problem.path == path }
 }
 
 // Returns the card's pictures, with no clocks yet.
-fn find_pictures(top: io.Folder, card: Str, edit problems: List<Problem>) -> List<Picture> {
-  // Each JPEG file that the walk finds is one picture, or else it's reported.
+fn find_pictures(
+  top: io.Folder,
+  card: Str,
+  with_videos: Bool,
+  edit problems: List<Problem>,
+) -> List<Picture> {
+  // Each still or video that the walk finds is one picture, or else it's reported.
   claim if succeeds {
     any files_below(_, _, _) returned files {
-      (every file in files { is_accounted_for(file.path, result, problems) }) and every path: Text {
-        copies.tally(result, [], path) <= files.count(file => file.path == path)
-      }
+      (every file in files { is_accounted_for(file.path, with_videos, result, problems) })
+        and every path: Text {
+          copies.tally(result, [], path) <= files.count(file => file.path == path)
+        }
     }
   }
 
@@ -184,13 +208,18 @@ fn find_pictures(top: io.Folder, card: Str, edit problems: List<Problem>) -> Lis
       copies.tally(pictures, [], path) <= files[..done].count(earlier => earlier.path == path)
     }
 
-    invariant every earlier in files[..done] { is_accounted_for(earlier.path, pictures, problems) }
+    invariant every earlier in files[..done] {
+      is_accounted_for(earlier.path, with_videos, pictures, problems)
+    }
 
     (_, name) = folder_and_name(file.path)
-    if not is_picture(name) {
+    role = role_of(name, with_videos) else {
       others.push(name)
-    } else if counters.counter_of(name) is some(counter) {
-      pictures.push(Picture { path: file.path, counter, clock: none, size: file.size })
+      continue
+    }
+
+    if counters.counter_of(name) is some(counter) {
+      pictures.push(Picture { path: file.path, counter, clock: none, size: file.size, role })
     } else {
       detail = "left out, as its name doesn't end in a number"
       problems.push(Problem { kind: :no_counter, path: file.path, detail })
@@ -198,7 +227,9 @@ fn find_pictures(top: io.Folder, card: Str, edit problems: List<Problem>) -> Lis
   }
 
   if others.first() is some(example) {
-    detail = "left out {others.size.with_noun("file", "files")} other than JPEG, such as {example}"
+    kinds = if with_videos { "JPEG, MP4, MOV or AVI" } else { "JPEG" }
+    detail =
+      "left out {others.size.with_noun("file", "files")} other than {kinds}, such as {example}"
     problems.push(Problem { kind: :other_files, path: card, detail })
   }
 
@@ -207,14 +238,18 @@ fn find_pictures(top: io.Folder, card: Str, edit problems: List<Problem>) -> Lis
 
 type ClockResult = found(Stamp) | absent | failed(io.Error)
 
-fn read_clock(top: io.Folder, path: Str) -> ClockResult {
+fn read_clock(top: io.Folder, picture: Picture) -> ClockResult {
   {
-    file = top.open(path)
-    if exif.read_clock((at, size) => file.read_exact(at, size)) is some(stamp) {
-      :found(stamp)
+    file = top.open(picture.path)
+    stamp = if picture.role.is_video {
+      video
+        .read_clock(picture.size, (at, size) => file.read_exact(at, size))
+        .map(clock => Stamp { clock, is_modification: false })
     } else {
-      :absent
+      exif.read_clock((at, size) => file.read_exact(at, size))
     }
+
+    if stamp is some(known) { :found(known) } else { :absent }
   } catch e {
     :failed(e)
   }
@@ -229,8 +264,8 @@ fn read_clocks(
 ) -> Set<Text> {
   claim pictures.map(picture => picture.path) == (old pictures).map(picture => picture.path)
 
-  outcomes = cores.map(pictures, picture => read_clock(top, picture.path))
-  has_better = outcomes.any(outcome => outcome is :found(stamp) and not stamp.is_modification)
+  outcomes = cores.map(pictures, picture => read_clock(top, picture))
+  has_better = has_better_still(pictures, outcomes)
   var edited = Set<Text>()
   for index, outcome in outcomes {
     path = pictures[index].path
@@ -243,13 +278,25 @@ fn read_clocks(
           problems.push(Problem { kind: :no_clock, path, detail })
         }
       }
-      :absent =>
-        problems.push(Problem { kind: :no_clock, path, detail: "it has no valid Exif time" })
+      :absent => {
+        source = if pictures[index].role.is_video { "time in its header" } else { "Exif time" }
+        problems.push(Problem { kind: :no_clock, path, detail: "it has no valid {source}" })
+      }
       :failed(failure) => problems.push(unreadable(path, failure))
     }
   }
 
   edited
+}
+
+// Whether a still has a time of taking or digitizing. There's an outcome for each picture.
+fn has_better_still(pictures: [Picture], outcomes: [ClockResult]) -> Bool {
+  for index, outcome in outcomes {
+    if pictures[index].role.is_video { continue }
+    if outcome is :found(stamp) and not stamp.is_modification { return true }
+  }
+
+  false
 }
 
 fn without_clocks(pictures: [Picture], paths: Set<Text>) -> List<Picture> {

@@ -7,8 +7,15 @@ import ./wall_time { Seconds }
 
 pub data Copied { path: Text, original: Text }
 
-// The paths of one camera's pictures so far, by their counter, clock and size.
-pub type Originals { paths: Map<(Int, Seconds?, Int), List<Text>> }
+// A picture's counter, clock and size, and whether it's a video.
+type Likeness = (Int, Seconds?, Int, Bool)
+
+fn likeness_of(picture: Picture) -> Likeness {
+  (picture.counter, picture.clock, picture.size, picture.role.is_video)
+}
+
+// The paths of one camera's pictures so far.
+pub type Originals { paths: Map<Likeness, List<Text>> }
 
 pub fn Originals.new() -> Originals {
   claim every picture: Picture { not result.holds(picture) }
@@ -16,9 +23,9 @@ pub fn Originals.new() -> Originals {
   Originals { paths: Map() }
 }
 
-// A file of this path was kept, and had this counter, clock and size.
+// A file of this path was kept, and had this counter, clock, size and kind.
 pub spec fn Originals.holds(self, picture: Picture) -> Bool {
-  @paths.get((picture.counter, picture.clock, picture.size)) is some(alike)
+  @paths.get((picture.counter, picture.clock, picture.size, picture.role.is_video)) is some(alike)
     and alike.has(picture.path)
 }
 
@@ -80,7 +87,7 @@ pub fn Originals.sift(
         }
     }
 
-    edit alike = @paths.get_or_insert((picture.counter, picture.clock, picture.size), [])
+    edit alike = @paths.get_or_insert(likeness_of(picture), [])
     if find_original(top, picture.path, alike, edit problems) is some(original) {
       copied.push(Copied { path: picture.path, original })
     } else {
@@ -96,7 +103,7 @@ pub fn Originals.sift(
 pub fn Originals.relist(edit self, kept: [Picture], listed: [Picture]) {
   for index, picture in kept {
     if listed[index].path == picture.path { continue }
-    edit alike = @paths[(picture.counter, picture.clock, picture.size)]
+    edit alike = @paths[likeness_of(picture)]
     turn = alike.find(picture.path) else panic("it was kept")
     alike[turn] = listed[index].path
   }

@@ -158,11 +158,17 @@ fn first_folder(sorted: [Int]) -> Int {
 
 fn rotated<T: Copy>(items: [T], start: Int) -> List<T> { items[start..] + items[..start] }
 
+pub table Role | is_video: Bool {
+  still        | false
+  video        | true
+}
+
 pub data Picture {
   path: Text,  // below the folder of cards
   counter: Size,
   clock: Seconds?,
   size: Int = 0,
+  role: Role = :still,
 }
 
 // A reason to check a folder's order by eye.

@@ -18,6 +18,7 @@ data Options {
   cards: cli.File,  // the copied cards, as CARDS/CAMERA/CARD/
   log: cli.File,  // the service visits, as CSV with the columns camera, card, picture and time
   out: cli.File,  // the folder for the tables
+  videos: Bool,  // take MP4, MOV and AVI files for pictures too
   tolerance: Duration = 5m,  // how far anchors may differ and still agree
   max_gap: Days = 180,  // a clock that steps further ahead than this has been reset
   // when a night begins
@@ -88,6 +89,7 @@ fn make_report(options: Options) -> Report {
     io.Folder.open_to_read(options.cards.path()),
     limits.max_gap,
     edit problems,
+    with_videos: options.videos,
   ) catch e {
     fail Failure { exit: :bad_input, message: "{e}" }
   }
@@ -101,7 +103,7 @@ fn make_report(options: Options) -> Report {
 
   problems.append(log.swallowing_rows(cameras.map(camera => camera.name)))
   findings = survey.examine_all(cameras, log.visits, limits, edit problems)
-  Report { cameras: findings, problems, night }
+  Report { cameras: findings, problems, night, with_videos: options.videos }
 }
 
 fn begins_with(file: Path, text: Str) -> Bool {

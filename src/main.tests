@@ -4,7 +4,9 @@ import server/scenarios {
   write_file,
 }
 import ./model { Season, Tables }
-import ./samples { edited_jpeg, jpeg }
+import ./samples {
+  avi, avi_of, box, chunk, edited_jpeg, jpeg, movie_header, mp4, since_1904, wide_header,
+}
 
 const log = """
   camera,card,picture,time
@@ -791,5 +793,128 @@ test "a log line is read, or the row that swallowed it is reported once" (
     if open_row is none {
       expect brief("problems", [0, 2]).sorted() == expected.sorted()
     }
+  })
+}
+
+const with_videos = "cards log.csv --out tables --videos"
+
+// Each shot is a counter and the day on its clock.
+fn put_videos(folder: Str, shots: [(Int, Str)]) {
+  for (counter, day) in shots {
+    write_file("cards/{folder}/IMG_{counter.zero_pad(4)}.AVI", avi(morning(day), "{counter}"))
+  }
+}
+
+// What a run gives that has this summary and this many problems to look at.
+fn surveyed(summary: Str, problems: Int) -> CommandResult {
+  if problems == 0 { return CommandResult { stdout: "{summary}\n" } }
+  count = problems.with_noun("problem", "problems")
+  CommandResult { ..stopped(1, "{count} to look at, in problems.csv"), stdout: "{summary}\n" }
+}
+
+test "videos get times and nights, but only with the option" with scenarios {
+  scenarios.run(main, autostart: false, () => {
+    for (name, stamp) in [
+      ("IMG_0001.AVI", "Sun Mar 01 10:00:00 2026\n\u{0}"),
+      ("IMG_0002.AVI", "TUE MAR 10 10:00:00 2026\n\u{0}"),
+      ("IMG_0003.avi", "Wed Jan  1 10:00:00 2020\n\u{0}"),
+      ("IMG_0004.AVI", "2020:01:06 10:00:00\u{0}"),
+    ] {
+      write_file("cards/a/c1/{name}", avi_of(chunk("IDIT", stamp)))
+    }
+
+    put_log([("a,c1,1", "03-01"), ("a,c1,IMG_0004.AVI", "03-20")])
+    expect run_command(with_videos)
+      == surveyed("a: 0 pictures and 4 videos in 2 stretches, 4 corrected, 14 nights worked", 0)
+    expect brief("pictures", [7]) == ["03-01", "03-10", "03-15", "03-20"]
+    expect column("nights", 1) == days("03", 1, 9) + days("03", 15, 19)
+
+    expect run_command(command)
+      == surveyed("a: 0 pictures in 0 stretches, 0 corrected, 0 nights worked", 2)
+    expect brief("problems", [0, 2]) == ["other_files,", "unmatched,2", "unmatched,3"]
+    expect rows("problems")[0].contains("left out 4 files other than JPEG, such as")
+  })
+}
+
+test "a video with no clock gets the range between its neighbors" with scenarios {
+  scenarios.run(main, autostart: false, () => {
+    first = box("moov", movie_header(0, since_1904("1970-01-01 10:00")))
+    last = box("moov", movie_header(1, since_1904("1970-01-07 10:00")))
+    for (name, boxes) in [
+      ("IMG_0001.MP4", first + box("mdat", "video 1")),
+      ("IMG_0002.MP4", concat([[0, 0, 0, 108], "mdatvideo 2"])),
+      ("IMG_0003.MP4", box("moov", movie_header(0, 0)) + box("mdat", "video 3")),
+      ("IMG_0004.MOV", concat([wide_header("mdat", 23), "video 4", last])),
+    ] {
+      write_file("cards/a/c1/{name}", box("ftyp", "mp42") + boxes)
+    }
+
+    put_log([("a,c1,1", "03-01")])
+    expect run_command(with_videos)
+      == surveyed("a: 0 pictures and 4 videos in 1 stretch, 2 corrected, 6 nights worked", 2)
+    expect corrections() == [
+      "anchored,03-01,03-01,03-01",
+      "no_clock,,03-01,03-07",
+      "no_clock,,03-01,03-07",
+      "anchored,03-07,03-07,03-07",
+    ]
+    expect brief("problems", [0, 1]) == ["no_clock,a/c1/IMG_0002.MP4", "no_clock,a/c1/IMG_0003.MP4"]
+  })
+}
+
+test "a video may be a copy, or be shared with another camera" with scenarios {
+  scenarios.run(main, autostart: false, () => {
+    put_videos("a/c1", [(1, "03-01"), (2, "03-05")])
+    put_videos("a/c2", [(2, "03-05"), (3, "03-06"), (4, "03-09")])
+    put_videos("b/c1", [(1, "03-01")])
+    put_log([("a,c1,1", "03-01"), ("a,c2,3", "03-06")])
+    expect run_command(with_videos) == surveyed(
+      "a: 0 pictures and 4 videos in 2 stretches, 4 corrected, 7 nights worked\n"
+        + "b: 0 pictures and 1 video in 1 stretch, 0 corrected, 0 nights worked",
+      2,
+    )
+    expect column("nights", 1) == days("03", 1, 4) + days("03", 6, 8)
+    expect brief("problems", [0, 1])
+      == ["copies,a/c2/IMG_0002.AVI", "shared_pictures,a/c1", "shared_pictures,b/c1"]
+  })
+}
+
+test "with the option, a video that's left out is reported as a still is" with scenarios {
+  (path, kind, problems) = each(
+    ("creek/march/fox.mov", "no_counter", 1),
+    ("creek/IMG_0004.Mp4", "misplaced", 1),
+    ("IMG_0004.AVI", "misplaced", 1),
+    ("creek/march/IMG_0004.MP4.bak", "other_files", 0),
+    ("creek/march/mp4", "other_files", 0),
+  )
+
+  with_survey(() => {
+    write_file("cards/{path}", mp4("2000-01-06 00:00"))
+    expect run_command(with_videos) == surveyed(
+      "creek: 5 pictures and 0 videos in 2 stretches, 3 corrected, 4 nights worked",
+      problems,
+    )
+    expect column("problems", 0) == [kind]
+  })
+}
+
+test "a video's clock has no part in the rule on times of modification" with scenarios {
+  scenarios.run(main, autostart: false, () => {
+    write_file("cards/a/c1/IMG_0001.JPG", edited_jpeg(morning("03-01")))
+    put_videos("a/c1", [(2, "03-02")])
+    put_log([])
+    expect run_command(with_videos).exit_code == 0
+    expect brief("pictures", [4]) == ["03-01", "03-02"]
+    put_shots("a/c1", [(3, "03-03")])
+    expect run_command(with_videos).exit_code == 1
+    expect brief("pictures", [4]) == ["", "03-02", "03-03"]
+  })
+}
+
+test "an empty still and an empty video aren't copies of each other" with scenarios {
+  scenarios.run(main, autostart: false, () => {
+    for name in ["IMG_0001.JPG", "IMG_0001.MP4"] { write_file("cards/a/c1/{name}", "") }
+    put_log([])
+    expect run_command(with_videos).stdout.starts_with("a: 1 picture and 1 video in")
   })
 }

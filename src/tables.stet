@@ -14,7 +14,12 @@ pub table Table | file_name: Str {
   problems      | "problems.csv"
 }
 
-pub data Report { cameras: List<Findings>, problems: List<Problem>, night: Night }
+pub data Report {
+  cameras: List<Findings>,
+  problems: List<Problem>,
+  night: Night,
+  with_videos: Bool = false,
+}
 
 // Passes the table to `add`, a row at a time.
 pub fn Report.write<E>(self, table: Table, add: fn([u8]) fails E) {
@@ -170,7 +175,9 @@ fn night_count(stretch: Stretch, night: Night) -> Int {
 pub fn Report.summary(self) -> Text {
   var summary = ""
   for findings in @cameras {
-    pictures = findings.rows.size.with_noun("picture", "pictures")
+    videos = findings.rows.count(row => row.shot.picture.role.is_video)
+    var pictures = (findings.rows.size - videos).with_noun("picture", "pictures")
+    if @with_videos { pictures.add(" and {videos.with_noun("video", "videos")}") }
     stretches = findings.stretches.size.with_noun("stretch", "stretches")
     corrected = findings.rows.count(row => row.status is :anchored)
     nights =
