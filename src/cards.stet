@@ -158,7 +158,7 @@ fn read_card(
   originals.relist(kept, listed)
 
   // Until here the day of an edit was kept, as a copy on another card may have it for its clock.
-  fresh = without_clocks(listed, edited)
+  fresh = layout.pair_up(card, without_clocks(listed, edited))
   files = without_clocks(found, edited)
   var doubts = List<Problem>()
   pictures = layout.order_card(card, fresh, max_gap, edit doubts)

@@ -1,4 +1,5 @@
 // Puts a card's folders, and each folder's pictures, in the order that the camera made them.
+import ./pairs
 import ./stretches
 import ./wall_time { Seconds }
 
@@ -158,8 +159,11 @@ fn first_folder(sorted: [Int]) -> Int {
 
 fn rotated<T: Copy>(items: [T], start: Int) -> List<T> { items[start..] + items[..start] }
 
+// Pictures with the same counter come in this order.
 pub table Role | is_video: Bool {
+  video_before | true  // It's in a pair, and comes before its still.
   still        | false
+  video_after  | true  // It's in a pair, and comes after its still.
   video        | true
 }
 
@@ -169,6 +173,11 @@ pub data Picture {
   clock: Seconds?,
   size: Int = 0,
   role: Role = :still,
+}
+
+// A counter repeats only if two stills have it, or two videos.
+pub spec fn repeat(first: Picture, second: Picture) -> Bool {
+  first.counter == second.counter and first.role.is_video == second.role.is_video
 }
 
 // A reason to check a folder's order by eye.
@@ -237,11 +246,11 @@ pub fn order_pictures(folder: Str, pictures: [Picture], max_gap: Int) -> Order {
   // A counter that repeats is never passed over.
   claim every later in 0..pictures.size {
     every earlier in 0..later {
-      if pictures[earlier].counter == pictures[later].counter { not result.doubts.is_empty() }
+      if repeat(pictures[earlier], pictures[later]) { not result.doubts.is_empty() }
     }
   }
 
-  sorted = pictures.sorted_by(picture => (picture.counter, picture.clock else 0))
+  sorted = pictures.sorted_by(picture => (picture.counter, Int(picture.role), picture.clock else 0))
   var doubts = List<Doubt>()
   if first_repeat(sorted) is some(counter) { doubts.push(:repeated_counter(counter)) }
   start = find_start(sorted, folder_number(folder) is not none, max_gap, edit doubts)
@@ -260,11 +269,18 @@ pub fn order_pictures(folder: Str, pictures: [Picture], max_gap: Int) -> Order {
 }
 
 fn first_repeat(sorted: [Picture]) -> Int? {
-  claim (result is none)
-    == every index in 1..sorted.size { sorted[index].counter != sorted[index - 1].counter }
+  proved require rise_but_for(sorted, 0)
+  claim (result is none) == every later in 0..sorted.size {
+    every earlier in 0..later { not repeat(sorted[earlier], sorted[later]) }
+  }
 
   for index in 1..sorted.size {
-    if sorted[index].counter == sorted[index - 1].counter { return sorted[index].counter }
+    Picture { counter, role, .. } = sorted[index]
+    if counter != sorted[index - 1].counter { continue }
+
+    // Of three pictures, two are of one kind.
+    is_third = index > 1 and counter == sorted[index - 2].counter
+    if is_third or role.is_video == sorted[index - 1].role.is_video { return counter }
   }
 
   none
@@ -358,12 +374,13 @@ fn find_start(sorted: [Picture], is_numbered: Bool, max_gap: Int, edit doubts: L
   if verdict.is_wrapped { index } else { 0 }
 }
 
-// Pictures with no clock are passed over.
+// Pictures with no clock are passed over, and a pair is never split.
 fn first_step_back(pictures: [Picture]) -> Int? {
-  var before: Seconds? = none
+  var before: Seconds? = none, start = 0
   for index, picture in pictures {
+    if index > 0 and not pairs.are_joined(pictures[index - 1], picture) { start = index }
     clock = picture.clock else continue
-    if before is some(last) and clock < last { return index }
+    if start > 0 and before is some(last) and clock < last { return start }
     before = clock
   }
 

@@ -3,7 +3,8 @@
 // The pictures below numbered folders of one name form a group, which stands for the folder that
 // the camera made. A picture that's below no numbered folder is loose.
 import ./copies { Copied }
-import ./counters { Picture }
+import ./counters { Picture, Role }
+import ./pairs
 import ./problems { Problem }
 
 // The path is below the card, and is "" for the card's own folder, whose name means nothing here.
@@ -205,7 +206,7 @@ spec fn follow_counters(pictures: [Picture]) -> Bool {
 
 spec fn repeat_a_counter(pictures: [Picture]) -> Bool {
   any later in 0..pictures.size {
-    any earlier in 0..later { pictures[earlier].counter == pictures[later].counter }
+    any earlier in 0..later { counters.repeat(pictures[earlier], pictures[later]) }
   }
 }
 
@@ -222,7 +223,25 @@ spec fn members(pictures: [Picture], turn: Int, card: Str, names: [Text]) -> [Pi
   pictures.filter(picture => turn_of(folder_of(card, picture.path), names) == turn)
 }
 
-// Any doubts are added to `problems`.
+// Gives each video that will be ordered together with its still a role in that pair.
+pub fn pair_up(card: Str, take pictures: List<Picture>) -> List<Picture> {
+  claim result.map(picture => picture.path) == (old pictures).map(picture => picture.path)
+
+  if not pictures.any(picture => picture.role.is_video) { return pictures }
+  folders = folders_of(card, pictures)
+  var roles = Map<Text, Role>()
+  for group in groups_of(folders, numbered_groups(folders)) {
+    if share_a_counter(group) {
+      for folder in group { pairs.add_roles(folder.pictures, edit roles) }
+    } else {
+      pairs.add_roles(group.flat_map(folder => folder.pictures), edit roles)
+    }
+  }
+
+  pictures.map(picture => Picture { ..picture, role: roles.get(picture.path) else picture.role })
+}
+
+// The pictures have been through `pair_up`. Any doubts are added to `problems`.
 pub fn order_card(
   card: Str,
   pictures: [Picture],
@@ -323,7 +342,7 @@ spec fn overlap(folders: [Folder], count: Int) -> Bool {
   any later, folder in folders {
     later < count and any earlier in 0..later {
       any picture in folder.pictures {
-        any other in folders[earlier].pictures { other.counter == picture.counter }
+        any other in folders[earlier].pictures { counters.repeat(other, picture) }
       }
     }
   }
@@ -332,16 +351,19 @@ spec fn overlap(folders: [Folder], count: Int) -> Bool {
 fn share_a_counter(folders: [Folder]) -> Bool {
   claim result == overlap(folders, folders.size)
 
-  var earlier = Set<Int>()
+  var earlier = Set<(Int, Bool)>()
   for index, folder in folders {
-    invariant every counter: Int {
-      earlier.has(counter) == any done in 0..index {
-        any other in folders[done].pictures { other.counter == counter }
+    invariant every key: (Int, Bool) {
+      earlier.has(key) == any done in 0..index {
+        any other in folders[done].pictures {
+          other.counter == key.0 and other.role.is_video == key.1
+        }
       }
     }
 
-    if folder.pictures.any(picture => earlier.has(picture.counter)) { return true }
-    earlier.extend(folder.pictures.map(picture => Int(picture.counter)))
+    keys = folder.pictures.map(picture => (Int(picture.counter), picture.role.is_video))
+    if keys.any(key => earlier.has(key)) { return true }
+    earlier.extend(keys)
   }
 
   false

@@ -19,7 +19,7 @@ pub fn doubt_about(card: Str, found: [Picture], copies: [Copied], max_gap: Int) 
 
   // The doubts that matter are those about the card's own pictures, which are reported elsewhere.
   var ignored = List<Problem>()
-  dated = layout.order_card(card, distinct, max_gap, edit ignored)
+  dated = layout.order_card(card, layout.pair_up(card, distinct), max_gap, edit ignored)
     .filter(picture => picture.clock is not none)
   for index in 1..dated.size {
     before = dated[index - 1]

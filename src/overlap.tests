@@ -30,3 +30,9 @@ test "neither a favorite nor a damaged picture hides an overlap" {
 
   expect is_doubted(found, ["Best/5.JPG", "100MEDIA/fox/5.JPG"])
 }
+
+test "a video that's older than its still on an earlier card is an overlap" {
+  (clock, is_older) = each((20, true), (50, false), (80, false))
+  found = [picture("5.JPG", 50), Picture { ..picture("5.MP4", clock), role: :video }]
+  expect is_doubted(found, ["5.JPG"]) == is_older
+}

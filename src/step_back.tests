@@ -1,3 +1,5 @@
+import ./counters { Role }
+
 // Each shot is a counter and a clock.
 fn found_in(shots: [(Size, Int?)]) -> (Int, Int)? {
   first_doubtful(shots.map(((counter, clock)) => Picture { path: "", counter, clock }), 1000)
@@ -26,4 +28,21 @@ test "a picture with no clock hides no step back, and its counter counts" {
 
 test "the first doubtful pair is named" {
   expect found_in([(1, 8), (3, 9), (4, 7), (6, 6), (8, 5)]) == (2, 3)
+}
+
+test "a pair counts as one picture, but a still and a video that aren't one don't" {
+  (first, second, is_pair) = each(
+    (Role.still, Role.video_after, true),
+    (Role.video_before, Role.still, true),
+    (Role.still, Role.video, false),
+  )
+
+  pictures = [
+    Picture { path: "", counter: 1, clock: 9 },
+    Picture { path: "", counter: 2, clock: none, role: first },
+    Picture { path: "", counter: 2, clock: none, role: second },
+    Picture { path: "", counter: 3, clock: 0 },
+  ]
+
+  expect (first_doubtful(pictures, 1000) is none) == is_pair
 }
