@@ -918,3 +918,57 @@ test "an empty still and an empty video aren't copies of each other" with scenar
     expect run_command(with_videos).stdout.starts_with("a: 1 picture and 1 video in")
   })
 }
+
+// Each file is a path below the card a/c1, and its clock in 2026.
+fn put_files(files: [(Str, Str)]) {
+  for (path, clock) in files {
+    time = "2026-{clock}"
+    write_file(
+      "cards/a/c1/{path}",
+      if path.ends_with(".JPG") { jpeg(time, path) } else { mp4(time, path) },
+    )
+  }
+}
+
+fn listed_files() -> List<Text> {
+  column("pictures", 2).map(path => "{path.trim_prefix("a/c1/")}")
+}
+
+test "stills and their videos are one stretch, though they lie in different folders"
+    with scenarios {
+  visit = "camera,card,picture,time\na,c1,1,2026-03-01 11:00"
+  scenarios.run(main, autostart: false, files: [("log.csv", visit)], () => {
+    files = [
+      ("photos/IMG_0001.JPG", "03-01 10:00:00"),
+      ("clips/IMG_0001.MP4", "03-01 10:00:02"),
+      ("clips/IMG_0002.MP4", "03-10 09:59:30"),
+      ("photos/IMG_0002.JPG", "03-10 10:00:00"),
+    ]
+
+    put_files(files)
+    expect run_command(with_videos)
+      == surveyed("a: 2 pictures and 2 videos in 1 stretch, 4 corrected, 9 nights worked", 0)
+    expect listed_files() == files.map(((path, _)) => "{path}")
+    expect brief("pictures", [7])
+      == ["03-01 11:00:00", "03-01 11:00:02", "03-10 10:59:30", "03-10 11:00:00"]
+    expect rows("problems") == []
+  })
+}
+
+test "pairs go up one by one, and a counter means the still even if it has no clock"
+    with scenarios {
+  scenarios.run(main, autostart: false, () => {
+    for counter in [1, 2] {
+      write_file("cards/{file("photos", counter)}", "picture {counter}\n")
+    }
+
+    put_videos("a/c1/clips", [(1, "03-10"), (2, "03-01")])
+    put_log([("a,c1,IMG_0001.AVI", "03-10"), ("a,c1,2", "03-11")])
+    expect run_command(with_videos)
+      == surveyed("a: 2 pictures and 2 videos in 2 stretches, 1 corrected, 0 nights worked", 3)
+    expect listed_files()
+      == ["photos/IMG_0001.JPG", "clips/IMG_0001.AVI", "photos/IMG_0002.JPG", "clips/IMG_0002.AVI"]
+    expect brief("problems", [0, 1, 2]).sorted()
+      == ["no_clock,{file("photos", 1)},", "no_clock,{file("photos", 2)},", "unmatched,,3"]
+  })
+}

@@ -35,3 +35,12 @@ fn role_beside(still: Seconds?, video: Seconds?) -> Role {
 pub fn are_joined(before: Picture, after: Picture) -> Bool {
   before.role is :video_before or after.role is :video_after
 }
+
+// Returns the still of the picture at `index` in a card's order, if that's the video of a pair.
+pub fn still_of(ordered: [Picture], index: Int) -> Picture? {
+  match ordered[index].role {
+    :video_before => ordered[index..].first_where(other => other.role is :still)
+    :video_after => ordered[..index].last_where(other => other.role is :still)
+    :still | :video => none
+  }
+}

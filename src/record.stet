@@ -2,6 +2,7 @@
 // the timeline works on.
 import ./cards { Camera, Card }
 import ./counters { Picture }
+import ./pairs
 import ./problems { Problem, is_reported }
 import ./stretches { Reading }
 import ./timeline { Logged }
@@ -84,7 +85,9 @@ pub spec fn precedes(change: Visit, card: Text, cards: [Card]) -> Bool {
 pub spec fn names(visit: Visit, shot: Shot, cards: [Card]) -> Bool {
   opaque
   visit.event is :test_shot(name) and any card in cards {
-    card.name == visit.card and find_picture(card, name) returns path and path == shot.picture.path
+    card.name == visit.card
+      and find_picture(card, name, cards) returns path
+      and path == shot.picture.path
   }
 }
 
@@ -213,7 +216,7 @@ fn Record.add_test_shots(edit self, camera: Camera, visits: [Visit], edit proble
       card = camera.cards.first_where(card => card.name == visit.card)
         else fail Unmatched { reason: "{camera.name} has no card named {visit.card}" }
       :test_shot(name) = visit.event else continue
-      path = find_picture(card, name)
+      path = find_picture(card, name, camera.cards)
       reading = reading_of.get(path)
         else fail Unmatched { reason: "the clock of {path} is unknown" }
       @add_visit(visit, reading)
@@ -331,16 +334,31 @@ fn paths_where(card: Card, matches: fn(Str) -> Bool) -> List<Text> {
   Set.of(own + originals).keys()
 }
 
-fn find_picture(card: Card, name: Str) -> Text {
-  // It never chooses among pictures that have the name.
+// Returns the path of this picture's still, if it's the video of a pair on one of the cards.
+fn still_of(path: Text, cards: [Card]) -> Text? {
+  for card in cards {
+    index = card.pictures.find_where(picture => picture.role.is_video and picture.path == path)
+      else continue
+    return pairs.still_of(card.pictures, index)?.path
+  }
+
+  none
+}
+
+// `cards` are all of the camera's, since this card may have copies of a pair on an earlier one.
+fn find_picture(card: Card, name: Str, cards: [Card]) -> Text {
+  // It never chooses among pictures that have the name, except for a pair's still over its video.
   claim every picture in card.pictures {
-    if succeeds and is_named(picture.path, name) { result == picture.path }
+    if succeeds and is_named(picture.path, name) {
+      result == picture.path or still_of(picture.path, cards) == result
+    }
   }
 
   // Nor does it among those that had it before they were sorted, if no file has it now.
   claim every picture in card.pictures {
     if succeeds and was_named(picture.path, name) {
       result == picture.path
+        or still_of(picture.path, cards) == result
         or (any other in card.pictures { is_named(other.path, name) })
         or any copied in card.copies { is_named(copied.path, name) }
     }
@@ -357,9 +375,16 @@ fn find_picture(card: Card, name: Str) -> Text {
 
   var paths = paths_where(card, path => is_named(path, name))
   if paths.is_empty() { paths = paths_where(card, path => was_named(path, name)) }
-  match paths {
-    [] => fail Unmatched { reason: "card {card.name} has no picture {name}" }
-    [path] => path
-    [first, second, ..] => fail Unmatched { reason: "{name} could be {first} or {second}" }
+  first = paths.first() else fail Unmatched { reason: "card {card.name} has no picture {name}" }
+  if paths.size == 1 { return first }
+
+  // Only a counter can fit both pictures of a pair, and it means the still.
+  chosen = if still_of(first, cards) is some(still) and paths.has(still) { still } else { first }
+  for path in paths {
+    if path != chosen and still_of(path, cards) != chosen {
+      fail Unmatched { reason: "{name} could be {chosen} or {path}" }
+    }
   }
+
+  chosen
 }
