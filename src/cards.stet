@@ -13,6 +13,7 @@ import ./problems { Problem, unreadable }
 import ./sharing
 import ./step_back
 import ./video
+import ./video_clocks
 
 // The cards are in the order of their names. The log knows a card by its name alone.
 pub data Camera { name: Text, cards: List<Card> }
@@ -148,7 +149,8 @@ fn read_card(
   }
 
   var found = find_pictures(top, card, with_videos, edit problems)
-  edited = read_clocks(top, edit found, edit problems)
+  var of_clocks = List<Problem>()
+  edited = read_clocks(top, edit found, edit of_clocks)
 
   // Copies have no say in the order, so they go first. They're reported after any doubts about it.
   var of_copies = List<Problem>()
@@ -159,14 +161,22 @@ fn read_card(
 
   // Until here the day of an edit was kept, as a copy on another card may have it for its clock.
   fresh = layout.pair_up(card, without_clocks(listed, edited))
-  files = without_clocks(found, edited)
-  var doubts = List<Problem>()
-  pictures = layout.order_card(card, fresh, max_gap, edit doubts)
+  var files = without_clocks(found, edited), doubts = List<Problem>()
+  var pictures = layout.order_card(card, fresh, max_gap, edit doubts)
+  if video_clocks.problem_with(card, pictures, max_gap) is some(problem) {
+    pictures = video_clocks.dropped(pictures)
+    files = video_clocks.dropped(files)
+    videos = Set.of(files.filter(file => file.role.is_video).map(file => file.path))
+    of_clocks.retain(other => not (other.kind is :no_clock and videos.has(other.path)))
+    of_clocks.push(problem)
+  }
+
   if overlap.doubt_about(card, files, left_out, max_gap) is some(doubt) { doubts.push(doubt) }
   if doubts.is_empty() and step_back.doubt_about(card, pictures, max_gap) is some(doubt) {
     doubts.push(doubt)
   }
 
+  problems.append(of_clocks)
   problems.append(doubts)
   problems.append(of_copies)
   if copies.note_about(copied) is some(note) { problems.push(note) }

@@ -972,3 +972,88 @@ test "pairs go up one by one, and a counter means the still even if it has no cl
       == ["no_clock,{file("photos", 1)},", "no_clock,{file("photos", 2)},", "unmatched,,3"]
   })
 }
+
+fn out_of_step(path: Str) -> Text {
+  "video_clock,a/c1,,\"a/c1/{path} is out of step with the stills, so no video's clock is used\""
+}
+
+test "videos in another zone lose their clocks, and don't spoil the stills" with scenarios {
+  scenarios.run(main, autostart: false, () => {
+    put_files([
+      ("IMG_0001.JPG", "03-01 10:00:00"),
+      ("IMG_0002.MP4", "03-01 15:00:02"),
+      ("IMG_0003.JPG", "03-01 12:00:00"),
+      ("IMG_0004.MP4", "03-01 17:00:02"),
+      ("IMG_0005.JPG", "03-10 10:00:00"),
+    ])
+
+    put_log([("a,c1,1", "03-01")])
+    expect run_command(with_videos)
+      == surveyed("a: 3 pictures and 2 videos in 1 stretch, 3 corrected, 9 nights worked", 1)
+    expect corrections() == [
+      "anchored,03-01,03-01,03-01",
+      "no_clock,,03-01,03-01 12:00:00",
+      "anchored,03-01 12:00:00,03-01 12:00:00,03-01 12:00:00",
+      "no_clock,,03-01 12:00:00,03-10",
+      "anchored,03-10,03-10,03-10",
+    ]
+    expect column("nights", 1) == days("03", 1, 9)
+    expect rows("problems") == [out_of_step("IMG_0002.MP4")]
+  })
+}
+
+test "a video may be 10 minutes from its still, and no more" with scenarios {
+  clock = each("03-01 10:10:00", "03-01 10:10:01", "03-01 09:49:59")
+  scenarios.run(main, autostart: false, () => {
+    put_files([("IMG_0001.JPG", "03-01 10:00:00"), ("IMG_0001.MP4", clock)])
+    put_log([("a,c1,1", "03-01")])
+    exit_code = run_command(with_videos).exit_code
+    expect listed_files() == ["IMG_0001.JPG", "IMG_0001.MP4"]
+    if clock == "03-01 10:10:00" {
+      expect exit_code == 0 and corrections()[1] == "anchored,{clock},{clock},{clock}"
+    } else {
+      expect exit_code == 1 and corrections()[1] == "no_clock,,03-01,"
+      expect rows("problems") == [out_of_step("IMG_0001.MP4")]
+    }
+  })
+}
+
+test "one row stands for all of a card's videos, which keep their places" with scenarios {
+  scenarios.run(main, autostart: false, () => {
+    put_files([
+      ("IMG_0001.MP4", "03-01 09:59:30"),
+      ("IMG_0001.JPG", "03-01 10:00:00"),
+      ("IMG_0004.JPG", "03-02 10:00:00"),
+      ("IMG_0004.MP4", "03-02 05:00:00"),
+      ("IMG_0009.MP4", "03-01 10:00:00"),
+    ])
+
+    for name in ["IMG_0002.JPG", "IMG_0002.MP4"] { write_file("cards/a/c1/{name}", "damaged") }
+    put_videos("a/c2", [(10, "03-05")])
+    put_log([("a,c1,IMG_0001.MP4", "03-01")])
+    expect run_command(with_videos).exit_code == 1
+    expect listed_files()[..2] == ["IMG_0001.MP4", "IMG_0001.JPG"]
+    expect brief("pictures", [4]) == ["", "03-01", "", "", "03-02", "", "", "03-05"]
+    expect rows("problems") == [
+      "no_clock,a/c1/IMG_0002.JPG,,it has no valid Exif time",
+      out_of_step("IMG_0004.MP4"),
+      "unmatched,,2,the clock of a/c1/IMG_0001.MP4 is unknown",
+    ]
+  })
+}
+
+test "videos that are out of step are still copies, and hide no older still" with scenarios {
+  scenarios.run(main, autostart: false, () => {
+    for (card, counters) in [("c1", [1, 3].map(n => n)), ("c2", [1, 2, 3].map(n => n))] {
+      put_shots(
+        "a/{card}",
+        counters.map(counter => (counter, ["03-01", "03-02", "03-03"][counter - 1])),
+      )
+      put_videos("a/{card}", counters.map(counter => (counter, "2000-01-01")))
+    }
+
+    put_log([])
+    expect run_command(with_videos).stdout.starts_with("a: 3 pictures and 3 videos in")
+    expect column("problems", 0) == ["video_clock", "video_clock", "doubtful_order", "copies"]
+  })
+}

@@ -7,6 +7,7 @@ pub table Kind    | needs_attention: Bool {
   misplaced       | true
   no_counter      | true
   no_clock        | true
+  video_clock     | true
   doubtful_order  | true
   shared_pictures | true
   bad_log_line    | true
