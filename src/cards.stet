@@ -164,7 +164,7 @@ fn read_card(
   var files = without_clocks(found, edited), doubts = List<Problem>()
   var pictures = layout.order_card(card, fresh, max_gap, edit doubts)
   if video_clocks.problem_with(card, pictures, max_gap) is some(problem) {
-    pictures = video_clocks.dropped(pictures)
+    pictures = order_by_stills(card, pictures, max_gap, edit doubts)
     files = video_clocks.dropped(files)
     videos = Set.of(files.filter(file => file.role.is_video).map(file => file.path))
     of_clocks.retain(other => not (other.kind is :no_clock and videos.has(other.path)))
@@ -181,6 +181,21 @@ fn read_card(
   problems.append(of_copies)
   if copies.note_about(copied) is some(note) { problems.push(note) }
   Card { name: folder_and_name(card).1, pictures, copies: copied }
+}
+
+// Drops the videos' clocks. They may have misled the search for a wrap, so this looks for it again,
+// and if the order then changes, so do the doubts.
+fn order_by_stills(
+  card: Str,
+  ordered: [Picture],
+  max_gap: Int,
+  edit doubts: List<Problem>,
+) -> List<Picture> {
+  before = video_clocks.dropped(ordered)
+  var new_doubts = List<Problem>()
+  after = layout.order_card(card, before, max_gap, edit new_doubts)
+  if after != before { doubts = new_doubts }
+  after
 }
 
 spec fn is_accounted_for(

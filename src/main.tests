@@ -1057,3 +1057,21 @@ test "videos that are out of step are still copies, and hide no older still" wit
     expect column("problems", 0) == ["video_clock", "video_clock", "doubtful_order", "copies"]
   })
 }
+
+// The videos' clocks are five hours behind, so the low counters look older than the high ones.
+test "videos that are out of step don't hide a wrap from the stills" with scenarios {
+  scenarios.run(main, autostart: false, () => {
+    put_files([
+      ("IMG_9998.JPG", "03-01 10:00:00"),
+      ("IMG_9999.JPG", "03-01 10:30:00"),
+      ("IMG_0001.JPG", "03-01 11:00:00"),
+      ("IMG_0001.MP4", "03-01 06:00:00"),
+      ("IMG_0000.MP4", "03-01 05:45:00"),
+    ])
+
+    put_log([("a,c1,9998", "03-01")])
+    expect run_command(with_videos)
+      == surveyed("a: 3 pictures and 2 videos in 1 stretch, 3 corrected, 0 nights worked", 1)
+    expect column("pictures", 3) == ["9998", "9999", "0", "1", "1"]
+  })
+}
