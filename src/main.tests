@@ -340,24 +340,27 @@ test "a steady run comes back whole however it's filed" (first: Counter, filing:
   })
 }
 
-test "a wrong log makes the model's tables and exit code" (season: Season) with scenarios {
+fn expect_model(season: Season) {
   scenarios.run(main, autostart: false, files: [("log.csv", season.log())], () => {
-    var is_damaged = false
-    for point in season.points() {
+    for point in season.written() {
       if point.counter is none {
         write_file("cards/{point.camera}/{point.card}/.keep", "")  // A card may be empty.
       } else if point.clock is some(clock) {
-        write_file("cards/{point.path()}", jpeg(wall_time.format(clock)))
+        time = wall_time.format(clock)
+        write_file("cards/{point.path()}", if point.is_video { mp4(time) } else { jpeg(time) })
       } else {
         write_file("cards/{point.path()}", "damaged")
-        is_damaged = true
       }
     }
 
     expected = season.tables()
-    outcome = run_command("{command} --max-gap {model.max_gap_days}")
+    option = if season.with_videos { " --videos" } else { "" }
+    outcome = run_command("{command} --max-gap {model.max_gap_days}{option}")
     shared = season.shared_cards()
-    is_clean = not is_damaged and expected.problems.is_empty() and shared.is_empty()
+    lacks_a_clock = season.points().any(point => point.counter is not none and point.clock is none)
+    is_clean = not lacks_a_clock and expected.problems.is_empty() and shared.is_empty()
+    expect rows("problems").filter(row => row.starts_with("video_clock"))
+      == season.out_of_step().map(video => out_of_step(video.name, "{video.camera}/{video.card}"))
     expect outcome.exit_code == if is_clean { 0 } else { 1 }
     expect brief("problems", [0, 1]).filter(row => row.starts_with("shared_pictures"))
       == shared.map(card => "shared_pictures,{card}")
@@ -368,6 +371,14 @@ test "a wrong log makes the model's tables and exit code" (season: Season) with 
       problems: model.digest(rows("problems")),
     }
   })
+}
+
+test "a wrong log makes the model's tables and exit code" (season: Season) with scenarios {
+  expect_model(Season { ..season, with_videos: false })
+}
+
+test "stills and videos make the model's tables and exit code" (season: Season) with scenarios {
+  expect_model(Season { ..season, with_videos: true })
 }
 
 test "a picture that's left out changes the exit code, but a video doesn't" with scenarios {
@@ -973,8 +984,8 @@ test "pairs go up one by one, and a counter means the still even if it has no cl
   })
 }
 
-fn out_of_step(path: Str) -> Text {
-  "video_clock,a/c1,,\"a/c1/{path} is out of step with the stills, so no video's clock is used\""
+fn out_of_step(path: Str, card: Str = "a/c1") -> Text {
+  "video_clock,{card},,\"{card}/{path} is out of step with the stills, so no video's clock is used\""
 }
 
 test "videos in another zone lose their clocks, and don't spoil the stills" with scenarios {

@@ -37,15 +37,30 @@ pub table Slip   | seconds: Int {
   week_early     | -7 * day
 }
 
+// How far a video's clock is from what a still's would show.
+pub table Lag | seconds: Int {
+  moment      | 2
+  same        | 0
+  just_after  | 600
+  just_before | -600
+  too_late    | 601
+  too_early   | -601
+  zone        | 5 * 3600
+  years       | -600_000_000
+}
+
 pub type Slips = List<Slip> where it.size <= 2
 pub type Junk = bad_time | future | no_such_picture | no_such_card | no_such_camera
 pub type Junks = List<Junk> where it.size <= 2
-pub data Frame { wait: Wait, fault: Fault?, is_damaged: Bool, logged: Slips }
+pub data Film { has_still: Bool, lag: Lag, is_damaged: Bool, logged: Slips }
+pub data Frame { wait: Wait, fault: Fault?, is_damaged: Bool, logged: Slips, film: Film? = none }
 pub type Frames = List<Frame> where it.size <= 5
 pub data Tour { went_in: Slips, frames: Frames, came_out: Slips }
 pub type Tours = List<Tour> where 1 <= it.size <= 3
 pub type Cameras = List<Tours> where 1 <= it.size <= 2
-pub data Season { cameras: Cameras, junk: Junks, is_log_reversed: Bool }
+
+// Without videos, each frame is just a still.
+pub data Season { cameras: Cameras, junk: Junks, is_log_reversed: Bool, with_videos: Bool = false }
 
 // A picture, or with no counter, a card's going in or coming out.
 pub data Point {
@@ -54,13 +69,15 @@ pub data Point {
   counter: Size?,
   clock: Int?,
   times: List<Int>,  // what the log says
-  name: Text,        // what the log calls it
+  name: Text,        // its file's, or what the log calls it
+  is_video: Bool = false,
 }
 
 pub fn Point.path(self) -> Text { "{@camera}/{@card}/{@name}" }
 
-// Every camera has the same names for its cards and its pictures, so that a mix-up shows.
-pub fn Season.points(self) -> List<Point> {
+// The points have the clocks that their files do. Every camera has the same names for its cards and
+// its pictures, so that a mix-up shows.
+pub fn Season.written(self) -> List<Point> {
   var points = List<Point>()
   for camera_index, tours in @cameras {
     var now = start, error = -3600, counter: Size = 0
@@ -84,13 +101,37 @@ pub fn Season.points(self) -> List<Point> {
         now += frame.wait.seconds
         error += frame.fault?.seconds else 0
         counter += 1
-        points.push(Point {
+        still = Point {
           ..point,
           counter,
           clock: if frame.is_damaged { none } else { now + error },
           times: frame.logged.map(slip => now + slip.seconds),
           name: "IMG_{counter}.JPG",
-        })
+        }
+
+        (true, some(film)) = (@with_videos, frame.film) else {
+          points.push(still)
+          continue
+        }
+
+        video = Point {
+          ..still,
+          clock: if film.is_damaged { none } else { now + error + film.lag.seconds },
+          times: film.logged.map(slip => now + slip.seconds),
+          name: "IMG_{counter}.MP4",
+          is_video: true,
+        }
+
+        is_first = not (frame.is_damaged or film.is_damaged) and -600 <= film.lag.seconds < 0
+        points.append(
+          if not film.has_still {
+            [video]
+          } else if is_first {
+            [video, still]
+          } else {
+            [still, video]
+          }
+        )
       }
 
       now += day
@@ -102,13 +143,52 @@ pub fn Season.points(self) -> List<Point> {
   points
 }
 
-// The cards with a picture whose counter and clock another camera has too. Their bytes are the
-// same.
+// The first video that's out of step, on each card that has one.
+pub fn Season.out_of_step(self) -> List<Point> {
+  @written()
+    .filter(point => point.clock is not none)
+    .chunks_by(point => (point.camera[..], point.card[..]))
+    .filter_map(dated => {
+      index =
+        try List.filled_by(dated.size, index => index).first_where(index => is_astray(dated, index))
+      dated[index]
+    })
+}
+
+// `dated` are the pictures of one card that have clocks.
+fn is_astray(dated: [Point], index: Int) -> Bool {
+  video = dated[index]
+  if not video.is_video { return false }
+  if dated.any(
+    other => other.counter == video.counter and (other.time() - video.time()).abs() > 600
+  ) {
+    return true
+  }
+
+  before = dated[..index].last_where(other => not other.is_video) else return false
+  after = dated[index..].first_where(other => not other.is_video) else return false
+  is_steady(before, after)
+    and not (dated[index - 1].time() <= video.time() <= dated[index + 1].time())
+}
+
+fn Point.time(self) -> Int { @clock else panic("it has a clock") }
+
+// The points have the clocks that count.
+pub fn Season.points(self) -> List<Point> {
+  astray = @out_of_step()
+  @written().map(point => {
+    is_lost = point.is_video
+      and astray.any(other => (other.camera, other.card) == (point.camera, point.card))
+    Point { ..point, clock: if is_lost { none } else { point.clock } }
+  })
+}
+
+// The cards with a picture whose name and clock another camera has too. Their bytes are the same.
 pub fn Season.shared_cards(self) -> List<Text> {
   dated = @points().filter(point => point.clock is not none)
   shared = dated.filter(point => {
     dated.any(other => {
-      other.camera != point.camera and (other.counter, other.clock) == (point.counter, point.clock)
+      other.camera != point.camera and other.name == point.name and other.clock == point.clock
     })
   })
 
@@ -132,7 +212,14 @@ fn Season.lines(self) -> List<Line> {
   var lines = @junk.map(junk => Line { text: junk_line(junk).0, refusal: "{junk_line(junk).1}" })
   for index, point in @points() {
     for at in point.times {
-      text = "{point.camera},{point.card},{point.name},{wall_time.format(at)}"
+      // Among videos a still is logged by its counter, which its video may have too.
+      name = if @with_videos and not point.is_video and point.counter is some(counter) {
+        "{counter}"
+      } else {
+        point.name
+      }
+
+      text = "{point.camera},{point.card},{name},{wall_time.format(at)}"
       is_damaged = point.counter is not none and point.clock is none
       lines.push(
         if is_damaged {

@@ -1,10 +1,19 @@
 import random
 import ./cards { Camera, Card }
-import ./counters { Picture }
-import ./model { Fault, Frame, Season, Slip, Slips, Tables, Tour, Wait }
+import ./counters { Picture, Role }
+import ./model { Fault, Frame, Point, Season, Slip, Slips, Tables, Tour, Wait }
 import ./samples { at }
 import ./timeline { Limits }
 import ./visits
+
+fn role_of(point: Point, card: [Point]) -> Role {
+  if not point.is_video { return :still }
+  match card.filter(other => other.counter == point.counter) {
+    [_] => :video
+    [first, _] if first == point => :video_before
+    else => :video_after
+  }
+}
 
 fn cameras_of(season: Season) -> List<Camera> {
   season.points().chunks_by(point => point.camera[..]).map(own => Camera {
@@ -12,7 +21,12 @@ fn cameras_of(season: Season) -> List<Camera> {
     cards: own.chunks_by(point => point.card[..]).map(points => Card {
       name: points[0].card,
       pictures: points.filter_map(point => {
-        Picture { path: point.path(), counter: try point.counter, clock: point.clock }
+        Picture {
+          path: point.path(),
+          counter: try point.counter,
+          clock: point.clock,
+          role: role_of(point, points),
+        }
       }),
     }),
   })
