@@ -148,13 +148,18 @@ fn find_original(top: io.Folder, path: Str, alike: [Text], edit problems: List<P
   none
 }
 
+type Differs {}
+
+// It stops at the first difference, since videos with a fixed date can be both alike and huge.
 fn have_same_bytes(top: io.Folder, first: Str, second: Str) -> Bool {
   other = top.open(second)
-  var at = 0, is_same = true
+  var at = 0
   top.open(first).read_with(chunk => {
-    is_same = is_same and other.read_exact(at, chunk.size) is some(bytes) and bytes == chunk
+    if not (other.read_exact(at, chunk.size) is some(bytes) and bytes == chunk) { fail Differs {} }
     at += chunk.size
-  })
+  }) catch Differs(_) {
+    return false
+  }
 
-  is_same and at == other.size()
+  at == other.size()
 }

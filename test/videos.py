@@ -66,6 +66,14 @@ def try_huge_videos():
     assert seconds < 30
 
 
+def try_huge_lookalikes():
+    """Each card has a video with the same counter, date and size, which isn't a copy."""
+    for card in range(30):
+        write_mp4(f"alike/a/c{card}/1.MP4", START, HUGE, scene=f"{card:02}".encode())
+    pictures, _, seconds = survey("alike", "", 0)
+    assert len(pictures) == 30 and seconds < 30
+
+
 def try_many_pairs():
     """One camera stamps its videos a little early, and the other in another zone."""
     expected = []
@@ -89,4 +97,5 @@ def try_many_pairs():
 
 
 try_huge_videos()
+try_huge_lookalikes()
 try_many_pairs()
