@@ -171,6 +171,10 @@ fn read_card(
     of_clocks.push(problem)
   }
 
+  prove every path: Text {
+    copies.tally(pictures, [], path) == copies.tally(listed, [], path)
+  }
+
   if overlap.doubt_about(card, files, left_out, max_gap) is some(doubt) { doubts.push(doubt) }
   if doubts.is_empty() and step_back.doubt_about(card, pictures, max_gap) is some(doubt) {
     doubts.push(doubt)
@@ -191,6 +195,11 @@ fn order_by_stills(
   max_gap: Int,
   edit doubts: List<Problem>,
 ) -> List<Picture> {
+  claim is_permutation(result, video_clocks.dropped(ordered))
+  claim every path: Text {
+    copies.tally(result, [], path) == copies.tally(ordered, [], path)
+  }
+
   before = video_clocks.dropped(ordered)
   var new_doubts = List<Problem>()
   after = layout.order_card(card, before, max_gap, edit new_doubts)

@@ -1,17 +1,17 @@
 // Finds the pictures that were copied twice, as from a card that went back into its camera without
 // being wiped. Left in, they'd look like a reset, and be counted again.
 import io
-import ./counters { Picture }
+import ./counters { Picture, Role }
 import ./problems { Problem, unreadable }
 import ./wall_time { Seconds }
 
 pub data Copied { path: Text, original: Text }
 
-// A picture's counter, clock and size, and whether it's a video.
-type Likeness = (Int, Seconds?, Int, Bool)
+// A picture's counter, clock, size and role. Pairs are found later, so that's still or video.
+type Likeness = (Int, Seconds?, Int, Role)
 
 fn likeness_of(picture: Picture) -> Likeness {
-  (picture.counter, picture.clock, picture.size, picture.role.is_video)
+  (picture.counter, picture.clock, picture.size, picture.role)
 }
 
 // The paths of one camera's pictures so far.
@@ -23,9 +23,9 @@ pub fn Originals.new() -> Originals {
   Originals { paths: Map() }
 }
 
-// A file of this path was kept, and had this counter, clock, size and kind.
+// A file of this path was kept, and had this counter, clock, size and role.
 pub spec fn Originals.holds(self, picture: Picture) -> Bool {
-  @paths.get((picture.counter, picture.clock, picture.size, picture.role.is_video)) is some(alike)
+  @paths.get((picture.counter, picture.clock, picture.size, picture.role)) is some(alike)
     and alike.has(picture.path)
 }
 

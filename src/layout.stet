@@ -225,7 +225,9 @@ spec fn members(pictures: [Picture], turn: Int, card: Str, names: [Text]) -> [Pi
 
 // Gives each video that will be ordered together with its still a role in that pair.
 pub fn pair_up(card: Str, take pictures: List<Picture>) -> List<Picture> {
-  claim result.map(picture => picture.path) == (old pictures).map(picture => picture.path)
+  claim every path: Text {
+    copies.tally(result, [], path) == copies.tally(old pictures, [], path)
+  }
 
   if not pictures.any(picture => picture.role.is_video) { return pictures }
   folders = folders_of(card, pictures)
