@@ -34,6 +34,13 @@ pub fn scan(
   edit problems: List<Problem>,
   with_videos: Bool = false,
 ) -> List<Camera> {
+  // A video never breaks a stretch.
+  claim if succeeds {
+    every camera in result {
+      every card in camera.cards { video_clocks.break_no_stretch(card.pictures, max_gap) }
+    }
+  }
+
   var cameras = List<Camera>()
   entries = look_up(top, top.list_names(), edit problems)
   for camera in subfolders(entries, with_videos, edit problems) {
@@ -144,6 +151,7 @@ fn read_card(
     }
   }
 
+  claim if succeeds { video_clocks.break_no_stretch(result.pictures, max_gap) }
   claim if succeeds and result.copies.size > 0 {
     any problem in problems { problem.kind is :copies }
   }
@@ -195,7 +203,8 @@ fn order_by_stills(
   max_gap: Int,
   edit doubts: List<Problem>,
 ) -> List<Picture> {
-  claim is_permutation(result, video_clocks.dropped(ordered))
+  claim video_clocks.break_no_stretch(result, max_gap)
+  claim every picture in ordered { picture.role.is_video or result.has(picture) }
   claim every path: Text {
     copies.tally(result, [], path) == copies.tally(ordered, [], path)
   }
