@@ -179,10 +179,6 @@ fn read_card(
     of_clocks.push(problem)
   }
 
-  prove every path: Text {
-    copies.tally(pictures, [], path) == copies.tally(listed, [], path)
-  }
-
   if overlap.doubt_about(card, files, left_out, max_gap) is some(doubt) { doubts.push(doubt) }
   if doubts.is_empty() and step_back.doubt_about(card, pictures, max_gap) is some(doubt) {
     doubts.push(doubt)

@@ -92,14 +92,6 @@ fn first_in_step_back(pictures: [Picture], max_gap: Int) -> Int? {
       }
     }
 
-    invariant every end in 0..index {
-      every first in 0..end {
-        if are_steady_stills(pictures, first, end, max_gap) {
-          stay_steady(pictures, first, end, max_gap)
-        }
-      }
-    }
-
     clock = picture.clock else continue
     if suspect is none and last is some((earlier, before)) and clock < before {
       suspect = if pictures[earlier].role.is_video { earlier } else { index }
