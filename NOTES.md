@@ -1,7 +1,9 @@
 # Notes
 
 ## Open questions about the spec
-None.
+- Videos are judged only once their card is in order, so clocks that are out of step can first raise
+  a doubt about a wrap, or about the order of folders, that the stills alone wouldn't. Should that
+  row be dropped? For now it stays, unless ordering the card without those clocks changes the order.
 
 ## Rules that must always hold
 With `--videos`, a picture is a still or a video, here and below.
