@@ -1,12 +1,15 @@
 # Notes
 
 ## Open questions about the spec
-- Videos are judged only once their card is in order, so clocks that are out of step can first raise
-  a doubt about a wrap, or about the order of folders, that the stills alone wouldn't. Should that
-  row be dropped? For now it stays, unless ordering the card without those clocks changes the order.
+- When summer time ends, an hour comes twice, and bare local times would run backward in it, against
+  rule 1. So just in that hour, the tables add the offset from UTC, as in `01:30:00-05:00`. Is that
+  the form you want?
+- A log time in that hour could mean either, and a guess could break rules 9 and 11. Should other
+  lines settle it where they can? For now it's a `bad_log_line` until its offset is added.
 
 ## Rules that must always hold
-With `--videos`, a picture is a still or a video, here and below.
+With `--videos`, a picture is a still or a video, here and below. With `--zone`, a written time
+stands for just one instant, and "backward", "later" and gaps are about the time that really passed.
 
 1. Corrected times, and both ends of ranges, never run backward in picture order.
 2. The gap between two pictures of a stretch stays exactly as the camera recorded it. The one
@@ -23,6 +26,9 @@ With `--videos`, a picture is a still or a video, here and below.
    range holds the true time, and no night is false.
 10. A video never breaks a stretch. If the clock is steady from one still to the next on a card,
     they're in one stretch, whatever videos lie between them.
+11. With `--zone`, a change to or from summer time never makes right log lines contradict each other.
+12. A trusted test shot is corrected to the time in its log line, or later by no more than the
+    tolerance, with or without `--zone`.
 
 ## Other rules
 - A stretch never goes on across a change of card. Whoever changed it may have set the clock, and a
@@ -32,7 +38,14 @@ With `--videos`, a picture is a still or a video, here and below.
   gains 4 minutes on each of four cards, with a minute between cards, loses all its anchors.
 - Nobody wins a contradiction. Both sides are set aside until the log is mended.
 - A night is from 18:00 to 06:00 (`--dusk`, `--dawn`), and is named by its evening.
-- There's no time zone. Corrected times are in whatever time the log is kept in.
+- Without `--zone`, corrected times are in whatever time the log is kept in. With it, the log, the
+  corrected times, the ranges, dusk and dawn are local times, and a camera's clock still runs evenly.
+- A log time that the zone skips is a `bad_log_line`. An unknown zone stops the run with exit 2.
+- A log time may have an offset only if the zone has that time twice, and just as the tables write it.
+- With `--zone`, a log time is in the future if it's later than now in that zone. Without it, it has
+  to be so in every zone.
+- A dusk that the zone skips or repeats is taken as early as either offset makes it, and a dawn as
+  late. A date that the zone skips whole, as Samoa did in 2011, has no night.
 - Anchors of different stretches contradict if the pictures between them can't fit in the time
   between them, by more than the tolerance.
 - A stretch whose own anchors contradict loses them all, and they then count against no others. It
@@ -102,8 +115,8 @@ With `--videos`, a picture is a still or a video, here and below.
 - All of such a card's videos lose their clocks, and one `video_clock` row replaces their `no_clock`
   rows, even of those that never had a clock. They're still known for copies, but no longer count
   as shared, nor for the doubts about a step back or an earlier card.
-- Such a card is also ordered again without its videos' clocks, with each pair as it was. If that
-  gives another order, it's used, with its own doubts. Otherwise the first order's doubts stand.
+- Such a card is then ordered again without its videos' clocks, with each pair as it was. That order
+  is used, and the doubts are always its own, even if the order is the same.
 - Links among the cards are reported and never followed. A file or folder that's denied is reported
   and passed over, but a failing disk stops the run and leaves the old tables.
 - A file in `--out` counts as an earlier table if it has a table's name, and begins with that
