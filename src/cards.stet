@@ -192,7 +192,7 @@ fn read_card(
 }
 
 // Drops the videos' clocks. They may have misled the search for a wrap, so this looks for it again,
-// and if the order then changes, so do the doubts.
+// and replaces the doubts with those of the new search.
 fn order_by_stills(
   card: Str,
   ordered: [Picture],
@@ -205,11 +205,8 @@ fn order_by_stills(
     copies.tally(result, [], path) == copies.tally(ordered, [], path)
   }
 
-  before = video_clocks.dropped(ordered)
-  var new_doubts = List<Problem>()
-  after = layout.order_card(card, before, max_gap, edit new_doubts)
-  if after != before { doubts = new_doubts }
-  after
+  doubts.clear()
+  layout.order_card(card, video_clocks.dropped(ordered), max_gap, edit doubts)
 }
 
 spec fn is_accounted_for(

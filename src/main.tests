@@ -1086,3 +1086,30 @@ test "videos that are out of step don't hide a wrap from the stills" with scenar
     expect column("pictures", 3) == ["9998", "9999", "0", "1", "1"]
   })
 }
+
+test "a doubt that only bad video clocks raised is dropped" with scenarios {
+  scenarios.run(main, autostart: false, () => {
+    shots = [(9998, "03-01"), (9999, "03-02"), (1, "03-03"), (2, "03-04")]
+    put_shots("a/c1", shots)
+    for (counter, _) in shots {
+      write_file("cards/a/c1/IMG_{counter.zero_pad(4)}.AVI", avi("2016-01-01 00:00", "{counter}"))
+    }
+
+    put_log([("a,c1,9998", "03-01")])
+    expect run_command(with_videos)
+      == surveyed("a: 4 pictures and 4 videos in 1 stretch, 4 corrected, 3 nights worked", 1)
+    expect column("problems", 0) == ["video_clock"]
+  })
+}
+
+// The stills' clock steps back by a year, but the videos' fixed date looks steady across the wrap.
+test "a doubt that bad video clocks hid is raised" with scenarios {
+  scenarios.run(main, autostart: false, () => {
+    put_shots("a/c1", [(9999, "03-01"), (2, "2025-03-01")])
+    put_videos("a/c1", [(9999, "2016-01-01"), (1, "2016-01-01")])
+    put_log([])
+    expect run_command(with_videos).exit_code == 1
+    expect column("pictures", 3) == ["9999", "9999", "1", "2"]
+    expect column("problems", 0) == ["video_clock", "doubtful_order"]
+  })
+}
