@@ -1,7 +1,10 @@
 // Builds the times, the JPEG files and the videos that tests use.
+import ./local_time { Zone }
 import ./wall_time { Seconds }
 
 pub fn at(text: Str) -> Seconds { wall_time.parse(text) else panic("a test's time is valid") }
+
+pub fn zone_named(name: Str) -> Zone { Zone.named(name) else panic("a test's zone is known") }
 
 fn put(edit out: List<u8>, value: Int, size: Int, is_big_endian: Bool) {
   for index in 0..size {

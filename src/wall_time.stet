@@ -10,7 +10,7 @@ pub type Day = Int
 pub const seconds_per_day = 86_400
 
 // The calendar repeats exactly every 400 years.
-const days_per_cycle = 146_097
+pub const days_per_cycle = 146_097
 
 pub fn since_midnight(clock: time.TimeOfDay) -> Int { clock.ms_since_midnight() / 1000 }
 
