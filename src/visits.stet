@@ -1,5 +1,6 @@
 // Reads the volunteers' log of service visits, which is a CSV file.
 import csv
+import ./local_time { Zone }
 import ./problems { Problem }
 import ./wall_time { Seconds }
 
@@ -30,8 +31,14 @@ BadHeader is Shown {
 
 type BadLine { reason: Text }
 
-// A line that can't be used is added to `problems`. No visit can be later than `latest`.
-pub fn parse(text: Str, latest: Seconds, edit problems: List<Problem>) -> Log {
+// A line that can't be used is added to `problems`. No visit can be later than `latest`,
+// which is an instant, as the visits' times are.
+pub fn parse(
+  text: Str,
+  latest: Seconds,
+  edit problems: List<Problem>,
+  zone: Zone = Zone {},
+) -> Log {
   separator = csv.guess_separator(text)
   var reader = csv.reader(text, separator)
   header = if reader.next() { reader.row.map(name => name.trim().lower_ascii()) } else { [] }
@@ -44,7 +51,7 @@ pub fn parse(text: Str, latest: Seconds, edit problems: List<Problem>) -> Log {
 
     // A spreadsheet may leave off a row's empty last cells.
     cells = places.map(place => "{(reader.row.get(place) else "").trim()}")
-    visit = parse_line(reader.line, cells, latest) catch e {
+    visit = parse_line(reader.line, cells, latest, zone) catch e {
       problems.push(Problem { kind: :bad_log_line, log_line: reader.line, detail: e.reason })
       continue
     }
@@ -89,7 +96,7 @@ fn find_column(header: [Text], column: Column) -> Int {
 }
 
 // The cells are in the order of Column.
-fn parse_line(line: Int, cells: [Text], latest: Seconds) -> Visit {
+fn parse_line(line: Int, cells: [Text], latest: Seconds, zone: Zone) -> Visit {
   claim if succeeds { result.at <= latest }
 
   for column in Column.all {
@@ -97,8 +104,7 @@ fn parse_line(line: Int, cells: [Text], latest: Seconds) -> Visit {
   }
 
   [camera, card, picture, time] = cells else panic("there's a cell for each column")
-  at = wall_time.parse(time)
-    else fail BadLine { reason: "expected a time such as 2026-03-01 09:30, but got {time}" }
+  at = parse_time(time, zone)
   if at > latest { fail BadLine { reason: "the time {time} is in the future" } }
   event: Event = match picture.lower_ascii() {
     "in" => :card_in
@@ -107,4 +113,32 @@ fn parse_line(line: Int, cells: [Text], latest: Seconds) -> Visit {
   }
 
   Visit { line, camera, card, event, at }
+}
+
+// A time that the zone has twice is never guessed at. It needs its offset, as the tables write it.
+fn parse_time(time: Str, zone: Zone) -> Seconds {
+  sign = time.bytes.find_last_where(byte => byte is '+' | '-') else time.size
+  written = if sign > wall_time.date_size { time[..sign] } else { time }
+  offset = time[written.size..]
+  local = wall_time.parse(written) else fail malformed(time)
+  match zone.instants_of(local) {
+    :once(at) => if offset == "" { at } else { fail malformed(time) }
+    :skipped(_, _) => fail BadLine {
+      reason: "the time {time} is skipped, as the clocks go forward",
+    }
+    :twice(first, last) => {
+      before = local_time.format_offset(local - first)
+      after = local_time.format_offset(local - last)
+      if offset == before { return first }
+      if offset == after { return last }
+      fail BadLine {
+        reason: "the time {written} comes twice, so write {written}{before} for the first "
+          + "or {written}{after} for the second",
+      }
+    }
+  }
+}
+
+fn malformed(time: Str) -> BadLine {
+  BadLine { reason: "expected a time such as 2026-03-01 09:30, but got {time}" }
 }

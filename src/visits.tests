@@ -1,8 +1,8 @@
-import ./samples { at }
+import ./samples { at, zone_named }
 
-fn read_log(text: Str) -> (List<Visit>, List<Text>) {
+fn read_log(text: Str, zone: Zone = Zone {}) -> (List<Visit>, List<Text>) {
   var problems = List<Problem>()
-  visits = parse(text, at("2027-01-01 00:00"), edit problems).visits
+  visits = parse(text, at("2027-01-01 00:00"), edit problems, zone).visits
   (visits, problems.map(problem => "{problem.log_line else 0}: {problem.detail}"))
 }
 
@@ -81,4 +81,40 @@ test "a later line of a cell is reported if it begins with a camera's name and a
 test "no other line of a cell is" {
   remark = each("creek,a\nrain", "\nridge,a", "\ncreeks,a", "\nthe creek,a", "\ncreek", "\ncreek;a")
   expect swallowed_by("\"{remark}\"") == []
+}
+
+// The time in UTC of a line that's logged in New York, or why it's refused.
+fn in_new_york(time: Str) -> Text {
+  (visits, problems) = read_log(header + "creek,a,1,{time}", zone_named("America/New_York"))
+  expect visits.size + problems.size == 1
+  if visits is [visit] { wall_time.format(visit.at) } else { problems[0] }
+}
+
+test "a time in a zone follows summer time, and is refused if it's skipped" {
+  expect in_new_york("2026-03-01 10:00") == "2026-03-01 15:00:00"
+  expect in_new_york("2026-03-20T11:00") == "2026-03-20 15:00:00"
+  expect in_new_york("2026-03-08 02:30")
+    == "2: the time 2026-03-08 02:30 is skipped, as the clocks go forward"
+}
+
+test "a time that comes twice needs its offset" {
+  expect in_new_york("2026-11-01 01:30{each("", "-06:00", "+05:00", "-")}")
+    == "2: the time 2026-11-01 01:30 comes twice, so write 2026-11-01 01:30-04:00 for the first "
+      + "or 2026-11-01 01:30-05:00 for the second"
+  expect in_new_york("2026-11-01 01:30-04:00") == "2026-11-01 05:30:00"
+  expect in_new_york("2026-11-01 01:30:15-05:00") == "2026-11-01 06:30:15"
+}
+
+test "no other time may have an offset" {
+  time = each("2026-03-01 10:00-05:00", "2026-03-01 10:00+00:00", "2026-03-01 10:00-", "é-é-é-é-é")
+  refusal = "2: expected a time such as 2026-03-01 09:30, but got {time}"
+  expect in_new_york(time) == refusal
+  expect read_log(header + "creek,a,1,{time}").1 == [refusal]
+}
+
+test "every time of a year reads back as the tables write it" {
+  zone = zone_named(each("America/New_York", "Australia/Lord_Howe", "America/Santiago"))
+  for instant in at("2026-01-01 00:00")..at("2027-01-01 00:00") by 1800 {
+    expect parse_time(zone.format(instant), zone) == instant
+  }
 }

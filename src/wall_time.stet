@@ -8,6 +8,7 @@ pub type Seconds = Int
 pub type Day = Int
 
 pub const seconds_per_day = 86_400
+pub const date_size = "2026-03-01".size
 
 // The calendar repeats exactly every 400 years.
 pub const days_per_cycle = 146_097
@@ -16,9 +17,9 @@ pub fn since_midnight(clock: time.TimeOfDay) -> Int { clock.ms_since_midnight() 
 
 // Reads "2026-03-01 09:30" or "2026-03-01 09:30:15". A T may stand for the space.
 pub fn parse(text: [u8]) -> Seconds? {
-  if text.size < 11 or text[10] is not ' ' | 'T' { return none }
-  date = try time.Date.parse(text[..10])
-  clock = try time.TimeOfDay.parse(text[11..])
+  if text.size <= date_size or text[date_size] is not ' ' | 'T' { return none }
+  date = try time.Date.parse(text[..date_size])
+  clock = try time.TimeOfDay.parse(text[date_size + 1..])
   date.day_number() * seconds_per_day + since_midnight(clock)
 }
 
