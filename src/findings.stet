@@ -102,25 +102,18 @@ spec fn keep_gaps(rows: [Row]) -> Bool {
 }
 
 // A disputed stretch shows nothing, since its clock may have jumped over the nights in question.
-pub fn Stretch.nights(self, night: Night) -> Run? {
-  if @first.status is :disputed { none } else { nights.worked(@first.window, @last.window, night) }
+pub fn Stretch.nights(self, night: Night) -> List<Day> {
+  if @first.status is :disputed { [] } else { nights.worked(@first.window, @last.window, night) }
 }
 
 pub data Worked { day: Day, stretch: Int }
 
-// Wherever the two pictures lie in their ranges, one is no later than dusk, and the other no
-// earlier than the next dawn.
-spec fn cover(first: Row, last: Row, day: Int, night: Night) -> Bool {
-  first.window.latest is some(start)
-    and start <= day * 86_400 + night.dusk
-    and last.window.earliest is some(end)
-    and (day + 1) * 86_400 + night.dawn <= end
-}
-
 pub spec fn shows_night(rows: [Row], stretch: Int, day: Int, night: Night) -> Bool {
   any first in rows {
     any last in rows {
-      first.stretch == stretch and last.stretch == stretch and cover(first, last, day, night)
+      first.stretch == stretch
+        and last.stretch == stretch
+        and nights.cover(first.window, last.window, day, night)
     }
   }
 }
@@ -131,9 +124,12 @@ pub spec fn is_disputed(rows: [Row], stretch: Int) -> Bool {
 
 // The nights that the camera can be shown to have worked.
 pub fn Findings.nights(self, night: Night) -> List<Worked> {
-  // No night is counted twice.
+  // No night is counted twice. They're in order too, but a proof can't see a zone's own rules.
   claim every later in 0..result.size {
-    every earlier in 0..later { result[earlier].day < result[later].day }
+    every earlier in 0..later {
+      result[earlier].day != result[later].day
+        and if night.zone.rules is none { result[earlier].day < result[later].day }
+    }
   }
 
   // They're just those that two pictures of one stretch cover, unless that stretch is disputed.
@@ -172,18 +168,14 @@ pub fn Findings.nights(self, night: Night) -> List<Worked> {
 spec fn Stretch.counts(self, worked: Worked, night: Night) -> Bool {
   worked.stretch == @number
     and @first.status is not :disputed
-    and cover(@first, @last, worked.day, night)
+    and nights.cover(@first.window, @last.window, worked.day, night)
 }
 
 fn Stretch.worked(self, night: Night) -> List<Worked> {
   claim every worked: Worked { result.has(worked) == @counts(worked, night) }
-  claim every index, worked in result { worked.day == result[0].day + index }
-
-  run = @nights(night) else return []
-  days = List.filled_by(run.count(), index => Worked { day: run.first + index, stretch: @number })
-  prove every worked: Worked {
-    if @counts(worked, night) { days[worked.day - run.first] == worked }
+  claim every later in 0..result.size {
+    every earlier in 0..later { result[earlier].day < result[later].day }
   }
 
-  days
+  @nights(night).map(day => Worked { day, stretch: @number })
 }

@@ -8,6 +8,9 @@ import ./wall_time { Seconds, seconds_per_day }
 // Instants are counted in UTC. With no rules, as without --zone, each is its own local time.
 pub data Zone { rules: zone.Zone? = none }
 
+// No zone is further from UTC than this, the bound of `zone.OffsetSeconds`.
+pub const max_offset = 611_999
+
 pub fn Zone.named(name: Str) -> Zone? { Zone { rules: try tzdata.load(name) } }
 
 // The library's rules are for the years 1 to 9998, and a wild clock can lead outside them.
@@ -39,6 +42,18 @@ pub type Instants =
   | once(Seconds)
   | twice(first: Seconds, last: Seconds)
   | skipped(first: Seconds, last: Seconds)
+
+pub fn Instants.earliest(self) -> Seconds {
+  match self {
+    :once(first) | :twice(first, _) | :skipped(first, _) => first
+  }
+}
+
+pub fn Instants.latest(self) -> Seconds {
+  match self {
+    :once(last) | :twice(_, last) | :skipped(_, last) => last
+  }
+}
 
 pub fn Zone.instants_of(self, local: Seconds) -> Instants {
   rules = @rules else return :once(local)

@@ -1,40 +1,63 @@
 // Finds the nights through which a stretch shows that its camera worked.
+import ./local_time { Zone }
 import ./timeline { Window }
-import ./wall_time { Day, seconds_per_day }
+import ./wall_time { Day, Seconds, seconds_per_day }
 
-// A night runs from dusk on its own day to dawn on the next. Both are in seconds since midnight.
-pub data Night { dusk: Int, dawn: Int }
+// A night runs from dusk on its own day to dawn on the next. Both are local times in the zone, in
+// seconds since midnight.
+pub data Night { dusk: Int, dawn: Int, zone: Zone = Zone {} }
   where 0 <= dusk < seconds_per_day, 0 <= dawn < seconds_per_day
 
-// The days from `first` to `last`, both included.
-pub data Run { first: Day, last: Day }
+// The instants of one night's dusk and dawn.
+pub data Span { begins: Seconds, ends: Seconds }
 
-pub fn Run.count(self) -> Int { @last - @first + 1 }
+// If the clocks change at dusk or dawn, the night is as long as either offset makes it. A date that
+// the zone skips whole has no night, or the one before it would count twice.
+pub fn Night.span(self, day: Day) -> Span? {
+  dusk = day * seconds_per_day + @dusk
+  begins = @zone.instants_of(dusk).earliest()
+  ends = @zone.instants_of((day + 1) * seconds_per_day + @dawn).latest()
+  dusk_before = @zone.instants_of(dusk - seconds_per_day).earliest()
+  if dusk_before < begins < ends { Span { begins, ends } } else { none }
+}
+
+// Wherever two pictures lie in these windows, one is no later than dusk, and the other no earlier
+// than the next dawn.
+pub spec fn cover(first: Window, last: Window, day: Int, night: Night) -> Bool {
+  night.span(day) returns _
+    and night.span(day) is some(span)
+    and first.latest is some(start)
+    and start <= span.begins
+    and last.earliest is some(end)
+    and span.ends <= end
+}
 
 // `first` and `last` are the windows of a stretch's first and last pictures. A night counts if the
 // stretch covers it even when it starts as late as it can, and when it ends as early as it can.
-pub fn worked(first: Window, last: Window, night: Night) -> Run? {
-  claim if result is some(run) { run.first <= run.last }
-  claim every day: Int {
-    (result is some(run) and run.first <= day <= run.last)
-      == (first.latest is some(start)
-        and start <= day * 86_400 + night.dusk
-        and last.earliest is some(end)
-        and (day + 1) * 86_400 + night.dawn <= end)
+pub fn worked(first: Window, last: Window, night: Night) -> List<Day> {
+  claim every later in 0..result.size {
+    every earlier in 0..later { result[earlier] < result[later] }
   }
 
+  claim every day: Int { result.has(day) == cover(first, last, day, night) }
+
   // Wherever the two pictures really were, no counted night begins or ends outside them.
-  claim if result is some(run) {
-    every at: Int {
-      (if timeline.holds(first, at) { at <= run.first * 86_400 + night.dusk })
-        and (if timeline.holds(last, at) { (run.last + 1) * 86_400 + night.dawn <= at })
+  claim every day in result {
+    night.span(day) is some(span) and every at: Int {
+      (if timeline.holds(first, at) { at <= span.begins })
+        and (if timeline.holds(last, at) { span.ends <= at })
     }
   }
 
-  run = Run {
-    first: ((try first.latest) - night.dusk).ceil_div(seconds_per_day),
-    last: ((try last.earliest) - night.dawn).floor_div(seconds_per_day) - 1,
+  (some(start), some(end)) = (first.latest, last.earliest) else return []
+  if end <= start { return [] }
+  from = (start - local_time.max_offset).floor_div(seconds_per_day)
+  to = (end + local_time.max_offset).floor_div(seconds_per_day)
+  var days = List<Day>()
+  for day in from..to {
+    span = night.span(day) else continue
+    if start <= span.begins and span.ends <= end { days.push(day) }
   }
 
-  if run.first <= run.last { run } else { none }
+  days
 }

@@ -1,12 +1,14 @@
-import ./samples { at }
+import ./samples { at, zone_named }
 
 const night = Night { dusk: 18 * 3600, dawn: 6 * 3600 }
 
 fn exactly(time: Str) -> Window { Window { earliest: at(time), latest: at(time) } }
 
 fn nights_of(first: Window, last: Window) -> Text {
-  run = worked(first, last, night) else return "none"
-  "{wall_time.format_day(run.first)} to {wall_time.format_day(run.last)}"
+  days = worked(first, last, night)
+  (some(from), some(to)) = (days.first(), days.last()) else return "none"
+  expect days == List.filled_by(to - from + 1, index => from + index)
+  "{wall_time.format_day(from)} to {wall_time.format_day(to)}"
 }
 
 test "a night counts only if it's covered from dusk to dawn" {
@@ -28,4 +30,41 @@ test "a range gives only the nights that every placement covers" {
 test "nights before 1970 are counted the same way" {
   expect nights_of(exactly("1969-12-29 19:00"), exactly("1970-01-01 05:00"))
     == "1969-12-30 to 1969-12-30"
+}
+
+// The stretch runs between two times in UTC.
+fn local_nights(local: Night, start: Str, end: Str) -> List<Text> {
+  worked(exactly(start), exactly(end), local).map(day => wall_time.format_day(day))
+}
+
+test "in a zone, a night is from its local dusk to its local dawn, and is named by its evening" {
+  (name, evening, dusk, dawn) = each(
+    ("America/New_York", "2026-03-07", "2026-03-07 23:00", "2026-03-08 10:00"),
+    ("America/New_York", "2026-10-31", "2026-10-31 22:00", "2026-11-01 11:00"),
+    ("Pacific/Honolulu", "2026-03-01", "2026-03-02 04:00", "2026-03-02 16:00"),
+    ("Pacific/Kiritimati", "2026-03-01", "2026-03-01 04:00", "2026-03-01 16:00"),
+  )
+
+  local = Night { ..night, zone: zone_named(name) }
+  expect local_nights(local, dusk, dawn) == [evening]
+  expect local_nights(local, "{dusk}:01", dawn) == []
+  expect local_nights(local, dusk, wall_time.format(at(dawn) - 1)) == []
+}
+
+test "a dusk or a dawn that's skipped or repeated makes the night as long as it can be" {
+  (evening, minutes, begins, ends) = each(
+    ("2026-03-07", 150, "2026-03-07 07:30", "2026-03-08 07:30"),
+    ("2026-03-08", 150, "2026-03-08 06:30", "2026-03-09 06:30"),
+    ("2026-10-31", 90, "2026-10-31 05:30", "2026-11-01 06:30"),
+    ("2026-11-01", 90, "2026-11-01 05:30", "2026-11-02 06:30"),
+  )
+
+  local = Night { dusk: minutes * 60, dawn: minutes * 60, zone: zone_named("America/New_York") }
+  expect local.span(at("{evening} 00:00") / 86_400) == Span { begins: at(begins), ends: at(ends) }
+}
+
+test "a date that the zone skips has no night" {
+  samoa = Night { ..night, zone: zone_named("Pacific/Apia") }
+  expect local_nights(samoa, "2011-12-28 22:00", "2011-12-31 22:00")
+    == ["2011-12-28", "2011-12-29", "2011-12-31"]
 }

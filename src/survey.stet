@@ -1,6 +1,6 @@
 // Works out all that the ecologist is told about each camera. It uses no ports.
 import ./cards { Camera, Card }
-import ./nights { Night, Run }
+import ./nights { Night }
 import ./problems { Problem, is_reported }
 import ./record { Record, Shot, has_clock }
 import ./stretches { Position }

@@ -34,7 +34,7 @@ fn times(findings: Findings) -> List<Text> {
 
 fn night_counts(findings: Findings) -> List<Int> {
   night = Night { dusk: 18 * 3600, dawn: 6 * 3600 }
-  findings.stretches.map(stretch => stretch.nights(night).map(run => run.count()) else 0)
+  findings.stretches.map(stretch => stretch.nights(night).size)
 }
 
 test "a stretch after a reset is bounded by the card's coming out" {

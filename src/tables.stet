@@ -155,7 +155,7 @@ fn stretch_cells(camera: Str, stretch: Stretch, night: Night) -> List<Text> {
     time_cell(stretch.last.window.latest),
     stretch.log_lines.map(line => "{line}").join(" "),
     number_cell(stretch.off_by),
-    "{night_count(stretch, night)}",
+    "{stretch.nights(night).size}",
   ]
 }
 
@@ -165,10 +165,6 @@ fn night_cells(camera: Str, worked: survey.Worked) -> List<Text> {
     and stretch == "{worked.stretch}"
 
   [camera, wall_time.format_day(worked.day), "{worked.stretch}"]
-}
-
-fn night_count(stretch: Stretch, night: Night) -> Int {
-  stretch.nights(night).map(run => run.count()) else 0
 }
 
 // A line for each camera.
@@ -181,7 +177,7 @@ pub fn Report.summary(self) -> Text {
     stretches = findings.stretches.size.with_noun("stretch", "stretches")
     corrected = findings.rows.count(row => row.status is :anchored)
     nights =
-      findings.stretches.sum(stretch => night_count(stretch, @night)).with_noun("night", "nights")
+      findings.stretches.sum(stretch => stretch.nights(@night).size).with_noun("night", "nights")
     name = printf.replace_control_chars(findings.camera)
     summary.add("{name}: {pictures} in {stretches}, {corrected} corrected, {nights} worked\n")
   }
