@@ -5,6 +5,7 @@ import io
 import system
 import time
 import ./cards
+import ./local_time { Zone }
 import ./nights { Night }
 import ./problems { Problem }
 import ./survey
@@ -19,6 +20,7 @@ data Options {
   log: cli.File,  // the service visits, as CSV with the columns camera, card, picture and time
   out: cli.File,  // the folder for the tables
   videos: Bool,  // take MP4, MOV and AVI files for pictures too
+  zone: Text?,  // read and write local times, with summer time, as in America/New_York
   tolerance: Duration = 5m,  // how far anchors may differ and still agree
   max_gap: Days = 180,  // a clock that steps further ahead than this has been reset
   // when a night begins
@@ -37,13 +39,14 @@ Options is cli.Cli {
   cards as "CARDS",
   log as "LOG",
   out as "-o --out FOLDER",
+  zone as "--zone NAME",
   tolerance as "--tolerance DURATION",
   max_gap as "--max-gap DAYS",
   dusk as "--dusk HH:MM",
   dawn as "--dawn HH:MM"
 }
 
-// The log has no time zone, and none is further ahead of UTC than this.
+// Without --zone the log may be in any, and none is further ahead of UTC than this.
 const max_zone_offset = 14h
 
 table Exit        | code: u8 {
@@ -57,17 +60,23 @@ claim never uses files except [files.read, save]
 
 type Failure { exit: Exit, message: Text }
 
-fn read_log(log: cli.File, edit problems: List<Problem>) -> visits.Log {
+fn find_zone(name: Text?) -> Zone {
+  given = name else return Zone {}
+  Zone.named(given) else fail Failure {
+    exit: :bad_input,
+    message: "there's no time zone named {given}, so give one such as America/New_York",
+  }
+}
+
+fn read_log(log: cli.File, zone: Zone, edit problems: List<Problem>) -> visits.Log {
   bytes = io.reader(log.path()).read_all() catch e {
     fail Failure { exit: :bad_input, message: "{e}" }
   }
 
+  latest = if zone.rules is none { Clock.now() + max_zone_offset } else { Clock.now() }
+
   // A spreadsheet may save a column of remarks in some other encoding.
-  visits.parse(
-    bytes.utf8_lossy(),
-    (Clock.now() + max_zone_offset).seconds(),
-    edit problems,
-  ) catch e {
+  visits.parse(bytes.utf8_lossy(), latest.seconds(), edit problems, zone) catch e {
     fail Failure { exit: :bad_input, message: "{log.text()}: {e}" }
   }
 }
@@ -78,13 +87,15 @@ fn make_report(options: Options) -> Report {
     tolerance: options.tolerance.seconds(),
   }
 
+  zone = find_zone(options.zone)
   night = Night {
     dusk: wall_time.since_midnight(options.dusk),
     dawn: wall_time.since_midnight(options.dawn),
+    zone,
   }
 
   var problems = List<Problem>()
-  log = read_log(options.log, edit problems)
+  log = read_log(options.log, zone, edit problems)
   cameras = cards.scan(
     io.Folder.open_to_read(options.cards.path()),
     limits.max_gap,

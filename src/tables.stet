@@ -2,6 +2,7 @@
 // formula is marked as text.
 import csv
 import printf
+import ./local_time { Zone }
 import ./nights { Night }
 import ./problems { Problem }
 import ./survey { Findings, Stretch }
@@ -17,7 +18,7 @@ pub table Table | file_name: Str {
 pub data Report {
   cameras: List<Findings>,
   problems: List<Problem>,
-  night: Night,
+  night: Night,  // Its zone is that of the corrected times and the ranges too.
   with_videos: Bool = false,
 }
 
@@ -55,7 +56,7 @@ fn Report.each_row<E>(self, table: Table, add: fn([Text]) fails E) {
 
   match table {
     :pictures => for findings in @cameras {
-      for row in findings.rows { add(picture_cells(findings.camera, row)) }
+      for row in findings.rows { add(picture_cells(findings.camera, row, @night.zone)) }
     }
     :stretches => for findings in @cameras {
       for stretch in findings.stretches { add(stretch_cells(findings.camera, stretch, @night)) }
@@ -69,28 +70,28 @@ fn Report.each_row<E>(self, table: Table, add: fn([Text]) fails E) {
   }
 }
 
-// The cell has the time, and is empty just if there's none.
-spec fn shows_time(cell: Text, at: Seconds?) -> Bool {
-  if at is some(known) { cell != "" and cell == wall_time.format(known) } else { cell == "" }
+// The cell has the local time, and is empty just if there's none.
+spec fn shows_time(cell: Text, at: Seconds?, zone: Zone) -> Bool {
+  if at is some(known) { cell != "" and cell == zone.format(known) } else { cell == "" }
 }
 
-fn time_cell(at: Seconds?) -> Text {
-  claim shows_time(result, at)
+fn time_cell(at: Seconds?, zone: Zone) -> Text {
+  claim shows_time(result, at, zone)
 
-  at.map(known => wall_time.format(known)) else ""
+  at.map(known => zone.format(known)) else ""
 }
 
 fn number_cell(number: Int?) -> Text { number.map(known => "{known}") else "" }
 
-fn picture_cells(camera: Str, row: survey.Row) -> List<Text> {
+fn picture_cells(camera: Str, row: survey.Row, zone: Zone) -> List<Text> {
   proved require survey.fits_status(row)
   claim result is [_, card, file, _, camera_time, _, status, _, earliest, latest]
     and card == row.shot.card
     and file == row.shot.picture.path
     and status == row.status.name
-    and shows_time(camera_time, row.shot.picture.clock)
-    and shows_time(earliest, row.window.earliest)
-    and shows_time(latest, row.window.latest)
+    and shows_time(camera_time, row.shot.picture.clock, Zone {})
+    and shows_time(earliest, row.window.earliest, zone)
+    and shows_time(latest, row.window.latest, zone)
 
   // Only an anchored picture has a corrected time, and then that's the whole of its range.
   claim result is [_, _, _, _, _, _, _, corrected, earliest, latest]
@@ -106,12 +107,12 @@ fn picture_cells(camera: Str, row: survey.Row) -> List<Text> {
     row.shot.card,
     picture.path,
     "{picture.counter}",
-    time_cell(picture.clock),
+    time_cell(picture.clock, Zone {}),  // as recorded
     number_cell(row.stretch),
     row.status.name,
-    time_cell(if row.status is :anchored { row.window.earliest } else { none }),
-    time_cell(row.window.earliest),
-    time_cell(row.window.latest),
+    time_cell(if row.status is :anchored { row.window.earliest } else { none }, zone),
+    time_cell(row.window.earliest, zone),
+    time_cell(row.window.latest, zone),
   ]
 }
 
@@ -134,10 +135,10 @@ fn stretch_cells(camera: Str, stretch: Stretch, night: Night) -> List<Text> {
     nights,
   ]
     and status == stretch.first.status.name
-    and shows_time(start_earliest, stretch.first.window.earliest)
-    and shows_time(start_latest, stretch.first.window.latest)
-    and shows_time(end_earliest, stretch.last.window.earliest)
-    and shows_time(end_latest, stretch.last.window.latest)
+    and shows_time(start_earliest, stretch.first.window.earliest, night.zone)
+    and shows_time(start_latest, stretch.first.window.latest, night.zone)
+    and shows_time(end_earliest, stretch.last.window.earliest, night.zone)
+    and shows_time(end_latest, stretch.last.window.latest, night.zone)
     and if stretch.first.status is :disputed { nights == "0" }
 
   [
@@ -149,10 +150,10 @@ fn stretch_cells(camera: Str, stretch: Stretch, night: Night) -> List<Text> {
     "{stretch.picture_count}",
     stretch.first.shot.picture.path,
     stretch.last.shot.picture.path,
-    time_cell(stretch.first.window.earliest),
-    time_cell(stretch.first.window.latest),
-    time_cell(stretch.last.window.earliest),
-    time_cell(stretch.last.window.latest),
+    time_cell(stretch.first.window.earliest, night.zone),
+    time_cell(stretch.first.window.latest, night.zone),
+    time_cell(stretch.last.window.earliest, night.zone),
+    time_cell(stretch.last.window.latest, night.zone),
     stretch.log_lines.map(line => "{line}").join(" "),
     number_cell(stretch.off_by),
     "{stretch.nights(night).size}",
