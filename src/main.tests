@@ -355,7 +355,8 @@ fn expect_model(season: Season) {
 
     expected = season.tables()
     option = if season.with_videos { " --videos" } else { "" }
-    outcome = run_command("{command} --max-gap {model.max_gap_days}{option}")
+    zone = if season.outset is none { "" } else { " --zone {model.zone_name}" }
+    outcome = run_command("{command} --max-gap {model.max_gap_days}{option}{zone}")
     shared = season.shared_cards()
     lacks_a_clock = season.points().any(point => point.counter is not none and point.clock is none)
     is_clean = not lacks_a_clock and expected.problems.is_empty() and shared.is_empty()

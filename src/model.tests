@@ -9,6 +9,27 @@ pub const dawn = 6 * 3600
 const day = 86_400
 const start = 1_551_463_200  // 2019-03-01 18:00, so that pictures often fall right at dusk or dawn
 
+// With --zone, the survey is in New York, and begins at one of these times in UTC.
+pub const zone_name = "America/New_York"
+const summer_begins = 1_552_201_200  // 2019-03-10 07:00
+const summer_ends = 1_572_760_800    // 2019-11-03 06:00
+
+pub table Outset  | at: Int {
+  at_winter_dusk  | summer_begins - 32 * 3600
+  at_summer_dusk  | summer_begins - 33 * 3600
+  before_the_skip | summer_begins - day
+  before_the_fold | summer_ends - day
+  in_the_fold     | summer_ends - 1800
+  at_autumn_dawn  | summer_ends - 43 * 3600
+}
+
+fn hours_behind(at: Int) -> Int {
+  if summer_begins <= at < summer_ends { 4 } else { 5 }
+}
+
+fn comes_twice(at: Int) -> Bool { summer_ends - 3600 <= at < summer_ends + 3600 }
+fn by_watch(at: Int) -> Text { wall_time.format(at - hours_behind(at) * 3600) }
+
 // The time that really passed before a picture.
 pub table Wait | seconds: Int {
   half_day     | 43_200
@@ -60,7 +81,25 @@ pub type Tours = List<Tour> where 1 <= it.size <= 3
 pub type Cameras = List<Tours> where 1 <= it.size <= 2
 
 // Without videos, each frame is just a still.
-pub data Season { cameras: Cameras, junk: Junks, is_log_reversed: Bool, with_videos: Bool = false }
+pub data Season {
+  cameras: Cameras,
+  junk: Junks,
+  is_log_reversed: Bool,
+  with_videos: Bool = false,
+  outset: Outset? = none,       // It's none without --zone.
+  lacks_offsets: Bool = false,  // The log doesn't say which it means of a time that comes twice.
+}
+
+fn Season.time(self, known: Int?) -> Text {
+  at = known else return ""
+  if @outset is none { return wall_time.format(at) }
+  if comes_twice(at) { "{by_watch(at)}-0{hours_behind(at)}:00" } else { by_watch(at) }
+}
+
+// When watches show this dusk or dawn, which is hours away from any change.
+fn Season.instant(self, local: Int) -> Int {
+  if @outset is none { local } else { local + hours_behind(local + 5 * 3600) * 3600 }
+}
 
 // A picture, or with no counter, a card's going in or coming out.
 pub data Point {
@@ -80,7 +119,7 @@ pub fn Point.path(self) -> Text { "{@camera}/{@card}/{@name}" }
 pub fn Season.written(self) -> List<Point> {
   var points = List<Point>()
   for camera_index, tours in @cameras {
-    var now = start, error = -3600, counter: Size = 0
+    var now = @outset?.at else start, error = -3600, counter: Size = 0
     for index, tour in tours {
       point = Point {
         camera: "cam{camera_index}",
@@ -210,6 +249,10 @@ const first_line_number = 2
 
 fn Season.lines(self) -> List<Line> {
   var lines = @junk.map(junk => Line { text: junk_line(junk).0, refusal: "{junk_line(junk).1}" })
+  if @outset is not none and @junk.has(:bad_time) {
+    lines.push(Line { text: "cam0,card0,in,2019-03-10 02:30", refusal: "bad_log_line" })
+  }
+
   for index, point in @points() {
     for at in point.times {
       // Among videos a still is logged by its counter, which its video may have too.
@@ -219,10 +262,14 @@ fn Season.lines(self) -> List<Line> {
         point.name
       }
 
-      text = "{point.camera},{point.card},{name},{wall_time.format(at)}"
+      is_unclear = @outset is not none and @lacks_offsets and comes_twice(at)
+      text =
+        "{point.camera},{point.card},{name},{if is_unclear { by_watch(at) } else { @time(at) }}"
       is_damaged = point.counter is not none and point.clock is none
       lines.push(
-        if is_damaged {
+        if is_unclear {
+          Line { text, refusal: "bad_log_line" }
+        } else if is_damaged {
           Line { text, refusal: "unmatched" }
         } else {
           Line { text, point: index, at }
@@ -379,7 +426,6 @@ fn World.cause(self, first: Int) -> Text {
   if (point.clock else 0) < (before.clock else 0) { "clock_went_back" } else { "clock_jumped" }
 }
 
-fn time(at: Int?) -> Text { at.map(known => wall_time.format(known)) else "" }
 fn cell(number: Int?) -> Text { number.map(known => "{known}") else "" }
 
 // The rows of each table, without its header. See `digest` for those of the problems.
@@ -399,13 +445,14 @@ pub fn Season.tables(self) -> Tables {
     (earliest, latest) = world.window(trusted, index)
     status = world.status(trusted, index)
     number = cell(world.stretches[index].map(stretch => world.number(stretch)))
-    corrected = if status == "anchored" { time(earliest) } else { "" }
+    corrected = if status == "anchored" { @time(earliest) } else { "" }
+    clock = point.clock.map(known => wall_time.format(known)) else ""
     tables.pictures.push(
-      "{point.camera},{point.card},{point.path()},{counter},{time(point.clock)},{number},{status},"
-        + "{corrected},{time(earliest)},{time(latest)}"
+      "{point.camera},{point.card},{point.path()},{counter},{clock},{number},{status},"
+        + "{corrected},{@time(earliest)},{@time(latest)}"
     )
 
-    if world.stretches[index] == index { tables.add_stretch(world, trusted, index) }
+    if world.stretches[index] == index { tables.add_stretch(self, world, trusted, index) }
   }
 
   for index, line in @lines() {
@@ -428,7 +475,7 @@ pub fn Season.tables(self) -> Tables {
   tables
 }
 
-fn Tables.add_stretch(edit self, world: World, trusted: [Anchor], first: Int) {
+fn Tables.add_stretch(edit self, season: Season, world: World, trusted: [Anchor], first: Int) {
   last = world.stretches.find_last_where(stretch => stretch == first) else panic("it has a first")
   point = world.points[first]
   number = world.number(first)
@@ -437,8 +484,9 @@ fn Tables.add_stretch(edit self, world: World, trusted: [Anchor], first: Int) {
   (end_earliest, end_latest) = world.window(trusted, last)
   nights_before = @nights.size
   if status != "disputed" and (start_latest, end_earliest) is (some(from), some(to)) {
-    for evening in from / day..=to / day {
-      if from <= evening * day + dusk and (evening + 1) * day + dawn <= to {
+    for evening in from / day - 1..=to / day {
+      if from <= season.instant(evening * day + dusk)
+          and season.instant((evening + 1) * day + dawn) <= to {
         @nights.push("{point.camera},{wall_time.format_day(evening)},{number}")
       }
     }
@@ -450,7 +498,8 @@ fn Tables.add_stretch(edit self, world: World, trusted: [Anchor], first: Int) {
     "{point.camera},{point.card},{number},{world.cause(first)},{status},"
       + "{world.stretches.count(stretch => stretch == first)},"
       + "{point.path()},{world.points[last].path()},"
-      + "{time(start_earliest)},{time(start_latest)},{time(end_earliest)},{time(end_latest)},"
+      + "{season.time(start_earliest)},{season.time(start_latest)},"
+      + "{season.time(end_earliest)},{season.time(end_latest)},"
       + "{own.map(anchor => "{anchor.line}").join(" ")},{cell(off_by)},{@nights.size - nights_before}"
   )
 }

@@ -1,8 +1,8 @@
 import random
 import ./cards { Camera, Card }
 import ./counters { Picture, Role }
-import ./model { Fault, Frame, Point, Season, Slip, Slips, Tables, Tour, Wait }
-import ./samples { at }
+import ./model { Fault, Frame, Outset, Point, Season, Slip, Slips, Tables, Tour, Wait }
+import ./samples { at, zone_named }
 import ./timeline { Limits }
 import ./visits
 
@@ -40,10 +40,11 @@ fn Report.rows(self, table: Table) -> List<Text> {
 
 fn tables_of(season: Season) -> Tables {
   var problems = List<Problem>()
-  log = visits.parse(season.log(), at("2027-01-01 00:00"), edit problems).visits
+  zone = if season.outset is none { Zone {} } else { zone_named(model.zone_name) }
+  log = visits.parse(season.log(), at("2027-01-01 00:00"), edit problems, zone).visits
   limits = Limits { max_gap: model.max_gap_days * 86_400, tolerance: model.tolerance }
   cameras = survey.examine_all(cameras_of(season), log, limits, edit problems)
-  report = Report { cameras, problems, night: Night { dusk: model.dusk, dawn: model.dawn } }
+  report = Report { cameras, problems, night: Night { dusk: model.dusk, dawn: model.dawn, zone } }
   Tables {
     pictures: report.rows(:pictures),
     stretches: report.rows(:stretches),
@@ -97,4 +98,19 @@ test "the tables are the model's for logs with a few slips, which reach every ki
   expect statuses.keys().sorted() == ["anchored", "disputed", "no_clock", "unanchored"]
   expect with_nights.keys().sorted() == ["anchored", "unanchored"]
   expect set_aside > 100
+}
+
+test "the tables are the model's around each change of the clocks" {
+  var rng = random.new(2), with_offsets = 0, refused = 0
+  for outset in Outset.all {
+    for round in 0..80 {
+      season = Season { ..likely_season(edit rng), outset, lacks_offsets: round % 2 == 0 }
+      tables = tables_of(season)
+      expect tables == season.tables()
+      with_offsets += tables.pictures.count(row => row.contains("-05:00"))
+      refused += tables.problems.count(row => row.starts_with("bad_log_line"))
+    }
+  }
+
+  expect with_offsets > 10 and refused > 10
 }
