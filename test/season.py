@@ -8,12 +8,13 @@ import subprocess
 import sys
 import time
 from dataclasses import dataclass
-from datetime import datetime, timedelta
+from datetime import datetime, timedelta, timezone
 
 CAMERAS = 10
 CARDS = 5
 PICTURES_PER_CARD = int(sys.argv[1]) if len(sys.argv) > 1 else 1500
 HOUR = timedelta(hours=1)
+DAY = 24 * HOUR
 rng = random.Random(1)
 sorter = random.Random(2)
 
@@ -80,9 +81,38 @@ def simulate(camera, log):
     return stretches
 
 
-def nights_between(start, end):
-    dusks = (start.replace(hour=18, minute=0, second=0) + 24 * HOUR * n for n in range((end - start).days + 2))
-    return {str(dusk.date()) for dusk in dusks if start <= dusk and dusk + 12 * HOUR <= end}
+class NoZone:
+    options = []
+
+    def write(self, instant):
+        return str(instant)
+
+    def read(self, text):
+        return datetime.fromisoformat(text)
+
+
+class NewYork:
+    """Takes the true times for UTC, and gets local ones from the C library."""
+
+    options = ["--zone", "America/New_York"]
+
+    def __init__(self):
+        os.environ["TZ"] = "EST5EDT,M3.2.0,M11.1.0"
+        time.tzset()
+
+    def write(self, instant):
+        utc = instant.replace(tzinfo=timezone.utc)
+        local = utc.astimezone()
+        beside = ((utc + step).astimezone().hour for step in (-HOUR, HOUR))
+        return str(local if local.hour in beside else local.replace(tzinfo=None))
+
+    def read(self, text):
+        return datetime.fromisoformat(text).astimezone(timezone.utc).replace(tzinfo=None)
+
+
+def nights_between(start, end, zone):
+    days = (start.date() + DAY * n for n in range(-1, (end - start).days + 2))
+    return {str(day) for day in days if start <= zone.read(f"{day} 18:00") and zone.read(f"{day + DAY} 06:00") <= end}
 
 
 def table(name):
@@ -90,34 +120,40 @@ def table(name):
         return list(csv.DictReader(file))
 
 
+def check(cameras, log, zone):
+    with open("log.csv", "w") as file:
+        lines = ([*cells, zone.write(at)] for *cells, at in log)
+        csv.writer(file).writerows([["camera", "card", "picture", "time"], *lines])
+
+    started = time.monotonic()
+    subprocess.run([os.environ["PROGRAM"], "cards", "log.csv", "--out", "tables", *zone.options], check=True)
+    print(f"{CAMERAS * CARDS * PICTURES_PER_CARD} pictures in {time.monotonic() - started:.1f} s", *zone.options)
+
+    rows = iter(table("pictures"))
+    expected_nights = set()
+    for camera, stretches in cameras.items():
+        for number, stretch in enumerate(stretches, 1):
+            is_anchored = any(picture.is_logged for picture in stretch)
+            own_rows = [next(rows) for _ in stretch]
+            for picture, row in zip(stretch, own_rows):
+                assert (row["file"], row["stretch"]) == (picture.path, str(number)), row
+                assert row["camera_time"] == str(picture.clock), row
+                assert row["corrected"] == (zone.write(picture.truth) if is_anchored else ""), row
+                assert not row["earliest"] or zone.read(row["earliest"]) <= picture.truth, row
+                assert not row["latest"] or picture.truth <= zone.read(row["latest"]), row
+            start, end = own_rows[0]["latest"], own_rows[-1]["earliest"]
+            if start and end:
+                shown = nights_between(zone.read(start), zone.read(end), zone)
+                assert shown <= nights_between(stretch[0].truth, stretch[-1].truth, zone)
+                expected_nights |= {(camera, night) for night in shown}
+
+    assert next(rows, None) is None
+    assert expected_nights
+    assert [(row["camera"], row["night"]) for row in table("nights")] == sorted(expected_nights)
+
+
 log = []
 cameras = {f"cam{number}": simulate(f"cam{number}", log) for number in range(CAMERAS)}
 rng.shuffle(log)
-with open("log.csv", "w") as file:
-    csv.writer(file).writerows([["camera", "card", "picture", "time"], *log])
-
-started = time.monotonic()
-subprocess.run([os.environ["PROGRAM"], "cards", "log.csv", "--out", "tables"], check=True)
-print(f"{CAMERAS * CARDS * PICTURES_PER_CARD} pictures in {time.monotonic() - started:.1f} s")
-
-rows = iter(table("pictures"))
-expected_nights = set()
-for camera, stretches in cameras.items():
-    for number, stretch in enumerate(stretches, 1):
-        is_anchored = any(picture.is_logged for picture in stretch)
-        own_rows = [next(rows) for _ in stretch]
-        for picture, row in zip(stretch, own_rows):
-            truth = str(picture.truth)
-            assert (row["file"], row["stretch"]) == (picture.path, str(number)), row
-            assert row["camera_time"] == str(picture.clock), row
-            assert row["corrected"] == (truth if is_anchored else ""), row
-            assert (row["earliest"] or truth) <= truth <= (row["latest"] or truth), row
-        start, end = own_rows[0]["latest"], own_rows[-1]["earliest"]
-        if start and end:
-            shown = nights_between(datetime.fromisoformat(start), datetime.fromisoformat(end))
-            assert shown <= nights_between(stretch[0].truth, stretch[-1].truth)
-            expected_nights |= {(camera, night) for night in shown}
-
-assert next(rows, None) is None
-assert expected_nights
-assert [(row["camera"], row["night"]) for row in table("nights")] == sorted(expected_nights)
+check(cameras, log, NoZone())
+check(cameras, log, NewYork())
