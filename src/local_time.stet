@@ -37,6 +37,15 @@ pub fn Zone.shown_at(self, at: Seconds) -> Seconds {
   at + rules.offset_at(Moment.from_seconds(in_calendar(at))).seconds
 }
 
+pub spec fn Zone.shows(self, at: Int, local: Int) -> Bool {
+  @shown_at(at) returns _ and @shown_at(at) == local
+}
+
+// The time is in those years, and over a month from their ends.
+pub spec fn is_ordinary(local: Int) -> Bool {
+  calendar_start + 31 * seconds_per_day < local < calendar_end - 31 * seconds_per_day
+}
+
 // When a local time comes. Where the clocks change, the offsets on the two sides give one each.
 pub type Instants =
   | once(Seconds)
@@ -56,6 +65,20 @@ pub fn Instants.latest(self) -> Seconds {
 }
 
 pub fn Zone.instants_of(self, local: Seconds) -> Instants {
+  claim if @rules is none { result == :once(local) }
+  claim if is_ordinary(local) {
+    match result {
+      :once(only) => every at: Int { @shows(at, local) == (at == only) }
+      :twice(first, last) => first < last
+        and @shows(first, local)
+        and @shows(last, local)
+        and every at: Int {
+          if @shows(at, local) { first <= at <= last }
+        }
+      :skipped(_, _) => every at: Int { not @shows(at, local) }
+    }
+  }
+
   rules = @rules else return :once(local)
   inside = in_calendar(local)
   moved = local - inside

@@ -14,6 +14,22 @@ pub data Span { begins: Seconds, ends: Seconds }
 // If the clocks change at dusk or dawn, the night is as long as either offset makes it. A date that
 // the zone skips whole has no night, or the one before it would count twice.
 pub fn Night.span(self, day: Day) -> Span? {
+  spec evening = day * 86_400 + @dusk
+  spec morning = (day + 1) * 86_400 + @dawn
+  claim if @zone.rules is none {
+    result is some(span) and span.begins == evening and span.ends == morning
+  }
+
+  // It runs from the first time that the zone's clocks show dusk, to the last that they show dawn.
+  claim if result is some(span)
+      and local_time.is_ordinary(evening)
+      and local_time.is_ordinary(morning) {
+    every at: Int {
+      (if @zone.shows(at, evening) { span.begins <= at and @zone.shows(span.begins, evening) })
+        and (if @zone.shows(at, morning) { at <= span.ends and @zone.shows(span.ends, morning) })
+    }
+  }
+
   dusk = day * seconds_per_day + @dusk
   begins = @zone.instants_of(dusk).earliest()
   ends = @zone.instants_of((day + 1) * seconds_per_day + @dawn).latest()
@@ -40,6 +56,16 @@ pub fn worked(first: Window, last: Window, night: Night) -> List<Day> {
   }
 
   claim every day: Int { result.has(day) == cover(first, last, day, night) }
+
+  claim if night.zone.rules is none {
+    every day: Int {
+      result.has(day)
+        == (first.latest is some(start)
+          and start <= day * 86_400 + night.dusk
+          and last.earliest is some(end)
+          and (day + 1) * 86_400 + night.dawn <= end)
+    }
+  }
 
   // Wherever the two pictures really were, no counted night begins or ends outside them.
   claim every day in result {

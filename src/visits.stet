@@ -115,11 +115,33 @@ fn parse_line(line: Int, cells: [Text], latest: Seconds, zone: Zone) -> Visit {
   Visit { line, camera, card, event, at }
 }
 
+// Splits "2026-11-01 01:30-05:00" before its offset, which is "" if there's none.
+fn split_offset(time: Str) -> (Str, Str) {
+  sign = time.bytes.find_last_where(byte => byte is '+' | '-') else time.size
+  if sign > wall_time.date_size { (time[..sign], time[sign..]) } else { (time, "") }
+}
+
 // A time that the zone has twice is never guessed at. It needs its offset, as the tables write it.
 fn parse_time(time: Str, zone: Zone) -> Seconds {
-  sign = time.bytes.find_last_where(byte => byte is '+' | '-') else time.size
-  written = if sign > wall_time.date_size { time[..sign] } else { time }
-  offset = time[written.size..]
+  spec is_bare = split_offset(time).1 == ""
+  claim if wall_time.parse(split_offset(time).0) is some(local) and local_time.is_ordinary(local) {
+    // The zone's clocks really showed that time, so a skipped one is refused.
+    (if succeeds { zone.shows(result, local) })
+      // A right line is read as the very instant at which it was written, or else not at all.
+      and (if succeeds and is_bare {
+        every at: Int {
+          if zone.shows(at, local) { result == at }
+        }
+      })
+      // It's read if it can mean just one.
+      and every only: Int {
+        if is_bare and zone.shows(only, local) and fails {
+          any other: Int { other != only and zone.shows(other, local) }
+        }
+      }
+  }
+
+  (written, offset) = split_offset(time)
   local = wall_time.parse(written) else fail malformed(time)
   match zone.instants_of(local) {
     :once(at) => if offset == "" { at } else { fail malformed(time) }
