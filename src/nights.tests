@@ -1,3 +1,4 @@
+import tzdata
 import ./samples { at, zone_named }
 
 const night = Night { dusk: 18 * 3600, dawn: 6 * 3600 }
@@ -67,4 +68,13 @@ test "a date that the zone skips has no night" {
   samoa = Night { ..night, zone: zone_named("Pacific/Apia") }
   expect local_nights(samoa, "2011-12-28 22:00", "2011-12-31 22:00")
     == ["2011-12-28", "2011-12-29", "2011-12-31"]
+}
+
+test "in every zone, each date of a year has a night, which ends before the next begins" {
+  for name in tzdata.names() {
+    local = Night { ..night, zone: zone_named(name) }
+    first = at("2026-01-01 00:00") / 86_400
+    spans = List.filled_by(365, index => local.span(first + index) else panic("{name} lacks one"))
+    for index in 1..spans.size { expect spans[index - 1].ends < spans[index].begins }
+  }
 }
