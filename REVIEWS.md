@@ -79,3 +79,77 @@ I saw each of these. **These give wrong tables with exit 0, and README.md doesn'
 - A note that's added below a table's headings is lost at the next run.
 - 3,000 different videos with one counter, one size and no clock take 61 s, and 1,000 take 6 s. I
   know of no camera that writes such files.
+
+## 2027-01-07, a second look, at fc399f0
+Two more bugs, and the first gives false times and nights with exit 0. No code has changed since the
+review above, so its bugs and gaps stand. The cases are for camera `a`, in 2026.
+
+### What I tried
+- Denied files and a failing disk, which that review left out. With strace, I made each call that
+  opens, reads, lists or saves fail in turn, in four ways, and killed the run there too: some 1,600
+  runs. The tables were always the old or the new, a denied picture or folder got its row, and the
+  next run tidied up. If the last sync fails, it exits with 3, though the new tables are in place.
+- A disk that can't swap two folders, also by strace, and `--out` with other modes and groups.
+- Some 60 command lines, with options in any place, odd values, links, pipes and closed outputs.
+- Copies across cards: folders of favorites, backups, and one card inside another.
+- 4,000 valid logs, with each separator, and remarks that hold the others. Nine were refused (bug 2).
+- Some 100,000 JPEG, MP4, MOV and AVI files, most with damaged headers. There was no panic.
+- 20,000 folders on a card, 2,000 cameras with 64 open files allowed, 30 unwiped cards, 33,000
+  stretches, and 1,000 log lines that all contradict. None took over 5 s.
+
+### Bugs
+**1. Copies in a folder that sorts before their card give false nights and ranges, with no doubt.**
+Card c1 has stills 1, 2 and 3, of March 1, 2 and 5, and then the camera died. Card c2 has 4, 5 and 6,
+of April 1, 2 and 5. All clocks are right, and show 10:00. The log is `a,c1,1,2026-03-01 10:00` and
+`a,c2,4,2026-04-01 10:00`. That gives 6 corrected pictures and 8 nights. Now copy the two test shots,
+1.JPG and 4.JPG, to `a/best/`.
+
+- *Right:* the same times and nights, or else a `doubtful_order` row and exit 1, which is what
+  README.md describes for a folder of favorites beside the cards. Nothing shows that the camera
+  worked from March 5 to 31 (rule 5), and the log itself puts the two shots on different cards.
+- *It did:* `6 pictures in 3 stretches, 2 corrected, 31 nights worked`, with exit 0, and only two
+  notes on copies. The nights are all of March. Picture 2, of March 2, is put on or after April 1.
+- These also exit with 0, in place of `a/best/`. A copy of both cards in `a/backup/`, or of c2 in
+  `a/c1/c2/`, gives 35 nights. A copy of 4.JPG alone in `a/c1/best/` gives 31.
+
+**2. A valid log is refused, if its remarks have semicolons and go on for several lines.** Card c1 is
+as above, and this is the whole log:
+
+    camera,card,picture,time,notes
+    a,c1,1,2026-03-01 10:00,"Jo; dry
+    new batteries; lens wiped
+    fox; deer"
+
+- *Right:* 3 corrected pictures and 4 nights. It's CSV as a spreadsheet saves it, and README.md
+  allows any other columns.
+- *It did:* exit 2 and no tables, with "the first row needs exactly one column named camera", which
+  it has. A log with semicolons between its cells, and commas in such remarks, fares the same.
+
+### Gaps for the owner to decide
+I saw each of these. **These give wrong tables with exit 0:**
+- **Blanks that were deleted from the end of a card, and come back on the next.** c1 has stills 1 to
+  3, of March 1 to 5, and its blank 4, of March 6, was deleted. The camera then died. c2 wasn't
+  wiped, and has 1 to 4, then 5 and 6 of April 1 and 2. Stills 1 and 5 are logged. One stretch runs
+  from 4 to 6, across the visit, and 26 of the 31 nights are false. A blank from the middle of c1
+  would be a doubt. README.md doesn't warn of this.
+- **A stray photo is taken for the camera's.** A phone's `site/IMG_4821.JPG`, of April 1, in bug 1's
+  c1, is `anchored` and turns its 4 nights into 31. README.md doesn't warn of this either.
+- **One video with a fixed date can hide a doubt about the stills.** Stills 998, 999 and 1 are of
+  March 1, 2 and 4, with 998 logged, and video 2 is of 2016. Still 1 is put first, by March 1. That's
+  a doubt without `--videos`, but not with it.
+- **So can two such videos, and they can misorder the stills.** Stills 2 and 6000 are of March 1 and
+  20, with 2 logged, and videos 1 and 6001 are of 2016. Still 6000 is put first, and there are no
+  nights. Without `--videos` the order is right, with 19 nights and a doubt. README.md warns that
+  such videos spoil the stills' times only if one is their test shot.
+- **Files beside the cards that aren't pictures get no note,** so a card that's still `a/c2.zip` is
+  left out without a word, unless the log names it.
+
+**Saving:**
+- A file that's put in `--out` while the tables are being written is deleted, with exit 0. I had to
+  slow the save to see it.
+- Where folders can't be swapped, as on exFAT or a network share by the library's account, a kill
+  between two renames leaves no `--out` until the next run. README.md says that a kill leaves the old
+  tables or the new ones.
+- If `--out` was given to a team's group, as by `chgrp` and `chmod 2775`, and a new folder beside it
+  wouldn't get that group, each run ends with exit 3 and "access is denied". NOTES.md says only that
+  the group's right to write isn't kept.
