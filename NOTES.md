@@ -1,11 +1,7 @@
 # Notes
 
 ## Open questions about the spec
-- When summer time ends, an hour comes twice, and bare local times would run backward in it, against
-  rule 1. So just in that hour, the tables add the offset from UTC, as in `01:30:00-05:00`. Is that
-  the form you want?
-- A log time in that hour could mean either, and a guess could break rules 9 and 11. Should other
-  lines settle it where they can? For now it's a `bad_log_line` until its offset is added.
+None.
 
 ## Rules that must always hold
 With `--videos`, a picture is a still or a video, here and below. With `--zone`, a written time
