@@ -1230,3 +1230,79 @@ test "with a zone, a visit is in the future unless it's already that time there"
     expect column("problems", 0) == ["bad_log_line"]
   })
 }
+
+const first_card = [(1, "03-01"), (2, "03-02"), (3, "03-05")]
+const second_card = [(4, "04-01"), (5, "04-02"), (6, "04-05")]
+
+// A camera that takes only stills, or only videos.
+table Medium | extension: Str | count_of_six: Str {
+  stills     | "JPG"          | "6 pictures"
+  videos     | "AVI"          | "0 pictures and 6 videos"
+}
+
+fn Medium.put(self, folder: Str, shots: [(Int, Str)]) {
+  if self is :stills { put_shots(folder, shots) } else { put_videos(folder, shots) }
+}
+
+fn Medium.run(self) -> CommandResult {
+  run_command(if self is :stills { command } else { with_videos })
+}
+
+// The camera died on March 5, and got a new card on April 1. Each card's first shot is logged.
+fn with_two_cards(medium: Medium, scene: fn()) {
+  scenarios.run(main, autostart: false, () => {
+    medium.put("a/c1", first_card)
+    medium.put("a/c2", second_card)
+    put_log([("a,c1,1", "03-01"), ("a,c2,4", "04-01")])
+    scene()
+  })
+}
+
+fn listed_elsewhere(card: Str, line: Int, copied: Str, listed: Str) -> Text {
+  "doubtful_order,{card},{line},\"the test shot {copied} is left out as a copy of {listed}, "
+    + "on another card\""
+}
+
+test "test shots that were copied to a folder before their cards are a doubt" with scenarios {
+  medium = each(Medium.all)
+  with_two_cards(medium, () => {
+    medium.put("a/best", [first_card[0], second_card[0]])
+    expect medium.run()
+      == surveyed("a: {medium.count_of_six} in 3 stretches, 2 corrected, 31 nights worked", 2)
+    (one, four) = ("IMG_0001.{medium.extension}", "IMG_0004.{medium.extension}")
+    expect column("problems", 0)[..2] == ["copies", "copies"]
+    expect rows("problems")[2..] == [
+      listed_elsewhere("a/c1", 2, "a/c1/{one}", "a/best/{one}"),
+      listed_elsewhere("a/c2", 3, "a/c2/{four}", "a/best/{four}"),
+    ]
+    expect column("nights", 1) == days("03", 1, 31)
+  })
+}
+
+test "a test shot that was copied into an earlier card is a doubt" with scenarios {
+  medium = each(Medium.all)
+  with_two_cards(medium, () => {
+    medium.put("a/c1/best", [second_card[0]])
+    expect medium.run()
+      == surveyed("a: {medium.count_of_six} in 2 stretches, 4 corrected, 31 nights worked", 1)
+    four = "IMG_0004.{medium.extension}"
+    expect column("problems", 0)[0] == "copies"
+    expect rows("problems")[1..] == [listed_elsewhere("a/c2", 3, "a/c2/{four}", "a/c1/best/{four}")]
+  })
+}
+
+test "copies of test shots on later cards are no doubt, unless the log names those" with scenarios {
+  medium = each(Medium.all)
+  with_two_cards(medium, () => {
+    medium.put("a/c2", first_card)
+    medium.put("a/favorites", [first_card[0], second_card[0]])
+    summary = "a: {medium.count_of_six} in 2 stretches, 6 corrected, 8 nights worked"
+    expect medium.run() == surveyed(summary, 0)
+    expect column("problems", 0) == ["copies", "copies"]
+
+    put_log([("a,c2,4", "04-01"), ("a,c2,3", "03-05"), ("a,c2,1", "03-01")])
+    expect medium.run() == surveyed(summary, 1)
+    three = "IMG_0003.{medium.extension}"
+    expect rows("problems")[2..] == [listed_elsewhere("a/c2", 3, "a/c2/{three}", "a/c1/{three}")]
+  })
+}
