@@ -1306,3 +1306,55 @@ test "copies of test shots on later cards are no doubt, unless the log names tho
     expect rows("problems")[2..] == [listed_elsewhere("a/c2", 3, "a/c2/{three}", "a/c1/{three}")]
   })
 }
+
+// Folders of a camera, in the order of their names.
+table Spot  | card: Str | below: Str {
+  backup    | "backup"  | ""
+  on_first  | "c1"      | ""
+  in_first  | "c1"      | "/best"
+  on_second | "c2"      | ""
+  in_second | "c2"      | "/best"
+  favorites | "zoo"     | ""
+}
+
+type Spots = List<Spot> where 1 <= it.size <= 3
+
+// A picture's files lie in `spots`. The log gives the path of each one in `logged`, by its index.
+data Scattered { spots: Spots, has_clock: Bool, logged: List<u8> }
+type Scatter = List<Scattered> where 1 <= it.size <= 4
+
+test "a card's first line whose test shot is listed on another card is its one such doubt" (
+  scatter: Scatter,
+) with scenarios {
+  scenarios.run(main, autostart: false, () => {
+    var lines = List<(Spot, Text)>(), visits = "camera,card,picture,time\n"
+    for index, picture in scatter {
+      name = "IMG_{index + 1}.JPG"
+      clock = "{march(index + 1)} 10:00"
+      for spot in picture.spots {
+        contents = if picture.has_clock { jpeg(clock) } else { [] }
+        write_file("cards/a/{spot.card}{spot.below}/{name}", contents)
+      }
+
+      for choice in picture.logged {
+        spot = picture.spots[Int(choice) % picture.spots.size]
+        lines.push((spot, name))
+        visits.add("a,{spot.card},{spot.card}{spot.below}/{name},{clock}\n")
+      }
+    }
+
+    write_file("log.csv", visits)
+    exit_code = run_command(command).exit_code
+    var expected = Map<Text, Text>()
+    for index, (spot, name) in lines {
+      card = "a/{spot.card}"
+      listed = column("pictures", 2).first_where(path => path.ends_with(name))
+        else panic("each picture is listed")
+      if listed.starts_with("{card}/") or expected.has(card) { continue }
+      expected[card] = listed_elsewhere(card, index + 2, "{card}{spot.below}/{name}", listed)
+    }
+
+    expect rows("problems").filter(row => row.contains("the test shot")) == expected.values()
+    expect expected.is_empty() or exit_code == 1
+  })
+}

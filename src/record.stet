@@ -91,6 +91,24 @@ pub spec fn names(visit: Visit, shot: Shot, cards: [Card]) -> Bool {
   }
 }
 
+// The visit is a test shot, and the picture that it names isn't one that its card lists.
+pub spec fn strays(visit: Visit, shots: [Shot], cards: [Card]) -> Bool {
+  any shot in shots {
+    names(visit, shot, cards) and not any card in cards {
+      card.name == visit.card and any picture in card.pictures { picture.path == shot.picture.path }
+    }
+  }
+}
+
+// There's a doubt about the visit's card, which gives a line of the log.
+pub spec fn is_doubted(visit: Visit, problems: [Problem]) -> Bool {
+  any problem in problems {
+    problem.kind is :doubtful_order
+      and problem.path == visit.card_path()
+      and problem.log_line is not none
+  }
+}
+
 // A test shot has its picture's reading. A change of card has one of its own, which comes after
 // all the pictures that were taken before it, and before all the rest.
 pub spec fn is_reading_of(reading: Int, visit: Visit, record: Record, cards: [Card]) -> Bool {

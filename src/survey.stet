@@ -79,6 +79,20 @@ spec fn are_about(findings: Findings, camera: Camera, log: [Visit], limits: Limi
     }
 }
 
+spec fn doubts_strays(
+  findings: Findings,
+  camera: Camera,
+  log: [Visit],
+  problems: [Problem],
+) -> Bool {
+  every visit in log {
+    if visit.camera == camera.name
+        and record.strays(visit, findings.rows.map(row => row.shot), camera.cards) {
+      record.is_doubted(visit, problems)
+    }
+  }
+}
+
 pub fn examine_all(
   cameras: [Camera],
   log: [Visit],
@@ -96,6 +110,8 @@ pub fn examine_all(
     }
   }
 
+  // A line never stands for a picture on another card, unless its own card has a doubt.
+  claim every index, camera in cameras { doubts_strays(result[index], camera, log, problems) }
   claim (old problems).is_prefix_of(problems)
 
   for visit in log {
@@ -392,7 +408,7 @@ fn contradictions(joined: Record, repaired: Timeline) -> List<Problem> {
     }
 
     visit = joined.visits[index]
-    path = "{visit.camera}/{visit.card}"
+    path = visit.card_path()
     found.push(Problem { kind: :contradiction, path, log_line: visit.line, detail })
   }
 

@@ -11,6 +11,8 @@ pub type Event =
 
 pub data Visit { line: Int, camera: Text, card: Text, event: Event, at: Seconds }
 
+pub fn Visit.card_path(self) -> Text { "{@camera}/{@card}" }
+
 // A row that begins on this line, and the lines that its cells go on for.
 pub data LongRow { line: Int, later_lines: List<Text> }
 
