@@ -25,6 +25,8 @@ stands for just one instant, and "backward", "later" and gaps are about the time
 11. With `--zone`, a change to or from summer time never makes right log lines contradict each other.
 12. A trusted test shot is corrected to the time in its log line, or later by no more than the
     tolerance, with or without `--zone`.
+13. A log line is never used for a picture that's listed on another card, unless problems.csv says so
+    for the line's card.
 
 ## Other rules
 - A stretch never goes on across a change of card. Whoever changed it may have set the clock, and a
@@ -88,6 +90,10 @@ stands for just one instant, and "backward", "later" and gaps are about the time
 - A card that has copies of an earlier card's pictures is also ordered with those left in. If one of
   its own then comes just before such a copy, and the clock is steady between them, that's a doubt.
   The tables still list the cards one after the other.
+- If a line's test shot is left out as a copy on the line's card, and is listed on another card,
+  that's a doubt, even if the picture has no clock. A card gets one, for its first such line, besides
+  any other rows, and it changes no order, time or night. A line that's malformed, or that fits more
+  than one picture, has no test shot for this.
 - Only listed pictures count as shared between cameras, so a card whose shared files are all left
   out as copies gets no row. Both files need a clock, and the twin that's named is the first.
 - Only JPEG files count, and with `--videos`, those whose names end in `.mp4`, `.mov` or `.avi`.

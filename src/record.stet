@@ -1,6 +1,7 @@
 // Joins a camera's cards with its lines of the log, to make the readings and the logged times that
 // the timeline works on.
 import ./cards { Camera, Card }
+import ./copies { Copied }
 import ./counters { Picture }
 import ./pairs
 import ./problems { Problem, is_reported }
@@ -146,7 +147,8 @@ pub spec fn follows_log(record: Record, visits: [Visit], cards: [Card]) -> Bool 
   }
 }
 
-// `visits` are those to this camera. Any that fit no card or picture are added to `problems`.
+// `visits` are those to this camera. Any that fit no card or picture are added to `problems`, and
+// so is each card's first whose test shot is listed on another card.
 pub fn join(camera: Camera, visits: [Visit], edit problems: List<Problem>) -> Record {
   claim lists_cards(result.shots, camera.cards)
   claim are_read(result.shots, result.readings)
@@ -160,6 +162,10 @@ pub fn join(camera: Camera, visits: [Visit], edit problems: List<Problem>) -> Re
 
   claim every visit in visits {
     result.visits.has(visit) or is_reported(problems, :unmatched, visit.line)
+  }
+
+  claim every visit in visits {
+    if strays(visit, result.shots, camera.cards) { is_doubted(visit, problems) }
   }
 
   claim (old problems).is_prefix_of(problems)
@@ -212,6 +218,10 @@ fn Record.add_test_shots(edit self, camera: Camera, visits: [Visit], edit proble
       or (visit.event is not :test_shot(_) and any card in camera.cards { card.name == visit.card })
   }
 
+  claim every visit in visits {
+    if strays(visit, @shots, camera.cards) { is_doubted(visit, problems) }
+  }
+
   var reading_of = Map<Text, Size>()
   for done, shot in @shots {
     invariant every other in @shots[..done] {
@@ -227,14 +237,27 @@ fn Record.add_test_shots(edit self, camera: Camera, visits: [Visit], edit proble
     if shot.picture.clock is not none { reading_of[shot.picture.path] = shot.reading }
   }
 
-  for visit in visits {
+  var doubted = Set<Text>()
+  for done, visit in visits {
     invariant follows_log(self, visits, camera.cards)
+    invariant every other in visits {
+      if doubted.has(other.card_path()) { is_doubted(other, problems) }
+    }
+
+    invariant every other in visits[..done] {
+      if strays(other, @shots, camera.cards) { doubted.has(other.card_path()) }
+    }
 
     {
       card = camera.cards.first_where(card => card.name == visit.card)
         else fail Unmatched { reason: "{camera.name} has no card named {visit.card}" }
       :test_shot(name) = visit.event else continue
       path = find_picture(card, name, camera.cards)
+      if not doubted.has(visit.card_path()) and copy_of_stray(card, name, path) is some(copied) {
+        doubted.add(visit.card_path())
+        problems.push(listed_elsewhere(visit, copied))
+      }
+
       reading = reading_of.get(path)
         else fail Unmatched { reason: "the clock of {path} is unknown" }
       @add_visit(visit, reading)
@@ -248,6 +271,12 @@ type Unmatched { reason: Text }
 
 pub fn unmatched(visit: Visit, reason: Str) -> Problem {
   Problem { kind: :unmatched, log_line: visit.line, detail: reason }
+}
+
+// The files can't say which of the two is the original, so the cards' order may be wrong.
+fn listed_elsewhere(visit: Visit, copied: Copied) -> Problem {
+  detail = "the test shot {copied.path} is left out as a copy of {copied.original}, on another card"
+  Problem { kind: :doubtful_order, path: visit.card_path(), log_line: visit.line, detail }
 }
 
 spec fn has_added(after: Record, before: Record, card: Text, pictures: [Picture]) -> Bool {
@@ -405,4 +434,19 @@ fn find_picture(card: Card, name: Str, cards: [Card]) -> Text {
   }
 
   chosen
+}
+
+// `path` is the picture that was found by this name. If it's listed on another card, this returns
+// the copy on this one that has the name.
+fn copy_of_stray(card: Card, name: Str, path: Text) -> Copied? {
+  claim if result is none {
+    (any picture in card.pictures { picture.path == path })
+      or every copied in card.copies { copied.original != path }
+  }
+
+  copies = card.copies.filter(copied => copied.original == path)
+  if copies.is_empty() or card.pictures.any(picture => picture.path == path) { return none }
+  copies.first_where(copied => is_named(copied.path, name))
+    else copies.first_where(copied => was_named(copied.path, name))
+    else panic("the picture was found by one of them")
 }

@@ -1,4 +1,3 @@
-import ./copies { Copied }
 import ./counters { Role }
 
 fn camera() -> Camera {
@@ -38,7 +37,23 @@ test "a test shot is found by its counter, its name or the end of its path" {
   expect outcome("a", "101MEDIA/IMG_0001.JPG") == "2"
 }
 
-test "a test shot that names a copy anchors the original" { expect outcome("b", "3") == "1" }
+test "a test shot that names a copy anchors the original, with a doubt if that's on another card" {
+  var problems = List<Problem>()
+  record = join(camera(), [visit("b", :test_shot("3"))], edit problems)
+  expect record.log.map(logged => logged.reading) == [1]
+  expect problems.map(problem => (problem.kind, problem.path)) == [(:doubtful_order, "creek/b")]
+}
+
+test "of a card's copies of a test shot, the doubt names the one that the line means" {
+  original = "creek/a/IMG_3.JPG"
+  copies = ["Best", "day/fox", "night/owl", "night"].map(folder => Copied {
+    path: "creek/b/{folder}/IMG_3.JPG",
+    original,
+  })
+
+  (name, index) = each(("3", 0), ("day/IMG_3.JPG", 1), ("night/IMG_3.JPG", 3))
+  expect copy_of_stray(Card { name: "b", pictures: [], copies }, name, original) == copies[index]
+}
 
 test "a test shot is never guessed" {
   expect outcome("c", "1") == "creek has no card named c"

@@ -132,6 +132,8 @@ pub fn examine_all(
       }
     }
 
+    invariant every index in 0..done { doubts_strays(all[index], cameras[index], log, problems) }
+
     all.push(examine(camera, log, limits, edit problems))
   }
 
@@ -146,6 +148,7 @@ fn examine(camera: Camera, log: [Visit], limits: Limits, edit problems: List<Pro
     }
   }
 
+  claim doubts_strays(result, camera, log, problems)
   claim (old problems).is_prefix_of(problems)
 
   joined = record.join(camera, log.filter(visit => visit.camera == camera.name), edit problems)
