@@ -5,7 +5,7 @@ import server/scenarios {
 }
 import ./model { Season, Tables }
 import ./samples {
-  avi, avi_of, box, chunk, edited_jpeg, jpeg, movie_header, mp4, since_1904, wide_header,
+  avi, avi_of, box, chunk, edited_jpeg, jpeg, jpeg_by, movie_header, mp4, since_1904, wide_header,
 }
 
 const log = """
@@ -1356,5 +1356,44 @@ test "a card's first line whose test shot is listed on another card is its one s
 
     expect rows("problems").filter(row => row.contains("the test shot")) == expected.values()
     expect expected.is_empty() or exit_code == 1
+  })
+}
+
+// Each shot is a counter and the day on its clock.
+fn put_shots_by(make: Str, folder: Str, shots: [(Int, Str)]) {
+  for (counter, day) in shots {
+    write_file("cards/{folder}/IMG_{counter.zero_pad(4)}.JPG", jpeg_by("{make}\u{0}", morning(day)))
+  }
+}
+
+test "a phone's photo among a card's stills is reported" with scenarios {
+  has_make = each(true, false)
+  scenarios.run(main, autostart: false, () => {
+    if has_make {
+      put_shots_by("RECONYX", "a/c1", first_card)
+    } else {
+      put_shots("a/c1", first_card)
+    }
+
+    put_shots_by("Apple", "a/c1/site", [(4821, "04-01")])
+    put_log([("a,c1,1", "03-01")])
+    expect run_command(command)
+      == surveyed("a: 4 pictures in 1 stretch, 4 corrected, 31 nights worked", 1)
+    expect rows("problems") == [
+      "mixed_cameras,a/c1,,a/c1/IMG_0001.JPG and a/c1/site/IMG_4821.JPG have different Exif makes",
+    ]
+  })
+}
+
+test "neither spaces after a make nor another card's make are reported" with scenarios {
+  scenarios.run(main, autostart: false, () => {
+    put_shots_by("RECONYX", "a/c1", first_card)
+    put_shots_by("RECONYX  ", "a/c1", [first_card[1]])
+    put_log([("a,c1,1", "03-01")])
+    expect run_command(command)
+      == surveyed("a: 3 pictures in 1 stretch, 3 corrected, 4 nights worked", 0)
+    put_shots_by("BUSHNELL", "a/c2", second_card)
+    expect run_command(command)
+      == surveyed("a: 6 pictures in 2 stretches, 3 corrected, 4 nights worked", 0)
   })
 }

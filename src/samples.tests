@@ -58,6 +58,61 @@ pub fn edited_jpeg(modified: Str) -> List<u8> {
   jpeg_of(exif_segment(0x9999, stamp, stamp, false))
 }
 
+// Adds the entries of a directory whose values are texts. Those that don't fit in their entries go
+// in `values`, which begins at `values_at`.
+fn put_texts(
+  edit out: List<u8>,
+  texts: [(Int, [u8])],
+  edit values: List<u8>,
+  values_at: Int,
+  is_big_endian: Bool,
+) {
+  for (tag, text) in texts {
+    for (value, size) in [(tag, 2), (2, 2), (text.size, 4)] {
+      put(edit out, value, size, is_big_endian)
+    }
+
+    if text.size <= 4 {
+      out.extend(text)
+      out.grow_by(4 - text.size, 0)
+    } else {
+      put(edit out, values_at + values.size, 4, is_big_endian)
+      values.extend(text)
+    }
+  }
+}
+
+// A picture with just these tags and texts, in its main directory and its Exif directory.
+pub fn tagged_jpeg(
+  main: [(Int, [u8])],
+  exif: [(Int, [u8])],
+  is_big_endian: Bool = false,
+) -> List<u8> {
+  exif_at = 8 + 2 + (main.size + 1) * 12 + 4
+  values_at = exif_at + 2 + exif.size * 12 + 4
+  var tiff = concat([if is_big_endian { "MM" } else { "II" }]), values = List<u8>()
+  for (value, size) in [(42, 2), (8, 4), (main.size + 1, 2)] {
+    put(edit tiff, value, size, is_big_endian)
+  }
+
+  put_texts(edit tiff, main, edit values, values_at, is_big_endian)
+  for (value, size) in [(0x8769, 2), (4, 2), (1, 4), (exif_at, 4), (0, 4), (exif.size, 2)] {
+    put(edit tiff, value, size, is_big_endian)
+  }
+
+  put_texts(edit tiff, exif, edit values, values_at, is_big_endian)
+  put(edit tiff, 0, 4, is_big_endian)
+  jpeg_of(segment(0xE1, concat(["Exif\u{0}\u{0}", tiff, values])))
+}
+
+// A time as Exif holds it.
+pub fn exif_time(clock: Str) -> Text { "{wall_time.format(at(clock)).replace("-", ":")}\u{0}" }
+
+// A picture from a camera of this make.
+pub fn jpeg_by(make: [u8], clock: Str, is_big_endian: Bool = false) -> List<u8> {
+  tagged_jpeg([(0x010F, make)], [(0x9003, exif_time(clock).bytes)], is_big_endian)
+}
+
 pub fn box(name: Str, body: [u8]) -> List<u8> {
   concat([u32(body.size + 8).be_bytes(), name, body])
 }
