@@ -96,6 +96,10 @@ stands for just one instant, and "backward", "later" and gaps are about the time
   than one picture, has no test shot for this.
 - Only listed pictures count as shared between cameras, so a card whose shared files are all left
   out as copies gets no row. Both files need a clock, and the twin that's named is the first.
+- If a card's listed stills that have a clock don't all have the same Exif make, it gets one
+  `mixed_cameras` row, which changes no order, time or night. It names the first such still in picture
+  order, and the first whose make differs from it. Makes are compared byte for byte, without spaces
+  or zero bytes at their ends. One that's missing, isn't text or can't be read counts as empty.
 - Only JPEG files count, and with `--videos`, those whose names end in `.mp4`, `.mov` or `.avi`.
   Copies and a card's other files are noted once for each card, and don't change the exit code.
   Names that begin with a dot are ignored.

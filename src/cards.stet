@@ -6,8 +6,9 @@ import cores
 import io
 import ./copies { Copied, Originals }
 import ./counters { Picture, Role }
-import ./exif { Stamp }
+import ./exif { Make, Stamp }
 import ./layout
+import ./makes
 import ./overlap
 import ./problems { Problem, unreadable }
 import ./sharing
@@ -158,7 +159,7 @@ fn read_card(
 
   var found = find_pictures(top, card, with_videos, edit problems)
   var of_clocks = List<Problem>()
-  edited = read_clocks(top, edit found, edit of_clocks)
+  (edited, make_of) = read_clocks(top, edit found, edit of_clocks)
 
   // Copies have no say in the order, so they go first. They're reported after any doubts about it.
   var of_copies = List<Problem>()
@@ -186,6 +187,7 @@ fn read_card(
 
   problems.append(of_clocks)
   problems.append(doubts)
+  if makes.problem_with(card, pictures, make_of) is some(problem) { problems.push(problem) }
   problems.append(of_copies)
   if copies.note_about(copied) is some(note) { problems.push(note) }
   Card { name: folder_and_name(card).1, pictures, copies: copied }
@@ -292,22 +294,24 @@ fn read_clock(top: io.Folder, picture: Picture) -> ClockResult {
 }
 
 // A picture whose clock can't be read keeps its place in the order. Returns the paths of those
-// whose time is only that of an edit, as their camera wrote better ones.
+// whose time is only that of an edit, as their camera wrote better ones, and the make of each one
+// whose time was read.
 fn read_clocks(
   top: io.Folder,
   edit pictures: List<Picture>,
   edit problems: List<Problem>,
-) -> Set<Text> {
+) -> (Set<Text>, Map<Text, Make>) {
   claim pictures.map(picture => picture.path) == (old pictures).map(picture => picture.path)
 
   outcomes = cores.map(pictures, picture => read_clock(top, picture))
   has_better = has_better_still(pictures, outcomes)
-  var edited = Set<Text>()
+  var edited = Set<Text>(), make_of = Map<Text, Make>()
   for index, outcome in outcomes {
     path = pictures[index].path
     match outcome {
       :found(stamp) => {
         pictures[index].clock = stamp.clock
+        make_of[path] = stamp.make
         if stamp.is_modification and has_better {
           edited.add(path)
           detail = "it has only a time of modification, unlike others on its card"
@@ -322,7 +326,7 @@ fn read_clocks(
     }
   }
 
-  edited
+  (edited, make_of)
 }
 
 // Whether a still has a time of taking or digitizing. There's an outcome for each picture.

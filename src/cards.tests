@@ -529,6 +529,6 @@ test "a card is reported just if its listed stills with clocks differ in make" (
     expected.push("creek/b: {compared[0].0} and {other} have different Exif makes")
   }
 
-  mixed = problems.filter(problem => problem.kind.name == "mixed_cameras")
+  mixed = problems.filter(problem => problem.kind is :mixed_cameras)
   expect mixed.map(problem => "{problem.path}: {problem.detail}") == expected
 }

@@ -1,4 +1,5 @@
-// Finds what the camera's clock showed, in a JPEG's Exif block. It never reads the picture itself.
+// Finds what the camera's clock showed, and the camera's make, in a JPEG's Exif block. It never
+// reads the picture itself.
 import ./wall_time { Seconds }
 
 const start_of_image = 0xFFD8
@@ -11,11 +12,17 @@ const exif_directory_tag = 0x8769
 const taken_tag = 0x9003
 const digitized_tag = 0x9004
 const modified_tag = 0x0132
+const make_tag = 0x010F
+const text_type = 2
 const entry_size = 12
+const max_inline_size = 4
 const stamp_size = 19
 
+// It's empty if it's missing or can't be read, and never ends in a space or a zero byte.
+pub type Make = List<u8>
+
 // `is_modification` says that the picture has no time of taking or digitizing, and only this one.
-pub data Stamp { clock: Seconds, is_modification: Bool }
+pub data Stamp { clock: Seconds, is_modification: Bool, make: Make = [] }
 
 // `fetch(at, size)` gives that part of the file, or none if the file ends first. The result is none
 // if the file isn't a JPEG, or has no valid time.
@@ -53,15 +60,32 @@ fn Tiff.long(self, at: Int) -> Int? {
   Int(try if @is_big_endian { @bytes.be32(at) } else { @bytes.le32(at) })
 }
 
-// Returns the offset that a directory holds under this tag.
-fn Tiff.find(self, directory: Int, tag: Int) -> Int? {
+// Returns where a directory's entry for this tag lies. It has the tag, a type, a size and an
+// offset.
+fn Tiff.find_entry(self, directory: Int, tag: Int) -> Int? {
   count = try @short(directory)
   for index in 0..count {
     entry = directory + 2 + index * entry_size
-    if (try @short(entry)) == tag { return @long(entry + 8) }
+    if (try @short(entry)) == tag { return entry }
   }
 
   none
+}
+
+// Returns the offset that a directory holds under this tag.
+fn Tiff.find(self, directory: Int, tag: Int) -> Int? {
+  @long((try @find_entry(directory, tag)) + 8)
+}
+
+fn Tiff.make(self, main_directory: Int) -> Make? {
+  entry = try @find_entry(main_directory, make_tag)
+  if @short(entry + 2) != text_type { return none }
+  size = try @long(entry + 4)
+
+  // A short text lies in place of its offset.
+  at = if size <= max_inline_size { entry + 8 } else { try @long(entry + 8) }
+  text = try @bytes.slice(at, at + size)
+  copy text[..=try text.find_last_where(byte => byte is not ' ' | 0)]
 }
 
 fn Tiff.find_taken(self, main_directory: Int) -> Int? {
@@ -84,5 +108,9 @@ fn clock_in(block: [u8]) -> Stamp? {
     if stamp[separator] == ':' { stamp[separator] = '-' }
   }
 
-  Stamp { clock: try wall_time.parse(stamp), is_modification: taken is none }
+  Stamp {
+    clock: try wall_time.parse(stamp),
+    is_modification: taken is none,
+    make: tiff.make(main_directory) else [],
+  }
 }

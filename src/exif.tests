@@ -1,8 +1,10 @@
-import ./samples { at, exif_segment, jpeg, jpeg_of, put_directory, segment }
+import ./samples { at, exif_segment, jpeg, jpeg_by, jpeg_of, put_directory, segment }
 
-fn clock_of(file: [u8]) -> Seconds? {
-  read_clock((from, size) => file.slice(from, from + size).map(part => copy part))?.clock
+fn stamp_of(file: [u8]) -> Stamp? {
+  read_clock((from, size) => file.slice(from, from + size).map(part => copy part))
 }
+
+fn clock_of(file: [u8]) -> Seconds? { stamp_of(file)?.clock }
 
 const taken = "2026:03:01 09:30:15"
 const edited = "2026:12:25 12:00:00"
@@ -39,7 +41,7 @@ test "a file that's cut short has the right clock or none" {
 }
 
 test "damage never stops the reader" (damage: List<(u8, u8)>) {
-  var file = jpeg("2026-03-01 09:30:15")
+  var file = each(jpeg("2026-03-01 09:30:15"), jpeg_by("RECONYX", "2026-03-01 09:30:15"))
   for (position, byte) in damage { file[Int(position) % file.size] = byte }
   _ = clock_of(file)
 }
@@ -56,4 +58,21 @@ test "an Exif block counts only in a JPEG's header" {
   block = exif_segment(0x9003, taken, edited, true)
   expect clock_of(concat([[0xFF, 0xD8], segment(0xDA, ""), block])) is none
   expect clock_of(concat(["MZ", block])) is none
+}
+
+test "a make is its own bytes, but for spaces and zeros at its end" {
+  make = each(concat([""]), concat(["LG"]), concat(["SONY"]), concat([" a\u{0}b\t", [0xE9]]))
+  file = jpeg_by(
+    concat([make, each("", "\u{0}", "\u{0} \u{0} ")]),
+    "2026-03-01 09:30",
+    each(false, true),
+  )
+  expect stamp_of(file)?.make == make
+}
+
+test "a make that can't be read is empty, and costs no clock" {
+  var file = jpeg_by("RECONYX", "2026-03-01 09:30", true)
+  entry = file.find_bytes([0x01, 0x0F]) else panic("it has a make")
+  file[entry + each(0, 2, 4, 8)] = 0xFF  // in its tag, its type, its size or its offset
+  expect stamp_of(file) == Stamp { clock: at("2026-03-01 09:30"), is_modification: false, make: [] }
 }

@@ -10,6 +10,7 @@ pub table Kind    | needs_attention: Bool {
   video_clock     | true
   doubtful_order  | true
   shared_pictures | true
+  mixed_cameras   | true
   bad_log_line    | true
   unmatched       | true
   contradiction   | true
