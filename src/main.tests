@@ -1397,3 +1397,16 @@ test "neither spaces after a make nor another card's make are reported" with sce
       == surveyed("a: 6 pictures in 2 stretches, 3 corrected, 4 nights worked", 0)
   })
 }
+
+test "remarks on several lines may hold another separator" with scenarios {
+  (separator, other) = each((",", ";"), (";", ","))
+  medium = each(Medium.all)
+  cells = "camera,card,picture,time,notes\na,c1,1,2026-03-01 10:00,".replace(",", separator)
+  visit = "{cells}\"Jo{other} dry\nnew batteries{other} lens wiped\nfox{other} deer\"\n"
+  scenarios.run(main, autostart: false, files: [("log.csv", visit)], () => {
+    medium.put("a/c1", first_card)
+    count = if medium is :stills { "3 pictures" } else { "0 pictures and 3 videos" }
+    expect medium.run() == surveyed("a: {count} in 1 stretch, 3 corrected, 4 nights worked", 0)
+    expect column("nights", 1) == days("03", 1, 4)
+  })
+}
