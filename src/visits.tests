@@ -118,3 +118,58 @@ test "every time of a year reads back as the tables write it" {
     expect parse_time(zone.format(instant), zone) == instant
   }
 }
+
+table Delimiter | text: Str {
+  comma         | ","
+  semicolon     | ";"
+  tab           | "\t"
+  bar           | "|"
+}
+
+table Ending | text: Str {
+  lf         | "\n"
+  crlf       | "\r\n"
+}
+
+// A remark's lines each have the same words, with one delimiter between them.
+type Count = Int where 0 <= it <= 6
+data Remark { word: Text, delimiter: Delimiter, words: Count, lines: Count, ending: Ending }
+type Remarks = List<Remark> where 1 <= it.size <= 4
+
+fn Remark.text(self) -> Text {
+  line = List.filled(@words, @word).join(@delimiter.text)
+  List.filled(@lines, line).join(@ending.text)
+}
+
+data Sheet { delimiter: Delimiter, ending: Ending, quotes_all: Bool, remarks_at: Place }
+type Place = Int where 0 <= it <= 4
+
+fn Sheet.row(self, cells: [Text], remark: Text) -> Text {
+  written = (cells[..@remarks_at] + [remark] + cells[@remarks_at..]).map(cell => {
+    needs_quotes = ["\"", "\r", "\n", @delimiter.text].any(mark => cell.contains(mark))
+    if @quotes_all or needs_quotes { "\"{cell.replace("\"", "\"\"")}\"" } else { cell }
+  })
+
+  written.join(@delimiter.text) + @ending.text
+}
+
+// The first remark is part of the remarks' heading.
+test "a valid log is read the same, whatever its remarks hold" (sheet: Sheet, remarks: Remarks) {
+  var text = sheet.row(["camera", "card", "picture", "time"], "notes {remarks[0].text()}")
+  var expected = List<Visit>()
+  for index, remark in remarks[1..] {
+    time = "2026-03-01 09:0{index}"
+    line = text.count("\n") + 1
+    expected.push(Visit {
+      line,
+      camera: "creek",
+      card: "a",
+      event: :test_shot("{index}"),
+      at: at(time),
+    })
+
+    text.add(sheet.row(["creek", "a", "{index}", time], remark.text()))
+  }
+
+  expect read_log(text) == (expected, [])
+}
