@@ -27,6 +27,7 @@ stands for just one instant, and "backward", "later" and gaps are about the time
     tolerance, with or without `--zone`.
 13. A log line is never used for a picture that's listed on another card, unless problems.csv says so
     for the line's card.
+14. A log that's valid CSV, and has the four columns, is never refused for what its remarks hold.
 
 ## Other rules
 - A stretch never goes on across a change of card. Whoever changed it may have set the clock, and a
@@ -56,6 +57,8 @@ stands for just one instant, and "backward", "later" and gaps are about the time
 - Ranges and nights aren't widened or narrowed by the tolerance.
 - A log line is reported and not used if it's malformed, in the future, or matches no picture or
   more than one. Camera and card names must match exactly, and a picture's name may be in any case.
+- The log's separator is the comma, semicolon, tab or bar under which its heading row has the four
+  columns. Only if it has them under more than one do the later rows have a say.
 - In looking for a log line that a cell has swallowed, a camera's name is that of its folder, spaces
   around it don't count, and the log's own separator does as well as a comma. The heading row is
   looked at too. A row that's also malformed is reported for each.

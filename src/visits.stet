@@ -41,9 +41,9 @@ pub fn parse(
   edit problems: List<Problem>,
   zone: Zone = Zone {},
 ) -> Log {
-  separator = csv.guess_separator(text)
+  separator = find_separator(text)
   var reader = csv.reader(text, separator)
-  header = if reader.next() { reader.row.map(name => name.trim().lower_ascii()) } else { [] }
+  header = read_header(edit reader)
   places = Column.all.map(column => find_column(header, column))
   var visits = List<Visit>(), long_rows = List<LongRow>()
   if long_row(reader) is some(row) { long_rows.push(row) }
@@ -62,6 +62,31 @@ pub fn parse(
   }
 
   Log { visits, long_rows, separator }
+}
+
+// The heading row decides, since remarks can hold any separator. The later rows only settle a tie.
+fn find_separator(text: Str) -> csv.Separator {
+  separators: List<csv.Separator> = [csv.guess_separator(text), ',', ';', '\t', '|']
+  most = separators.map(separator => count_columns(text, separator)).max()
+  best = separators.filter(separator => count_columns(text, separator) == most)
+  best.first_where(separator => is_valid(text, separator)) else best[0]
+}
+
+// How many of the columns the heading row has, if it's split at this separator.
+fn count_columns(text: Str, separator: csv.Separator) -> Int {
+  var reader = csv.reader(text, separator)
+  header = read_header(edit reader) catch csv.ParseError(_) { return 0 }
+  Column.all.count(column => header.count(name => name == column.name) == 1)
+}
+
+fn is_valid(text: Str, separator: csv.Separator) -> Bool {
+  var reader = csv.reader(text, separator)
+  while (reader.next() catch csv.ParseError(_) { return false }) {}
+  true
+}
+
+fn read_header(edit reader: csv.Reader) -> List<Text> {
+  if reader.next() { reader.row.map(name => name.trim().lower_ascii()) } else { [] }
 }
 
 fn long_row(reader: csv.Reader) -> LongRow? {

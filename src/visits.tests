@@ -173,3 +173,27 @@ test "a valid log is read the same, whatever its remarks hold" (sheet: Sheet, re
 
   expect read_log(text) == (expected, [])
 }
+
+const misleading = "\"Jo; dry\nnew batteries; lens wiped\nfox; deer\""
+
+test "remarks don't change why a log is refused" {
+  expect read_log("camera,card,picture,notes\ncreek,a,1,{misleading}") fails BadHeader {
+    column: "time",
+  }
+
+  expect read_log(
+    "camera,card,picture,time,notes\ncreek,a,1,2026-03-01 09:00,{misleading}\n6\" of snow"
+  ) fails csv.ParseError { line: 5, .. }
+}
+
+test "a heading row that has the columns under two separators is read as the later rows are" {
+  heading = "camera,card,picture,time,notes;camera;card;picture;time"
+  row = each(
+    "creek,a,1,2026-03-01 09:00,{misleading}",
+    "{misleading.replace(";", ",")};creek;a;1;2026-03-01 09:00",
+    "dry;creek;a;1;2026-03-01 09:00",
+  )
+
+  (visits, problems) = read_log("{heading}\n{row}")
+  expect visits.map(visit => visit.event) == [:test_shot("1")] and problems == []
+}
