@@ -1410,3 +1410,21 @@ test "remarks on several lines may hold another separator" with scenarios {
     expect column("nights", 1) == days("03", 1, 4)
   })
 }
+
+test "the copy of a video whose clock was dropped raises no doubt" with scenarios {
+  (first, last) = each(("03-01 15:00", "03-01 15:20"), ("06-01 00:00", "06-01 00:00"))
+  visit = "camera,card,picture,time\na,c1,9998,2026-03-01 10:10"
+  scenarios.run(main, autostart: false, files: [("log.csv", visit)], () => {
+    for card in ["c1", "c2"] {
+      write_file("cards/a/{card}/9997.MP4", mp4("2026-{first}"))
+      write_file("cards/a/{card}/9998.JPG", jpeg("2026-03-01 10:10"))
+      write_file("cards/a/{card}/9999.JPG", jpeg("2026-03-01 10:20"))
+      write_file("cards/a/{card}/9999.MP4", mp4("2026-{last}"))
+    }
+
+    write_file("cards/a/c2/0001.JPG", jpeg("2026-03-01 11:00"))
+    expect run_command(with_videos)
+      == surveyed("a: 3 pictures and 2 videos in 2 stretches, 2 corrected, 0 nights worked", 1)
+    expect brief("problems", [0, 1]) == ["video_clock,a/c1", "copies,a/c2/9997.MP4"]
+  })
+}
