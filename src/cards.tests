@@ -532,3 +532,50 @@ test "a card is reported just if its listed stills with clocks differ in make" (
   mixed = problems.filter(problem => problem.kind is :mixed_cameras)
   expect mixed.map(problem => "{problem.path}: {problem.detail}") == expected
 }
+
+// What a video's clock shows, in place of the time.
+type Skew = ahead | behind | fixed_later | fixed_earlier
+
+fn skewed(clock: Seconds, skew: Skew) -> Seconds {
+  match skew {
+    :ahead => clock + 5 * 3600
+    :behind => clock - 5 * 3600
+    :fixed_later => at("2026-06-01 00:00")
+    :fixed_earlier => at("2016-01-01 00:00")
+  }
+}
+
+// What the camera took, and the first card that has it. No card was wiped, but blanks were deleted.
+type Take = still | video | pair
+data Taken { took: Take, since: Holder }
+type Takes = List<Taken> where 1 <= it.size <= 6
+type Early = Int where 0 <= it <= 6
+
+// Surveys the three cards. The first one's videos have no clocks if there's no skew. It begins with
+// a pair, which shows any skew, and `early` more come before the counter wraps.
+fn doubts_of_unwiped(takes: [Taken], early: Int, skew: Skew?) -> List<Problem> {
+  for index, taken in [Taken { took: :pair, since: :a }] + takes {
+    counter = (9998 - early + index) % 9999 + 1
+    clock = at("2026-03-01 10:00") + index * 600
+    shown = if taken.since is :a { skew.map(known => skewed(clock, known)) } else { some(clock) }
+    for card in Holder.all[Int(taken.since)..] {
+      path = "creek/{card.name}/IMG_{counter}"
+      if taken.took is not :video { put("{path}.JPG", jpeg(wall_time.format(clock))) }
+      if taken.took is not :still {
+        put("{path}.MP4", shown.map(known => mp4(wall_time.format(known))) else [])
+      }
+    }
+  }
+
+  var problems = List<Problem>()
+  _ = scan(io.Folder.open_to_read("cards"), 180 * 86_400, edit problems, with_videos: true)
+  problems.filter(problem => problem.kind is :doubtful_order)
+}
+
+test "videos that are out of step raise and hide no doubt, on any card" (
+  takes: Takes,
+  early: Early,
+  skew: Skew,
+) {
+  expect doubts_of_unwiped(takes, early, skew) == doubts_of_unwiped(takes, early, none)
+}
