@@ -123,7 +123,8 @@ stands for just one instant, and "backward", "later" and gaps are about the time
   Pictures with no clock are passed over. Of a step back between two videos, the first is named.
 - All of such a card's videos lose their clocks, and one `video_clock` row replaces their `no_clock`
   rows, even of those that never had a clock. They're still known for copies, but no longer count
-  as shared, nor for the doubts about a step back or an earlier card.
+  as shared, nor for the doubts about a step back or an earlier card. Nor do their copies on later
+  cards.
 - Such a card is then ordered again without its videos' clocks, with each pair as it was. That order
   is used, and the doubts are always its own, even if the order is the same.
 - Links among the cards are reported and never followed. A file or folder that's denied is reported

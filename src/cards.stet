@@ -45,9 +45,11 @@ pub fn scan(
   var cameras = List<Camera>()
   entries = look_up(top, top.list_names(), edit problems)
   for camera in subfolders(entries, with_videos, edit problems) {
-    var cards = List<Card>(), originals = Originals.new()
+    var cards = List<Card>(), originals = Originals.new(), out_of_step = Set<Text>()
     for card in subfolders(list(top, camera, edit problems), with_videos, edit problems) {
-      cards.push(read_card(top, card, with_videos, max_gap, edit originals, edit problems))
+      cards.push(
+        read_card(top, card, with_videos, max_gap, edit originals, edit out_of_step, edit problems)
+      )
     }
 
     cameras.push(Camera { name: camera, cards })
@@ -135,12 +137,15 @@ fn subfolders(entries: [Entry], with_videos: Bool, edit problems: List<Problem>)
   paths.sorted_by(path => counters.name_key(path))
 }
 
+// `out_of_step` has the paths of the camera's videos whose clocks were dropped, on the cards so
+// far.
 fn read_card(
   top: io.Folder,
   card: Str,
   with_videos: Bool,
   max_gap: Int,
   edit originals: Originals,
+  edit out_of_step: Set<Text>,
   edit problems: List<Problem>,
 ) -> Card {
   // Each picture that's found is listed once, either in the card's order or among its copies.
@@ -170,7 +175,10 @@ fn read_card(
 
   // Until here the day of an edit was kept, as a copy on another card may have it for its clock.
   fresh = layout.pair_up(card, without_clocks(listed, edited))
-  var files = without_clocks(found, edited), doubts = List<Problem>()
+
+  // A video's clock that was dropped on an earlier card is no better in a copy.
+  stale = left_out.filter(each => out_of_step.has(each.original)).map(each => each.path)
+  var files = without_clocks(found, edited.union(Set.of(stale))), doubts = List<Problem>()
   var pictures = layout.order_card(card, fresh, max_gap, edit doubts)
   if video_clocks.problem_with(card, pictures, max_gap) is some(problem) {
     pictures = order_by_stills(card, pictures, max_gap, edit doubts)
@@ -178,6 +186,7 @@ fn read_card(
     videos = Set.of(files.filter(file => file.role.is_video).map(file => file.path))
     of_clocks.retain(other => not (other.kind is :no_clock and videos.has(other.path)))
     of_clocks.push(problem)
+    out_of_step.add_all(videos)
   }
 
   if overlap.doubt_about(card, files, left_out, max_gap) is some(doubt) { doubts.push(doubt) }
