@@ -5,7 +5,8 @@ import server/scenarios {
 }
 import ./model { Season, Tables }
 import ./samples {
-  avi, avi_of, box, chunk, edited_jpeg, jpeg, jpeg_by, movie_header, mp4, since_1904, wide_header,
+  avi, avi_of, box, chunk, edited_jpeg, exif_time, jpeg, jpeg_by, movie_header, mp4, since_1904,
+  tagged_jpeg, wide_header,
 }
 
 const log = """
@@ -1426,5 +1427,18 @@ test "the copy of a video whose clock was dropped raises no doubt" with scenario
     expect run_command(with_videos)
       == surveyed("a: 3 pictures and 2 videos in 2 stretches, 2 corrected, 0 nights worked", 1)
     expect brief("problems", [0, 1]) == ["video_clock,a/c1", "copies,a/c2/9997.MP4"]
+  })
+}
+
+test "a blank time of taking doesn't hide the time of digitizing" with scenarios {
+  blank = each("    :  :     :  :  \u{0}", "0000:00:00 00:00:00\u{0}")
+  (first, second) = (exif_time(morning("2020-01-01")), exif_time(morning("2020-01-03")))
+  scenarios.run(main, autostart: false, () => {
+    write_file("cards/a/c1/1.JPG", tagged_jpeg([], [(0x9004, first.bytes)]))
+    write_file("cards/a/c1/2.JPG", tagged_jpeg([], [(0x9003, blank.bytes), (0x9004, second.bytes)]))
+    put_log([("a,c1,1", "03-01")])
+    expect run_command(command)
+      == surveyed("a: 2 pictures in 1 stretch, 2 corrected, 2 nights worked", 0)
+    expect brief("pictures", [7]) == ["03-01", "03-03"]
   })
 }
