@@ -1,4 +1,4 @@
-import ./samples { at, exif_segment, jpeg, jpeg_by, jpeg_of, put_directory, segment }
+import ./samples { at, exif_segment, jpeg, jpeg_by, jpeg_of, put_directory, segment, tagged_jpeg }
 
 fn stamp_of(file: [u8]) -> Stamp? {
   read_clock((from, size) => file.slice(from, from + size).map(part => copy part))
@@ -75,4 +75,40 @@ test "a make that can't be read is empty, and costs no clock" {
   entry = file.find_bytes([0x01, 0x0F]) else panic("it has a make")
   file[entry + each(0, 2, 4, 8)] = 0xFF  // in its tag, its type, its size or its offset
   expect stamp_of(file) == Stamp { clock: at("2026-03-01 09:30"), is_modification: false, make: [] }
+}
+
+// What a picture holds under the tag of one of its times.
+table Held   | text: Str {
+  valid      | "2026:03:DD 09:30:15\u{0}"
+  missing    | ""
+  blank      | "    :  :     :  :  \u{0}"
+  zeros      | "0000:00:00 00:00:00\u{0}"
+  impossible | "2026:02:30 09:30:15\u{0}"
+  only_date  | "2026:03:DD\u{0}"
+  empty      | "\u{0}"
+}
+
+fn Held.entry(self, tag: Int, day: Str) -> List<(Int, Text)> {
+  if self is :missing { [] } else { [(tag, @text.replace("DD", day))] }
+}
+
+test "the clock is the best valid time, but that of editing only if there's no other at all" {
+  (taking, digitizing, editing) = (each(Held.all), each(Held.all), each(Held.all))
+  main = editing.entry(0x0132, "03")
+  own = taking.entry(0x9003, "01") + digitizing.entry(0x9004, "02")
+  file = tagged_jpeg(
+    main.map(entry => (entry.0, entry.1.bytes)),
+    own.map(entry => (entry.0, entry.1.bytes)),
+    each(false, true),
+  )
+
+  expect stamp_of(file) == match (taking, digitizing, editing) {
+    (:valid, _, _) => some(Stamp { clock: at("2026-03-01 09:30:15"), is_modification: false })
+    (_, :valid, _) => Stamp { clock: at("2026-03-02 09:30:15"), is_modification: false }
+    (:missing, :missing, :valid) => Stamp {
+      clock: at("2026-03-03 09:30:15"),
+      is_modification: true,
+    }
+    else => none
+  }
 }
