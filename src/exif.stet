@@ -88,9 +88,21 @@ fn Tiff.make(self, main_directory: Int) -> Make? {
   copy text[..=try text.find_last_where(byte => byte is not ' ' | 0)]
 }
 
-fn Tiff.find_taken(self, main_directory: Int) -> Int? {
-  directory = try @find(main_directory, exif_directory_tag)
-  @find(directory, taken_tag) else @find(directory, digitized_tag)
+// Returns where the times of taking and of digitizing lie, in that order, if they're there.
+fn Tiff.find_own_times(self, main_directory: Int) -> List<Int> {
+  directory = @find(main_directory, exif_directory_tag) else return []
+  [taken_tag, digitized_tag].filter_map(tag => @find(directory, tag))
+}
+
+fn Tiff.time(self, at: Int) -> Seconds? {
+  var stamp = copy (try @bytes.slice(at, at + stamp_size))
+
+  // Exif writes a date as 2026:03:01.
+  for separator in [4, 7] {
+    if stamp[separator] == ':' { stamp[separator] = '-' }
+  }
+
+  wall_time.parse(stamp)
 }
 
 fn clock_in(block: [u8]) -> Stamp? {
@@ -99,18 +111,12 @@ fn clock_in(block: [u8]) -> Stamp? {
   main_directory = try tiff.long(4)
 
   // Photo editors rewrite the time of modification, so it's only for cameras that write no other.
-  taken = tiff.find_taken(main_directory)
-  at = try (taken else tiff.find(main_directory, modified_tag))
-  var stamp = copy (try block.slice(at, at + stamp_size))
-
-  // Exif writes a date as 2026:03:01.
-  for separator in [4, 7] {
-    if stamp[separator] == ':' { stamp[separator] = '-' }
+  own = tiff.find_own_times(main_directory)
+  clock = try if own.is_empty() {
+    tiff.time(try tiff.find(main_directory, modified_tag))
+  } else {
+    own.filter_map(at => tiff.time(at)).first()
   }
 
-  Stamp {
-    clock: try wall_time.parse(stamp),
-    is_modification: taken is none,
-    make: tiff.make(main_directory) else [],
-  }
+  Stamp { clock, is_modification: own.is_empty(), make: tiff.make(main_directory) else [] }
 }
