@@ -240,6 +240,12 @@ fn Record.add_test_shots(edit self, camera: Camera, visits: [Visit], edit proble
   var doubted = Set<Text>()
   for done, visit in visits {
     invariant follows_log(self, visits, camera.cards)
+    invariant every other in visits[..done] {
+      if other.event is :test_shot(_) and is_usable(other, @shots, camera.cards) {
+        @visits.has(other)
+      }
+    }
+
     invariant every other in visits {
       if doubted.has(other.card_path()) { is_doubted(other, problems) }
     }
