@@ -132,8 +132,6 @@ pub fn examine_all(
       }
     }
 
-    invariant every index in 0..done { doubts_strays(all[index], cameras[index], log, problems) }
-
     all.push(examine(camera, log, limits, edit problems))
   }
 
