@@ -1319,9 +1319,10 @@ table Spot  | card: Str | below: Str {
 }
 
 type Spots = List<Spot> where 1 <= it.size <= 3
+type Choices = List<u8> where it.size <= 4
 
 // A picture's files lie in `spots`. The log gives the path of each one in `logged`, by its index.
-data Scattered { spots: Spots, has_clock: Bool, logged: List<u8> }
+data Scattered { spots: Spots, has_clock: Bool, logged: Choices }
 type Scatter = List<Scattered> where 1 <= it.size <= 4
 
 test "a card's first line whose test shot is listed on another card is its one such doubt" (
