@@ -2,9 +2,9 @@
 
 ## Open questions about the spec
 - Should a still fall back on its time of modification if its time of taking or digitizing is there,
-  but neither is valid? Such a time of taking counts as none, which suggests so, but the rule for the
-  time of modification was to stay. So it has no clock and is reported, as the day of an edit could
-  give false nights without a word.
+  but neither is valid? Such a time of taking counts as none, which suggests so, but the rule for
+  the time of modification was to stay. So it has no clock and is reported, as the day of an edit
+  could give false nights without a word.
 
 ## Rules that must always hold
 With `--videos`, a picture is a still or a video, here and below. With `--zone`, a written time
@@ -28,8 +28,8 @@ stands for just one instant, and "backward", "later" and gaps are about the time
 11. With `--zone`, a change to or from summer time never makes right log lines contradict each other.
 12. A trusted test shot is corrected to the time in its log line, or later by no more than the
     tolerance, with or without `--zone`.
-13. A log line is never used for a picture that's listed on another card, unless problems.csv says so
-    for the line's card.
+13. A log line is never used for a picture that's listed on another card, unless problems.csv says
+    so for the line's card.
 14. A log that's valid CSV, and has the four columns, is never refused for what its remarks hold.
 
 ## Other rules
@@ -98,15 +98,15 @@ stands for just one instant, and "backward", "later" and gaps are about the time
   its own then comes just before such a copy, and the clock is steady between them, that's a doubt.
   The tables still list the cards one after the other.
 - If a line's test shot is left out as a copy on the line's card, and is listed on another card,
-  that's a doubt, even if the picture has no clock. A card gets one, for its first such line, besides
-  any other rows, and it changes no order, time or night. A line that's malformed, or that fits more
-  than one picture, has no test shot for this.
+  that's a doubt, even if the picture has no clock. A card gets one, for its first such line,
+  besides any other rows, and it changes no order, time or night. A line that's malformed, or that
+  fits more than one picture, has no test shot for this.
 - Only listed pictures count as shared between cameras, so a card whose shared files are all left
   out as copies gets no row. Both files need a clock, and the twin that's named is the first.
 - If a card's listed stills that have a clock don't all have the same Exif make, it gets one
-  `mixed_cameras` row, which changes no order, time or night. It names the first such still in picture
-  order, and the first whose make differs from it. Makes are compared byte for byte, without spaces
-  or zero bytes at their ends. One that's missing, isn't text or can't be read counts as empty.
+  `mixed_cameras` row, which changes no order, time or night. It names the first such still in
+  picture order, and the first whose make differs from it. Makes are compared byte for byte, without
+  spaces or zero bytes at their ends. One that's missing, isn't text or can't be read counts as empty.
 - Only JPEG files count, and with `--videos`, those whose names end in `.mp4`, `.mov` or `.avi`.
   Copies and a card's other files are noted once for each card, and don't change the exit code.
   Names that begin with a dot are ignored.
