@@ -1,11 +1,5 @@
 # Notes
 
-## Open questions about the spec
-- Should a still fall back on its time of modification if its time of taking or digitizing is there,
-  but neither is valid? Such a time of taking counts as none, which suggests so, but the rule for
-  the time of modification was to stay. So it has no clock and is reported, as the day of an edit
-  could give false nights without a word.
-
 ## Rules that must always hold
 With `--videos`, a picture is a still or a video, here and below. With `--zone`, a written time
 stands for just one instant, and "backward", "later" and gaps are about the time that really passed.
@@ -88,6 +82,8 @@ stands for just one instant, and "backward", "later" and gaps are about the time
   digitizing. It's that of modification only if the still has neither, not even a blank one, and no
   still on the card, copies included, has a valid clock of those two kinds. File times are never
   used. A picture with no clock gets the range between its neighbors.
+- A still whose times of taking and digitizing are there, but aren't valid, has no clock, even if it
+  has a good time of modification. The day of an edit could give false nights without a word.
 - A picture with the same counter and bytes as an earlier one from its camera is left out as a copy.
   If the two can't be compared, as one is denied, both are kept and that's reported. A still and a
   video are never copies of each other, even if both are empty.
