@@ -1443,3 +1443,146 @@ test "a blank time of taking doesn't hide the time of digitizing" with scenarios
     expect brief("pictures", [7]) == ["03-01", "03-03"]
   })
 }
+
+test "a counter of five digits wraps, and then the clock resets" with scenarios {
+  scenarios.run(main, autostart: false, () => {
+    for (counter, day) in [
+      (99_998, "03-01"),
+      (99_999, "03-03"),
+      (1, "03-05"),
+      (2, "2000-01-01"),
+      (3, "2000-01-11"),
+    ] {
+      write_file("cards/a/c1/VID{counter.zero_pad(5)}.AVI", avi(morning(day)))
+    }
+
+    put_log([("a,c1,99998", "03-01"), ("a,c1,out", "03-18")])
+    expect run_command(with_videos)
+      == surveyed("a: 0 pictures and 5 videos in 2 stretches, 3 corrected, 11 nights worked", 0)
+    expect column("pictures", 3) == ["99998", "99999", "1", "2", "3"]
+    expect corrections()[3..] == ["unanchored,,03-05,03-08", "unanchored,,03-15,03-18"]
+    expect column("nights", 1) == days("03", 1, 4) + days("03", 8, 14)
+  })
+}
+
+test "a card's rows begin with what was left out, and end with its copies" with scenarios {
+  scenarios.run(main, autostart: false, () => {
+    put_videos("a/c1", [(1, "03-05"), (3, "03-01")])
+    put_videos("a/c1/Best", [(1, "03-05")])
+    for name in ["IMG_0004.JPG", "fox.JPG", "notes.txt"] { write_file("cards/a/c1/{name}", name) }
+    put_log([("a,c1,1", "03-05")])
+    expect run_command(with_videos)
+      == surveyed("a: 1 picture and 2 videos in 2 stretches, 1 corrected, 0 nights worked", 3)
+    expect column("problems", 0)
+      == ["no_counter", "other_files", "no_clock", "doubtful_order", "copies"]
+  })
+}
+
+test "a card's rows on its clocks come before those on its order, makes and copies" with scenarios {
+  scenarios.run(main, autostart: false, () => {
+    for (path, contents) in [
+      ("1.JPG", jpeg_by("RECONYX", morning("03-05"))),
+      ("Best/1.JPG", jpeg_by("RECONYX", morning("03-05"))),
+      ("1.MP4", mp4("2026-03-05 15:00")),
+      ("2.MP4", []),
+      ("4.JPG", jpeg_by("Apple", morning("03-01"))),
+      ("5.JPG", edited_jpeg(morning("06-01"))),
+    ] {
+      write_file("cards/a/c1/{path}", contents)
+    }
+
+    put_log([("a,c1,1", "03-05")])
+    expect run_command(with_videos)
+      == surveyed("a: 3 pictures and 2 videos in 2 stretches, 1 corrected, 0 nights worked", 4)
+    expect rows("problems") == [
+      `no_clock,a/c1/5.JPG,,"it has only a time of modification, unlike others on its card"`,
+      out_of_step("1.MP4"),
+      step_back("1.JPG", "4.JPG"),
+      "mixed_cameras,a/c1,,a/c1/1.JPG and a/c1/4.JPG have different Exif makes",
+      copies_of("a/c1/1.JPG", "a/c1/Best/1.JPG"),
+    ]
+  })
+}
+
+fn copies_of(listed: Str, copied: Str) -> Text {
+  "copies,{copied},,\"left out 1 copy on this card, beginning with this one of {listed}\""
+}
+
+test "every row about a picture's copies names the file that's listed" with scenarios {
+  scenarios.run(main, autostart: false, () => {
+    put_videos("a/c1/deer", [(1, "03-01"), (2, "03-05")])
+    for folder in ["a/c1/Best", "a/c2/100MEDIA/fox"] { put_videos(folder, [(2, "03-05")]) }
+    put_videos("a/c2/100MEDIA", [(3, "03-09")])
+    put_log([("a,c2,100MEDIA/IMG_0002.AVI", "03-05")])
+    expect run_command(with_videos)
+      == surveyed("a: 0 pictures and 3 videos in 2 stretches, 2 corrected, 4 nights worked", 1)
+    (listed, on_second) = ("a/c1/deer/IMG_0002.AVI", "a/c2/100MEDIA/fox/IMG_0002.AVI")
+    expect brief("pictures", [2, 6])[1] == "{listed},anchored"
+    expect rows("problems") == [
+      copies_of(listed, "a/c1/Best/IMG_0002.AVI"),
+      copies_of(listed, on_second),
+      listed_elsewhere("a/c2", 2, on_second, listed),
+    ]
+  })
+}
+
+test "a log may have tabs and any order of columns, and names may begin with a date"
+    with scenarios {
+  visits = "Time\tWho\tPicture\tCard\tCamera\n"
+    + "2026-01-05 10:00\tJo, Al\t9\tc10\ta\n2025-12-30 10:00\tJo\t7\tc9\ta\n"
+  scenarios.run(main, autostart: false, files: [("log.csv", visits)], () => {
+    for (name, day) in [
+      ("c9/12300007", "2025-12-30"),
+      ("c9/01020008", "01-02"),
+      ("c10/01050009", "01-05"),
+      ("c10/01070010", "01-07"),
+    ] {
+      write_file("cards/a/{name}.AVI", avi(morning(day)))
+    }
+
+    expect run_command(with_videos)
+      == surveyed("a: 0 pictures and 4 videos in 2 stretches, 4 corrected, 5 nights worked", 0)
+    expect brief("pictures", [1, 3]) == ["c9,7", "c9,8", "c10,9", "c10,10"]
+    expect column("nights", 1) == ["2025-12-30", "2025-12-31", "2026-01-01"] + days("01", 5, 6)
+  })
+}
+
+test "lines for unknown cameras are reported first, and the rest in the log's order"
+    with scenarios {
+  scenarios.run(main, autostart: false, () => {
+    put_videos("a/c1/100MEDIA", [(1, "03-01")])
+    put_videos("a/c1/101MEDIA", [(1, "03-03")])
+    put_log([
+      ("a,c1,1", "03-01"),
+      ("a,c9,in", "03-01"),
+      ("b,c1,out", "03-09"),
+      ("a,c1,101MEDIA/IMG_0001.AVI", "03-03"),
+    ])
+    expect run_command(with_videos) == two_videos(2, 2, 3)
+    expect brief("problems", [0, 2]) == ["unmatched,4", "unmatched,2", "unmatched,3"]
+    expect brief("stretches", [12]) == ["5"]
+  })
+}
+
+test "lines that differ by just the tolerance agree, and the later times are used" with scenarios {
+  scenarios.run(main, autostart: false, () => {
+    put_card(
+      ["2026-03-01 19:00", "2026-03-04 05:00", "2026-04-04 05:00"],
+      ["1,2026-03-01 19:00", "2,2026-03-04 05:10"],
+    )
+    expect run_command("{with_videos} --tolerance 10m --max-gap 30 --dusk 20:00 --dawn 04:00")
+      == surveyed("a: 0 pictures and 3 videos in 2 stretches, 2 corrected, 3 nights worked", 0)
+    expect brief("pictures", [7]) == ["03-01 19:10:00", "03-04 05:10:00", ""]
+    expect brief("stretches", [3, 13]) == ["new_card,600", "clock_jumped,"]
+    expect column("nights", 1) == days("03", 1, 3)
+  })
+}
+
+test "a night may follow a test shot in the hour that comes twice" with scenarios {
+  scenarios.run(main, autostart: false, () => {
+    put_card(["2020-01-01 00:00", "2020-01-02 04:30"], ["1,2026-11-01 01:30-05:00"])
+    expect run_command(in_new_york) == two_videos(2, 1, 0)
+    expect brief("pictures", [7]) == ["11-01 01:30:00-05:00", "11-02 06:00:00"]
+    expect column("nights", 1) == ["2026-11-01"]
+  })
+}
