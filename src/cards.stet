@@ -4,7 +4,7 @@ import io
 import ./copies { Copied, Originals }
 import ./counters { Picture }
 import ./exif { Make, Stamp }
-import ./layout
+import ./layout { CardOrder }
 import ./makes
 import ./overlap
 import ./problems { Problem, unreadable }
@@ -97,10 +97,10 @@ fn read_card(
 
   // A video's clock that was dropped on an earlier card is no better in a copy.
   stale = left_out.filter(each => out_of_step.has(each.original)).map(each => each.path)
-  var files = without_clocks(found, edited.union(Set.of(stale))), doubts = List<Problem>()
-  var pictures = layout.order_card(card, fresh, max_gap, edit doubts)
-  if video_clocks.problem_with(card, pictures, max_gap) is some(problem) {
-    pictures = order_by_stills(card, pictures, max_gap, edit doubts)
+  var files = without_clocks(found, edited.union(Set.of(stale)))
+  var order = layout.order_card(card, fresh, max_gap)
+  if video_clocks.problem_with(card, order.pictures, max_gap) is some(problem) {
+    order = order_by_stills(card, order.pictures, max_gap)
     files = video_clocks.dropped(files)
     videos = Set.of(files.filter(file => file.role.is_video).map(file => file.path))
     of_clocks.retain(other => not (other.kind is :no_clock and videos.has(other.path)))
@@ -108,35 +108,29 @@ fn read_card(
     out_of_step.add_all(videos)
   }
 
+  var doubts = take order.doubts
   if overlap.doubt_about(card, files, left_out, max_gap) is some(doubt) { doubts.push(doubt) }
-  if doubts.is_empty() and step_back.doubt_about(card, pictures, max_gap) is some(doubt) {
+  if doubts.is_empty() and step_back.doubt_about(card, order.pictures, max_gap) is some(doubt) {
     doubts.push(doubt)
   }
 
   problems.append(of_clocks)
   problems.append(doubts)
-  if makes.problem_with(card, pictures, make_of) is some(problem) { problems.push(problem) }
+  if makes.problem_with(card, order.pictures, make_of) is some(problem) { problems.push(problem) }
   problems.append(of_copies)
   if copies.note_about(copied) is some(note) { problems.push(note) }
-  Card { name: walk.folder_and_name(card).1, pictures, copies: copied }
+  Card { name: walk.folder_and_name(card).1, pictures: order.pictures, copies: copied }
 }
 
-// Drops the videos' clocks. They may have misled the search for a wrap, so this looks for it again,
-// and replaces the doubts with those of the new search.
-fn order_by_stills(
-  card: Str,
-  ordered: [Picture],
-  max_gap: Int,
-  edit doubts: List<Problem>,
-) -> List<Picture> {
-  claim video_clocks.break_no_stretch(result, max_gap)
-  claim every picture in ordered { picture.role.is_video or result.has(picture) }
+// Drops the videos' clocks. They may have misled the search for a wrap, so this looks for it again.
+fn order_by_stills(card: Str, ordered: [Picture], max_gap: Int) -> CardOrder {
+  claim video_clocks.break_no_stretch(result.pictures, max_gap)
+  claim every picture in ordered { picture.role.is_video or result.pictures.has(picture) }
   claim every path: Text {
-    copies.tally(result, [], path) == copies.tally(ordered, [], path)
+    copies.tally(result.pictures, [], path) == copies.tally(ordered, [], path)
   }
 
-  doubts.clear()
-  layout.order_card(card, video_clocks.dropped(ordered), max_gap, edit doubts)
+  layout.order_card(card, video_clocks.dropped(ordered), max_gap)
 }
 
 type ClockResult = found(Stamp) | absent | failed(io.Error)

@@ -243,26 +243,25 @@ pub fn pair_up(card: Str, take pictures: List<Picture>) -> List<Picture> {
   pictures.map(picture => Picture { ..picture, role: roles.get(picture.path) else picture.role })
 }
 
-// The pictures have been through `pair_up`. Any doubts are added to `problems`.
-pub fn order_card(
-  card: Str,
-  pictures: [Picture],
-  max_gap: Int,
-  edit problems: List<Problem>,
-) -> List<Picture> {
-  // No picture is lost or repeated.
-  claim is_permutation(result, pictures)
+// A card's pictures in order, and a row for each doubt about that order.
+pub data CardOrder { pictures: List<Picture>, doubts: List<Problem> }
 
-  // Groups are never mixed, and each is in the order of its counters unless a doubt is reported.
+// The pictures have been through `pair_up`.
+pub fn order_card(card: Str, pictures: [Picture], max_gap: Int) -> CardOrder {
+  // No picture is lost or repeated.
+  claim is_permutation(result.pictures, pictures)
+
+  // Groups are never mixed, and each is in the order of its counters unless there's a doubt.
   spec all_names = numbered_groups(folders_of(card, pictures))
-  claim come_by_group(result, card, all_names)
-  claim problems.size > (old problems).size
-    or every turn: Int { follow_counters(members(result, turn, card, all_names)) }
+  claim come_by_group(result.pictures, card, all_names)
+  claim not result.doubts.is_empty() or every turn: Int {
+    follow_counters(members(result.pictures, turn, card, all_names))
+  }
 
   folders = folders_of(card, pictures)
   names = numbered_groups(folders)
   groups = groups_of(folders, names)
-  var ordered = List<Picture>(), doubts = List<Text>()
+  var ordered = List<Picture>(), doubts = List<Problem>(), about_folders = List<Text>()
   for turn, group in groups {
     invariant every x: Picture {
       ordered.count_of(x) == groups[..turn].sum(done => tally(done, x))
@@ -273,7 +272,7 @@ pub fn order_card(
     }
 
     name = names.get(turn) else ""
-    run = order_group(card, name, group, max_gap, edit doubts, edit problems)
+    (run, is_steady) = order_group(card, name, group, max_gap, edit doubts)
     prove every picture in run { turn_of(folder_of(card, picture.path), names) == turn } by {
       prove any folder in group { folder.pictures.has(picture) }
     }
@@ -284,37 +283,41 @@ pub fn order_card(
     }
 
     ordered.extend(run)
+    if not is_steady {
+      reason = "a counter repeats and no steady clock joins them"
+      about_folders.push("check the order of {listed(card, group)}, as {reason}")
+    }
   }
 
   loose = folders.filter(folder => is_loose(folder.path))
   if names.size > 1 and not loose.is_empty() {
-    doubts.push(
+    about_folders.push(
       "the pictures in {listed(card, loose)} were put last, as their numbered folder isn't known"
     )
   }
 
-  if not doubts.is_empty() {
-    problems.push(Problem { kind: :doubtful_order, path: card, detail: doubts.join("; ") })
+  // The doubts about the order of folders share one row.
+  if not about_folders.is_empty() {
+    doubts.push(Problem { kind: :doubtful_order, path: card, detail: about_folders.join("; ") })
   }
 
-  ordered
+  CardOrder { pictures: ordered, doubts }
 }
 
-// Doubts about the order of the group's folders go in `doubts`, and any others in `problems`.
+// Also returns whether the clock runs steadily from each folder that stays apart to the next.
 fn order_group(
   card: Str,
   name: Str,
   group: [Folder],
   max_gap: Int,
-  edit doubts: List<Text>,
-  edit problems: List<Problem>,
-) -> List<Picture> {
-  claim every x: Picture { result.count_of(x) == tally(group, x) }
-  claim problems.size >= (old problems).size
-  claim problems.size > (old problems).size or follow_counters(result)
+  edit doubts: List<Problem>,
+) -> (List<Picture>, Bool) {
+  claim every x: Picture { result.0.count_of(x) == tally(group, x) }
+  claim doubts.size >= (old doubts).size
+  claim doubts.size > (old doubts).size or follow_counters(result.0)
 
   if not share_a_counter(group) {
-    return order_as_one(card, name, group, max_gap, edit problems)
+    return (order_as_one(card, name, group, max_gap, edit doubts), true)
   }
 
   var ordered = List<Picture>(), previous = List<Picture>(), is_steady = true
@@ -325,18 +328,13 @@ fn order_group(
 
     invariant if overlap(group, index) { repeat_a_counter(ordered) }
 
-    run = order_as_one(card, folder.path, [folder], max_gap, edit problems)
+    run = order_as_one(card, folder.path, [folder], max_gap, edit doubts)
     if index > 0 and not counters.runs_on(previous, run, max_gap) { is_steady = false }
     ordered.extend(run)
     previous = run
   }
 
-  if not is_steady {
-    folders = listed(card, group)
-    doubts.push("check the order of {folders}, as a counter repeats and no steady clock joins them")
-  }
-
-  ordered
+  (ordered, is_steady)
 }
 
 // Two of the first `count` folders share a counter.
@@ -377,11 +375,11 @@ fn order_as_one(
   name: Str,
   folders: [Folder],
   max_gap: Int,
-  edit problems: List<Problem>,
+  edit doubts: List<Problem>,
 ) -> List<Picture> {
   claim every x: Picture { result.count_of(x) == tally(folders, x) }
-  claim problems.size >= (old problems).size
-  claim problems.size > (old problems).size or follow_counters(result)
+  claim doubts.size >= (old doubts).size
+  claim doubts.size > (old doubts).size or follow_counters(result)
 
   pictures = folders.flat_map(folder => folder.pictures)
   order = counters.order_pictures(name, pictures, max_gap)
@@ -392,7 +390,7 @@ fn order_as_one(
   for doubt in order.doubts {
     var detail = describe(doubt)
     if folders.size > 1 { detail.add(", in {listed(card, folders)}") }
-    problems.push(Problem { kind: :doubtful_order, path: common_folder(card, folders), detail })
+    doubts.push(Problem { kind: :doubtful_order, path: common_folder(card, folders), detail })
   }
 
   order.pictures

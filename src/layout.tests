@@ -11,9 +11,9 @@ fn picture(card: Str, shot: Shot) -> Picture {
 // The shots must come out as they're listed. Returns the path and the detail of each doubt.
 fn doubts_of(shots: [Shot], card: Str = "a/c") -> List<Text> {
   pictures = shots.map(shot => picture(card, shot))
-  var problems = List<Problem>()
-  expect order_card(card, pictures.reversed(), 1000, edit problems) == pictures
-  problems.map(problem => "{problem.path}: {problem.detail}")
+  order = order_card(card, pictures.reversed(), 1000)
+  expect order.pictures == pictures
+  order.doubts.map(problem => "{problem.path}: {problem.detail}")
 }
 
 test "a card may be empty" { expect doubts_of([]) == [] }
@@ -127,7 +127,6 @@ test "a camera's folders come back in order, however they're filed and whatever 
     taken.push(picture("a/c", (folder, counter, clocks[index])))
   }
 
-  var problems = List<Problem>()
-  expect order_card("a/c", taken.sorted_by(shot => shot.path[..]), 1000, edit problems) == taken
-  expect problems == []
+  expect order_card("a/c", taken.sorted_by(shot => shot.path[..]), 1000)
+    == CardOrder { pictures: taken, doubts: [] }
 }

@@ -18,9 +18,8 @@ pub fn doubt_about(card: Str, found: [Picture], copies: [Copied], max_gap: Int) 
     layout.list_at_home(card, found.filter(picture => not repeated.has(picture.path)), repeats)
 
   // The doubts that matter are those about the card's own pictures, which are reported elsewhere.
-  var ignored = List<Problem>()
-  dated = layout.order_card(card, layout.pair_up(card, distinct), max_gap, edit ignored)
-    .filter(picture => picture.clock is not none)
+  order = layout.order_card(card, layout.pair_up(card, distinct), max_gap)
+  dated = order.pictures.filter(picture => picture.clock is not none)
   for index in 1..dated.size {
     before = dated[index - 1]
     original = original_of.get(dated[index].path) else continue

@@ -1,5 +1,4 @@
 import ./layout
-import ./problems { Problem }
 
 // A path below the card, and a clock.
 type Shot = (Str, Seconds?)
@@ -12,11 +11,10 @@ fn picture(shot: Shot) -> Picture {
 
 // The pictures must come out as they're listed. Returns their roles, and the detail of each doubt.
 fn ordered(pictures: [Picture]) -> (List<Role>, List<Text>) {
-  var problems = List<Problem>()
   paired = layout.pair_up("a/c", pictures.reversed())
-  in_order = layout.order_card("a/c", paired, 100_000, edit problems)
-  expect in_order.map(each => each.path) == pictures.map(each => each.path)
-  (in_order.map(each => each.role), problems.map(problem => problem.detail))
+  order = layout.order_card("a/c", paired, 100_000)
+  expect order.pictures.map(each => each.path) == pictures.map(each => each.path)
+  (order.pictures.map(each => each.role), order.doubts.map(doubt => doubt.detail))
 }
 
 fn outcome(shots: [Shot]) -> (List<Role>, List<Text>) { ordered(shots.map(shot => picture(shot))) }
