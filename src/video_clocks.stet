@@ -112,12 +112,3 @@ fn first_in_step_back(pictures: [Picture], max_gap: Int) -> Int? {
 
   none
 }
-
-// Returns the pictures with no clocks on their videos.
-pub fn dropped(pictures: [Picture]) -> List<Picture> {
-  pictures.map(picture => if picture.role.is_video {
-    Picture { ..picture, clock: none }
-  } else {
-    picture
-  })
-}
