@@ -1,6 +1,6 @@
 import file_details
 import system { FakeDisk }
-import ./samples { at, edited_jpeg, exif_segment, exif_time, jpeg, jpeg_of, mp4, tagged_jpeg }
+import ./samples { Counter, Tag, at, edited_jpeg, exif_time, jpeg, mp4, tagged_jpeg }
 import ./wall_time { Seconds }
 
 with Fs, Disk, FileInfo, FileControl = FakeDisk.new()
@@ -319,7 +319,6 @@ table Filing | path: Str {
 // Every picture is on the second card, which wasn't wiped. Some were kept from the first too.
 data Frame { on_first: Filing?, on_second: Filing, is_favorite: Bool }
 type Frames = List<Frame> where 1 <= it.size <= 8
-type Counter = Int where 1 <= it <= 9999
 
 test "overlapping cards raise a doubt just if they're out of order" (
   first: Counter,
@@ -389,13 +388,14 @@ test "a steady run is in order or in doubt, wherever it wraps and however it's f
 type Stamps = taken | digitized | blank_taken | modified | damaged
 
 fn stamped(stamps: Stamps, minute: Int) -> List<u8> {
-  time = "2026:03:01 09:{minute.zero_pad(2)}:00"
-  edit_day = "2026:06:01 10:00:00"
+  clock = "2026-03-01 09:{minute.zero_pad(2)}"
+  (time, edit_day) = (exif_time(clock), exif_time("2026-06-01 10:00"))
+  edited = [(Tag.modified, edit_day.bytes)]
   match stamps {
-    :taken => jpeg_of(exif_segment(0x9003, time, edit_day, false))
-    :digitized => jpeg_of(exif_segment(0x9004, time, edit_day, false))
-    :blank_taken => jpeg_of(exif_segment(0x9003, "0000:00:00 00:00:00", edit_day, false))
-    :modified => edited_jpeg("2026-03-01 09:{minute.zero_pad(2)}")
+    :taken => tagged_jpeg(edited, [(:taken, time.bytes)])
+    :digitized => tagged_jpeg(edited, [(:digitized, time.bytes)])
+    :blank_taken => tagged_jpeg(edited, [(:taken, "0000:00:00 00:00:00\u{0}".bytes)])
+    :modified => edited_jpeg(clock)
     :damaged => concat(["damaged"])
   }
 }
@@ -505,10 +505,10 @@ test "a card is reported just if its listed stills with clocks differ in make" (
     clock = "2026-03-01 09:{minute.zero_pad(2)}"
     time = exif_time(clock)
     make = shot.maker.make + (shot.padding?.bytes else "")
-    main = [(0x010F, make.bytes)][..if shot.padding is none { 0 } else { 1 }]
+    main = [(Tag.make, make.bytes)][..if shot.padding is none { 0 } else { 1 }]
     contents = match shot.sort {
-      :dated | :left_over => tagged_jpeg(main, [(0x9003, time.bytes)], shot.is_big_endian)
-      :edited => tagged_jpeg(main + [(0x0132, time.bytes)], [], shot.is_big_endian)
+      :dated | :left_over => tagged_jpeg(main, [(:taken, time.bytes)], shot.is_big_endian)
+      :edited => tagged_jpeg(main + [(Tag.modified, time.bytes)], [], shot.is_big_endian)
       :undated => tagged_jpeg(main, [], shot.is_big_endian)
       :video => mp4(clock)
     }

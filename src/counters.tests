@@ -1,3 +1,5 @@
+import ./samples { Counter }
+
 test "a counter is the number that ends the name" {
   expect counter_of("IMG_0042.JPG") == 42
   expect counter_of("03150042.JPG") == 42
@@ -58,8 +60,6 @@ test "a full folder begins at 1, even with a picture lost at a reset" {
 
   expect order_of(shots).0 == shots.map(shot => Int(shot.0))
 }
-
-type Counter = Int where 1 <= it <= 9999
 
 test "a steady run is put back in order wherever it wraps" (first: Counter, count: Counter) {
   shots = List.filled_by(count, index => (Size((first - 1 + index) % 9999 + 1), index))

@@ -1,4 +1,4 @@
-import ./samples { at, exif_segment, jpeg, jpeg_by, jpeg_of, put_directory, segment, tagged_jpeg }
+import ./samples { Tag, at, exif_segment, jpeg, jpeg_by, jpeg_of, segment, tagged_jpeg }
 
 fn stamp_of(file: [u8]) -> Stamp? {
   read_clock((from, size) => file.slice(from, from + size).map(part => copy part))
@@ -6,22 +6,28 @@ fn stamp_of(file: [u8]) -> Stamp? {
 
 fn clock_of(file: [u8]) -> Seconds? { stamp_of(file)?.clock }
 
-const taken = "2026:03:01 09:30:15"
-const edited = "2026:12:25 12:00:00"
+const taken = "2026:03:01 09:30:15\u{0}"
+const edited = "2026:12:25 12:00:00\u{0}"
+
+// A block with a time of modification, and with `text` under `tag` in its Exif directory.
+fn edited_block(tag: Tag, text: Str, is_big_endian: Bool) -> List<u8> {
+  exif_segment([(:modified, edited.bytes)], [(tag, text.bytes)], is_big_endian)
+}
 
 test "the time of taking wins over the time of editing, in either byte order" {
-  file = jpeg_of(exif_segment(each(0x9003, 0x9004), taken, edited, each(false, true)))
+  file = jpeg_of(edited_block(each(Tag.taken, Tag.digitized), taken, each(false, true)))
   expect clock_of(file) == at("2026-03-01 09:30:15")
 }
 
 test "the time of editing is used only if there's no other" {
-  expect clock_of(jpeg_of(exif_segment(0x9999, taken, edited, false))) == at("2026-12-25 12:00")
-  expect clock_of(jpeg_of(exif_segment(0x9003, "0000:00:00 00:00:00", edited, false))) is none
+  // A time under any other tag isn't the camera's clock.
+  expect clock_of(jpeg_of(edited_block(:comment, taken, false))) == at("2026-12-25 12:00")
+  expect clock_of(jpeg_of(edited_block(:taken, "0000:00:00 00:00:00\u{0}", false))) is none
 }
 
 test "other segments and padding may come first" {
   others = concat([segment(0xE0, "JFIF"), segment(0xE1, "http://ns.adobe.com/xap"), [0xFF]])
-  file = jpeg_of(others + exif_segment(0x9003, taken, edited, true))
+  file = jpeg_of(others + edited_block(:taken, taken, true))
   expect clock_of(file) == at("2026-03-01 09:30:15")
 }
 
@@ -47,15 +53,12 @@ test "damage never stops the reader" (damage: List<(u8, u8)>) {
 }
 
 test "the time of taking wins over the time of digitizing" {
-  var tiff = concat(["MM", [0, 42, 0, 0, 0, 8]])
-  put_directory(edit tiff, [(0x8769, 26)], true)
-  put_directory(edit tiff, [(0x9004, 56), (0x9003, 76)], true)
-  block = segment(0xE1, concat(["Exif\u{0}\u{0}", tiff, "{edited}\u{0}{taken}\u{0}"]))
-  expect clock_of(jpeg_of(block)) == at("2026-03-01 09:30:15")
+  file = tagged_jpeg([], [(:digitized, edited.bytes), (:taken, taken.bytes)], true)
+  expect clock_of(file) == at("2026-03-01 09:30:15")
 }
 
 test "an Exif block counts only in a JPEG's header" {
-  block = exif_segment(0x9003, taken, edited, true)
+  block = edited_block(:taken, taken, true)
   expect clock_of(concat([[0xFF, 0xD8], segment(0xDA, ""), block])) is none
   expect clock_of(concat(["MZ", block])) is none
 }
@@ -88,14 +91,14 @@ table Held   | text: Str {
   empty      | "\u{0}"
 }
 
-fn Held.entry(self, tag: Int, day: Str) -> List<(Int, Text)> {
+fn Held.entry(self, tag: Tag, day: Str) -> List<(Tag, Text)> {
   if self is :missing { [] } else { [(tag, @text.replace("DD", day))] }
 }
 
 test "the clock is the best valid time, but that of editing only if there's no other at all" {
   (taking, digitizing, editing) = (each(Held.all), each(Held.all), each(Held.all))
-  main = editing.entry(0x0132, "03")
-  own = taking.entry(0x9003, "01") + digitizing.entry(0x9004, "02")
+  main = editing.entry(:modified, "03")
+  own = taking.entry(:taken, "01") + digitizing.entry(:digitized, "02")
   file = tagged_jpeg(
     main.map(entry => (entry.0, entry.1.bytes)),
     own.map(entry => (entry.0, entry.1.bytes)),

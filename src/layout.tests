@@ -1,3 +1,5 @@
+import ./samples { Counter }
+
 const years = 800_000_000
 
 // A folder below the card, a counter and a clock.
@@ -104,7 +106,6 @@ table Filing | above: Str    | below: Str {
 }
 
 type FolderNumber = Int where 100 <= it <= 999
-type Counter = Int where 1 <= it <= 9999
 type Skip = Int where 1 <= it <= 400
 type Step = same_folder | new_folder | new_folder_from_one
 type Steps = List<(Step, Skip, Filing)> where it.size <= 12

@@ -5,8 +5,8 @@ import server/scenarios {
 }
 import ./model { Season, Tables }
 import ./samples {
-  avi, avi_of, box, chunk, edited_jpeg, exif_time, jpeg, jpeg_by, movie_header, mp4, since_1904,
-  tagged_jpeg, wide_header,
+  Counter, avi, avi_of, box, chunk, edited_jpeg, exif_time, jpeg, jpeg_by, movie_header, mp4,
+  since_1904, tagged_jpeg, wide_header,
 }
 
 const log = """
@@ -275,7 +275,6 @@ table Shelf | path: Str {
   cubs      | "fox/cubs/"
 }
 
-type Counter = Int where 1 <= it <= 9999
 type Day = Int where 1 <= it <= 31
 
 type Naming = counter | name | path
@@ -1435,8 +1434,11 @@ test "a blank time of taking doesn't hide the time of digitizing" with scenarios
   blank = each("    :  :     :  :  \u{0}", "0000:00:00 00:00:00\u{0}")
   (first, second) = (exif_time(morning("2020-01-01")), exif_time(morning("2020-01-03")))
   scenarios.run(main, autostart: false, () => {
-    write_file("cards/a/c1/1.JPG", tagged_jpeg([], [(0x9004, first.bytes)]))
-    write_file("cards/a/c1/2.JPG", tagged_jpeg([], [(0x9003, blank.bytes), (0x9004, second.bytes)]))
+    write_file("cards/a/c1/1.JPG", tagged_jpeg([], [(:digitized, first.bytes)]))
+    write_file(
+      "cards/a/c1/2.JPG",
+      tagged_jpeg([], [(:taken, blank.bytes), (:digitized, second.bytes)]),
+    )
     put_log([("a,c1,1", "03-01")])
     expect run_command(command)
       == surveyed("a: 2 pictures in 1 stretch, 2 corrected, 2 nights worked", 0)

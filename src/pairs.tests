@@ -1,4 +1,5 @@
 import ./layout
+import ./samples { Counter }
 
 // A path below the card, and a clock.
 type Shot = (Str, Seconds?)
@@ -59,7 +60,6 @@ test "a wrap that only the clock shows doesn't split a pair" {
   expect ordered(taken).1 == ["check whether counter 4999 came before 5000, or after a wrap"]
 }
 
-type Counter = Int where 1 <= it <= 9999
 type Trigger = still | video | still_first | video_first
 type Filing = top | photos | clips
 type Triggers = List<(Trigger, Filing, Filing)> where it.size <= 10

@@ -6,23 +6,24 @@ pub fn at(text: Str) -> Seconds { wall_time.parse(text) else panic("a test's tim
 
 pub fn zone_named(name: Str) -> Zone { Zone.named(name) else panic("a test's zone is known") }
 
+pub type Counter = Int where 1 <= it <= 9999
+
+// The tags of Exif's texts. The program reads all but the last.
+pub table Tag | number: Int {
+  make        | 0x010F
+  modified    | 0x0132
+  taken       | 0x9003
+  digitized   | 0x9004
+  comment     | 0x9286
+}
+
+const exif_directory_tag = 0x8769
+
 fn put(edit out: List<u8>, value: Int, size: Int, is_big_endian: Bool) {
   for index in 0..size {
     place = if is_big_endian { size - 1 - index } else { index }
     out.push(u8.wrap(value >> (8 * place)))
   }
-}
-
-pub fn put_directory(edit out: List<u8>, entries: [(Int, Int)], is_big_endian: Bool) {
-  put(edit out, entries.size, 2, is_big_endian)
-  for (tag, offset) in entries {
-    (kind, count) = if tag == 0x8769 { (4, 1) } else { (2, 20) }
-    for (value, size) in [(tag, 2), (kind, 2), (count, 4), (offset, 4)] {
-      put(edit out, value, size, is_big_endian)
-    }
-  }
-
-  put(edit out, 0, 4, is_big_endian)
 }
 
 pub fn segment(marker: u8, body: [u8]) -> List<u8> {
@@ -32,43 +33,21 @@ pub fn segment(marker: u8, body: [u8]) -> List<u8> {
   out
 }
 
-// The block has `modified` in its main directory, and `stamp` under `tag` in its Exif directory.
-pub fn exif_segment(tag: Int, stamp: Str, modified: Str, is_big_endian: Bool) -> List<u8> {
-  var tiff = concat([if is_big_endian { "MM" } else { "II" }])
-  put(edit tiff, 42, 2, is_big_endian)
-  put(edit tiff, 8, 4, is_big_endian)
-  put_directory(edit tiff, [(0x0132, 56), (0x8769, 38)], is_big_endian)
-  put_directory(edit tiff, [(tag, 76)], is_big_endian)
-  segment(0xE1, concat(["Exif\u{0}\u{0}", tiff, "{modified}\u{0}{stamp}\u{0}"]))
-}
-
 pub fn jpeg_of(segments: [u8], scene: Str = "") -> List<u8> {
   concat([[0xFF, 0xD8], segments, segment(0xDA, ""), scene, [0xFF, 0xD9]])
-}
-
-// A picture that was taken when the camera's clock showed `clock`.
-pub fn jpeg(clock: Str, scene: Str = "") -> List<u8> {
-  stamp = wall_time.format(at(clock)).replace("-", ":")
-  jpeg_of(exif_segment(0x9003, stamp, stamp, false), scene)
-}
-
-// A picture that has nothing but a time of modification.
-pub fn edited_jpeg(modified: Str) -> List<u8> {
-  stamp = wall_time.format(at(modified)).replace("-", ":")
-  jpeg_of(exif_segment(0x9999, stamp, stamp, false))
 }
 
 // Adds the entries of a directory whose values are texts. Those that don't fit in their entries go
 // in `values`, which begins at `values_at`.
 fn put_texts(
   edit out: List<u8>,
-  texts: [(Int, [u8])],
+  texts: [(Tag, [u8])],
   edit values: List<u8>,
   values_at: Int,
   is_big_endian: Bool,
 ) {
   for (tag, text) in texts {
-    for (value, size) in [(tag, 2), (2, 2), (text.size, 4)] {
+    for (value, size) in [(tag.number, 2), (2, 2), (text.size, 4)] {
       put(edit out, value, size, is_big_endian)
     }
 
@@ -82,10 +61,10 @@ fn put_texts(
   }
 }
 
-// A picture with just these tags and texts, in its main directory and its Exif directory.
-pub fn tagged_jpeg(
-  main: [(Int, [u8])],
-  exif: [(Int, [u8])],
+// A block with just these tags and texts, in its main directory and its Exif directory.
+pub fn exif_segment(
+  main: [(Tag, [u8])],
+  exif: [(Tag, [u8])],
   is_big_endian: Bool = false,
 ) -> List<u8> {
   exif_at = 8 + 2 + (main.size + 1) * 12 + 4
@@ -96,21 +75,47 @@ pub fn tagged_jpeg(
   }
 
   put_texts(edit tiff, main, edit values, values_at, is_big_endian)
-  for (value, size) in [(0x8769, 2), (4, 2), (1, 4), (exif_at, 4), (0, 4), (exif.size, 2)] {
+  for (value, size) in [
+    (exif_directory_tag, 2),
+    (4, 2),
+    (1, 4),
+    (exif_at, 4),
+    (0, 4),
+    (exif.size, 2),
+  ] {
     put(edit tiff, value, size, is_big_endian)
   }
 
   put_texts(edit tiff, exif, edit values, values_at, is_big_endian)
   put(edit tiff, 0, 4, is_big_endian)
-  jpeg_of(segment(0xE1, concat(["Exif\u{0}\u{0}", tiff, values])))
+  segment(0xE1, concat(["Exif\u{0}\u{0}", tiff, values]))
+}
+
+pub fn tagged_jpeg(
+  main: [(Tag, [u8])],
+  exif: [(Tag, [u8])],
+  is_big_endian: Bool = false,
+) -> List<u8> {
+  jpeg_of(exif_segment(main, exif, is_big_endian))
 }
 
 // A time as Exif holds it.
 pub fn exif_time(clock: Str) -> Text { "{wall_time.format(at(clock)).replace("-", ":")}\u{0}" }
 
+// A picture that was taken when the camera's clock showed `clock`.
+pub fn jpeg(clock: Str, scene: Str = "") -> List<u8> {
+  time = exif_time(clock)
+  jpeg_of(exif_segment([(:modified, time.bytes)], [(:taken, time.bytes)]), scene)
+}
+
+// A picture that has nothing but a time of modification.
+pub fn edited_jpeg(modified: Str) -> List<u8> {
+  tagged_jpeg([(:modified, exif_time(modified).bytes)], [])
+}
+
 // A picture from a camera of this make.
 pub fn jpeg_by(make: [u8], clock: Str, is_big_endian: Bool = false) -> List<u8> {
-  tagged_jpeg([(0x010F, make)], [(0x9003, exif_time(clock).bytes)], is_big_endian)
+  tagged_jpeg([(:make, make)], [(:taken, exif_time(clock).bytes)], is_big_endian)
 }
 
 pub fn box(name: Str, body: [u8]) -> List<u8> {
