@@ -3,47 +3,23 @@ import server/scenarios {
   CommandResult, check_all_or_nothing, check_concurrent, main_host, read_file, run_command,
   write_file,
 }
+import ./scenes/helpers {
+  Medium, brief, column, command, copies_of, corrections, days, file, first_card, in_full,
+  listed_elsewhere, listed_files, log, march, out_of_step, put_files, put_log, put_shots, rows,
+  second_card, step_back, stopped, surveyed, two_videos, with_survey, with_videos,
+}
 import ./model { Season, Tables }
 import ./samples {
   Counter, avi, avi_of, box, chunk, edited_jpeg, exif_time, jpeg, jpeg_by, movie_header, mp4,
   since_1904, tagged_jpeg, wide_header,
 }
 
-const log = """
-  camera,card,picture,time
-  creek,march,IMG_9998.JPG,2019-03-01 10:00
-  creek,march,out,2019-03-09 10:00
-  """
-
-// The counter wraps, and then the batteries fail.
-fn with_survey(scene: fn()) {
-  scenarios.run(main, autostart: false, files: [("log.csv", log)], () => {
-    write_file("cards/creek/march/IMG_9998.JPG", jpeg("2019-03-01 09:00"))
-    write_file("cards/creek/march/IMG_9999.JPG", jpeg("2019-03-02 02:30:15"))
-    write_file("cards/creek/march/IMG_0001.JPG", jpeg("2019-03-03 07:00"))
-    write_file("cards/creek/march/IMG_0002.JPG", jpeg("2000-01-01 00:00"))
-    write_file("cards/creek/march/IMG_0003.JPG", jpeg("2000-01-05 00:00"))
-    scene()
-  })
-}
-
-const command = "cards log.csv --out tables"
-
-fn rows(table: Str) -> List<Text> {
-  text = read_file("tables/{table}.csv") else panic("the table was saved")
-  text.lines()[1..].map(line => "{line}")
-}
-
-fn stopped(exit_code: u8, message: Str) -> CommandResult {
-  CommandResult { exit_code, stderr: "trailclock: {message}\n" }
-}
+pub fn on_machine(scene: fn()) { scenarios.run(main, autostart: false, scene) }
 
 test "a survey makes its four tables" with scenarios {
   with_survey(() => {
-    expect run_command(command) == CommandResult {
-      stdout: "creek: 5 pictures in 2 stretches, 3 corrected, 4 nights worked\n",
-    }
-
+    expect run_command(command)
+      == surveyed("creek: 5 pictures in 2 stretches, 3 corrected, 4 nights worked", 0)
     expect read_file("tables/pictures.csv") == """
       camera,card,file,counter,camera_time,stretch,status,corrected,earliest,latest
       creek,march,creek/march/IMG_9998.JPG,9998,2019-03-01 09:00:00,1,anchored,2019-03-01 10:00:00,2019-03-01 10:00:00,2019-03-01 10:00:00
@@ -74,9 +50,8 @@ test "a survey makes its four tables" with scenarios {
 test "a contradiction is listed, and the exit code says so" with scenarios {
   with_survey(() => {
     write_file("log.csv", "{log}\ncreek,march,1,2019-03-03 08:06")
-    outcome = run_command(command)
-    expect outcome.exit_code == 1
-    expect outcome.stderr == "trailclock: 2 problems to look at, in problems.csv\n"
+    expect run_command(command)
+      == surveyed("creek: 5 pictures in 2 stretches, 0 corrected, 0 nights worked", 2)
     expect rows("problems") == [
       `contradiction,creek/march,2,"set aside, as it contradicts line 4 by 00:06:00"`,
       `contradiction,creek/march,4,"set aside, as it contradicts line 2 by 00:06:00"`,
@@ -158,26 +133,16 @@ test "two runs at once act as if one ran after the other" with scenarios {
   with_survey(() => check_concurrent(command, "{command} --dusk 09:00", busy: ["busy"]))
 }
 
-// The path of a picture below the card a/c1.
-fn file(folder: Str, counter: Int) -> Text { "a/c1/{folder}/IMG_{counter.zero_pad(4)}.JPG" }
-
-fn column(table: Str, index: Int) -> List<Text> {
-  rows(table).map(row => "{row.split(',').list()[index]}")
-}
-
-fn march(day: Int) -> Text { "2026-03-{day.zero_pad(2)}" }
-
 // Each shot is a folder, a counter and a day of March, and they're listed in their true order.
 fn expect_one_stretch(shots: [(Str, Int, Int)], nights: Int) {
   files = shots.map(((folder, counter, _)) => file(folder, counter))
   times = shots.map(((_, _, day)) => "{march(day)} 10:00:00")
   visit = "camera,card,picture,time\na,c1,{files[0].trim_prefix("a/c1/")},{times[0]}"
-  scenarios.run(main, autostart: false, files: [("log.csv", visit)], () => {
+  on_machine(() => {
+    write_file("log.csv", visit)
     for index, path in files { write_file("cards/{path}", jpeg(times[index])) }
-    expect run_command(command) == CommandResult {
-      stdout: "a: 4 pictures in 1 stretch, 4 corrected, {nights} nights worked\n",
-    }
-
+    expect run_command(command)
+      == surveyed("a: 4 pictures in 1 stretch, 4 corrected, {nights} nights worked", 0)
     expect column("pictures", 2) == files and column("pictures", 7) == times
     expect column("nights", 1) == List.filled_by(nights, index => march(index + 1))
   })
@@ -199,15 +164,14 @@ test "daily folders that share counters follow each other" with scenarios {
 // copy of the second one.
 fn expect_order(shots: [(Str, Int)], doubts: [Str], copied: Text? = none) {
   files = shots.map(((folder, counter)) => file(folder, counter))
-  scenarios.run(main, autostart: false, files: [("log.csv", "camera,card,picture,time\n")], () => {
+  on_machine(() => {
+    put_log([])
     for index, path in files { write_file("cards/{path}", "picture {index + 1}\n") }
     if copied is some(path) { write_file("cards/{path}", "picture 2\n") }
-    expect run_command(command) == CommandResult {
-      exit_code: 1,
-      stdout: "a: {files.size} pictures in 0 stretches, 0 corrected, 0 nights worked\n",
-      stderr: "trailclock: {4 + doubts.size} problems to look at, in problems.csv\n",
-    }
-
+    expect run_command(command) == surveyed(
+      "a: {files.size} pictures in 0 stretches, 0 corrected, 0 nights worked",
+      4 + doubts.size,
+    )
     expect column("pictures", 2) == files
     expect rows("problems").filter(row => row.starts_with("doubtful_order"))
       == doubts.map(detail => "doubtful_order,a/c1,,\"{detail}\"")
@@ -288,7 +252,7 @@ fn unshelved(row: Str) -> Text {
 }
 
 test "sorting into subfolders changes no order, time or night" (drawn: DrawnCard) with scenarios {
-  scenarios.run(main, autostart: false, () => {
+  on_machine(() => {
     var counters = Set<Int>(), visits = "camera,card,picture,time\n"
     for shot in drawn {
       if counters.has(shot.counter) { continue }
@@ -323,7 +287,7 @@ type Filing = List<(Place, Shelf)> where 1 <= it.size <= 8
 
 test "a steady run comes back whole however it's filed" (first: Counter, filing: Filing)
     with scenarios {
-  scenarios.run(main, autostart: false, () => {
+  on_machine(() => {
     var files = List<Text>()
     for index, (place, shelf) in filing {
       // The camera made just one numbered folder.
@@ -341,7 +305,8 @@ test "a steady run comes back whole however it's filed" (first: Counter, filing:
 }
 
 fn expect_model(season: Season) {
-  scenarios.run(main, autostart: false, files: [("log.csv", season.log())], () => {
+  on_machine(() => {
+    write_file("log.csv", season.log())
     for point in season.written() {
       if point.counter is none {
         write_file("cards/{point.camera}/{point.card}/.keep", "")  // A card may be empty.
@@ -409,7 +374,8 @@ test "by default a night is from 18:00 to 06:00" with scenarios {
     each(("18:00:00", "06:00:00", 1), ("18:00:01", "06:00:00", 0), ("18:00:00", "05:59:59", 0))
 
   visit = "camera,card,picture,time\na,c1,1,2019-03-01 {first}"
-  scenarios.run(main, autostart: false, files: [("log.csv", visit)], () => {
+  on_machine(() => {
+    write_file("log.csv", visit)
     write_file("cards/a/c1/1.JPG", jpeg("2019-03-01 {first}"))
     write_file("cards/a/c1/2.JPG", jpeg("2019-03-02 {last}"))
     expect run_command(command).exit_code == 0
@@ -491,7 +457,7 @@ fn survey_cards(cards: [(Str, [Int])]) -> Int {
 }
 
 test "blanks that come back on a card that wasn't wiped are a doubt" with scenarios {
-  scenarios.run(main, autostart: false, () => {
+  on_machine(() => {
     expect survey_cards([("c1", [1, 4]), ("c2", [1, 2, 3, 4, 5])]) == 1
     expect rows("problems").filter(row => not row.starts_with("copies")) == [
       `doubtful_order,a/c2,,"a/c2/IMG_3.JPG seems older than a/c1/IMG_4.JPG, on an earlier card"`,
@@ -500,7 +466,7 @@ test "blanks that come back on a card that wasn't wiped are a doubt" with scenar
 }
 
 test "a folder of favorites beside the cards is a doubt" with scenarios {
-  scenarios.run(main, autostart: false, () => {
+  on_machine(() => {
     expect survey_cards([("Best", [2, 4]), ("c1", [1, 2, 3, 4, 5])]) == 1
     expect column("problems", 0) == ["doubtful_order", "copies"]
   })
@@ -541,41 +507,8 @@ test "a table is replaced just if it still has its headings" (table: Table, chan
   })
 }
 
-// 10:00 on a day such as 03-01, which is in 2026, or 2020-01-01.
-fn morning(day: Str) -> Text {
-  if day.size == 5 { "2026-{day} 10:00" } else { "{day} 10:00" }
-}
-
-// Each shot is a counter and the day on its clock.
-fn put_shots(folder: Str, shots: [(Int, Str)]) {
-  for (counter, day) in shots {
-    write_file("cards/{folder}/IMG_{counter.zero_pad(4)}.JPG", jpeg(morning(day), "{counter}"))
-  }
-}
-
-// Each line is its first three cells, and its day.
-fn put_log(lines: [(Str, Str)]) {
-  text = lines.map(((cells, day)) => "{cells},{morning(day)}\n").join("")
-  write_file("log.csv", "camera,card,picture,time\n{text}")
-}
-
-// These cells of each row, with each of 2026's mornings cut down to its day.
-fn brief(table: Str, indexes: [Int]) -> List<Text> {
-  rows(table).map(row => {
-    cells = row.split(',').list()
-    indexes.map(index => "{cells[index].trim_prefix("2026-").trim_suffix(" 10:00:00")}").join(",")
-  })
-}
-
-// Each picture's status, corrected time and range.
-fn corrections() -> List<Text> { brief("pictures", [6, 7, 8, 9]) }
-
-fn days(month: Str, first: Int, last: Int) -> List<Text> {
-  List.filled_by(last - first + 1, index => "2026-{month}-{(first + index).zero_pad(2)}")
-}
-
 test "a clock that jumped doesn't delay the next stretch" with scenarios {
-  scenarios.run(main, autostart: false, () => {
+  on_machine(() => {
     put_shots("a/c1", [(1, "03-01"), (2, "03-30"), (3, "2020-01-01"), (4, "2020-01-11")])
     put_log([("a,c1,in", "03-01"), ("a,c1,1", "03-01"), ("a,c1,2", "03-05"), ("a,c1,out", "04-12")])
     expect run_command(command).exit_code == 1
@@ -594,7 +527,7 @@ test "a clock that jumped doesn't delay the next stretch" with scenarios {
 }
 
 test "a clock that jumped costs the cards beside it nothing" with scenarios {
-  scenarios.run(main, autostart: false, () => {
+  on_machine(() => {
     put_shots("a/c1", [(1, "02-20"), (2, "02-28")])
     put_shots("a/c2", [(3, "03-01"), (4, "03-30")])
     put_shots("a/c3", [(5, "03-31"), (6, "04-10")])
@@ -614,30 +547,20 @@ test "a clock that jumped costs the cards beside it nothing" with scenarios {
 }
 
 test "a copied favorite isn't listed in place of its original" with scenarios {
-  scenarios.run(main, autostart: false, files: [("log.csv", "camera,card,picture,time\n")], () => {
+  on_machine(() => {
+    put_log([])
     write_file("cards/a/c1/deer/IMG_0001.JPG", "picture 1\n")
     write_file("cards/a/c1/deer/IMG_0002.JPG", "picture 2\n")
     write_file("cards/a/c1/Best/IMG_0002.JPG", "picture 2\n")
-    expect run_command(command) == CommandResult {
-      exit_code: 1,
-      stdout: "a: 2 pictures in 0 stretches, 0 corrected, 0 nights worked\n",
-      stderr: "trailclock: 3 problems to look at, in problems.csv\n",
-    }
-
+    expect run_command(command)
+      == surveyed("a: 2 pictures in 0 stretches, 0 corrected, 0 nights worked", 3)
     expect column("pictures", 2) == [file("deer", 1), file("deer", 2)]
-    expect rows("problems").last()
-      == "copies,{file("Best", 2)},,"
-        + "\"left out 1 copy on this card, beginning with this one of {file("deer", 2)}\""
+    expect rows("problems").last() == copies_of(file("deer", 2), file("Best", 2))
   })
 }
 
-fn step_back(from: Str, to: Str) -> Text {
-  "doubtful_order,a/c1,,\"the clock steps back from a/c1/{from} to a/c1/{to}, "
-    + "so check that they're in order\""
-}
-
 test "a counter that wraps at 999 is a doubt" with scenarios {
-  scenarios.run(main, autostart: false, () => {
+  on_machine(() => {
     put_shots("a/c1/DCIM/100MEDIA", [(998, "03-01"), (999, "03-06"), (1, "03-11"), (2, "03-16")])
     put_log([("a,c1,998", "03-01")])
     expect run_command(command).exit_code == 1
@@ -650,7 +573,7 @@ test "a counter that wraps at 999 is a doubt" with scenarios {
 }
 
 test "a step back between two counters in a row is no doubt" with scenarios {
-  scenarios.run(main, autostart: false, () => {
+  on_machine(() => {
     put_shots("a/c1/DCIM/100MEDIA", [(3, "03-01"), (4, "03-06"), (1, "03-11"), (2, "03-16")])
     put_log([("a,c1,3", "03-01")])
     expect run_command(command).exit_code == 0
@@ -658,7 +581,7 @@ test "a step back between two counters in a row is no doubt" with scenarios {
 }
 
 test "species folders that look numbered are a doubt" with scenarios {
-  scenarios.run(main, autostart: false, () => {
+  on_machine(() => {
     put_shots("a/c1/2026-fox", [(1, "03-01"), (3, "03-10")])
     put_shots("a/c1/2026-elk", [(2, "03-05"), (4, "03-20")])
     put_log([("a,c1,1", "03-01")])
@@ -670,9 +593,9 @@ test "species folders that look numbered are a doubt" with scenarios {
 
 test "a card that has a doubt gets no other for a step back, but the next card does"
     with scenarios {
-  scenarios.run(main, autostart: false, () => {
+  on_machine(() => {
     put_shots("a/c0/DCIM", [(1, "02-05"), (3, "02-01")])
-    write_file("cards/a/c0/DCIM/PICT3.JPG", jpeg(morning("02-02")))
+    put_files("a/c0/DCIM", [("PICT3.JPG", "02-02")])
     put_shots("a/c1", [(4, "03-09"), (6, "03-05"), (8, "03-01")])
     put_log([])
     expect run_command(command).exit_code == 1
@@ -684,7 +607,7 @@ test "a card that has a doubt gets no other for a step back, but the next card d
 }
 
 test "a step back is settled by numbered folders, or if it's a reset, by two cards" with scenarios {
-  scenarios.run(main, autostart: false, () => {
+  on_machine(() => {
     put_shots("a/c1/100PART1", [(998, "03-01"), (999, "03-06")])
     put_shots("a/c1/100PART2", [(1, "03-11"), (2, "03-16")])
     put_shots("a/c1b", [(9, "03-02")])
@@ -695,9 +618,9 @@ test "a step back is settled by numbered folders, or if it's a reset, by two car
 }
 
 test "the day of an edit doesn't become a corrected time" with scenarios {
-  scenarios.run(main, autostart: false, () => {
+  on_machine(() => {
     put_shots("a/c1", [(1, "03-01"), (2, "03-05"), (4, "03-10")])
-    write_file("cards/a/c1/IMG_0003.JPG", edited_jpeg(morning("06-01")))
+    write_file("cards/a/c1/IMG_0003.JPG", edited_jpeg(in_full("06-01")))
     put_log([("a,c1,1", "03-01")])
     expect run_command(command).exit_code == 1
     expect corrections() == [
@@ -713,17 +636,15 @@ test "the day of an edit doesn't become a corrected time" with scenarios {
 }
 
 test "an unwiped card in another camera is reported for both" with scenarios {
-  scenarios.run(main, autostart: false, () => {
+  on_machine(() => {
     put_shots("a/c1", [(1, "03-01"), (2, "03-10")])
     put_shots("b/c1", [(1, "03-01"), (2, "03-10"), (3, "03-11"), (4, "03-20")])
     put_log([("a,c1,1", "03-01"), ("b,c1,3", "03-11")])
-    expect run_command(command) == CommandResult {
-      exit_code: 1,
-      stdout: "a: 2 pictures in 1 stretch, 2 corrected, 9 nights worked\n"
-        + "b: 4 pictures in 1 stretch, 4 corrected, 19 nights worked\n",
-      stderr: "trailclock: 2 problems to look at, in problems.csv\n",
-    }
-
+    expect run_command(command) == surveyed(
+      "a: 2 pictures in 1 stretch, 2 corrected, 9 nights worked\n"
+        + "b: 4 pictures in 1 stretch, 4 corrected, 19 nights worked",
+      2,
+    )
     expect rows("problems") == [
       `shared_pictures,a/c1,,"a/c1/IMG_0001.JPG is the same as b/c1/IMG_0001.JPG, in another camera"`,
       `shared_pictures,b/c1,,"b/c1/IMG_0001.JPG is the same as a/c1/IMG_0001.JPG, in another camera"`,
@@ -732,30 +653,27 @@ test "an unwiped card in another camera is reported for both" with scenarios {
 }
 
 // Surveys one picture with no clock, and a log in which these are the remarks on `in` and `out`.
-fn expect_remarks(on_in: Str, on_out: Str, problems: Str, then: fn()) {
+fn expect_remarks(on_in: Str, on_out: Str, problems: Int, then: fn()) {
   visits = "camera,card,picture,time,remark\n"
     + "a,c1,in,2026-03-01 10:00,{on_in}\na,c1,out,2026-03-09 10:00,{on_out}\n"
-  scenarios.run(main, autostart: false, files: [("log.csv", visits)], () => {
+  on_machine(() => {
+    write_file("log.csv", visits)
     write_file("cards/a/c1/IMG_0001.JPG", "picture 1\n")
-    expect run_command(command) == CommandResult {
-      exit_code: 1,
-      stdout: "a: 1 picture in 0 stretches, 0 corrected, 0 nights worked\n",
-      stderr: "trailclock: {problems} to look at, in problems.csv\n",
-    }
-
+    expect run_command(command)
+      == surveyed("a: 1 picture in 0 stretches, 0 corrected, 0 nights worked", problems)
     then()
   })
 }
 
 test "ditto marks that swallow a log line are reported" with scenarios {
-  expect_remarks(`"`, `"`, "2 problems", () => {
+  expect_remarks(`"`, `"`, 2, () => {
     expect brief("problems", [0, 2]).sorted() == ["bad_log_line,2", "no_clock,"]
     expect corrections() == ["no_clock,,03-01,"]
   })
 }
 
 test "a true remark on two lines isn't reported" with scenarios {
-  expect_remarks("\"rain\na fox, too\"", "", "1 problem", () => {
+  expect_remarks("\"rain\na fox, too\"", "", 1, () => {
     expect corrections() == ["no_clock,,03-01,03-09"]
   })
 }
@@ -796,7 +714,8 @@ test "a log line is read, or the row that swallowed it is reported once" (
   }
 
   if dialect is :windows { text = text.replace("\n", "\r\n") }
-  scenarios.run(main, autostart: false, files: [("log.csv", text)], () => {
+  on_machine(() => {
+    write_file("log.csv", text)
     for camera in ["a", "old oak"] { write_file("cards/{camera}/c1/.keep", "") }
     exit_code = run_command(command).exit_code
 
@@ -808,24 +727,8 @@ test "a log line is read, or the row that swallowed it is reported once" (
   })
 }
 
-const with_videos = "cards log.csv --out tables --videos"
-
-// Each shot is a counter and the day on its clock.
-fn put_videos(folder: Str, shots: [(Int, Str)]) {
-  for (counter, day) in shots {
-    write_file("cards/{folder}/IMG_{counter.zero_pad(4)}.AVI", avi(morning(day), "{counter}"))
-  }
-}
-
-// What a run gives that has this summary and this many problems to look at.
-fn surveyed(summary: Str, problems: Int) -> CommandResult {
-  if problems == 0 { return CommandResult { stdout: "{summary}\n" } }
-  count = problems.with_noun("problem", "problems")
-  CommandResult { ..stopped(1, "{count} to look at, in problems.csv"), stdout: "{summary}\n" }
-}
-
 test "videos get times and nights, but only with the option" with scenarios {
-  scenarios.run(main, autostart: false, () => {
+  on_machine(() => {
     for (name, stamp) in [
       ("IMG_0001.AVI", "Sun Mar 01 10:00:00 2026\n\u{0}"),
       ("IMG_0002.AVI", "TUE MAR 10 10:00:00 2026\n\u{0}"),
@@ -849,7 +752,7 @@ test "videos get times and nights, but only with the option" with scenarios {
 }
 
 test "a video with no clock gets the range between its neighbors" with scenarios {
-  scenarios.run(main, autostart: false, () => {
+  on_machine(() => {
     first = box("moov", movie_header(0, since_1904("1970-01-01 10:00")))
     last = box("moov", movie_header(1, since_1904("1970-01-07 10:00")))
     for (name, boxes) in [
@@ -875,10 +778,10 @@ test "a video with no clock gets the range between its neighbors" with scenarios
 }
 
 test "a video may be a copy, or be shared with another camera" with scenarios {
-  scenarios.run(main, autostart: false, () => {
-    put_videos("a/c1", [(1, "03-01"), (2, "03-05")])
-    put_videos("a/c2", [(2, "03-05"), (3, "03-06"), (4, "03-09")])
-    put_videos("b/c1", [(1, "03-01")])
+  on_machine(() => {
+    put_shots("a/c1", [(1, "03-01"), (2, "03-05")], :videos)
+    put_shots("a/c2", [(2, "03-05"), (3, "03-06"), (4, "03-09")], :videos)
+    put_shots("b/c1", [(1, "03-01")], :videos)
     put_log([("a,c1,1", "03-01"), ("a,c2,3", "03-06")])
     expect run_command(with_videos) == surveyed(
       "a: 0 pictures and 4 videos in 2 stretches, 4 corrected, 7 nights worked\n"
@@ -911,9 +814,9 @@ test "with the option, a video that's left out is reported as a still is" with s
 }
 
 test "a video's clock has no part in the rule on times of modification" with scenarios {
-  scenarios.run(main, autostart: false, () => {
-    write_file("cards/a/c1/IMG_0001.JPG", edited_jpeg(morning("03-01")))
-    put_videos("a/c1", [(2, "03-02")])
+  on_machine(() => {
+    write_file("cards/a/c1/IMG_0001.JPG", edited_jpeg(in_full("03-01")))
+    put_shots("a/c1", [(2, "03-02")], :videos)
     put_log([])
     expect run_command(with_videos).exit_code == 0
     expect brief("pictures", [4]) == ["03-01", "03-02"]
@@ -924,32 +827,16 @@ test "a video's clock has no part in the rule on times of modification" with sce
 }
 
 test "an empty still and an empty video aren't copies of each other" with scenarios {
-  scenarios.run(main, autostart: false, () => {
+  on_machine(() => {
     for name in ["IMG_0001.JPG", "IMG_0001.MP4"] { write_file("cards/a/c1/{name}", "") }
     put_log([])
     expect run_command(with_videos).stdout.starts_with("a: 1 picture and 1 video in")
   })
 }
 
-// Each file is a path below the card a/c1, and its clock in 2026.
-fn put_files(files: [(Str, Str)]) {
-  for (path, clock) in files {
-    time = "2026-{clock}"
-    write_file(
-      "cards/a/c1/{path}",
-      if path.ends_with(".JPG") { jpeg(time, path) } else { mp4(time, path) },
-    )
-  }
-}
-
-fn listed_files() -> List<Text> {
-  column("pictures", 2).map(path => "{path.trim_prefix("a/c1/")}")
-}
-
 test "stills and their videos are one stretch, though they lie in different folders"
     with scenarios {
-  visit = "camera,card,picture,time\na,c1,1,2026-03-01 11:00"
-  scenarios.run(main, autostart: false, files: [("log.csv", visit)], () => {
+  on_machine(() => {
     files = [
       ("photos/IMG_0001.JPG", "03-01 10:00:00"),
       ("clips/IMG_0001.MP4", "03-01 10:00:02"),
@@ -957,7 +844,8 @@ test "stills and their videos are one stretch, though they lie in different fold
       ("photos/IMG_0002.JPG", "03-10 10:00:00"),
     ]
 
-    put_files(files)
+    put_files("a/c1", files)
+    put_log([("a,c1,1", "03-01 11:00")])
     expect run_command(with_videos)
       == surveyed("a: 2 pictures and 2 videos in 1 stretch, 4 corrected, 9 nights worked", 0)
     expect listed_files() == files.map(((path, _)) => "{path}")
@@ -969,12 +857,12 @@ test "stills and their videos are one stretch, though they lie in different fold
 
 test "pairs go up one by one, and a counter means the still even if it has no clock"
     with scenarios {
-  scenarios.run(main, autostart: false, () => {
+  on_machine(() => {
     for counter in [1, 2] {
       write_file("cards/{file("photos", counter)}", "picture {counter}\n")
     }
 
-    put_videos("a/c1/clips", [(1, "03-10"), (2, "03-01")])
+    put_shots("a/c1/clips", [(1, "03-10"), (2, "03-01")], :videos)
     put_log([("a,c1,IMG_0001.AVI", "03-10"), ("a,c1,2", "03-11")])
     expect run_command(with_videos)
       == surveyed("a: 2 pictures and 2 videos in 2 stretches, 1 corrected, 0 nights worked", 3)
@@ -985,13 +873,9 @@ test "pairs go up one by one, and a counter means the still even if it has no cl
   })
 }
 
-fn out_of_step(path: Str, card: Str = "a/c1") -> Text {
-  "video_clock,{card},,\"{card}/{path} is out of step with the stills, so no video's clock is used\""
-}
-
 test "videos in another zone lose their clocks, and don't spoil the stills" with scenarios {
-  scenarios.run(main, autostart: false, () => {
-    put_files([
+  on_machine(() => {
+    put_files("a/c1", [
       ("IMG_0001.JPG", "03-01 10:00:00"),
       ("IMG_0002.MP4", "03-01 15:00:02"),
       ("IMG_0003.JPG", "03-01 12:00:00"),
@@ -1016,8 +900,8 @@ test "videos in another zone lose their clocks, and don't spoil the stills" with
 
 test "a video may be 10 minutes from its still, and no more" with scenarios {
   clock = each("03-01 10:10:00", "03-01 10:10:01", "03-01 09:49:59")
-  scenarios.run(main, autostart: false, () => {
-    put_files([("IMG_0001.JPG", "03-01 10:00:00"), ("IMG_0001.MP4", clock)])
+  on_machine(() => {
+    put_files("a/c1", [("IMG_0001.JPG", "03-01 10:00:00"), ("IMG_0001.MP4", clock)])
     put_log([("a,c1,1", "03-01")])
     exit_code = run_command(with_videos).exit_code
     expect listed_files() == ["IMG_0001.JPG", "IMG_0001.MP4"]
@@ -1031,8 +915,8 @@ test "a video may be 10 minutes from its still, and no more" with scenarios {
 }
 
 test "one row stands for all of a card's videos, which keep their places" with scenarios {
-  scenarios.run(main, autostart: false, () => {
-    put_files([
+  on_machine(() => {
+    put_files("a/c1", [
       ("IMG_0001.MP4", "03-01 09:59:30"),
       ("IMG_0001.JPG", "03-01 10:00:00"),
       ("IMG_0004.JPG", "03-02 10:00:00"),
@@ -1041,7 +925,7 @@ test "one row stands for all of a card's videos, which keep their places" with s
     ])
 
     for name in ["IMG_0002.JPG", "IMG_0002.MP4"] { write_file("cards/a/c1/{name}", "damaged") }
-    put_videos("a/c2", [(10, "03-05")])
+    put_shots("a/c2", [(10, "03-05")], :videos)
     put_log([("a,c1,IMG_0001.MP4", "03-01")])
     expect run_command(with_videos).exit_code == 1
     expect listed_files()[..2] == ["IMG_0001.MP4", "IMG_0001.JPG"]
@@ -1055,13 +939,13 @@ test "one row stands for all of a card's videos, which keep their places" with s
 }
 
 test "videos that are out of step are still copies, and hide no older still" with scenarios {
-  scenarios.run(main, autostart: false, () => {
+  on_machine(() => {
     for (card, counters) in [("c1", [1, 3].map(n => n)), ("c2", [1, 2, 3].map(n => n))] {
       put_shots(
         "a/{card}",
         counters.map(counter => (counter, ["03-01", "03-02", "03-03"][counter - 1])),
       )
-      put_videos("a/{card}", counters.map(counter => (counter, "2000-01-01")))
+      put_shots("a/{card}", counters.map(counter => (counter, "2000-01-01")), :videos)
     }
 
     put_log([])
@@ -1072,8 +956,8 @@ test "videos that are out of step are still copies, and hide no older still" wit
 
 // The videos' clocks are five hours behind, so the low counters look older than the high ones.
 test "videos that are out of step don't hide a wrap from the stills" with scenarios {
-  scenarios.run(main, autostart: false, () => {
-    put_files([
+  on_machine(() => {
+    put_files("a/c1", [
       ("IMG_9998.JPG", "03-01 10:00:00"),
       ("IMG_9999.JPG", "03-01 10:30:00"),
       ("IMG_0001.JPG", "03-01 11:00:00"),
@@ -1089,13 +973,10 @@ test "videos that are out of step don't hide a wrap from the stills" with scenar
 }
 
 test "a doubt that only bad video clocks raised is dropped" with scenarios {
-  scenarios.run(main, autostart: false, () => {
+  on_machine(() => {
     shots = [(9998, "03-01"), (9999, "03-02"), (1, "03-03"), (2, "03-04")]
     put_shots("a/c1", shots)
-    for (counter, _) in shots {
-      write_file("cards/a/c1/IMG_{counter.zero_pad(4)}.AVI", avi("2016-01-01 00:00", "{counter}"))
-    }
-
+    put_shots("a/c1", shots.map(((counter, _)) => (counter, "2016-01-01 00:00")), :videos)
     put_log([("a,c1,9998", "03-01")])
     expect run_command(with_videos)
       == surveyed("a: 4 pictures and 4 videos in 1 stretch, 4 corrected, 3 nights worked", 1)
@@ -1105,9 +986,9 @@ test "a doubt that only bad video clocks raised is dropped" with scenarios {
 
 // The stills' clock steps back by a year, but the videos' fixed date looks steady across the wrap.
 test "a doubt that bad video clocks hid is raised" with scenarios {
-  scenarios.run(main, autostart: false, () => {
+  on_machine(() => {
     put_shots("a/c1", [(9999, "03-01"), (2, "2025-03-01")])
-    put_videos("a/c1", [(9999, "2016-01-01"), (1, "2016-01-01")])
+    put_shots("a/c1", [(9999, "2016-01-01"), (1, "2016-01-01")], :videos)
     put_log([])
     expect run_command(with_videos).exit_code == 1
     expect column("pictures", 3) == ["9999", "9999", "1", "2"]
@@ -1117,27 +998,10 @@ test "a doubt that bad video clocks hid is raised" with scenarios {
 
 const in_new_york = "{with_videos} --zone America/New_York"
 
-// Saves the card a/c1, with videos from 1 on that have these clocks. Each line of the log is a
-// picture and a time.
-fn put_card(clocks: [Str], lines: [Str]) {
-  for index, clock in clocks {
-    write_file("cards/a/c1/IMG_000{index + 1}.AVI", avi(clock, "{index + 1}"))
-  }
-
-  write_file("log.csv", "camera,card,picture,time\n{lines.map(line => "a,c1,{line}\n").join("")}")
-}
-
-fn two_videos(corrected: Int, nights: Int, problems: Int) -> CommandResult {
-  worked = nights.with_noun("night", "nights")
-  surveyed(
-    "a: 0 pictures and 2 videos in 1 stretch, {corrected} corrected, {worked} worked",
-    problems,
-  )
-}
-
 test "test shots on both sides of summer time agree, but only with a zone" with scenarios {
-  scenarios.run(main, autostart: false, () => {
-    put_card(["2026-03-01 10:00", "2026-03-20 10:00"], ["1,2026-03-01 10:00", "2,2026-03-20 11:00"])
+  on_machine(() => {
+    put_shots("a/c1", [(1, "03-01"), (2, "03-20")], :videos)
+    put_log([("a,c1,1", "03-01"), ("a,c1,2", "03-20 11:00")])
     expect run_command(in_new_york) == two_videos(2, 19, 0)
     expect brief("pictures", [4, 7]) == ["03-01,03-01", "03-20,03-20 11:00:00"]
     expect brief("stretches", [8, 9, 10, 11, 13, 14])
@@ -1150,8 +1014,9 @@ test "test shots on both sides of summer time agree, but only with a zone" with 
 }
 
 test "dawn is a local time" with scenarios {
-  scenarios.run(main, autostart: false, () => {
-    put_card(["2026-03-01 10:00", "2026-03-20 05:00"], ["1,2026-03-01 10:00"])
+  on_machine(() => {
+    put_shots("a/c1", [(1, "03-01"), (2, "03-20 05:00")], :videos)
+    put_log([("a,c1,1", "03-01")])
     expect run_command(in_new_york) == two_videos(2, 19, 0)
     expect column("nights", 1) == days("03", 1, 19)
     expect run_command("{in_new_york} --dawn 06:01") == two_videos(2, 18, 0)
@@ -1159,19 +1024,18 @@ test "dawn is a local time" with scenarios {
 }
 
 test "summer time ends in April in Sydney" with scenarios {
-  scenarios.run(main, autostart: false, () => {
-    put_card(["2026-03-30 10:00", "2026-04-10 10:00"], ["1,2026-03-30 10:00", "2,2026-04-10 09:00"])
+  on_machine(() => {
+    put_shots("a/c1", [(1, "03-30"), (2, "04-10")], :videos)
+    put_log([("a,c1,1", "03-30"), ("a,c1,2", "04-10 09:00")])
     expect run_command("{with_videos} --zone Australia/Sydney") == two_videos(2, 11, 0)
     expect column("nights", 1) == days("03", 30, 31) + days("04", 1, 9)
   })
 }
 
 test "times and ranges follow the season of the log, and not of the clock" with scenarios {
-  scenarios.run(main, autostart: false, () => {
-    put_card(
-      ["2020-01-01 10:00", "2020-01-03 12:00"],
-      ["1,2026-07-01 09:00", "out,2026-07-10 12:00"],
-    )
+  on_machine(() => {
+    put_shots("a/c1", [(1, "2020-01-01"), (2, "2020-01-03 12:00")], :videos)
+    put_log([("a,c1,1", "07-01 09:00"), ("a,c1,out", "07-10 12:00")])
     write_file("cards/a/c1/IMG_0003.AVI", avi_of(""))
     expect run_command("{with_videos} --zone Europe/Berlin")
       == surveyed("a: 0 pictures and 3 videos in 1 stretch, 2 corrected, 2 nights worked", 1)
@@ -1187,8 +1051,9 @@ test "times and ranges follow the season of the log, and not of the clock" with 
 
 test "a log time that's skipped or comes twice isn't used" with scenarios {
   time = each("2026-03-08 02:30", "2026-11-01 01:30")
-  scenarios.run(main, autostart: false, () => {
-    put_card([time], ["1,{time}"])
+  on_machine(() => {
+    put_shots("a/c1", [(1, time)], :videos)
+    put_log([("a,c1,1", time)])
     expect run_command(in_new_york)
       == surveyed("a: 0 pictures and 1 video in 1 stretch, 0 corrected, 0 nights worked", 1)
     expect brief("problems", [0, 2]) == ["bad_log_line,2"]
@@ -1197,11 +1062,18 @@ test "a log time that's skipped or comes twice isn't used" with scenarios {
 }
 
 test "times in the hour that comes twice have offsets, and so never run backward" with scenarios {
-  scenarios.run(main, autostart: false, () => {
-    put_card(
-      ["2020-01-01 00:30", "2020-01-01 01:50", "2020-01-01 02:10", "2020-01-01 03:00"],
-      ["1,2026-11-01 00:30", "3,2026-11-01 01:10-05:00", "4,2026-11-01 02:00"],
+  on_machine(() => {
+    put_shots(
+      "a/c1",
+      [
+        (1, "2020-01-01 00:30"),
+        (2, "2020-01-01 01:50"),
+        (3, "2020-01-01 02:10"),
+        (4, "2020-01-01 03:00"),
+      ],
+      :videos,
     )
+    put_log([("a,c1,1", "11-01 00:30"), ("a,c1,3", "11-01 01:10-05:00"), ("a,c1,4", "11-01 02:00")])
     expect run_command(in_new_york).exit_code == 0
     expect brief("pictures", [7])
       == ["11-01 00:30:00", "11-01 01:50:00-04:00", "11-01 01:10:00-05:00", "11-01 02:00:00"]
@@ -1231,44 +1103,22 @@ test "with a zone, a visit is in the future unless it's already that time there"
   })
 }
 
-const first_card = [(1, "03-01"), (2, "03-02"), (3, "03-05")]
-const second_card = [(4, "04-01"), (5, "04-02"), (6, "04-05")]
-
-// A camera that takes only stills, or only videos.
-table Medium | extension: Str | count_of_six: Str {
-  stills     | "JPG"          | "6 pictures"
-  videos     | "AVI"          | "0 pictures and 6 videos"
-}
-
-fn Medium.put(self, folder: Str, shots: [(Int, Str)]) {
-  if self is :stills { put_shots(folder, shots) } else { put_videos(folder, shots) }
-}
-
-fn Medium.run(self) -> CommandResult {
-  run_command(if self is :stills { command } else { with_videos })
-}
-
 // The camera died on March 5, and got a new card on April 1. Each card's first shot is logged.
 fn with_two_cards(medium: Medium, scene: fn()) {
-  scenarios.run(main, autostart: false, () => {
-    medium.put("a/c1", first_card)
-    medium.put("a/c2", second_card)
+  on_machine(() => {
+    put_shots("a/c1", first_card, medium)
+    put_shots("a/c2", second_card, medium)
     put_log([("a,c1,1", "03-01"), ("a,c2,4", "04-01")])
     scene()
   })
 }
 
-fn listed_elsewhere(card: Str, line: Int, copied: Str, listed: Str) -> Text {
-  "doubtful_order,{card},{line},\"the test shot {copied} is left out as a copy of {listed}, "
-    + "on another card\""
-}
-
 test "test shots that were copied to a folder before their cards are a doubt" with scenarios {
   medium = each(Medium.all)
   with_two_cards(medium, () => {
-    medium.put("a/best", [first_card[0], second_card[0]])
+    put_shots("a/best", [first_card[0], second_card[0]], medium)
     expect medium.run()
-      == surveyed("a: {medium.count_of_six} in 3 stretches, 2 corrected, 31 nights worked", 2)
+      == surveyed("a: {medium.count(6)} in 3 stretches, 2 corrected, 31 nights worked", 2)
     (one, four) = ("IMG_0001.{medium.extension}", "IMG_0004.{medium.extension}")
     expect column("problems", 0)[..2] == ["copies", "copies"]
     expect rows("problems")[2..] == [
@@ -1282,9 +1132,9 @@ test "test shots that were copied to a folder before their cards are a doubt" wi
 test "a test shot that was copied into an earlier card is a doubt" with scenarios {
   medium = each(Medium.all)
   with_two_cards(medium, () => {
-    medium.put("a/c1/best", [second_card[0]])
+    put_shots("a/c1/best", [second_card[0]], medium)
     expect medium.run()
-      == surveyed("a: {medium.count_of_six} in 2 stretches, 4 corrected, 31 nights worked", 1)
+      == surveyed("a: {medium.count(6)} in 2 stretches, 4 corrected, 31 nights worked", 1)
     four = "IMG_0004.{medium.extension}"
     expect column("problems", 0)[0] == "copies"
     expect rows("problems")[1..] == [listed_elsewhere("a/c2", 3, "a/c2/{four}", "a/c1/best/{four}")]
@@ -1294,9 +1144,9 @@ test "a test shot that was copied into an earlier card is a doubt" with scenario
 test "copies of test shots on later cards are no doubt, unless the log names those" with scenarios {
   medium = each(Medium.all)
   with_two_cards(medium, () => {
-    medium.put("a/c2", first_card)
-    medium.put("a/favorites", [first_card[0], second_card[0]])
-    summary = "a: {medium.count_of_six} in 2 stretches, 6 corrected, 8 nights worked"
+    put_shots("a/c2", first_card, medium)
+    put_shots("a/favorites", [first_card[0], second_card[0]], medium)
+    summary = "a: {medium.count(6)} in 2 stretches, 6 corrected, 8 nights worked"
     expect medium.run() == surveyed(summary, 0)
     expect column("problems", 0) == ["copies", "copies"]
 
@@ -1327,7 +1177,7 @@ type Scatter = List<Scattered> where 1 <= it.size <= 4
 test "a card's first line whose test shot is listed on another card is its one such doubt" (
   scatter: Scatter,
 ) with scenarios {
-  scenarios.run(main, autostart: false, () => {
+  on_machine(() => {
     var lines = List<(Spot, Text)>(), visits = "camera,card,picture,time\n"
     for index, picture in scatter {
       name = "IMG_{index + 1}.JPG"
@@ -1360,23 +1210,11 @@ test "a card's first line whose test shot is listed on another card is its one s
   })
 }
 
-// Each shot is a counter and the day on its clock.
-fn put_shots_by(make: Str, folder: Str, shots: [(Int, Str)]) {
-  for (counter, day) in shots {
-    write_file("cards/{folder}/IMG_{counter.zero_pad(4)}.JPG", jpeg_by("{make}\u{0}", morning(day)))
-  }
-}
-
 test "a phone's photo among a card's stills is reported" with scenarios {
-  has_make = each(true, false)
-  scenarios.run(main, autostart: false, () => {
-    if has_make {
-      put_shots_by("RECONYX", "a/c1", first_card)
-    } else {
-      put_shots("a/c1", first_card)
-    }
-
-    put_shots_by("Apple", "a/c1/site", [(4821, "04-01")])
+  make: Str? = each(some("RECONYX"), none)
+  on_machine(() => {
+    put_shots("a/c1", first_card, make: make)
+    put_shots("a/c1/site", [(4821, "04-01")], make: "Apple")
     put_log([("a,c1,1", "03-01")])
     expect run_command(command)
       == surveyed("a: 4 pictures in 1 stretch, 4 corrected, 31 nights worked", 1)
@@ -1387,13 +1225,13 @@ test "a phone's photo among a card's stills is reported" with scenarios {
 }
 
 test "neither spaces after a make nor another card's make are reported" with scenarios {
-  scenarios.run(main, autostart: false, () => {
-    put_shots_by("RECONYX", "a/c1", first_card)
-    put_shots_by("RECONYX  ", "a/c1", [first_card[1]])
+  on_machine(() => {
+    put_shots("a/c1", first_card, make: "RECONYX")
+    put_shots("a/c1", [first_card[1]], make: "RECONYX  ")
     put_log([("a,c1,1", "03-01")])
     expect run_command(command)
       == surveyed("a: 3 pictures in 1 stretch, 3 corrected, 4 nights worked", 0)
-    put_shots_by("BUSHNELL", "a/c2", second_card)
+    put_shots("a/c2", second_card, make: "BUSHNELL")
     expect run_command(command)
       == surveyed("a: 6 pictures in 2 stretches, 3 corrected, 4 nights worked", 0)
   })
@@ -1404,26 +1242,25 @@ test "remarks on several lines may hold another separator" with scenarios {
   medium = each(Medium.all)
   cells = "camera,card,picture,time,notes\na,c1,1,2026-03-01 10:00,".replace(",", separator)
   visit = "{cells}\"Jo{other} dry\nnew batteries{other} lens wiped\nfox{other} deer\"\n"
-  scenarios.run(main, autostart: false, files: [("log.csv", visit)], () => {
-    medium.put("a/c1", first_card)
-    count = if medium is :stills { "3 pictures" } else { "0 pictures and 3 videos" }
-    expect medium.run() == surveyed("a: {count} in 1 stretch, 3 corrected, 4 nights worked", 0)
+  on_machine(() => {
+    write_file("log.csv", visit)
+    put_shots("a/c1", first_card, medium)
+    expect medium.run()
+      == surveyed("a: {medium.count(3)} in 1 stretch, 3 corrected, 4 nights worked", 0)
     expect column("nights", 1) == days("03", 1, 4)
   })
 }
 
 test "the copy of a video whose clock was dropped raises no doubt" with scenarios {
   (first, last) = each(("03-01 15:00", "03-01 15:20"), ("06-01 00:00", "06-01 00:00"))
-  visit = "camera,card,picture,time\na,c1,9998,2026-03-01 10:10"
-  scenarios.run(main, autostart: false, files: [("log.csv", visit)], () => {
-    for card in ["c1", "c2"] {
-      write_file("cards/a/{card}/9997.MP4", mp4("2026-{first}"))
-      write_file("cards/a/{card}/9998.JPG", jpeg("2026-03-01 10:10"))
-      write_file("cards/a/{card}/9999.JPG", jpeg("2026-03-01 10:20"))
-      write_file("cards/a/{card}/9999.MP4", mp4("2026-{last}"))
+  on_machine(() => {
+    for card in ["a/c1", "a/c2"] {
+      put_files(card, [("9998.JPG", "03-01 10:10"), ("9999.JPG", "03-01 10:20")])
+      put_files(card, [("9997.MP4", first), ("9999.MP4", last)])
     }
 
-    write_file("cards/a/c2/0001.JPG", jpeg("2026-03-01 11:00"))
+    put_files("a/c2", [("0001.JPG", "03-01 11:00")])
+    put_log([("a,c1,9998", "03-01 10:10")])
     expect run_command(with_videos)
       == surveyed("a: 3 pictures and 2 videos in 2 stretches, 2 corrected, 0 nights worked", 1)
     expect brief("problems", [0, 1]) == ["video_clock,a/c1", "copies,a/c2/9997.MP4"]
@@ -1432,8 +1269,8 @@ test "the copy of a video whose clock was dropped raises no doubt" with scenario
 
 test "a blank time of taking doesn't hide the time of digitizing" with scenarios {
   blank = each("    :  :     :  :  \u{0}", "0000:00:00 00:00:00\u{0}")
-  (first, second) = (exif_time(morning("2020-01-01")), exif_time(morning("2020-01-03")))
-  scenarios.run(main, autostart: false, () => {
+  (first, second) = (exif_time(in_full("2020-01-01")), exif_time(in_full("2020-01-03")))
+  on_machine(() => {
     write_file("cards/a/c1/1.JPG", tagged_jpeg([], [(:digitized, first.bytes)]))
     write_file(
       "cards/a/c1/2.JPG",
@@ -1447,16 +1284,14 @@ test "a blank time of taking doesn't hide the time of digitizing" with scenarios
 }
 
 test "a counter of five digits wraps, and then the clock resets" with scenarios {
-  scenarios.run(main, autostart: false, () => {
-    for (counter, day) in [
-      (99_998, "03-01"),
-      (99_999, "03-03"),
-      (1, "03-05"),
-      (2, "2000-01-01"),
-      (3, "2000-01-11"),
-    ] {
-      write_file("cards/a/c1/VID{counter.zero_pad(5)}.AVI", avi(morning(day)))
-    }
+  on_machine(() => {
+    put_files("a/c1", [
+      ("VID99998.AVI", "03-01"),
+      ("VID99999.AVI", "03-03"),
+      ("VID00001.AVI", "03-05"),
+      ("VID00002.AVI", "2000-01-01"),
+      ("VID00003.AVI", "2000-01-11"),
+    ])
 
     put_log([("a,c1,99998", "03-01"), ("a,c1,out", "03-18")])
     expect run_command(with_videos)
@@ -1468,9 +1303,9 @@ test "a counter of five digits wraps, and then the clock resets" with scenarios 
 }
 
 test "a card's rows begin with what was left out, and end with its copies" with scenarios {
-  scenarios.run(main, autostart: false, () => {
-    put_videos("a/c1", [(1, "03-05"), (3, "03-01")])
-    put_videos("a/c1/Best", [(1, "03-05")])
+  on_machine(() => {
+    put_shots("a/c1", [(1, "03-05"), (3, "03-01")], :videos)
+    put_shots("a/c1/Best", [(1, "03-05")], :videos)
     for name in ["IMG_0004.JPG", "fox.JPG", "notes.txt"] { write_file("cards/a/c1/{name}", name) }
     put_log([("a,c1,1", "03-05")])
     expect run_command(with_videos)
@@ -1481,14 +1316,14 @@ test "a card's rows begin with what was left out, and end with its copies" with 
 }
 
 test "a card's rows on its clocks come before those on its order, makes and copies" with scenarios {
-  scenarios.run(main, autostart: false, () => {
+  on_machine(() => {
     for (path, contents) in [
-      ("1.JPG", jpeg_by("RECONYX", morning("03-05"))),
-      ("Best/1.JPG", jpeg_by("RECONYX", morning("03-05"))),
+      ("1.JPG", jpeg_by("RECONYX", in_full("03-05"))),
+      ("Best/1.JPG", jpeg_by("RECONYX", in_full("03-05"))),
       ("1.MP4", mp4("2026-03-05 15:00")),
       ("2.MP4", []),
-      ("4.JPG", jpeg_by("Apple", morning("03-01"))),
-      ("5.JPG", edited_jpeg(morning("06-01"))),
+      ("4.JPG", jpeg_by("Apple", in_full("03-01"))),
+      ("5.JPG", edited_jpeg(in_full("06-01"))),
     ] {
       write_file("cards/a/c1/{path}", contents)
     }
@@ -1506,15 +1341,11 @@ test "a card's rows on its clocks come before those on its order, makes and copi
   })
 }
 
-fn copies_of(listed: Str, copied: Str) -> Text {
-  "copies,{copied},,\"left out 1 copy on this card, beginning with this one of {listed}\""
-}
-
 test "every row about a picture's copies names the file that's listed" with scenarios {
-  scenarios.run(main, autostart: false, () => {
-    put_videos("a/c1/deer", [(1, "03-01"), (2, "03-05")])
-    for folder in ["a/c1/Best", "a/c2/100MEDIA/fox"] { put_videos(folder, [(2, "03-05")]) }
-    put_videos("a/c2/100MEDIA", [(3, "03-09")])
+  on_machine(() => {
+    put_shots("a/c1/deer", [(1, "03-01"), (2, "03-05")], :videos)
+    for folder in ["a/c1/Best", "a/c2/100MEDIA/fox"] { put_shots(folder, [(2, "03-05")], :videos) }
+    put_shots("a/c2/100MEDIA", [(3, "03-09")], :videos)
     put_log([("a,c2,100MEDIA/IMG_0002.AVI", "03-05")])
     expect run_command(with_videos)
       == surveyed("a: 0 pictures and 3 videos in 2 stretches, 2 corrected, 4 nights worked", 1)
@@ -1532,16 +1363,10 @@ test "a log may have tabs and any order of columns, and names may begin with a d
     with scenarios {
   visits = "Time\tWho\tPicture\tCard\tCamera\n"
     + "2026-01-05 10:00\tJo, Al\t9\tc10\ta\n2025-12-30 10:00\tJo\t7\tc9\ta\n"
-  scenarios.run(main, autostart: false, files: [("log.csv", visits)], () => {
-    for (name, day) in [
-      ("c9/12300007", "2025-12-30"),
-      ("c9/01020008", "01-02"),
-      ("c10/01050009", "01-05"),
-      ("c10/01070010", "01-07"),
-    ] {
-      write_file("cards/a/{name}.AVI", avi(morning(day)))
-    }
-
+  on_machine(() => {
+    write_file("log.csv", visits)
+    put_files("a/c9", [("12300007.AVI", "2025-12-30"), ("01020008.AVI", "01-02")])
+    put_files("a/c10", [("01050009.AVI", "01-05"), ("01070010.AVI", "01-07")])
     expect run_command(with_videos)
       == surveyed("a: 0 pictures and 4 videos in 2 stretches, 4 corrected, 5 nights worked", 0)
     expect brief("pictures", [1, 3]) == ["c9,7", "c9,8", "c10,9", "c10,10"]
@@ -1551,9 +1376,9 @@ test "a log may have tabs and any order of columns, and names may begin with a d
 
 test "lines for unknown cameras are reported first, and the rest in the log's order"
     with scenarios {
-  scenarios.run(main, autostart: false, () => {
-    put_videos("a/c1/100MEDIA", [(1, "03-01")])
-    put_videos("a/c1/101MEDIA", [(1, "03-03")])
+  on_machine(() => {
+    put_shots("a/c1/100MEDIA", [(1, "03-01")], :videos)
+    put_shots("a/c1/101MEDIA", [(1, "03-03")], :videos)
     put_log([
       ("a,c1,1", "03-01"),
       ("a,c9,in", "03-01"),
@@ -1567,11 +1392,9 @@ test "lines for unknown cameras are reported first, and the rest in the log's or
 }
 
 test "lines that differ by just the tolerance agree, and the later times are used" with scenarios {
-  scenarios.run(main, autostart: false, () => {
-    put_card(
-      ["2026-03-01 19:00", "2026-03-04 05:00", "2026-04-04 05:00"],
-      ["1,2026-03-01 19:00", "2,2026-03-04 05:10"],
-    )
+  on_machine(() => {
+    put_shots("a/c1", [(1, "03-01 19:00"), (2, "03-04 05:00"), (3, "04-04 05:00")], :videos)
+    put_log([("a,c1,1", "03-01 19:00"), ("a,c1,2", "03-04 05:10")])
     expect run_command("{with_videos} --tolerance 10m --max-gap 30 --dusk 20:00 --dawn 04:00")
       == surveyed("a: 0 pictures and 3 videos in 2 stretches, 2 corrected, 3 nights worked", 0)
     expect brief("pictures", [7]) == ["03-01 19:10:00", "03-04 05:10:00", ""]
@@ -1581,8 +1404,9 @@ test "lines that differ by just the tolerance agree, and the later times are use
 }
 
 test "a night may follow a test shot in the hour that comes twice" with scenarios {
-  scenarios.run(main, autostart: false, () => {
-    put_card(["2020-01-01 00:00", "2020-01-02 04:30"], ["1,2026-11-01 01:30-05:00"])
+  on_machine(() => {
+    put_shots("a/c1", [(1, "2020-01-01 00:00"), (2, "2020-01-02 04:30")], :videos)
+    put_log([("a,c1,1", "11-01 01:30-05:00")])
     expect run_command(in_new_york) == two_videos(2, 1, 0)
     expect brief("pictures", [7]) == ["11-01 01:30:00-05:00", "11-02 06:00:00"]
     expect column("nights", 1) == ["2026-11-01"]
