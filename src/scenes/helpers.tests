@@ -131,7 +131,7 @@ pub fn listed_files() -> List<Text> {
   column("pictures", 2).map(path => "{path.trim_prefix("a/c1/")}")
 }
 
-// These four give whole rows of problems.csv.
+// These three give whole rows of problems.csv.
 pub fn step_back(from: Str, to: Str) -> Text {
   "doubtful_order,a/c1,,\"the clock steps back from a/c1/{from} to a/c1/{to}, "
     + "so check that they're in order\""
@@ -143,9 +143,4 @@ pub fn out_of_step(path: Str, card: Str = "a/c1") -> Text {
 
 pub fn copies_of(listed: Str, copied: Str) -> Text {
   "copies,{copied},,\"left out 1 copy on this card, beginning with this one of {listed}\""
-}
-
-pub fn listed_elsewhere(card: Str, line: Int, copied: Str, listed: Str) -> Text {
-  "doubtful_order,{card},{line},\"the test shot {copied} is left out as a copy of {listed}, "
-    + "on another card\""
 }
