@@ -127,10 +127,6 @@ pub fn brief(table: Str, indexes: [Int]) -> List<Text> {
 // Each picture's status, corrected time and range.
 pub fn corrections() -> List<Text> { brief("pictures", [6, 7, 8, 9]) }
 
-pub fn listed_files() -> List<Text> {
-  column("pictures", 2).map(path => "{path.trim_prefix("a/c1/")}")
-}
-
 // These three give whole rows of problems.csv.
 pub fn step_back(from: Str, to: Str) -> Text {
   "doubtful_order,a/c1,,\"the clock steps back from a/c1/{from} to a/c1/{to}, "
