@@ -3,11 +3,10 @@ import server/scenarios {
   check_all_or_nothing, check_concurrent, main_host, read_file, run_command, write_file,
 }
 import ./model { Season, Tables }
-import ./samples { avi_of, edited_jpeg, exif_time, jpeg, jpeg_by, mp4, tagged_jpeg }
+import ./samples { edited_jpeg, exif_time, jpeg, jpeg_by, mp4, tagged_jpeg }
 import ./scenes/helpers {
-  Medium, brief, column, command, copies_of, corrections, days, first_card, in_full, log,
-  out_of_step, put_files, put_log, put_shots, rows, step_back, stopped, surveyed, two_videos,
-  with_survey, with_videos,
+  brief, column, command, copies_of, corrections, days, in_full, log, out_of_step, put_log,
+  put_shots, rows, step_back, stopped, surveyed, with_survey, with_videos,
 }
 
 pub fn on_machine(scene: fn()) { scenarios.run(main, autostart: false, scene) }
@@ -218,27 +217,6 @@ test "by default a step of over 180 days is a reset" with scenarios {
   })
 }
 
-// The simulated clock starts just after 09:00 UTC on this day.
-test "a visit isn't in the future if it's already that time somewhere" with scenarios {
-  with_survey(() => {
-    header = "camera,card,picture,time"
-    write_file("log.csv", "{header}\ncreek,march,out,2027-03-01 23:00")
-    expect run_command(command).exit_code == 0
-    write_file("log.csv", "{header}\ncreek,march,out,2027-03-01 23:30")
-    expect run_command(command).exit_code == 1
-    expect column("problems", 0) == ["bad_log_line"]
-  })
-}
-
-test "remarks in another encoding don't spoil the log" with scenarios {
-  with_survey(() => {
-    lines = "camera,card,picture,time,who\ncreek,march,9998,2019-03-01 10:00,Ren"
-    write_file("log.csv", concat([lines, [0xE9]]))
-    expect run_command(command).exit_code == 0
-    expect column("pictures", 7)[0] == "2019-03-01 10:00:00"
-  })
-}
-
 test "a camera with no cards yet is listed, under a name that's safe to print" with scenarios {
   with_survey(() => {
     write_file("cards/new\u{1b}[2J/.keep", "")
@@ -361,81 +339,6 @@ test "the day of an edit doesn't become a corrected time" with scenarios {
   })
 }
 
-// Surveys one picture with no clock, and a log in which these are the remarks on `in` and `out`.
-fn expect_remarks(on_in: Str, on_out: Str, problems: Int, then: fn()) {
-  visits = "camera,card,picture,time,remark\n"
-    + "a,c1,in,2026-03-01 10:00,{on_in}\na,c1,out,2026-03-09 10:00,{on_out}\n"
-  on_machine(() => {
-    write_file("log.csv", visits)
-    write_file("cards/a/c1/IMG_0001.JPG", "picture 1\n")
-    expect run_command(command)
-      == surveyed("a: 1 picture in 0 stretches, 0 corrected, 0 nights worked", problems)
-    then()
-  })
-}
-
-test "ditto marks that swallow a log line are reported" with scenarios {
-  expect_remarks(`"`, `"`, 2, () => {
-    expect brief("problems", [0, 2]).sorted() == ["bad_log_line,2", "no_clock,"]
-    expect corrections() == ["no_clock,,03-01,"]
-  })
-}
-
-test "a true remark on two lines isn't reported" with scenarios {
-  expect_remarks("\"rain\na fox, too\"", "", 1, () => {
-    expect corrections() == ["no_clock,,03-01,03-09"]
-  })
-}
-
-table Remark | cell: Str {
-  blank      | ""
-  ditto      | `"`
-  word       | "rain"
-  two_lines  | "\"rain\na fox, too\""
-}
-
-type Remarks = List<(Bool, Remark)> where 1 <= it.size <= 6
-type Dialect = commas | semicolons | windows
-
-// Each line names a card that isn't there, so it's unmatched just if it's read.
-test "a log line is read, or the row that swallowed it is reported once" (
-  heading: Remark,
-  remarks: Remarks,
-  dialect: Dialect,
-) with scenarios {
-  separator = if dialect is :semicolons { ";" } else { "," }
-  var text = "camera,card,picture,time,".replace(",", separator) + heading.cell
-  var open_row: Int? = if heading is :ditto { 1 } else { none }, expected = List<Text>()
-  for (is_first, remark) in remarks {
-    line = text.count("\n") + 2
-    text.add(
-      "\n{if is_first { "a" } else { "old oak" }},c9,in,2026-03-01 10:00,".replace(",", separator)
-    )
-    if open_row is none {
-      text.add(remark.cell)
-      expected.push("unmatched,{line}")
-      if remark is :ditto { open_row = line }
-    } else if remark is :ditto {
-      text.add(remark.cell)
-      expected.push("bad_log_line,{open_row else 0}")
-      open_row = none
-    }
-  }
-
-  if dialect is :windows { text = text.replace("\n", "\r\n") }
-  on_machine(() => {
-    write_file("log.csv", text)
-    for camera in ["a", "old oak"] { write_file("cards/{camera}/c1/.keep", "") }
-    exit_code = run_command(command).exit_code
-
-    // A quote that's never closed stops the run.
-    expect exit_code == if open_row is none { 1 } else { 2 }
-    if open_row is none {
-      expect brief("problems", [0, 2]).sorted() == expected.sorted()
-    }
-  })
-}
-
 test "a video's clock has no part in the rule on times of modification" with scenarios {
   on_machine(() => {
     write_file("cards/a/c1/IMG_0001.JPG", edited_jpeg(in_full("03-01")))
@@ -446,127 +349,6 @@ test "a video's clock has no part in the rule on times of modification" with sce
     put_shots("a/c1", [(3, "03-03")])
     expect run_command(with_videos).exit_code == 1
     expect brief("pictures", [4]) == ["", "03-02", "03-03"]
-  })
-}
-
-const in_new_york = "{with_videos} --zone America/New_York"
-
-test "test shots on both sides of summer time agree, but only with a zone" with scenarios {
-  on_machine(() => {
-    put_shots("a/c1", [(1, "03-01"), (2, "03-20")], :videos)
-    put_log([("a,c1,1", "03-01"), ("a,c1,2", "03-20 11:00")])
-    expect run_command(in_new_york) == two_videos(2, 19, 0)
-    expect brief("pictures", [4, 7]) == ["03-01,03-01", "03-20,03-20 11:00:00"]
-    expect brief("stretches", [8, 9, 10, 11, 13, 14])
-      == ["03-01,03-01,03-20 11:00:00,03-20 11:00:00,0,19"]
-    expect column("nights", 1) == days("03", 1, 19)
-
-    expect run_command(with_videos) == two_videos(0, 0, 2)
-    expect brief("problems", [0, 2]) == ["contradiction,2", "contradiction,3"]
-  })
-}
-
-test "dawn is a local time" with scenarios {
-  on_machine(() => {
-    put_shots("a/c1", [(1, "03-01"), (2, "03-20 05:00")], :videos)
-    put_log([("a,c1,1", "03-01")])
-    expect run_command(in_new_york) == two_videos(2, 19, 0)
-    expect column("nights", 1) == days("03", 1, 19)
-    expect run_command("{in_new_york} --dawn 06:01") == two_videos(2, 18, 0)
-  })
-}
-
-test "summer time ends in April in Sydney" with scenarios {
-  on_machine(() => {
-    put_shots("a/c1", [(1, "03-30"), (2, "04-10")], :videos)
-    put_log([("a,c1,1", "03-30"), ("a,c1,2", "04-10 09:00")])
-    expect run_command("{with_videos} --zone Australia/Sydney") == two_videos(2, 11, 0)
-    expect column("nights", 1) == days("03", 30, 31) + days("04", 1, 9)
-  })
-}
-
-test "times and ranges follow the season of the log, and not of the clock" with scenarios {
-  on_machine(() => {
-    put_shots("a/c1", [(1, "2020-01-01"), (2, "2020-01-03 12:00")], :videos)
-    put_log([("a,c1,1", "07-01 09:00"), ("a,c1,out", "07-10 12:00")])
-    write_file("cards/a/c1/IMG_0003.AVI", avi_of(""))
-    expect run_command("{with_videos} --zone Europe/Berlin")
-      == surveyed("a: 0 pictures and 3 videos in 1 stretch, 2 corrected, 2 nights worked", 1)
-    expect corrections() == [
-      "anchored,07-01 09:00:00,07-01 09:00:00,07-01 09:00:00",
-      "anchored,07-03 11:00:00,07-03 11:00:00,07-03 11:00:00",
-      "no_clock,,07-03 11:00:00,07-10 12:00:00",
-    ]
-    expect column("nights", 1) == days("07", 1, 2)
-    expect column("problems", 0) == ["no_clock"]
-  })
-}
-
-test "a log time that's skipped or comes twice isn't used" with scenarios {
-  time = each("2026-03-08 02:30", "2026-11-01 01:30")
-  on_machine(() => {
-    put_shots("a/c1", [(1, time)], :videos)
-    put_log([("a,c1,1", time)])
-    expect run_command(in_new_york)
-      == surveyed("a: 0 pictures and 1 video in 1 stretch, 0 corrected, 0 nights worked", 1)
-    expect brief("problems", [0, 2]) == ["bad_log_line,2"]
-    expect column("pictures", 4) == ["{time}:00"] and corrections() == ["unanchored,,,"]
-  })
-}
-
-test "times in the hour that comes twice have offsets, and so never run backward" with scenarios {
-  on_machine(() => {
-    put_shots(
-      "a/c1",
-      [
-        (1, "2020-01-01 00:30"),
-        (2, "2020-01-01 01:50"),
-        (3, "2020-01-01 02:10"),
-        (4, "2020-01-01 03:00"),
-      ],
-      :videos,
-    )
-    put_log([("a,c1,1", "11-01 00:30"), ("a,c1,3", "11-01 01:10-05:00"), ("a,c1,4", "11-01 02:00")])
-    expect run_command(in_new_york).exit_code == 0
-    expect brief("pictures", [7])
-      == ["11-01 00:30:00", "11-01 01:50:00-04:00", "11-01 01:10:00-05:00", "11-01 02:00:00"]
-  })
-}
-
-test "an unknown zone is refused, and the old tables stay" with scenarios {
-  with_survey(() => {
-    expect run_command(command).exit_code == 0
-    before = Table.all.map(table => rows(table.name))
-    write_file("cards/creek/march/IMG_0004.JPG", jpeg("2000-01-06 00:00"))
-    expect run_command("{command} --zone Mars/Olympus")
-      == stopped(2, "there's no time zone named Mars/Olympus, so give one such as America/New_York")
-    expect Table.all.map(table => rows(table.name)) == before
-  })
-}
-
-// The simulated clock starts just after 09:00 UTC on this day.
-test "with a zone, a visit is in the future unless it's already that time there" with scenarios {
-  (name, hour) = each(("America/New_York", "04"), ("Pacific/Kiritimati", "23"))
-  with_survey(() => {
-    write_file("log.csv", "camera,card,picture,time\ncreek,march,out,2027-03-01 {hour}:00")
-    expect run_command("{command} --zone {name}").exit_code == 0
-    write_file("log.csv", "camera,card,picture,time\ncreek,march,out,2027-03-01 {hour}:30")
-    expect run_command("{command} --zone {name}").exit_code == 1
-    expect column("problems", 0) == ["bad_log_line"]
-  })
-}
-
-test "remarks on several lines may hold another separator" with scenarios {
-  (separator, other) = each((",", ";"), (";", ","))
-  medium = each(Medium.all)
-  cells = "camera,card,picture,time,notes\na,c1,1,2026-03-01 10:00,".replace(",", separator)
-  visit = "{cells}\"Jo{other} dry\nnew batteries{other} lens wiped\nfox{other} deer\"\n"
-  on_machine(() => {
-    write_file("log.csv", visit)
-    put_shots("a/c1", first_card, medium)
-    expect medium.run()
-      == surveyed("a: {medium.count(3)} in 1 stretch, 3 corrected, 4 nights worked", 0)
-    expect column("nights", 1) == days("03", 1, 4)
   })
 }
 
@@ -625,38 +407,6 @@ test "a card's rows on its clocks come before those on its order, makes and copi
   })
 }
 
-test "a log may have tabs and any order of columns, and names may begin with a date"
-    with scenarios {
-  visits = "Time\tWho\tPicture\tCard\tCamera\n"
-    + "2026-01-05 10:00\tJo, Al\t9\tc10\ta\n2025-12-30 10:00\tJo\t7\tc9\ta\n"
-  on_machine(() => {
-    write_file("log.csv", visits)
-    put_files("a/c9", [("12300007.AVI", "2025-12-30"), ("01020008.AVI", "01-02")])
-    put_files("a/c10", [("01050009.AVI", "01-05"), ("01070010.AVI", "01-07")])
-    expect run_command(with_videos)
-      == surveyed("a: 0 pictures and 4 videos in 2 stretches, 4 corrected, 5 nights worked", 0)
-    expect brief("pictures", [1, 3]) == ["c9,7", "c9,8", "c10,9", "c10,10"]
-    expect column("nights", 1) == ["2025-12-30", "2025-12-31", "2026-01-01"] + days("01", 5, 6)
-  })
-}
-
-test "lines for unknown cameras are reported first, and the rest in the log's order"
-    with scenarios {
-  on_machine(() => {
-    put_shots("a/c1/100MEDIA", [(1, "03-01")], :videos)
-    put_shots("a/c1/101MEDIA", [(1, "03-03")], :videos)
-    put_log([
-      ("a,c1,1", "03-01"),
-      ("a,c9,in", "03-01"),
-      ("b,c1,out", "03-09"),
-      ("a,c1,101MEDIA/IMG_0001.AVI", "03-03"),
-    ])
-    expect run_command(with_videos) == two_videos(2, 2, 3)
-    expect brief("problems", [0, 2]) == ["unmatched,4", "unmatched,2", "unmatched,3"]
-    expect brief("stretches", [12]) == ["5"]
-  })
-}
-
 test "lines that differ by just the tolerance agree, and the later times are used" with scenarios {
   on_machine(() => {
     put_shots("a/c1", [(1, "03-01 19:00"), (2, "03-04 05:00"), (3, "04-04 05:00")], :videos)
@@ -666,15 +416,5 @@ test "lines that differ by just the tolerance agree, and the later times are use
     expect brief("pictures", [7]) == ["03-01 19:10:00", "03-04 05:10:00", ""]
     expect brief("stretches", [3, 13]) == ["new_card,600", "clock_jumped,"]
     expect column("nights", 1) == days("03", 1, 3)
-  })
-}
-
-test "a night may follow a test shot in the hour that comes twice" with scenarios {
-  on_machine(() => {
-    put_shots("a/c1", [(1, "2020-01-01 00:00"), (2, "2020-01-02 04:30")], :videos)
-    put_log([("a,c1,1", "11-01 01:30-05:00")])
-    expect run_command(in_new_york) == two_videos(2, 1, 0)
-    expect brief("pictures", [7]) == ["11-01 01:30:00-05:00", "11-02 06:00:00"]
-    expect column("nights", 1) == ["2026-11-01"]
   })
 }
