@@ -1,25 +1,13 @@
 import file_details
 import system { FakeDisk }
+import ./fake_cards {
+  Filing, Holder, Home, Scanned, Scene, clocks_and_doubts, contents_of, put, put_pictures, put_shot,
+  scanned, survey,
+}
 import ./samples { Counter, Tag, at, edited_jpeg, exif_time, jpeg, mp4, tagged_jpeg }
 import ./wall_time { Seconds }
 
 with Fs, Disk, FileInfo, FileControl = FakeDisk.new()
-
-fn put(path: Str, contents: [u8]) { Fs.files["cards/{path}"] = copy contents }
-
-fn put_pictures(paths: [Str]) {
-  for path in paths { put(path, jpeg("2026-03-01 09:00", path)) }
-}
-
-// Returns the paths of the pictures, in order, and the kind and the path of each problem.
-fn survey() -> (List<Text>, List<Text>) {
-  var problems = List<Problem>(), paths = List<Text>()
-  for camera in scan(io.Folder.open_to_read("cards"), 1000, edit problems) {
-    for card in camera.cards { paths.extend(card.pictures.map(picture => picture.path)) }
-  }
-
-  (paths, problems.map(problem => "{problem.kind.name} {problem.path}"))
-}
 
 test "pictures come in order of camera, card, folder and counter" {
   in_order = [
@@ -36,8 +24,7 @@ test "pictures come in order of camera, card, folder and counter" {
 
 test "a picture has its counter and its clock" {
   put("creek/a/IMG_0042.JPG", jpeg("2000-01-01 00:00:07"))
-  var problems = List<Problem>()
-  picture = scan(io.Folder.open_to_read("cards"), 1000, edit problems)[0].cards[0].pictures[0]
+  picture = scanned().cameras[0].cards[0].pictures[0]
   expect picture.counter == 42 and picture.clock == at("2000-01-01 00:00:07")
 }
 
@@ -127,9 +114,6 @@ test "the copies on a card that wasn't wiped make no numbered group" {
     )
 }
 
-// Writes a picture whose bytes depend only on its clock, which is `minute` past nine.
-fn put_shot(path: Str, minute: Int) { put(path, jpeg("2026-03-01 09:{minute.zero_pad(2)}")) }
-
 test "a favorite's original is listed, though the favorite is found first" {
   put_shot("creek/a/DCIM/100MEDIA/fox/IMG_1.JPG", 1)
   put_shot("creek/a/DCIM/100MEDIA/IMG_2.JPG", 2)
@@ -139,24 +123,6 @@ test "a favorite's original is listed, though the favorite is found first" {
   expect paths.map(path => "{path.trim_prefix("creek/a/")}")
     == ["DCIM/100MEDIA/fox/IMG_1.JPG", "DCIM/100MEDIA/IMG_2.JPG", "DCIM/101MEDIA/IMG_1.JPG"]
   expect problems == ["copies creek/a/Best/IMG_1.JPG"]
-}
-
-// Returns the clocks of a camera's pictures, in order, and the problems that need attention.
-fn clocks_and_doubts() -> (List<Seconds?>, List<Problem>) {
-  var problems = List<Problem>()
-  card = scan(io.Folder.open_to_read("cards"), 1000, edit problems)[0].cards[0]
-  (
-    card.pictures.map(picture => picture.clock),
-    problems.filter(problem => problem.kind.needs_attention),
-  )
-}
-
-table Home | path: Str {
-  monday   | "day1"
-  tuesday  | "day2"
-  first    | "DCIM/100MEDIA"
-  fox      | "DCIM/100MEDIA/fox"
-  second   | "DCIM/101MEDIA/fox"
 }
 
 type SmallCounter = Int where 1 <= it <= 6
@@ -187,8 +153,7 @@ test "a folder of copied favorites changes no order and no doubt" (shots: Shots)
 
 // Each picture's path, and the original that each copy names, on any card.
 fn listed_and_originals() -> (List<Text>, List<Text>) {
-  var problems = List<Problem>()
-  cards = scan(io.Folder.open_to_read("cards"), 1000, edit problems)[0].cards
+  cards = scanned().cameras[0].cards
   (
     cards.flat_map(card => card.pictures).map(picture => picture.path),
     cards.flat_map(card => card.copies).map(copied => copied.original),
@@ -231,21 +196,6 @@ test "copying favorites changes no listed file, and each copy names its own" (sh
   expect originals.sorted() == original_of.values().map(((original, _)) => original).sorted()
 }
 
-// What a file holds. All but the last have one size, and the first three have one clock.
-type Scene = fox | owl | damaged_tail | later | no_clock | longer
-
-fn contents_of(scene: Scene) -> List<u8> {
-  match scene {
-    :fox => jpeg("2026-03-01 09:00", "fox")
-    :owl => jpeg("2026-03-01 09:00", "owl")
-    :damaged_tail => jpeg("2026-03-01 09:00", "fox").replace([0xFF, 0xD9], [0, 0])
-    :later => jpeg("2026-03-01 09:01", "fox")
-    :no_clock => List.filled(jpeg("2026-03-01 09:00", "fox").size, u8(0))
-    :longer => jpeg("2026-03-01 09:00", "fox") + [0]
-  }
-}
-
-type Holder = a | b | c
 type Files = List<(Holder, Home, Bool, Scene)> where 1 <= it.size <= 10
 
 test "one file is kept of each counter and contents, on the first card with it" (files: Files) {
@@ -257,8 +207,9 @@ test "one file is kept of each counter and contents, on the first card with it" 
     put(path, contents_of(scene))
   }
 
-  var problems = List<Problem>(), kept = Map<(Int, Scene), Text>(), listed = List<Text>()
-  for card in scan(io.Folder.open_to_read("cards"), 1000, edit problems)[0].cards {
+  Scanned { cameras, problems } = scanned()
+  var kept = Map<(Int, Scene), Text>(), listed = List<Text>()
+  for card in cameras[0].cards {
     for picture in card.pictures {
       (_, counter, scene) = written[picture.path]
       expect not kept.has((counter, scene))
@@ -286,9 +237,7 @@ test "a file that can't be compared is kept, and isn't said to be denied itself"
   put("creek/b/IMG_1.JPG", "damaged")
   file_details.chmod("cards/creek/a/IMG_1.JPG", 0)
   expect survey().0 == ["creek/a/IMG_1.JPG", "creek/b/IMG_1.JPG"]
-  var problems = List<Problem>()
-  _ = scan(io.Folder.open_to_read("cards"), 1000, edit problems)
-  expect problems.map(problem => "{problem.path}: {problem.detail}") == [
+  expect scanned().problems.map(problem => "{problem.path}: {problem.detail}") == [
     "creek/a/IMG_1.JPG: access is denied",
     "creek/b/IMG_1.JPG: it has no valid Exif time",
     "creek/b/IMG_1.JPG: kept, as it couldn't be compared with creek/a/IMG_1.JPG: access is denied",
@@ -309,13 +258,6 @@ test "only a name that ends in .jpg or .jpeg is a picture's" {
   expect survey() == ([], ["other_files creek/a"])
 }
 
-// Where someone files a picture on a card with one numbered folder.
-table Filing | path: Str {
-  untouched  | "DCIM/100MEDIA"
-  sorted     | "DCIM/100MEDIA/fox"
-  moved      | "blank"
-}
-
 // Every picture is on the second card, which wasn't wiped. Some were kept from the first too.
 data Frame { on_first: Filing?, on_second: Filing, is_favorite: Bool }
 type Frames = List<Frame> where 1 <= it.size <= 8
@@ -331,11 +273,10 @@ test "overlapping cards raise a doubt just if they're out of order" (
     if frame.is_favorite { put_shot("creek/b/Best/{name}", minute) }
   }
 
-  var problems = List<Problem>()
-  cards = scan(io.Folder.open_to_read("cards"), 1000, edit problems)[0].cards
-  clocks = cards.flat_map(card => card.pictures).filter_map(picture => picture.clock)
+  found = scanned()
+  clocks = found.pictures().filter_map(picture => picture.clock)
   expect clocks.size == frames.size
-  expect problems.any(problem => problem.kind is :doubtful_order) == not clocks.is_sorted()
+  expect found.problems_of(:doubtful_order).is_empty() == clocks.is_sorted()
 }
 
 test "which of a picture's files is listed doesn't hide that it's older than an earlier card's" {
@@ -425,9 +366,7 @@ test "a time of modification is a clock just if its card has no better, and copi
     }
   }
 
-  var problems = List<Problem>()
-  cards = scan(io.Folder.open_to_read("cards"), 1000, edit problems)[0].cards
-  expect cards.flat_map(card => card.pictures).map(picture => picture.clock) == expected
+  expect scanned().pictures().map(picture => picture.clock) == expected
   expect survey().1.filter(row => not row.starts_with("copies")).sorted() == reported
 }
 
@@ -442,10 +381,10 @@ test "a card is reported just if it lists another camera's picture with a clock"
     put(path, contents_of(scene))
   }
 
-  var problems = List<Problem>(), expected = List<Text>()
-  cameras = scan(io.Folder.open_to_read("cards"), 1000, edit problems)
-  listed = cameras.flat_map(camera => camera.cards).flat_map(card => card.pictures)
-  for camera in cameras {
+  found = scanned()
+  listed = found.pictures()
+  var expected = List<Text>()
+  for camera in found.cameras {
     for card in camera.cards {
       pairs = card.pictures.filter_map(picture => {
         (site, is_second, scene) = written[picture.path]
@@ -461,7 +400,7 @@ test "a card is reported just if it lists another camera's picture with a clock"
     }
   }
 
-  shared = problems.filter(problem => problem.kind is :shared_pictures)
+  shared = found.problems_of(:shared_pictures)
   expect shared.map(problem => "{problem.path}: {problem.detail.cut(',').0}") == expected
 }
 
@@ -521,15 +460,15 @@ test "a card is reported just if its listed stills with clocks differ in make" (
     }
   }
 
-  var problems = List<Problem>(), expected = List<Text>()
-  cameras = scan(io.Folder.open_to_read("cards"), 1000, edit problems, with_videos: true)
-  listed = cameras[0].cards.flat_map(card => card.pictures).map(picture => picture.path)
+  found = scanned(with_videos: true)
+  listed = found.pictures().map(picture => picture.path)
+  var expected = List<Text>()
   compared.sort_by(((path, _)) => listed.find(path) else panic("it's listed"))
   if compared.first_where(((_, make)) => make != compared[0].1) is some((other, _)) {
     expected.push("creek/b: {compared[0].0} and {other} have different Exif makes")
   }
 
-  mixed = problems.filter(problem => problem.kind is :mixed_cameras)
+  mixed = found.problems_of(:mixed_cameras)
   expect mixed.map(problem => "{problem.path}: {problem.detail}") == expected
 }
 
@@ -567,9 +506,7 @@ fn doubts_of_unwiped(takes: [Taken], early: Int, skew: Skew?) -> List<Problem> {
     }
   }
 
-  var problems = List<Problem>()
-  _ = scan(io.Folder.open_to_read("cards"), 180 * 86_400, edit problems, with_videos: true)
-  problems.filter(problem => problem.kind is :doubtful_order)
+  scanned(with_videos: true, max_gap: 180 * 86_400).problems_of(:doubtful_order)
 }
 
 test "videos that are out of step raise and hide no doubt, on any card" (
