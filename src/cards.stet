@@ -81,24 +81,19 @@ fn read_card(
   as_read =
     clocks.read(top, walk.find_pictures(top, card, with_videos, edit problems), edit discounted)
 
-  // Copies have no say in the order, so they go first. They're reported after any doubts about it.
-  var of_copies = List<Problem>()
-  (kept, left_out) =
-    originals.sift(top, layout.folder_by_folder(card, as_read.files, max_gap), edit of_copies)
-  (listed, copied) = layout.list_at_home(card, kept, left_out)
-  originals.relist(kept, listed)
-  discounted.add_copies(copied)
+  // Copies have no say in the order, so they go first.
+  sifted = originals.sift(top, card, as_read.files, max_gap)
+  discounted.add_copies(sifted.copies)
 
-  (order, out_of_step) = put_in_order(card, discounted.apply(listed), max_gap)
+  (order, out_of_step) = put_in_order(card, discounted.apply(sifted.listed), max_gap)
   if out_of_step is not none { discounted.add_videos(as_read.files) }
-  too_old = overlap.doubt_about(card, discounted.apply(as_read.files), left_out, max_gap)
+  too_old = overlap.doubt_about(card, discounted.apply(sifted.with_earlier), sifted.copies, max_gap)
 
   problems.append(as_read.problems(out_of_step))
   problems.append(all_doubts(card, order, too_old, max_gap))
   if makes.problem_with(card, order.pictures, as_read.makes) is some(row) { problems.push(row) }
-  problems.append(of_copies)
-  if copies.note_about(copied) is some(note) { problems.push(note) }
-  Card { name: walk.folder_and_name(card).1, pictures: order.pictures, copies: copied }
+  problems.append(sifted.problems())
+  Card { name: walk.folder_and_name(card).1, pictures: order.pictures, copies: sifted.copies }
 }
 
 // Also returns the row that says that the card's videos are out of step, if they are.

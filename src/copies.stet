@@ -1,11 +1,16 @@
 // Finds the pictures that were copied twice, as from a card that went back into its camera without
-// being wiped. Left in, they'd look like a reset, and be counted again.
+// being wiped, and decides which of each one's files is listed. Left in, copies would look like a
+// reset, and be counted again.
 import io
 import ./counters { Picture, Role }
+import ./layout
 import ./problems { Problem, unreadable }
 import ./wall_time { Seconds }
 
 pub data Copied { path: Text, original: Text }
+
+// Whether the original is on a card before this one, which has the copy.
+pub fn Copied.is_from_earlier(self, card: Str) -> Bool { not @original.starts_with("{card}/") }
 
 // A picture's counter, clock, size and role. Pairs are found later, so that's still or video.
 type Likeness = (Int, Seconds?, Int, Role)
@@ -14,7 +19,7 @@ fn likeness_of(picture: Picture) -> Likeness {
   (picture.counter, picture.clock, picture.size, picture.role)
 }
 
-// The paths of one camera's pictures so far.
+// The listed files of one camera's cards so far.
 pub type Originals { paths: Map<Likeness, List<Text>> }
 
 pub fn Originals.new() -> Originals {
@@ -23,98 +28,126 @@ pub fn Originals.new() -> Originals {
   Originals { paths: Map() }
 }
 
-// A file of this path was kept, and had this counter, clock, size and role.
+// A file of this path was added, and had this counter, clock, size and role.
 pub spec fn Originals.holds(self, picture: Picture) -> Bool {
   @paths.get((picture.counter, picture.clock, picture.size, picture.role)) is some(alike)
     and alike.has(picture.path)
 }
+
+fn Originals.add(edit self, picture: Picture) {
+  claim every other: Picture {
+    @holds(other) == ((old self).holds(other) or other == picture)
+  }
+
+  @paths.get_or_insert(likeness_of(picture), []).push(picture.path)
+}
+
+fn Originals.like(self, picture: Picture) -> List<Text> { @paths.get(likeness_of(picture)) else [] }
 
 // How many of the pictures and the copies have this path.
 pub spec fn tally(pictures: [Picture], copies: [Copied], path: Text) -> Int {
   pictures.count(picture => picture.path == path) + copies.count(copied => copied.path == path)
 }
 
-// Splits a card's pictures into new ones, and copies of those that came before.
+pub data Sifted {
+  listed: List<Picture>,
+  copies: List<Copied>,
+  // What the card would list if no earlier card had its pictures. It's empty if none has.
+  with_earlier: List<Picture>,
+  uncompared: List<Problem>,
+}
+
+// Splits a card's files into the pictures that it lists, and copies of those or of an earlier
+// card's.
 pub fn Originals.sift(
   edit self,
   top: io.Folder,
-  pictures: [Picture],
-  edit problems: List<Problem>,
-) -> (List<Picture>, List<Copied>) {
-  claim if succeeds { result.0.size + result.1.size == pictures.size }
-
-  // Each file is either kept as it is or left out as a copy, and never both.
+  card: Str,
+  files: [Picture],
+  max_gap: Int,
+) -> Sifted {
+  // Each file is either listed or left out as a copy, and never both.
   claim if succeeds {
-    (every path: Text { tally(result.0, result.1, path) == tally(pictures, [], path) })
-      and every picture in result.0 { pictures.has(picture) }
+    every path: Text {
+      tally(result.listed, result.copies, path) == tally(files, [], path)
+    }
   }
 
-  // The originals are just the pictures that were kept, from this card or an earlier one.
+  // The originals are just the pictures that were listed, on this card or an earlier one.
   claim if succeeds {
     every picture: Picture {
-      @holds(picture) == ((old self).holds(picture) or result.0.has(picture))
+      @holds(picture) == ((old self).holds(picture) or result.listed.has(picture))
     }
   }
 
-  // A file is left out only if it was compared with an original that's like it, and was the same.
-  claim if succeeds {
-    every each in result.1 {
-      (any picture in pictures {
-        picture.path == each.path and @holds(Picture { ..picture, path: each.original })
-      })
-        and any have_same_bytes(_, first, second) returned true {
-          first == each.path and second == each.original
-        }
-    }
-  }
-
-  var fresh = List<Picture>(), copied = List<Copied>()
-  for done, picture in pictures {
-    invariant every path: Text {
-      tally(fresh, copied, path) == tally(pictures[..done], [], path)
-    }
-
-    invariant every other: Picture {
-      @holds(other) == ((old self).holds(other) or fresh.has(other))
-    }
-
-    invariant every each in copied {
-      (any other in pictures {
-        other.path == each.path and @holds(Picture { ..other, path: each.original })
-      })
-        and any have_same_bytes(_, first, second) returned true {
-          first == each.path and second == each.original
-        }
-    }
-
-    edit alike = @paths.get_or_insert(likeness_of(picture), [])
-    if find_original(top, picture.path, alike, edit problems) is some(original) {
-      copied.push(Copied { path: picture.path, original })
-    } else {
-      alike.push(picture.path)
-      fresh.push(picture)
-    }
-  }
-
-  (fresh, copied)
+  var uncompared = List<Problem>()
+  (firsts, matched) = @compare(top, layout.folder_by_folder(card, files, max_gap), edit uncompared)
+  (listed, copies) = list_at_home(card, firsts, matched)
+  for picture in listed { @add(picture) }
+  Sifted { listed, copies, with_earlier: list_with_earlier(card, files, matched), uncompared }
 }
 
-// Later copies are to name `listed`, which are the `kept` pictures, some by another of their files.
-pub fn Originals.relist(edit self, kept: [Picture], listed: [Picture]) {
-  for index, picture in kept {
-    if listed[index].path == picture.path { continue }
-    edit alike = @paths[likeness_of(picture)]
-    turn = alike.find(picture.path) else panic("it was kept")
-    alike[turn] = listed[index].path
-  }
-}
-
-// The one note on a card's copies.
-pub fn note_about(copies: [Copied]) -> Problem? {
-  first = try copies.first()
-  detail = "left out {copies.size.with_noun("copy", "copies")} on this card, "
+// The files that couldn't be compared, and then the one note on the card's copies.
+pub fn Sifted.problems(self) -> List<Problem> {
+  first = @copies.first() else return @uncompared
+  detail = "left out {@copies.size.with_noun("copy", "copies")} on this card, "
     + "beginning with this one of {first.original}"
-  Problem { kind: :copies, path: first.path, detail }
+  @uncompared + [Problem { kind: :copies, path: first.path, detail }]
+}
+
+// Splits a card's files into the first of each new picture, and copies of files that came before.
+fn Originals.compare(
+  self,
+  top: io.Folder,
+  files: [Picture],
+  edit problems: List<Problem>,
+) -> (List<Picture>, List<Copied>) {
+  // Each file is either kept as it is or left out as a copy, and never both.
+  claim if succeeds {
+    (every path: Text { tally(result.0, result.1, path) == tally(files, [], path) })
+      and every picture in result.0 { files.has(picture) }
+  }
+
+  claim if succeeds {
+    every each in result.1 { is_true_copy(each, files, self, result.0) }
+  }
+
+  var firsts = List<Picture>(), copies = List<Copied>(), own = Originals.new()
+  for done, file in files {
+    invariant every path: Text {
+      tally(firsts, copies, path) == tally(files[..done], [], path)
+    }
+
+    invariant every other: Picture { own.holds(other) == firsts.has(other) }
+    invariant every each in copies { is_true_copy(each, files, self, firsts) }
+
+    alike = @like(file) + own.like(file)
+    if find_original(top, file.path, alike, edit problems) is some(original) {
+      copies.push(Copied { path: file.path, original })
+    } else {
+      own.add(file)
+      firsts.push(file)
+    }
+  }
+
+  (firsts, copies)
+}
+
+// The file was compared with an original that's like it, from an earlier card or among this one's
+// `firsts`, and was the same.
+spec fn is_true_copy(
+  each: Copied,
+  files: [Picture],
+  earlier: Originals,
+  firsts: [Picture],
+) -> Bool {
+  (any file in files {
+    original = Picture { ..file, path: each.original }
+    file.path == each.path and (earlier.holds(original) or firsts.has(original))
+  })
+    and any have_same_bytes(_, first, second) returned true {
+      first == each.path and second == each.original
+    }
 }
 
 // A reset can repeat both a counter and a clock, so only the bytes can show that a file is a copy.
@@ -162,4 +195,79 @@ fn have_same_bytes(top: io.Folder, first: Str, second: Str) -> Bool {
   }
 
   at == other.size()
+}
+
+// A picture belongs in a folder that isn't loose if there is one, and then in one of those
+// `with_own`, which hold some picture that no other does. The lowest rank is the best.
+fn rank_as_home(folder: Str, with_own: Set<Text>) -> (Bool, Bool) {
+  (layout.is_loose(folder), not with_own.has(folder))
+}
+
+// The file that was found first may be a favorite, and a later one what it was copied from. This
+// maps each of `pictures` that has a better home to the index of its copy there.
+fn copies_at_home(card: Str, pictures: [Picture], copies: [Copied]) -> Map<Text, Int> {
+  claim every path, index in result { copies.get(index)?.original == path }
+
+  originals = Set.of(copies.map(copied => copied.original))
+  var with_own = Set<Text>()
+  for picture in pictures {
+    if not originals.has(picture.path) { with_own.add(layout.folder_of(card, picture.path)) }
+  }
+
+  var at_home = Map<Text, Int>()
+  for index, copied in copies {
+    if copied.is_from_earlier(card) { continue }
+    best = at_home.get(copied.original).map(known => copies[known].path) else copied.original
+    home = layout.folder_of(card, best)
+    folder = layout.folder_of(card, copied.path)
+    if rank_as_home(folder, with_own) < rank_as_home(home, with_own) {
+      at_home[copied.original] = index
+    }
+  }
+
+  at_home
+}
+
+// Lists each picture by its file in the folder that it belongs in, and makes the others its copies.
+fn list_at_home(
+  card: Str,
+  pictures: [Picture],
+  left_out: [Copied],
+) -> (List<Picture>, List<Copied>) {
+  claim result.0.size == pictures.size and result.1.size == left_out.size
+  claim every path: Text {
+    tally(result.0, result.1, path) == tally(pictures, left_out, path)
+  }
+
+  at_home = copies_at_home(card, pictures, left_out)
+  var listed = copy pictures, others = copy left_out
+  for turn, picture in pictures {
+    index = at_home.get(picture.path) else continue
+    swap(edit listed[turn].path, edit others[index].path)
+  }
+
+  for edit copied in others {
+    if at_home.get(copied.original) is some(index) { copied.original = left_out[index].path }
+  }
+
+  (listed, others)
+}
+
+// Lists a card as if it were its camera's first, so that the first file of an earlier card's
+// picture is the original of the rest. `matched` are the copies as `compare` found them.
+fn list_with_earlier(card: Str, files: [Picture], matched: [Copied]) -> List<Picture> {
+  var first_file_of = Map<Text, Text>(), repeats = List<Copied>()
+  for copied in matched {
+    if not copied.is_from_earlier(card) {
+      repeats.push(copied)
+    } else if first_file_of.get(copied.original) is some(first) {
+      repeats.push(Copied { path: copied.path, original: first })
+    } else {
+      first_file_of[copied.original] = copied.path
+    }
+  }
+
+  if first_file_of.is_empty() { return [] }
+  repeated = Set.of(repeats.map(copied => copied.path))
+  list_at_home(card, files.filter(file => not repeated.has(file.path)), repeats).0
 }

@@ -176,3 +176,8 @@ test "copying favorites changes no listed file, and each copy names its own" (sh
   expect after == before
   expect originals.sorted() == original_of.values().map(((original, _)) => original).sorted()
 }
+
+test "a copy of another card's picture has no say, though that card's name begins with this one's" {
+  copies = [Copied { path: "a/c/100MEDIA/1.JPG", original: "a/c01/fox/1.JPG" }]
+  expect copies_at_home("a/c", [], copies).size == 0
+}

@@ -2,7 +2,7 @@
 //
 // The pictures below numbered folders of one name form a group, which stands for the folder that
 // the camera made. A picture that's below no numbered folder is loose.
-import ./copies { Copied }
+import ./copies
 import ./counters { Picture, Role }
 import ./pairs
 import ./problems { Problem }
@@ -21,7 +21,8 @@ proof fn tally_counts_all(folders: [Folder], x: Picture) {
   if folders.size > 0 { tally_counts_all(folders[..folders.size - 1], x) }
 }
 
-fn folder_of(card: Str, path: Str) -> Str {
+// Returns the folder that holds a file of this card, by its path below the card.
+pub fn folder_of(card: Str, path: Str) -> Str {
   (folder, file_name) = path[card.size + 1..].cut_last('/')
   if file_name is none { "" } else { folder }
 }
@@ -37,64 +38,12 @@ fn nearest_numbered(folder: Str) -> Str? {
   path
 }
 
-fn is_loose(folder: Str) -> Bool { nearest_numbered(folder) is none }
+pub fn is_loose(folder: Str) -> Bool { nearest_numbered(folder) is none }
 
 fn name_of(path: Str) -> Str { path.cut_last('/').1 else path }
 
 // Returns the name of the nearest numbered folder, or "" for a folder of loose pictures.
 fn group_name(folder: Str) -> Str { name_of(nearest_numbered(folder) else "") }
-
-// The file that was kept may be a favorite, and the one that was left out the one it was copied
-// from. A picture belongs in a folder that isn't loose if there is one, and then in one that holds
-// some picture that no other does. This maps each kept file that lies elsewhere to the index of its
-// copy in that folder.
-fn copies_at_home(card: Str, pictures: [Picture], copies: [Copied]) -> Map<Text, Int> {
-  claim every path, index in result { copies.get(index)?.original == path }
-
-  originals = Set.of(copies.map(copied => copied.original))
-  var with_own = Set<Text>()
-  for picture in pictures {
-    if not originals.has(picture.path) { with_own.add(folder_of(card, picture.path)) }
-  }
-
-  var at_home = Map<Text, Int>()
-  for index, copied in copies {
-    if not copied.original.starts_with("{card}/") { continue }
-    best = at_home.get(copied.original).map(known => copies[known].path) else copied.original
-    home = folder_of(card, best)
-    folder = folder_of(card, copied.path)
-    if (is_loose(folder), not with_own.has(folder)) < (is_loose(home), not with_own.has(home)) {
-      at_home[copied.original] = index
-    }
-  }
-
-  at_home
-}
-
-// Lists each picture by its file in the folder that it belongs in, and makes the others its copies.
-pub fn list_at_home(
-  card: Str,
-  pictures: [Picture],
-  left_out: [Copied],
-) -> (List<Picture>, List<Copied>) {
-  claim result.0.size == pictures.size and result.1.size == left_out.size
-  claim every path: Text {
-    copies.tally(result.0, result.1, path) == copies.tally(pictures, left_out, path)
-  }
-
-  at_home = copies_at_home(card, pictures, left_out)
-  var listed = copy pictures, others = copy left_out
-  for turn, picture in pictures {
-    index = at_home.get(picture.path) else continue
-    swap(edit listed[turn].path, edit others[index].path)
-  }
-
-  for edit copied in others {
-    if at_home.get(copied.original) is some(index) { copied.original = left_out[index].path }
-  }
-
-  (listed, others)
-}
 
 spec fn hold_their_own(folders: [Folder], card: Str) -> Bool {
   every folder in folders {

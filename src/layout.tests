@@ -92,11 +92,6 @@ test "a card's doubts about its folders share one row" {
   ]
 }
 
-test "a copy of another card's picture has no say, though that card's name begins with this one's" {
-  copies = [Copied { path: "a/c/100MEDIA/1.JPG", original: "a/c01/fox/1.JPG" }]
-  expect copies_at_home("a/c", [], copies).size == 0
-}
-
 // Where someone files a picture, around the name of the folder that the camera put it in.
 table Filing | above: Str    | below: Str {
   untouched  | "DCIM/"       | ""

@@ -1,18 +1,23 @@
 import system { FakeDisk }
-import ./fake_cards { Filing, put_shot, scanned, survey }
-import ./samples { Counter }
+import ./fake_cards { Filing, put, put_shot, scanned, survey }
+import ./samples { Counter, jpeg, mp4 }
+import ./wall_time
 
 with Fs, Disk, FileInfo, FileControl = FakeDisk.new()
 
-fn picture(path: Str, clock: Int?) -> Picture {
-  counter = counters.counter_of(path) else panic("a test's picture has a counter")
-  Picture { path: "a/c2/{path}", counter, clock }
-}
+// Each file is a path on the second card, and the second on its clock. Any that's 5.JPG at 50 is a
+// copy of the one picture on the first card.
+fn is_doubted(files: [(Str, Int?)]) -> Bool {
+  put("a/c1/5.JPG", jpeg(wall_time.format(50)))
+  for (path, second) in files {
+    clock = second.map(known => wall_time.format(known))
+    contents = clock.map(time => if path.ends_with(".MP4") { mp4(time) } else { jpeg(time) })
+    put("a/c2/{path}", contents else [])
+  }
 
-// The files at `old_paths` are copies of one picture on the card before.
-fn is_doubted(found: [Picture], old_paths: [Str]) -> Bool {
-  copies = old_paths.map(path => Copied { path: "a/c2/{path}", original: "a/c1/5.JPG" })
-  doubt_about("a/c2", found, copies, 1000) is not none
+  found = scanned(with_videos: true)
+  expect found.problems_of(:copies).size == 1
+  found.problems_of(:doubtful_order).any(doubt => doubt.detail.contains("seems older"))
 }
 
 // Every picture is on the second card, which wasn't wiped. Some were kept from the first too.
@@ -20,31 +25,26 @@ data Frame { on_first: Filing?, on_second: Filing, is_favorite: Bool }
 type Frames = List<Frame> where 1 <= it.size <= 8
 
 test "a counter that begins again in a later folder isn't an overlap, even after a reset" {
-  found = [picture("100MEDIA/5.JPG", 50), picture("101MEDIA/1.JPG", each(0, 60))]
-  expect not is_doubted(found, ["100MEDIA/5.JPG"])
+  expect not is_doubted([("100MEDIA/5.JPG", 50), ("101MEDIA/1.JPG", each(0, 60))])
 }
 
 test "an old favorite that's put last for want of a group isn't an overlap" {
-  found = [picture("100MEDIA/6.JPG", 60), picture("101MEDIA/1.JPG", 70), picture("Best/5.JPG", 50)]
-  expect not is_doubted(found, ["Best/5.JPG"])
+  expect not is_doubted([("100MEDIA/6.JPG", 60), ("101MEDIA/1.JPG", 70), ("Best/5.JPG", 50)])
 }
 
 test "neither a favorite nor a damaged picture hides an overlap" {
-  found = [
-    picture("100MEDIA/fox/3.JPG", 30),
-    picture("100MEDIA/fox/4.JPG", none),
-    picture("100MEDIA/fox/5.JPG", 50),
-    picture("101MEDIA/1.JPG", 60),
-    picture("Best/5.JPG", 50),
-  ]
-
-  expect is_doubted(found, ["Best/5.JPG", "100MEDIA/fox/5.JPG"])
+  expect is_doubted([
+    ("100MEDIA/fox/3.JPG", 30),
+    ("100MEDIA/fox/4.JPG", none),
+    ("100MEDIA/fox/5.JPG", 50),
+    ("101MEDIA/1.JPG", 60),
+    ("Best/5.JPG", 50),
+  ])
 }
 
 test "a video that's older than its still on an earlier card is an overlap" {
   (clock, is_older) = each((20, true), (50, false), (80, false))
-  found = [picture("5.JPG", 50), Picture { ..picture("5.MP4", clock), role: :video }]
-  expect is_doubted(found, ["5.JPG"]) == is_older
+  expect is_doubted([("5.JPG", 50), ("5.MP4", clock)]) == is_older
 }
 
 test "overlapping cards raise a doubt just if they're out of order" (
