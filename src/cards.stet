@@ -6,6 +6,7 @@ import ./counters { Picture }
 import ./layout { CardOrder }
 import ./makes
 import ./overlap
+import ./pairs
 import ./problems { Problem }
 import ./sharing
 import ./step_back
@@ -103,7 +104,7 @@ fn put_in_order(card: Str, take pictures: List<Picture>, max_gap: Int) -> (CardO
     copies.tally(result.0.pictures, [], path) == copies.tally(old pictures, [], path)
   }
 
-  order = layout.order_card(card, layout.pair_up(card, pictures), max_gap)
+  order = layout.order_card(card, pairs.pair_up(card, pictures), max_gap)
   out_of_step = video_clocks.problem_with(card, order.pictures, max_gap) else return (order, none)
   (order_by_stills(card, order.pictures, max_gap), out_of_step)
 }

@@ -2,9 +2,7 @@
 //
 // The pictures below numbered folders of one name form a group, which stands for the folder that
 // the camera made. A picture that's below no numbered folder is loose.
-import ./copies
-import ./counters { Picture, Role }
-import ./pairs
+import ./counters { Picture }
 import ./problems { Problem }
 
 // The path is below the card, and is "" for the card's own folder, whose name means nothing here.
@@ -172,30 +170,33 @@ spec fn members(pictures: [Picture], turn: Int, card: Str, names: [Text]) -> [Pi
   pictures.filter(picture => turn_of(folder_of(card, picture.path), names) == turn)
 }
 
-// Gives each video that will be ordered together with its still a role in that pair.
-pub fn pair_up(card: Str, take pictures: List<Picture>) -> List<Picture> {
-  claim every path: Text {
-    copies.tally(result, [], path) == copies.tally(old pictures, [], path)
-  }
+// Folders whose pictures are ordered together, as if they all lay in one folder called `name`.
+data Batch { name: Str, folders: [Folder] }
 
-  if not pictures.any(picture => picture.role.is_video) { return pictures }
+// A group's folders go together, unless two of them share a counter. Then each stays apart.
+fn batches_of(name: Str, group: [Folder]) -> List<Batch> {
+  if not share_a_counter(group) { return [Batch { name, folders: group }] }
+  List.filled_by(group.size, index => Batch {
+    name: group[index].path,
+    folders: group[index..=index],
+  })
+}
+
+// Calls `visit` with each lot of the card's pictures that `order_card` orders together.
+pub fn each_batch(card: Str, pictures: [Picture], visit: fn([Picture])) {
   folders = folders_of(card, pictures)
-  var roles = Map<Text, Role>()
-  for group in groups_of(folders, numbered_groups(folders)) {
-    if share_a_counter(group) {
-      for folder in group { pairs.add_roles(folder.pictures, edit roles) }
-    } else {
-      pairs.add_roles(group.flat_map(folder => folder.pictures), edit roles)
+  names = numbered_groups(folders)
+  for turn, group in groups_of(folders, names) {
+    for batch in batches_of(names.get(turn) else "", group) {
+      visit(batch.folders.flat_map(folder => folder.pictures))
     }
   }
-
-  pictures.map(picture => Picture { ..picture, role: roles.get(picture.path) else picture.role })
 }
 
 // A card's pictures in order, and a row for each doubt about that order.
 pub data CardOrder { pictures: List<Picture>, doubts: List<Problem> }
 
-// The pictures have been through `pair_up`.
+// The pictures have been through `pairs.pair_up`.
 pub fn order_card(card: Str, pictures: [Picture], max_gap: Int) -> CardOrder {
   // No picture is lost or repeated.
   claim is_permutation(result.pictures, pictures)
@@ -265,22 +266,15 @@ fn order_group(
   claim doubts.size >= (old doubts).size
   claim doubts.size > (old doubts).size or follow_counters(result.0)
 
-  if not share_a_counter(group) {
-    return (order_as_one(card, name, group, max_gap, edit doubts), true)
-  }
-
-  var ordered = List<Picture>(), previous = List<Picture>(), is_steady = true
-  for index, folder in group {
-    invariant every done in group[..index] {
-      every picture in done.pictures { ordered.has(picture) }
+  var ordered = List<Picture>(), previous_start = 0, is_steady = true
+  for index, batch in batches_of(name, group) {
+    run = order_batch(card, batch, max_gap, edit doubts)
+    if index > 0 and not counters.runs_on(ordered[previous_start..], run, max_gap) {
+      is_steady = false
     }
 
-    invariant if overlap(group, index) { repeat_a_counter(ordered) }
-
-    run = order_as_one(card, folder.path, [folder], max_gap, edit doubts)
-    if index > 0 and not counters.runs_on(previous, run, max_gap) { is_steady = false }
-    ordered.extend(run)
-    previous = run
+    previous_start = ordered.size
+    ordered.append(run)
   }
 
   (ordered, is_steady)
@@ -318,18 +312,12 @@ fn share_a_counter(folders: [Folder]) -> Bool {
   false
 }
 
-// Orders the folders' pictures as if they all lay in one folder called `name`.
-fn order_as_one(
-  card: Str,
-  name: Str,
-  folders: [Folder],
-  max_gap: Int,
-  edit doubts: List<Problem>,
-) -> List<Picture> {
-  claim every x: Picture { result.count_of(x) == tally(folders, x) }
+fn order_batch(card: Str, batch: Batch, max_gap: Int, edit doubts: List<Problem>) -> List<Picture> {
+  claim every x: Picture { result.count_of(x) == tally(batch.folders, x) }
   claim doubts.size >= (old doubts).size
   claim doubts.size > (old doubts).size or follow_counters(result)
 
+  Batch { name, folders } = batch
   pictures = folders.flat_map(folder => folder.pictures)
   order = counters.order_pictures(name, pictures, max_gap)
   prove every x: Picture { order.pictures.count_of(x) == tally(folders, x) } by {

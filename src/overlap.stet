@@ -4,6 +4,7 @@
 import ./copies { Copied }
 import ./counters { Picture }
 import ./layout
+import ./pairs
 import ./problems { Problem }
 
 // `with_earlier` are the card's own pictures, with those of earlier cards put back among them.
@@ -13,7 +14,7 @@ pub fn doubt_about(card: Str, with_earlier: [Picture], copies: [Copied], max_gap
   original_of = Map.of(from_earlier, copied => (copied.path, copied.original))
 
   // The doubts that matter are those about the card's own pictures, which are reported elsewhere.
-  order = layout.order_card(card, layout.pair_up(card, with_earlier), max_gap)
+  order = layout.order_card(card, pairs.pair_up(card, with_earlier), max_gap)
   dated = order.pictures.filter(picture => picture.clock is not none)
   for index in 1..dated.size {
     before = dated[index - 1]

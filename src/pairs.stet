@@ -1,13 +1,27 @@
 // Some cameras give a still and its video the same counter. If they're ordered together, they're a
 // pair, which the video's role records.
+import ./copies
 import ./counters { Picture, Role }
+import ./layout
 import ./wall_time { Seconds }
 
 // The most seconds by which the clocks of a pair should differ.
 pub const max_apart = 600
 
+// Gives each video that will be ordered together with its still a role in that pair.
+pub fn pair_up(card: Str, take pictures: List<Picture>) -> List<Picture> {
+  claim every path: Text {
+    copies.tally(result, [], path) == copies.tally(old pictures, [], path)
+  }
+
+  if not pictures.any(picture => picture.role.is_video) { return pictures }
+  var roles = Map<Text, Role>()
+  layout.each_batch(card, pictures, together => add_roles(together, edit roles))
+  pictures.map(picture => Picture { ..picture, role: roles.get(picture.path) else picture.role })
+}
+
 // Adds the role of each video that has a still among these pictures, which are ordered together.
-pub fn add_roles(together: [Picture], edit roles: Map<Text, Role>) {
+fn add_roles(together: [Picture], edit roles: Map<Text, Role>) {
   // Should a counter repeat, its earliest still decides.
   var still_clocks = Map<Int, Seconds?>()
   for still in together

@@ -1,4 +1,3 @@
-import ./layout
 import ./samples { Counter }
 
 // A path below the card, and a clock.
@@ -12,7 +11,7 @@ fn picture(shot: Shot) -> Picture {
 
 // The pictures must come out as they're listed. Returns their roles, and the detail of each doubt.
 fn ordered(pictures: [Picture]) -> (List<Role>, List<Text>) {
-  paired = layout.pair_up("a/c", pictures.reversed())
+  paired = pair_up("a/c", pictures.reversed())
   order = layout.order_card("a/c", paired, 100_000)
   expect order.pictures.map(each => each.path) == pictures.map(each => each.path)
   (order.pictures.map(each => each.role), order.doubts.map(doubt => doubt.detail))
