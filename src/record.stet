@@ -1,11 +1,10 @@
 // Joins a camera's cards with its lines of the log, to make the readings and the logged times that
 // the timeline works on.
 import ./cards { Camera, Card }
-import ./copies { Copied }
 import ./counters { Picture }
-import ./pairs
 import ./problems { Problem, is_reported }
 import ./stretches { Reading }
+import ./test_shots { Match }
 import ./timeline { Logged }
 import ./visits { Visit }
 
@@ -87,8 +86,8 @@ pub spec fn names(visit: Visit, shot: Shot, cards: [Card]) -> Bool {
   opaque
   visit.event is :test_shot(name) and any card in cards {
     card.name == visit.card
-      and find_picture(card, name, cards) returns path
-      and path == shot.picture.path
+      and test_shots.find(card, name, cards) returns found
+      and found.listed == shot.picture.path
   }
 }
 
@@ -258,10 +257,14 @@ fn Record.add_test_shots(edit self, camera: Camera, visits: [Visit], edit proble
       card = camera.cards.first_where(card => card.name == visit.card)
         else fail Unmatched { reason: "{camera.name} has no card named {visit.card}" }
       :test_shot(name) = visit.event else continue
-      path = find_picture(card, name, camera.cards)
-      if not doubted.has(visit.card_path()) and copy_of_stray(card, name, path) is some(copied) {
+      found = test_shots.find(card, name, camera.cards) catch e {
+        fail Unmatched { reason: e.reason }
+      }
+
+      path = found.listed
+      if not doubted.has(visit.card_path()) and found.is_listed_elsewhere(card) {
         doubted.add(visit.card_path())
-        problems.push(listed_elsewhere(visit, copied))
+        problems.push(listed_elsewhere(visit, found))
       }
 
       reading = reading_of.get(path)
@@ -280,8 +283,8 @@ pub fn unmatched(visit: Visit, reason: Str) -> Problem {
 }
 
 // The files can't say which of the two is the original, so the cards' order may be wrong.
-fn listed_elsewhere(visit: Visit, copied: Copied) -> Problem {
-  detail = "the test shot {copied.path} is left out as a copy of {copied.original}, on another card"
+fn listed_elsewhere(visit: Visit, found: Match) -> Problem {
+  detail = "the test shot {found.file} is left out as a copy of {found.listed}, on another card"
   Problem { kind: :doubtful_order, path: visit.card_path(), log_line: visit.line, detail }
 }
 
@@ -345,114 +348,4 @@ fn Record.add_card_change(edit self, visits: [Visit]) {
 fn Record.add_visit(edit self, visit: Visit, reading: Size) {
   @log.push(Logged { reading, at: visit.at })
   @visits.push(visit)
-}
-
-// The log may give a picture's counter, its file's name, or the end of its path, in any case.
-fn is_named(path: Str, name: Str) -> Bool {
-  if name.parse_digits(10) is some(number) {
-    return counters.counter_of(path.cut_last('/').1 else path) is some(counter)
-      and u64(counter) == number
-  }
-
-  name.size <= path.size
-    and (name.size == path.size or path[path.size - name.size - 1] == '/')
-    and path.bytes.last_items(name.size).equals_no_case_ascii(name)
-}
-
-// Whether the picture had this name before it was sorted into unnumbered subfolders.
-fn was_named(path: Str, name: Str) -> Bool {
-  (parent, some(file_name)) = path.cut_last('/') else return false
-  var folder = parent
-  while not counters.is_numbered(folder) and folder.cut_last('/') is (above, some(_)) {
-    if is_named("{above}/{file_name}", name) { return true }
-    folder = above
-  }
-
-  false
-}
-
-// Returns the paths of the pictures that match, with a copy's original in place of the copy.
-fn paths_where(card: Card, matches: fn(Str) -> Bool) -> List<Text> {
-  claim every picture in card.pictures {
-    if matches(picture.path) { result.has(picture.path) }
-  }
-
-  claim every path in result {
-    (any picture in card.pictures { matches(picture.path) and picture.path == path })
-      or any copied in card.copies { matches(copied.path) and copied.original == path }
-  }
-
-  own = card.pictures.filter(picture => matches(picture.path)).map(picture => picture.path)
-  originals = card.copies.filter(copied => matches(copied.path)).map(copied => copied.original)
-  Set.of(own + originals).keys()
-}
-
-// Returns the path of this picture's still, if it's the video of a pair on one of the cards.
-fn still_of(path: Text, cards: [Card]) -> Text? {
-  for card in cards {
-    index = card.pictures.find_where(picture => picture.role.is_video and picture.path == path)
-      else continue
-    return pairs.still_of(card.pictures, index)?.path
-  }
-
-  none
-}
-
-// `cards` are all of the camera's, since this card may have copies of a pair on an earlier one.
-fn find_picture(card: Card, name: Str, cards: [Card]) -> Text {
-  // It never chooses among pictures that have the name, except for a pair's still over its video.
-  claim every picture in card.pictures {
-    if succeeds and is_named(picture.path, name) {
-      result == picture.path or still_of(picture.path, cards) == result
-    }
-  }
-
-  // Nor does it among those that had it before they were sorted, if no file has it now.
-  claim every picture in card.pictures {
-    if succeeds and was_named(picture.path, name) {
-      result == picture.path
-        or still_of(picture.path, cards) == result
-        or (any other in card.pictures { is_named(other.path, name) })
-        or any copied in card.copies { is_named(copied.path, name) }
-    }
-  }
-
-  claim if succeeds {
-    (any picture in card.pictures {
-      result == picture.path and (is_named(picture.path, name) or was_named(picture.path, name))
-    })
-      or any copied in card.copies {
-        result == copied.original and (is_named(copied.path, name) or was_named(copied.path, name))
-      }
-  }
-
-  var paths = paths_where(card, path => is_named(path, name))
-  if paths.is_empty() { paths = paths_where(card, path => was_named(path, name)) }
-  first = paths.first() else fail Unmatched { reason: "card {card.name} has no picture {name}" }
-  if paths.size == 1 { return first }
-
-  // Only a counter can fit both pictures of a pair, and it means the still.
-  chosen = if still_of(first, cards) is some(still) and paths.has(still) { still } else { first }
-  for path in paths {
-    if path != chosen and still_of(path, cards) != chosen {
-      fail Unmatched { reason: "{name} could be {chosen} or {path}" }
-    }
-  }
-
-  chosen
-}
-
-// `path` is the picture that was found by this name. If it's listed on another card, this returns
-// the copy on this one that has the name.
-fn copy_of_stray(card: Card, name: Str, path: Text) -> Copied? {
-  claim if result is none {
-    (any picture in card.pictures { picture.path == path })
-      or every copied in card.copies { copied.original != path }
-  }
-
-  copies = card.copies.filter(copied => copied.original == path)
-  if copies.is_empty() or card.pictures.any(picture => picture.path == path) { return none }
-  copies.first_where(copied => is_named(copied.path, name))
-    else copies.first_where(copied => was_named(copied.path, name))
-    else panic("the picture was found by one of them")
 }
