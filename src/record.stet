@@ -2,9 +2,10 @@
 // the timeline works on.
 import ./cards { Camera, Card }
 import ./counters { Picture }
+import ./log_lines { Line }
 import ./problems { Problem, is_reported }
 import ./stretches { Reading }
-import ./test_shots { Match }
+import ./test_shots
 import ./timeline { Logged }
 import ./visits { Visit }
 
@@ -196,96 +197,40 @@ pub fn join(camera: Camera, visits: [Visit], edit problems: List<Problem>) -> Re
     )
   }
 
-  record.add_test_shots(camera, visits, edit problems)
+  lines = visits.map(visit => log_lines.look_up(visit, camera))
+  reading_of = readings_by_path(record.shots)
+  record.add_test_shots(lines, reading_of)
+  problems.append(log_lines.problems_with(lines, reading_of))
   record
 }
 
-// The changes of card are in the record already, unless their card is unknown.
-fn Record.add_test_shots(edit self, camera: Camera, visits: [Visit], edit problems: List<Problem>) {
-  proved require are_read(@shots, @readings), follows_log(self, visits, camera.cards)
-  claim follows_log(self, visits, camera.cards)
-  claim every visit in visits {
-    if visit.event is :test_shot(_) and is_usable(visit, @shots, camera.cards) {
-      @visits.has(visit)
+// Maps the path of each picture that has a clock to its reading.
+fn readings_by_path(shots: [Shot]) -> Map<Text, Size> {
+  claim every shot in shots {
+    if has_clock(shot) { result.has(shot.picture.path) }
+  }
+
+  claim every path, reading in result {
+    any shot in shots {
+      has_clock(shot) and shot.picture.path == path and shot.reading == reading
     }
-  }
-
-  claim (old @visits).is_prefix_of(@visits) and (old problems).is_prefix_of(problems)
-  claim every visit in visits {
-    @visits.has(visit)
-      or is_reported(problems, :unmatched, visit.line)
-      or (visit.event is not :test_shot(_) and any card in camera.cards { card.name == visit.card })
-  }
-
-  claim every visit in visits {
-    if strays(visit, @shots, camera.cards) { is_doubted(visit, problems) }
   }
 
   var reading_of = Map<Text, Size>()
-  for done, shot in @shots {
-    invariant every other in @shots[..done] {
-      if has_clock(other) { reading_of.has(other.picture.path) }
-    }
-
-    invariant every path, reading in reading_of {
-      any other in @shots {
-        has_clock(other) and other.picture.path == path and other.reading == reading
-      }
-    }
-
+  for shot in shots {
     if shot.picture.clock is not none { reading_of[shot.picture.path] = shot.reading }
   }
 
-  var doubted = Set<Text>()
-  for done, visit in visits {
-    invariant follows_log(self, visits, camera.cards)
-    invariant every other in visits[..done] {
-      if other.event is :test_shot(_) and is_usable(other, @shots, camera.cards) {
-        @visits.has(other)
-      }
-    }
+  reading_of
+}
 
-    invariant every other in visits {
-      if doubted.has(other.card_path()) { is_doubted(other, problems) }
-    }
-
-    invariant every other in visits[..done] {
-      if strays(other, @shots, camera.cards) { doubted.has(other.card_path()) }
-    }
-
-    {
-      card = camera.cards.first_where(card => card.name == visit.card)
-        else fail Unmatched { reason: "{camera.name} has no card named {visit.card}" }
-      :test_shot(name) = visit.event else continue
-      found = test_shots.find(card, name, camera.cards) catch e {
-        fail Unmatched { reason: e.reason }
-      }
-
-      path = found.listed
-      if not doubted.has(visit.card_path()) and found.is_listed_elsewhere(card) {
-        doubted.add(visit.card_path())
-        problems.push(listed_elsewhere(visit, found))
-      }
-
-      reading = reading_of.get(path)
-        else fail Unmatched { reason: "the clock of {path} is unknown" }
-      @add_visit(visit, reading)
-    } catch e {
-      problems.push(unmatched(visit, e.reason))
+// Adds each line whose test shot was found, and has a reading.
+fn Record.add_test_shots(edit self, lines: [Line], reading_of: Map<Text, Size>) {
+  for line in lines {
+    if line.subject is :test_shot(found) and reading_of.get(found.listed) is some(reading) {
+      @add_visit(line.visit, reading)
     }
   }
-}
-
-type Unmatched { reason: Text }
-
-pub fn unmatched(visit: Visit, reason: Str) -> Problem {
-  Problem { kind: :unmatched, log_line: visit.line, detail: reason }
-}
-
-// The files can't say which of the two is the original, so the cards' order may be wrong.
-fn listed_elsewhere(visit: Visit, found: Match) -> Problem {
-  detail = "the test shot {found.file} is left out as a copy of {found.listed}, on another card"
-  Problem { kind: :doubtful_order, path: visit.card_path(), log_line: visit.line, detail }
 }
 
 spec fn has_added(after: Record, before: Record, card: Text, pictures: [Picture]) -> Bool {

@@ -1,5 +1,6 @@
 // Works out all that the ecologist is told about each camera. It uses no ports.
 import ./cards { Camera, Card }
+import ./log_lines
 import ./nights { Night }
 import ./problems { Problem, is_reported }
 import ./record { Record, Shot, has_clock }
@@ -116,7 +117,7 @@ pub fn examine_all(
 
   for visit in log {
     if not cameras.any(camera => camera.name == visit.camera) {
-      problems.push(record.unmatched(visit, "there's no camera named {visit.camera}"))
+      problems.push(log_lines.unmatched(visit, "there's no camera named {visit.camera}"))
     }
   }
 

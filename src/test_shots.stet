@@ -3,12 +3,10 @@ import ./cards { Card }
 import ./counters
 import ./pairs
 
-// The card's `file` has the name. The picture is `listed` by that path too, unless it's a copy.
-pub data Match { file: Text, listed: Text }
-
-// Whether the picture that was found on this card is listed on another.
-pub fn Match.is_listed_elsewhere(self, card: Card) -> Bool {
-  @file != @listed and not card.pictures.any(picture => picture.path == @listed)
+pub data Match {
+  file: Text,          // the card's file that has the name
+  listed: Text,        // the same, or if that file is a copy, its original
+  is_elsewhere: Bool,  // whether that's on another card
 }
 
 pub data NotFound { reason: Text }
@@ -77,16 +75,24 @@ fn matches_where(card: Card, fits: fn(Str) -> Bool) -> List<Match> {
       }
   }
 
-  var file_of = Map<Text, Text>()
+  var matches = Map<Text, Match>()
   for picture in card.pictures {
-    if fits(picture.path) { file_of[picture.path] = picture.path }
+    if fits(picture.path) {
+      matches[picture.path] = Match {
+        file: picture.path,
+        listed: picture.path,
+        is_elsewhere: false,
+      }
+    }
   }
 
   for copied in card.copies {
-    if fits(copied.path) { _ = file_of.get_or_insert(copied.original, copied.path) }
+    if not fits(copied.path) or matches.has(copied.original) { continue }
+    is_elsewhere = not card.pictures.any(picture => picture.path == copied.original)
+    matches[copied.original] = Match { file: copied.path, listed: copied.original, is_elsewhere }
   }
 
-  file_of.map((listed, file) => Match { file, listed })
+  matches.values()
 }
 
 // The log may give a picture's counter, its file's name, or the end of its path, in any case.
