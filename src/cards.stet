@@ -2,11 +2,11 @@
 import io
 import ./clocks { Discounted }
 import ./copies { Copied, Originals }
-import ./counters { Picture }
 import ./layout { CardOrder }
 import ./makes
 import ./overlap
 import ./pairs
+import ./pictures { Picture }
 import ./problems { Problem }
 import ./sharing
 import ./step_back

@@ -2,8 +2,8 @@
 import cores
 import io
 import ./copies { Copied }
-import ./counters { Picture }
 import ./exif { Make, Stamp }
+import ./pictures { Picture }
 import ./problems { Problem, unreadable }
 import ./video
 

@@ -2,8 +2,8 @@
 // being wiped, and decides which of each one's files is listed. Left in, copies would look like a
 // reset, and be counted again.
 import io
-import ./counters { Picture, Role }
 import ./layout
+import ./pictures { Picture, Role }
 import ./problems { Problem, unreadable }
 import ./wall_time { Seconds }
 

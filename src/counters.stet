@@ -1,5 +1,5 @@
 // Puts a card's folders, and each folder's pictures, in the order that the camera made them.
-import ./pairs
+import ./pictures { Picture, are_joined, repeat }
 import ./stretches
 import ./wall_time { Seconds }
 
@@ -158,27 +158,6 @@ fn first_folder(sorted: [Int]) -> Int {
 }
 
 fn rotated<T: Copy>(items: [T], start: Int) -> List<T> { items[start..] + items[..start] }
-
-// Pictures with the same counter come in this order.
-pub table Role | is_video: Bool {
-  video_before | true  // It's in a pair, and comes before its still.
-  still        | false
-  video_after  | true  // It's in a pair, and comes after its still.
-  video        | true
-}
-
-pub data Picture {
-  path: Text,  // below the folder of cards
-  counter: Size,
-  clock: Seconds?,
-  size: Int = 0,
-  role: Role = :still,
-}
-
-// A counter repeats only if two stills have it, or two videos.
-pub spec fn repeat(first: Picture, second: Picture) -> Bool {
-  first.counter == second.counter and first.role.is_video == second.role.is_video
-}
 
 // A reason to check a folder's order by eye.
 pub type Doubt = repeated_counter(Int) | unclear_wrap(before: Int, after: Int)
@@ -378,7 +357,7 @@ fn find_start(sorted: [Picture], is_numbered: Bool, max_gap: Int, edit doubts: L
 fn first_step_back(pictures: [Picture]) -> Int? {
   var before: Seconds? = none, start = 0
   for index, picture in pictures {
-    if index > 0 and not pairs.are_joined(pictures[index - 1], picture) { start = index }
+    if index > 0 and not are_joined(pictures[index - 1], picture) { start = index }
     clock = picture.clock else continue
     if start > 0 and before is some(last) and clock < last { return start }
     before = clock

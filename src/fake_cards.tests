@@ -2,7 +2,7 @@
 import io
 import system { FakeDisk }
 import ./cards { Camera }
-import ./counters { Picture }
+import ./pictures { Picture }
 import ./problems { Kind, Problem }
 import ./samples { jpeg }
 import ./wall_time { Seconds }

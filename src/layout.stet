@@ -2,7 +2,8 @@
 //
 // The pictures below numbered folders of one name form a group, which stands for the folder that
 // the camera made. A picture that's below no numbered folder is loose.
-import ./counters { Picture }
+import ./counters
+import ./pictures { Picture, repeat }
 import ./problems { Problem }
 
 // The path is below the card, and is "" for the card's own folder, whose name means nothing here.
@@ -153,7 +154,7 @@ spec fn follow_counters(pictures: [Picture]) -> Bool {
 
 spec fn repeat_a_counter(pictures: [Picture]) -> Bool {
   any later in 0..pictures.size {
-    any earlier in 0..later { counters.repeat(pictures[earlier], pictures[later]) }
+    any earlier in 0..later { repeat(pictures[earlier], pictures[later]) }
   }
 }
 
@@ -285,7 +286,7 @@ spec fn overlap(folders: [Folder], count: Int) -> Bool {
   any later, folder in folders {
     later < count and any earlier in 0..later {
       any picture in folder.pictures {
-        any other in folders[earlier].pictures { counters.repeat(other, picture) }
+        any other in folders[earlier].pictures { repeat(other, picture) }
       }
     }
   }

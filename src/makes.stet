@@ -1,7 +1,7 @@
 // Notices a card with stills from more than one camera, as when a phone's photo of the site was
 // saved in its folder. The files can't say which are the strays, so this only warns.
-import ./counters { Picture }
 import ./exif { Make }
+import ./pictures { Picture }
 import ./problems { Problem }
 
 // `pictures` are the card's, in order, and `makes` has the make of each one with a clock, by path.

@@ -2,9 +2,10 @@
 // deleted from one copy of a card, and came back with the next because it wasn't wiped. A camera's
 // cards are listed one after the other, so those pictures are out of order.
 import ./copies { Copied }
-import ./counters { Picture }
+import ./counters
 import ./layout
 import ./pairs
+import ./pictures { Picture }
 import ./problems { Problem }
 
 // `with_earlier` are the card's own pictures, with those of earlier cards put back among them.

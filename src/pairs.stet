@@ -1,8 +1,8 @@
 // Some cameras give a still and its video the same counter. If they're ordered together, they're a
 // pair, which the video's role records.
 import ./copies
-import ./counters { Picture, Role }
 import ./layout
+import ./pictures { Picture, Role }
 import ./wall_time { Seconds }
 
 // The most seconds by which the clocks of a pair should differ.
@@ -43,11 +43,6 @@ fn role_beside(still: Seconds?, video: Seconds?) -> Role {
   } else {
     :video_after
   }
-}
-
-// Whether two pictures that come one after the other count as one.
-pub fn are_joined(before: Picture, after: Picture) -> Bool {
-  before.role is :video_before or after.role is :video_after
 }
 
 // Returns the still of the picture at `index` in a card's order, if that's the video of a pair.

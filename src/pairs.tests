@@ -1,3 +1,4 @@
+import ./counters
 import ./samples { Counter }
 
 // A path below the card, and a clock.

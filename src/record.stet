@@ -1,8 +1,8 @@
 // Joins a camera's cards with its lines of the log, to make the readings and the logged times that
 // the timeline works on.
 import ./cards { Camera, Card }
-import ./counters { Picture }
 import ./log_lines { Line }
+import ./pictures { Picture }
 import ./problems { Problem, is_reported }
 import ./stretches { Reading }
 import ./test_shots

@@ -3,7 +3,7 @@
 import io
 import sha256 { Sha256 }
 import ./cards { Camera }
-import ./counters { Picture }
+import ./pictures { Picture }
 import ./problems { Problem, unreadable }
 import ./wall_time { Seconds }
 

@@ -1,13 +1,12 @@
 // Notices a card whose clock steps back a little where its counters don't vouch for the order. A
 // reset can do that, but so does a wrong order, as when the counter wraps at 999.
-import ./counters { Picture }
-import ./pairs
+import ./pictures { Picture, are_joined }
 import ./problems { Problem }
 
 fn is_next(before: Picture, after: Picture) -> Bool {
   after.counter == before.counter + 1
     or (before.counter == 9999 and after.counter <= 1)
-    or pairs.are_joined(before, after)
+    or are_joined(before, after)
 }
 
 spec fn has_skip(pictures: [Picture], earlier: Int, later: Int) -> Bool {

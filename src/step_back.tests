@@ -1,4 +1,4 @@
-import ./counters { Role }
+import ./pictures { Role }
 
 // Each shot is a counter and a clock.
 fn found_in(shots: [(Size, Int?)]) -> (Int, Int)? {

@@ -1,5 +1,5 @@
 import ./cards { Card }
-import ./counters { Picture }
+import ./pictures { Picture }
 import ./samples { at }
 
 // A clock of "" is one that couldn't be read.

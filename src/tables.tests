@@ -1,7 +1,7 @@
 import random
 import ./cards { Camera, Card }
-import ./counters { Picture, Role }
 import ./model { Fault, Frame, Outset, Point, Season, Slip, Slips, Tables, Tour, Wait }
+import ./pictures { Picture, Role }
 import ./samples { at, zone_named }
 import ./timeline { Limits }
 import ./visits

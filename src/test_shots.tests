@@ -1,5 +1,5 @@
 import ./copies { Copied }
-import ./counters { Picture, Role }
+import ./pictures { Picture, Role }
 
 fn find_on(card: Card, name: Str) -> Text { find(card, name, [card]).listed }
 

@@ -1,7 +1,7 @@
 // Notices a card whose videos are out of step with its stills, as when the camera stamps them in
 // another zone, or with a fixed date. Every list here is a card's pictures, in order.
-import ./counters { Picture }
 import ./pairs
+import ./pictures { Picture }
 import ./problems { Problem }
 import ./stretches
 import ./wall_time { Seconds }

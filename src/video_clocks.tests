@@ -1,4 +1,4 @@
-import ./counters { Role }
+import ./pictures { Role }
 
 // Each shot is a role and a clock. Returns the index of the video that's named.
 fn named_in(shots: [(Role, Seconds?)]) -> Int? {

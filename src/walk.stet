@@ -3,9 +3,10 @@
 // Everything is reached through the handle of the top folder, which can only read and follows no
 // link, so nothing that was copied from a card can lead the walk elsewhere.
 import io
-import ./counters { Picture, Role }
-import ./problems { Problem, unreadable }
 import ./copies
+import ./counters
+import ./pictures { Picture, Role }
+import ./problems { Problem, unreadable }
 
 // Returns the cameras' folders, in order. It fails if the top folder can't be listed.
 pub fn find_cameras(top: io.Folder, with_videos: Bool, edit problems: List<Problem>) -> List<Text> {
