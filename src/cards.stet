@@ -4,6 +4,7 @@ import ./clocks { Discounted }
 import ./copies { Copied, Originals }
 import ./layout { CardOrder }
 import ./makes
+import ./naming
 import ./overlap
 import ./pairs
 import ./pictures { Picture }
@@ -94,7 +95,7 @@ fn read_card(
   problems.append(all_doubts(card, order, too_old, max_gap))
   if makes.problem_with(card, order.pictures, as_read.makes) is some(row) { problems.push(row) }
   problems.append(sifted.problems())
-  Card { name: walk.folder_and_name(card).1, pictures: order.pictures, copies: sifted.copies }
+  Card { name: naming.last_name(card), pictures: order.pictures, copies: sifted.copies }
 }
 
 // Also returns the row that says that the card's videos are out of step, if they are.

@@ -3,6 +3,7 @@
 // The pictures below numbered folders of one name form a group, which stands for the folder that
 // the camera made. A picture that's below no numbered folder is loose.
 import ./counters
+import ./naming
 import ./pictures { Picture, repeat }
 import ./problems { Problem }
 
@@ -29,7 +30,7 @@ pub fn folder_of(card: Str, path: Str) -> Str {
 // Returns DCIM/100MEDIA for DCIM/100MEDIA/fox, and for itself.
 fn nearest_numbered(folder: Str) -> Str? {
   var path = folder
-  while not counters.is_numbered(path) {
+  while not naming.is_numbered(path) {
     (above, some(_)) = path.cut_last('/') else return none
     path = above
   }
@@ -39,10 +40,8 @@ fn nearest_numbered(folder: Str) -> Str? {
 
 pub fn is_loose(folder: Str) -> Bool { nearest_numbered(folder) is none }
 
-fn name_of(path: Str) -> Str { path.cut_last('/').1 else path }
-
 // Returns the name of the nearest numbered folder, or "" for a folder of loose pictures.
-fn group_name(folder: Str) -> Str { name_of(nearest_numbered(folder) else "") }
+fn group_name(folder: Str) -> Str { naming.last_name(nearest_numbered(folder) else "") }
 
 spec fn hold_their_own(folders: [Folder], card: Str) -> Bool {
   every folder in folders {
@@ -69,7 +68,7 @@ fn folders_of(card: Str, pictures: [Picture]) -> List<Folder> {
     }
   }
 
-  turns = turns_of(counters.order_folders(index_of.keys()))
+  turns = turns_of(naming.order_folders(index_of.keys()))
   folders.sorted_by(folder => turns[folder.path])
 }
 
@@ -102,11 +101,11 @@ pub fn folder_by_folder(card: Str, pictures: [Picture], max_gap: Int) -> List<Pi
 // Returns the names of the numbered groups, in order.
 fn numbered_groups(folders: [Folder]) -> List<Text> {
   paths = Set.of(folders.filter_map(folder => "{try nearest_numbered(folder.path)}")).keys()
-  names = Set.of(counters.order_folders(paths).map(path => "{name_of(path)}")).keys()
+  names = Set.of(naming.order_folders(paths).map(path => "{naming.last_name(path)}")).keys()
 
   // Paths settle a tie between numbers, but once a group is spread out they only show how someone
   // sorted it. Folders that are named for days, such as 20260301, all have the same number.
-  if names.size == paths.size { names } else { counters.order_folders(names) }
+  if names.size == paths.size { names } else { naming.order_folders(names) }
 }
 
 // Where the folder's group comes among the numbered groups. Loose pictures join the only one, or

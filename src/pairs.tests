@@ -1,11 +1,11 @@
-import ./counters
+import ./naming
 import ./samples { Counter }
 
 // A path below the card, and a clock.
 type Shot = (Str, Seconds?)
 
 fn picture(shot: Shot) -> Picture {
-  counter = counters.counter_of(shot.0) else panic("a test's picture has a counter")
+  counter = naming.counter_of(shot.0) else panic("a test's picture has a counter")
   role: Role = if shot.0.ends_with(".JPG") { :still } else { :video }
   Picture { path: "a/c/{shot.0}", counter, clock: shot.1, role }
 }

@@ -1,6 +1,6 @@
 // Finds the picture that a line of the log names as its test shot.
 import ./cards { Card }
-import ./counters
+import ./naming
 import ./pairs
 
 pub data Match {
@@ -98,8 +98,7 @@ fn matches_where(card: Card, fits: fn(Str) -> Bool) -> List<Match> {
 // The log may give a picture's counter, its file's name, or the end of its path, in any case.
 fn is_named(path: Str, name: Str) -> Bool {
   if name.parse_digits(10) is some(number) {
-    return counters.counter_of(path.cut_last('/').1 else path) is some(counter)
-      and u64(counter) == number
+    return naming.counter_of(naming.last_name(path)) is some(counter) and u64(counter) == number
   }
 
   name.size <= path.size
@@ -111,7 +110,7 @@ fn is_named(path: Str, name: Str) -> Bool {
 fn was_named(path: Str, name: Str) -> Bool {
   (parent, some(file_name)) = path.cut_last('/') else return false
   var folder = parent
-  while not counters.is_numbered(folder) and folder.cut_last('/') is (above, some(_)) {
+  while not naming.is_numbered(folder) and folder.cut_last('/') is (above, some(_)) {
     if is_named("{above}/{file_name}", name) { return true }
     folder = above
   }

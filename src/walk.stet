@@ -4,7 +4,7 @@
 // link, so nothing that was copied from a card can lead the walk elsewhere.
 import io
 import ./copies
-import ./counters
+import ./naming
 import ./pictures { Picture, Role }
 import ./problems { Problem, unreadable }
 
@@ -67,14 +67,8 @@ fn files_below(top: io.Folder, folder: Str, edit problems: List<Problem>) -> Lis
   files
 }
 
-// Splits a/b/c into a/b and c.
-pub fn folder_and_name(path: Str) -> (Str, Str) {
-  (before, after) = path.cut_last('/')
-  if after is some(name) { (before, name) } else { ("", before) }
-}
-
 // Computers leave these on cards, such as .Trashes and ._IMG_0001.JPG.
-fn is_hidden(path: Str) -> Bool { folder_and_name(path).1.starts_with(".") }
+fn is_hidden(path: Str) -> Bool { naming.last_name(path).starts_with(".") }
 
 // Returns none for a file that isn't a picture.
 fn role_of(path: Str, with_videos: Bool) -> Role? {
@@ -98,7 +92,7 @@ fn subfolders(entries: [Entry], with_videos: Bool, edit problems: List<Problem>)
     }
   }
 
-  paths.sorted_by(path => counters.name_key(path))
+  paths.sorted_by(path => naming.name_key(path))
 }
 
 spec fn is_accounted_for(
@@ -107,7 +101,7 @@ spec fn is_accounted_for(
   pictures: [Picture],
   problems: [Problem],
 ) -> Bool {
-  role_of(folder_and_name(path).1, with_videos) is none
+  role_of(naming.last_name(path), with_videos) is none
     or (any picture in pictures { picture.path == path })
     or any problem in problems { problem.kind is :no_counter and problem.path == path }
 }
@@ -140,13 +134,13 @@ pub fn find_pictures(
       is_accounted_for(earlier.path, with_videos, pictures, problems)
     }
 
-    (_, name) = folder_and_name(file.path)
+    name = naming.last_name(file.path)
     role = role_of(name, with_videos) else {
       others.push(name)
       continue
     }
 
-    if counters.counter_of(name) is some(counter) {
+    if naming.counter_of(name) is some(counter) {
       pictures.push(Picture { path: file.path, counter, clock: none, size: file.size, role })
     } else {
       detail = "left out, as its name doesn't end in a number"
