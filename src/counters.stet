@@ -144,7 +144,7 @@ spec fn begins_at(sorted: [Picture], start: Int, first: Int) -> Bool {
     or every index, picture in sorted { (picture.counter >= first) == (index >= start) }
 }
 
-// The counters lie on a circle, and the first picture normally follows the widest gap in it.
+// Returns the index of the picture that was taken first.
 fn find_start(sorted: [Picture], is_numbered: Bool, max_gap: Int, edit doubts: List<Doubt>) -> Int {
   proved require rise_but_for(sorted, 0)
   claim 0 <= result <= sorted.size and doubts.size >= (old doubts).size
@@ -155,51 +155,75 @@ fn find_start(sorted: [Picture], is_numbered: Bool, max_gap: Int, edit doubts: L
     }
   }
 
-  counters = sorted.map(picture => Int(picture.counter))
-  var index = circles.after_widest_gap(counters) else return 0
-  highest = counters[counters.size - 1]
-  var limit = dcf_picture_limit
-  while limit <= highest {
-    invariant limit >= 10_000 and (highest >= 10_000 or limit == 10_000)
+  limit = limit_above(sorted.last()?.counter else return 0)
+  index = find_break(sorted, limit, is_numbered, max_gap) else return 0
+  (below, above) = (sorted[index - 1].counter, sorted[index].counter)
+  (low, high) = (sorted[..index], sorted[index..])
+  is_wide = above - below > limit / 2
+  verdict = judge(is_wide, is_numbered, runs_on(high, low, max_gap), runs_on(low, high, max_gap))
+  if not verdict.is_sure { doubts.push(:unclear_wrap(below, above)) }
+  if verdict.is_wrapped { index } else { 0 }
+}
 
-    limit *= 10
+// A counter wraps after 9999, or after as many nines as it takes to reach the highest.
+fn limit_above(highest: Size) -> Int {
+  claim if highest < 10_000 { result == 10_000 }
+
+  var limit = dcf_picture_limit
+  while limit <= highest { limit *= 10 }
+  limit
+}
+
+// The counters lie on a circle of `limit`, and a run normally leaves its widest gap between its
+// last picture and its first. This returns the index after the gap where it may have begun, or none
+// if it plainly began with the lowest counter.
+fn find_break(sorted: [Picture], limit: Int, is_numbered: Bool, max_gap: Int) -> Int? {
+  proved require sorted.size > 0, rise_but_for(sorted, 0)
+  claim if result is some(index) { 0 < index < sorted.size }
+
+  // A short run has a break just if it wrapped, and then that's the wide gap before its first.
+  claim every first in 0..10_000 {
+    if limit == 10_000 and is_short_run(sorted, first) {
+      if sorted[0].counter < first <= sorted[sorted.size - 1].counter {
+        result is some(index)
+          and sorted[index - 1].counter < first <= sorted[index].counter
+          and sorted[index].counter - sorted[index - 1].counter > 5000
+      } else {
+        result is none
+      }
+    }
   }
 
-  gap = counters[index] - counters[index - 1]
+  counters = sorted.map(picture => Int(picture.counter))
+  widest = try circles.after_widest_gap(counters)
+  (lowest, highest) = (counters[0], counters[counters.size - 1])
+  gap = counters[widest] - counters[widest - 1]
+  gap_at_wrap = limit - highest + lowest
   prove every first in 0..10_000 {
     if is_short_run(sorted, first) {
-      if counters[0] < first <= highest {
-        gap > 5000 and counters[index - 1] < first <= counters[index]
+      if lowest < first <= highest {
+        gap > 5000 and counters[widest - 1] < first <= counters[widest]
       } else {
-        highest - counters[0] < 5000
+        highest - lowest < 5000
       }
     }
   } by {
     spec wrap = counters.find_where(counter => counter >= first) else 0
-    prove if is_short_run(sorted, first) and counters[0] < first <= highest {
+    prove if is_short_run(sorted, first) and lowest < first <= highest {
       wrap > 0 and counters[wrap] - counters[wrap - 1] > 5000
     }
   }
 
   // If no gap is over half of the circle, the widest may just be where blanks were deleted.
-  gap_at_wrap = limit - highest + counters[0]
   if max(gap, gap_at_wrap) <= limit / 2 and start_by_clock(sorted, max_gap) is some(start) {
-    index = start
-  } else if gap <= gap_at_wrap {
-    // With every counter in use there's no gap to go by, so only the clock can show a wrap.
-    if is_numbered or counters[0] > 1 or highest < limit - 1 { return 0 }
-    index = first_step_back(sorted) else return 0
+    return start
   }
 
-  low = sorted[..index]
-  high = sorted[index..]
-  verdict =
-    judge(gap > limit / 2, is_numbered, runs_on(high, low, max_gap), runs_on(low, high, max_gap))
-  if not verdict.is_sure {
-    doubts.push(:unclear_wrap(counters[index - 1], counters[index]))
-  }
+  if gap > gap_at_wrap { return widest }
 
-  if verdict.is_wrapped { index } else { 0 }
+  // With every counter in use there's no gap to go by, so only the clock can show a wrap.
+  is_full = lowest <= 1 and highest >= limit - 1
+  if is_full and not is_numbered { first_step_back(sorted) } else { none }
 }
 
 // Pictures with no clock are passed over, and a pair is never split.
