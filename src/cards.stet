@@ -113,12 +113,12 @@ fn put_in_order(card: Str, take pictures: List<Picture>, max_gap: Int) -> (CardO
 // Drops the videos' clocks. They may have misled the search for a wrap, so this looks for it again.
 fn order_by_stills(card: Str, ordered: [Picture], max_gap: Int) -> CardOrder {
   claim video_clocks.break_no_stretch(result.pictures, max_gap)
-  claim every picture in ordered { picture.role.is_video or result.pictures.has(picture) }
+  claim every picture in ordered { picture.is_video or result.pictures.has(picture) }
   claim every path: Text {
     copies.tally(result.pictures, [], path) == copies.tally(ordered, [], path)
   }
 
-  layout.order_card(card, clocks.drop_where(ordered, picture => picture.role.is_video), max_gap)
+  layout.order_card(card, clocks.drop_where(ordered, picture => picture.is_video), max_gap)
 }
 
 // Any other doubt may explain a step back of the clock, so that's reported only if there's none.

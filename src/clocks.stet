@@ -28,7 +28,7 @@ pub fn read(top: io.Folder, take files: List<Picture>, edit discounted: Discount
   var makes = Map<Text, Make>(), missing = List<Missing>()
   for index, outcome in outcomes {
     path = files[index].path
-    is_video = files[index].role.is_video
+    is_video = files[index].is_video
     row = match outcome {
       :found(stamp) => {
         files[index].clock = stamp.clock
@@ -62,7 +62,7 @@ type ClockResult = found(Stamp) | absent | failed(io.Error)
 fn read_clock(top: io.Folder, picture: Picture) -> ClockResult {
   {
     file = top.open(picture.path)
-    stamp = if picture.role.is_video {
+    stamp = if picture.is_video {
       video
         .read_clock(picture.size, (at, size) => file.read_exact(at, size))
         .map(clock => Stamp { clock, is_modification: false })
@@ -79,7 +79,7 @@ fn read_clock(top: io.Folder, picture: Picture) -> ClockResult {
 // Whether a still has a time of taking or digitizing. There's an outcome for each picture.
 fn has_better_still(pictures: [Picture], outcomes: [ClockResult]) -> Bool {
   for index, outcome in outcomes {
-    if pictures[index].role.is_video { continue }
+    if pictures[index].is_video { continue }
     if outcome is :found(stamp) and not stamp.is_modification { return true }
   }
 
@@ -97,7 +97,7 @@ pub fn Discounted.new() -> Discounted { Discounted { reasons: Map() } }
 // `files` are those of a card whose videos are out of step.
 pub fn Discounted.add_videos(edit self, files: [Picture]) {
   for file in files {
-    if file.role.is_video { @reasons[file.path] = :out_of_step }
+    if file.is_video { @reasons[file.path] = :out_of_step }
   }
 }
 

@@ -3,7 +3,7 @@
 // reset, and be counted again.
 import io
 import ./layout
-import ./pictures { Picture, Role }
+import ./pictures { Picture }
 import ./problems { Problem, unreadable }
 import ./wall_time { Seconds }
 
@@ -12,11 +12,11 @@ pub data Copied { path: Text, original: Text }
 // Whether the original is on a card before this one, which has the copy.
 pub fn Copied.is_from_earlier(self, card: Str) -> Bool { not @original.starts_with("{card}/") }
 
-// A picture's counter, clock, size and role. Pairs are found later, so that's still or video.
-type Likeness = (Int, Seconds?, Int, Role)
+// A picture's counter, clock and size, and whether it's a video.
+type Likeness = (Int, Seconds?, Int, Bool)
 
 fn likeness_of(picture: Picture) -> Likeness {
-  (picture.counter, picture.clock, picture.size, picture.role)
+  (picture.counter, picture.clock, picture.size, picture.is_video)
 }
 
 // The listed files of one camera's cards so far.
@@ -28,15 +28,24 @@ pub fn Originals.new() -> Originals {
   Originals { paths: Map() }
 }
 
-// A file of this path was added, and had this counter, clock, size and role.
+// A file of this path was added, and had this counter, clock and size, and was of this kind.
 pub spec fn Originals.holds(self, picture: Picture) -> Bool {
-  @paths.get((picture.counter, picture.clock, picture.size, picture.role)) is some(alike)
+  @paths.get((picture.counter, picture.clock, picture.size, picture.is_video)) is some(alike)
     and alike.has(picture.path)
+}
+
+// They differ in nothing but their side in a pair, which isn't a fact about the file.
+spec fn is_same_file(first: Picture, second: Picture) -> Bool {
+  Picture { ..first, side: second.side } == second
+}
+
+spec fn has_file(pictures: [Picture], file: Picture) -> Bool {
+  any picture in pictures { is_same_file(file, picture) }
 }
 
 fn Originals.add(edit self, picture: Picture) {
   claim every other: Picture {
-    @holds(other) == ((old self).holds(other) or other == picture)
+    @holds(other) == ((old self).holds(other) or is_same_file(other, picture))
   }
 
   @paths.get_or_insert(likeness_of(picture), []).push(picture.path)
@@ -76,7 +85,7 @@ pub fn Originals.sift(
   // The originals are just the pictures that were listed, on this card or an earlier one.
   claim if succeeds {
     every picture: Picture {
-      @holds(picture) == ((old self).holds(picture) or result.listed.has(picture))
+      @holds(picture) == ((old self).holds(picture) or has_file(result.listed, picture))
     }
   }
 
@@ -118,7 +127,7 @@ fn Originals.compare(
       tally(firsts, copies, path) == tally(files[..done], [], path)
     }
 
-    invariant every other: Picture { own.holds(other) == firsts.has(other) }
+    invariant every other: Picture { own.holds(other) == has_file(firsts, other) }
     invariant every each in copies { is_true_copy(each, files, self, firsts) }
 
     alike = @like(file) + own.like(file)
@@ -143,7 +152,7 @@ spec fn is_true_copy(
 ) -> Bool {
   (any file in files {
     original = Picture { ..file, path: each.original }
-    file.path == each.path and (earlier.holds(original) or firsts.has(original))
+    file.path == each.path and (earlier.holds(original) or has_file(firsts, original))
   })
     and any have_same_bytes(_, first, second) returned true {
       first == each.path and second == each.original

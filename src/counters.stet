@@ -78,7 +78,7 @@ pub fn order_pictures(folder: Str, pictures: [Picture], max_gap: Int) -> Order {
     }
   }
 
-  sorted = pictures.sorted_by(picture => (picture.counter, Int(picture.role), picture.clock else 0))
+  sorted = pictures.sorted_by(picture => (picture.counter, picture.rank(), picture.clock else 0))
   var doubts = List<Doubt>()
   if first_repeat(sorted) is some(counter) { doubts.push(:repeated_counter(counter)) }
   start = find_start(sorted, naming.is_numbered(folder), max_gap, edit doubts)
@@ -103,12 +103,12 @@ fn first_repeat(sorted: [Picture]) -> Int? {
   }
 
   for index in 1..sorted.size {
-    Picture { counter, role, .. } = sorted[index]
+    Picture { counter, is_video, .. } = sorted[index]
     if counter != sorted[index - 1].counter { continue }
 
     // Of three pictures, two are of one kind.
     is_third = index > 1 and counter == sorted[index - 2].counter
-    if is_third or role.is_video == sorted[index - 1].role.is_video { return counter }
+    if is_third or is_video == sorted[index - 1].is_video { return counter }
   }
 
   none

@@ -298,13 +298,11 @@ fn share_a_counter(folders: [Folder]) -> Bool {
   for index, folder in folders {
     invariant every key: (Int, Bool) {
       earlier.has(key) == any done in 0..index {
-        any other in folders[done].pictures {
-          other.counter == key.0 and other.role.is_video == key.1
-        }
+        any other in folders[done].pictures { other.counter == key.0 and other.is_video == key.1 }
       }
     }
 
-    keys = folder.pictures.map(picture => (Int(picture.counter), picture.role.is_video))
+    keys = folder.pictures.map(picture => (Int(picture.counter), picture.is_video))
     if keys.any(key => earlier.has(key)) { return true }
     earlier.extend(keys)
   }

@@ -13,4 +13,4 @@ pub fn problem_with(card: Str, pictures: [Picture], makes: Map<Text, Make>) -> P
   Problem { kind: :mixed_cameras, path: card, detail }
 }
 
-fn is_compared(picture: Picture) -> Bool { not picture.role.is_video and picture.clock is not none }
+fn is_compared(picture: Picture) -> Bool { not picture.is_video and picture.clock is not none }

@@ -1,13 +1,17 @@
 import ./naming
-import ./samples { Counter }
+import ./samples { Counter, Role }
 
 // A path below the card, and a clock.
 type Shot = (Str, Seconds?)
 
 fn picture(shot: Shot) -> Picture {
   counter = naming.counter_of(shot.0) else panic("a test's picture has a counter")
-  role: Role = if shot.0.ends_with(".JPG") { :still } else { :video }
-  Picture { path: "a/c/{shot.0}", counter, clock: shot.1, role }
+  Picture { path: "a/c/{shot.0}", counter, clock: shot.1, is_video: not shot.0.ends_with(".JPG") }
+}
+
+fn role_of(paired: Picture) -> Role {
+  Role.all.first_where(role => (role.is_video, role.side) == (paired.is_video, paired.side))
+    else panic("a still has no side")
 }
 
 // The pictures must come out as they're listed. Returns their roles, and the detail of each doubt.
@@ -15,7 +19,7 @@ fn ordered(pictures: [Picture]) -> (List<Role>, List<Text>) {
   paired = pair_up("a/c", pictures.reversed())
   order = layout.order_card("a/c", paired, 100_000)
   expect order.pictures.map(each => each.path) == pictures.map(each => each.path)
-  (order.pictures.map(each => each.role), order.doubts.map(doubt => doubt.detail))
+  (order.pictures.map(each => role_of(each)), order.doubts.map(doubt => doubt.detail))
 }
 
 fn outcome(shots: [Shot]) -> (List<Role>, List<Text>) { ordered(shots.map(shot => picture(shot))) }
@@ -31,7 +35,7 @@ test "the still comes first, unless the video's clock is earlier by 10 minutes o
 
 test "a counter repeats if two stills have it, or two videos" {
   doubts: List<Text> = ["more than one picture has the counter 1"]
-  expect outcome([("1.AVI", 0), ("1.MP4", 9)]) == ([:video, :video], doubts)
+  expect outcome([("1.AVI", 0), ("1.MP4", 9)]) == ([:lone_video, :lone_video], doubts)
   expect outcome([("1.MP4", 0), ("1.JPG", 5), ("1.AVI", 9)])
     == ([:video_before, :still, :video_after], doubts)
   expect outcome([("b1.JPG", 0), ("a1.JPG", 9), ("1.MP4", 5)])
@@ -39,14 +43,14 @@ test "a counter repeats if two stills have it, or two videos" {
 }
 
 test "pictures of different groups, or of folders that stay apart, are no pair" {
-  expect outcome([("100MEDIA/1.JPG", 9), ("101MEDIA/1.MP4", 0)]) == ([:still, :video], [])
+  expect outcome([("100MEDIA/1.JPG", 9), ("101MEDIA/1.MP4", 0)]) == ([:still, :lone_video], [])
   expect outcome([
     ("day1/1.MP4", 0),
     ("day1/2.JPG", 1),
     ("day2/2.MP4", 2),
     ("day3/1.JPG", 3),
     ("day3/1.MP4", 4),
-  ]) == ([:video, :still, :video, :still, :video_after], [])
+  ]) == ([:lone_video, :still, :lone_video, :still, :video_after], [])
 }
 
 test "a wrap that only the clock shows doesn't split a pair" {

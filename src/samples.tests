@@ -1,5 +1,6 @@
 // Builds the times, the JPEG files and the videos that tests use.
 import ./local_time { Zone }
+import ./pictures { Picture, Side }
 import ./wall_time { Seconds }
 
 pub fn at(text: Str) -> Seconds { wall_time.parse(text) else panic("a test's time is valid") }
@@ -7,6 +8,18 @@ pub fn at(text: Str) -> Seconds { wall_time.parse(text) else panic("a test's tim
 pub fn zone_named(name: Str) -> Zone { Zone.named(name) else panic("a test's zone is known") }
 
 pub type Counter = Int where 1 <= it <= 9999
+
+// What a picture is, once its card's pairs have been found.
+pub table Role | is_video: Bool | side: Side? {
+  still        | false          | none
+  video_before | true           | :before
+  video_after  | true           | :after
+  lone_video   | true           | none
+}
+
+pub fn Role.picture(self, path: Str, counter: Size, clock: Seconds?) -> Picture {
+  Picture { path, counter, clock, is_video: @is_video, side: @side }
+}
 
 // The tags of Exif's texts. The program reads all but the last.
 pub table Tag | number: Int {

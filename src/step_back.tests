@@ -1,4 +1,4 @@
-import ./pictures { Role }
+import ./samples { Role }
 
 // Each shot is a counter and a clock.
 fn found_in(shots: [(Size, Int?)]) -> (Int, Int)? {
@@ -34,13 +34,13 @@ test "a pair counts as one picture, but a still and a video that aren't one don'
   (first, second, is_pair) = each(
     (Role.still, Role.video_after, true),
     (Role.video_before, Role.still, true),
-    (Role.still, Role.video, false),
+    (Role.still, Role.lone_video, false),
   )
 
   pictures = [
     Picture { path: "", counter: 1, clock: 9 },
-    Picture { path: "", counter: 2, clock: none, role: first },
-    Picture { path: "", counter: 2, clock: none, role: second },
+    first.picture("", 2, none),
+    second.picture("", 2, none),
     Picture { path: "", counter: 3, clock: 0 },
   ]
 

@@ -172,7 +172,7 @@ fn night_cells(camera: Str, worked: survey.Worked) -> List<Text> {
 pub fn Report.summary(self) -> Text {
   var summary = ""
   for findings in @cameras {
-    videos = findings.rows.count(row => row.shot.picture.role.is_video)
+    videos = findings.rows.count(row => row.shot.picture.is_video)
     var pictures = (findings.rows.size - videos).with_noun("picture", "pictures")
     if @with_videos { pictures.add(" and {videos.with_noun("video", "videos")}") }
     stretches = findings.stretches.size.with_noun("stretch", "stretches")

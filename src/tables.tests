@@ -1,15 +1,14 @@
 import random
 import ./cards { Camera, Card }
 import ./model { Fault, Frame, Outset, Point, Season, Slip, Slips, Tables, Tour, Wait }
-import ./pictures { Picture, Role }
-import ./samples { at, zone_named }
+import ./samples { Role, at, zone_named }
 import ./timeline { Limits }
 import ./visits
 
 fn role_of(point: Point, card: [Point]) -> Role {
   if not point.is_video { return :still }
   match card.filter(other => other.counter == point.counter) {
-    [_] => :video
+    [_] => :lone_video
     [first, _] if first == point => :video_before
     else => :video_after
   }
@@ -21,12 +20,7 @@ fn cameras_of(season: Season) -> List<Camera> {
     cards: own.chunks_by(point => point.card[..]).map(points => Card {
       name: points[0].card,
       pictures: points.filter_map(point => {
-        Picture {
-          path: point.path(),
-          counter: try point.counter,
-          clock: point.clock,
-          role: role_of(point, points),
-        }
+        role_of(point, points).picture(point.path(), try point.counter, point.clock)
       }),
     }),
   })

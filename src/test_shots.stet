@@ -121,8 +121,8 @@ fn was_named(path: Str, name: Str) -> Bool {
 // Returns the path of this picture's still, if it's the video of a pair on one of the cards.
 fn still_of(path: Text, cards: [Card]) -> Text? {
   for card in cards {
-    index = card.pictures.find_where(picture => picture.role.is_video and picture.path == path)
-      else continue
+    index =
+      card.pictures.find_where(picture => picture.is_video and picture.path == path) else continue
     return pairs.still_of(card.pictures, index)?.path
   }
 

@@ -1,5 +1,6 @@
 import ./copies { Copied }
-import ./pictures { Picture, Role }
+import ./pictures { Picture }
+import ./samples { Role }
 
 fn find_on(card: Card, name: Str) -> Text { find(card, name, [card]).listed }
 
@@ -10,7 +11,7 @@ fn sorted_card(folders: [Str]) -> Card {
 }
 
 fn card_of(files: [(Str, Role)]) -> Card {
-  pictures = files.map(((path, role)) => Picture { path: "a/{path}", counter: 3, clock: 0, role })
+  pictures = files.map(((path, role)) => role.picture("a/{path}", 3, 0))
   Card { name: "a", pictures }
 }
 
@@ -66,7 +67,10 @@ test "a pair's counter means the still, and the video's name the video" {
 }
 
 test "a counter doesn't choose between a still and a video that are no pair, or between pairs" {
-  expect find_on(card_of([("x/3.JPG", :still), ("y/3.MP4", :video)]), "3") fails NotFound { .. }
+  expect find_on(card_of([("x/3.JPG", :still), ("y/3.MP4", :lone_video)]), "3") fails NotFound {
+    ..,
+  }
+
   card = card_of([
     ("x/3.MP4", :video_before),
     ("x/3.JPG", :still),

@@ -7,14 +7,14 @@ import ./stretches
 import ./wall_time { Seconds }
 
 spec fn is_dated_still(picture: Picture) -> Bool {
-  not picture.role.is_video and picture.clock is not none
+  not picture.is_video and picture.clock is not none
 }
 
 // The clock is steady from the one still to the other, and no still between them has a clock.
 spec fn are_steady_stills(pictures: [Picture], first: Int, last: Int, max_gap: Int) -> Bool {
   0 <= first < last < pictures.size
-    and not pictures[first].role.is_video
-    and not pictures[last].role.is_video
+    and not pictures[first].is_video
+    and not pictures[last].is_video
     and pictures[first].clock is some(start)
     and pictures[last].clock is some(end)
     and 0 <= end - start <= max_gap
@@ -94,11 +94,11 @@ fn first_in_step_back(pictures: [Picture], max_gap: Int) -> Int? {
 
     clock = picture.clock else continue
     if suspect is none and last is some((earlier, before)) and clock < before {
-      suspect = if pictures[earlier].role.is_video { earlier } else { index }
+      suspect = if pictures[earlier].is_video { earlier } else { index }
     }
 
     last = (index, clock)
-    if picture.role.is_video { continue }
+    if picture.is_video { continue }
     if suspect is not none
         and still_clock is some(start)
         and stretches.is_steady(start, clock, max_gap) {

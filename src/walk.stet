@@ -5,7 +5,7 @@
 import io
 import ./copies
 import ./naming
-import ./pictures { Picture, Role }
+import ./pictures { Picture }
 import ./problems { Problem, unreadable }
 
 // Returns the cameras' folders, in order. It fails if the top folder can't be listed.
@@ -70,8 +70,10 @@ fn files_below(top: io.Folder, folder: Str, edit problems: List<Problem>) -> Lis
 // Computers leave these on cards, such as .Trashes and ._IMG_0001.JPG.
 fn is_hidden(path: Str) -> Bool { naming.last_name(path).starts_with(".") }
 
+type Medium = still | video
+
 // Returns none for a file that isn't a picture.
-fn role_of(path: Str, with_videos: Bool) -> Role? {
+fn medium_of(path: Str, with_videos: Bool) -> Medium? {
   (_, extension) = path.cut_last('.')
   match (try extension).lower_ascii() {
     "jpg" | "jpeg" => :still
@@ -86,7 +88,7 @@ fn subfolders(entries: [Entry], with_videos: Bool, edit problems: List<Problem>)
   for entry in entries {
     if entry.is_folder {
       paths.push(entry.path)
-    } else if role_of(entry.path, with_videos) is not none {
+    } else if medium_of(entry.path, with_videos) is not none {
       detail = "left out, as it isn't in CAMERA/CARD/"
       problems.push(Problem { kind: :misplaced, path: entry.path, detail })
     }
@@ -101,7 +103,7 @@ spec fn is_accounted_for(
   pictures: [Picture],
   problems: [Problem],
 ) -> Bool {
-  role_of(naming.last_name(path), with_videos) is none
+  medium_of(naming.last_name(path), with_videos) is none
     or (any picture in pictures { picture.path == path })
     or any problem in problems { problem.kind is :no_counter and problem.path == path }
 }
@@ -135,13 +137,14 @@ pub fn find_pictures(
     }
 
     name = naming.last_name(file.path)
-    role = role_of(name, with_videos) else {
+    medium = medium_of(name, with_videos) else {
       others.push(name)
       continue
     }
 
     if naming.counter_of(name) is some(counter) {
-      pictures.push(Picture { path: file.path, counter, clock: none, size: file.size, role })
+      is_video = medium is :video
+      pictures.push(Picture { path: file.path, counter, clock: none, size: file.size, is_video })
     } else {
       detail = "left out, as its name doesn't end in a number"
       problems.push(Problem { kind: :no_counter, path: file.path, detail })
