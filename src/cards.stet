@@ -5,7 +5,7 @@ import ./copies { Copied, Originals }
 import ./layout { CardOrder }
 import ./makes
 import ./naming
-import ./overlap
+import ./unwiped
 import ./pairs
 import ./pictures { Picture }
 import ./problems { Problem }
@@ -89,7 +89,7 @@ fn read_card(
 
   (order, out_of_step) = put_in_order(card, discounted.apply(sifted.listed), max_gap)
   if out_of_step is not none { discounted.add_videos(as_read.files) }
-  too_old = overlap.doubt_about(card, discounted.apply(sifted.with_earlier), sifted.copies, max_gap)
+  too_old = unwiped.doubt_about(card, discounted.apply(sifted.with_earlier), sifted.copies, max_gap)
 
   problems.append(as_read.problems(out_of_step))
   problems.append(all_doubts(card, order, too_old, max_gap))

@@ -281,7 +281,7 @@ fn order_group(
 }
 
 // Two of the first `count` folders share a counter.
-spec fn overlap(folders: [Folder], count: Int) -> Bool {
+spec fn any_share_a_counter(folders: [Folder], count: Int) -> Bool {
   any later, folder in folders {
     later < count and any earlier in 0..later {
       any picture in folder.pictures {
@@ -292,7 +292,7 @@ spec fn overlap(folders: [Folder], count: Int) -> Bool {
 }
 
 fn share_a_counter(folders: [Folder]) -> Bool {
-  claim result == overlap(folders, folders.size)
+  claim result == any_share_a_counter(folders, folders.size)
 
   var earlier = Set<(Int, Bool)>()
   for index, folder in folders {

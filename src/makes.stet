@@ -1,5 +1,5 @@
 // Notices a card with stills from more than one camera, as when a phone's photo of the site was
-// saved in its folder. The files can't say which are the strays, so this only warns.
+// saved in its folder. The files can't say which are the camera's own, so this only warns.
 import ./exif { Make }
 import ./pictures { Picture }
 import ./problems { Problem }

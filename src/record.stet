@@ -93,7 +93,7 @@ pub spec fn names(visit: Visit, shot: Shot, cards: [Card]) -> Bool {
 }
 
 // The visit is a test shot, and the picture that it names isn't one that its card lists.
-pub spec fn strays(visit: Visit, shots: [Shot], cards: [Card]) -> Bool {
+pub spec fn is_listed_elsewhere(visit: Visit, shots: [Shot], cards: [Card]) -> Bool {
   any shot in shots {
     names(visit, shot, cards) and not any card in cards {
       card.name == visit.card and any picture in card.pictures { picture.path == shot.picture.path }
@@ -165,7 +165,7 @@ pub fn join(camera: Camera, visits: [Visit], edit problems: List<Problem>) -> Re
   }
 
   claim every visit in visits {
-    if strays(visit, result.shots, camera.cards) { is_doubted(visit, problems) }
+    if is_listed_elsewhere(visit, result.shots, camera.cards) { is_doubted(visit, problems) }
   }
 
   claim (old problems).is_prefix_of(problems)

@@ -80,7 +80,7 @@ spec fn are_about(findings: Findings, camera: Camera, log: [Visit], limits: Limi
     }
 }
 
-spec fn doubts_strays(
+spec fn doubts_shots_elsewhere(
   findings: Findings,
   camera: Camera,
   log: [Visit],
@@ -88,7 +88,7 @@ spec fn doubts_strays(
 ) -> Bool {
   every visit in log {
     if visit.camera == camera.name
-        and record.strays(visit, findings.rows.map(row => row.shot), camera.cards) {
+        and record.is_listed_elsewhere(visit, findings.rows.map(row => row.shot), camera.cards) {
       record.is_doubted(visit, problems)
     }
   }
@@ -112,7 +112,10 @@ pub fn examine_all(
   }
 
   // A line never stands for a picture on another card, unless its own card has a doubt.
-  claim every index, camera in cameras { doubts_strays(result[index], camera, log, problems) }
+  claim every index, camera in cameras {
+    doubts_shots_elsewhere(result[index], camera, log, problems)
+  }
+
   claim (old problems).is_prefix_of(problems)
 
   for visit in log {
@@ -147,7 +150,7 @@ fn examine(camera: Camera, log: [Visit], limits: Limits, edit problems: List<Pro
     }
   }
 
-  claim doubts_strays(result, camera, log, problems)
+  claim doubts_shots_elsewhere(result, camera, log, problems)
   claim (old problems).is_prefix_of(problems)
 
   joined = record.join(camera, log.filter(visit => visit.camera == camera.name), edit problems)

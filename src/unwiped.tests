@@ -24,15 +24,15 @@ fn is_doubted(files: [(Str, Int?)]) -> Bool {
 data Frame { on_first: Filing?, on_second: Filing, is_favorite: Bool }
 type Frames = List<Frame> where 1 <= it.size <= 8
 
-test "a counter that begins again in a later folder isn't an overlap, even after a reset" {
+test "a counter that begins again in a later folder isn't older than the last card, even after a reset" {
   expect not is_doubted([("100MEDIA/5.JPG", 50), ("101MEDIA/1.JPG", each(0, 60))])
 }
 
-test "an old favorite that's put last for want of a group isn't an overlap" {
+test "an old favorite that's put last for want of a group is no doubt" {
   expect not is_doubted([("100MEDIA/6.JPG", 60), ("101MEDIA/1.JPG", 70), ("Best/5.JPG", 50)])
 }
 
-test "neither a favorite nor a damaged picture hides an overlap" {
+test "neither a favorite nor a damaged picture hides an older picture" {
   expect is_doubted([
     ("100MEDIA/fox/3.JPG", 30),
     ("100MEDIA/fox/4.JPG", none),
@@ -42,12 +42,12 @@ test "neither a favorite nor a damaged picture hides an overlap" {
   ])
 }
 
-test "a video that's older than its still on an earlier card is an overlap" {
+test "a video that's older than its still on an earlier card is a doubt" {
   (clock, is_older) = each((20, true), (50, false), (80, false))
   expect is_doubted([("5.JPG", 50), ("5.MP4", clock)]) == is_older
 }
 
-test "overlapping cards raise a doubt just if they're out of order" (
+test "an unwiped card raises a doubt just if the cards are out of order" (
   first: Counter,
   frames: Frames,
 ) {
