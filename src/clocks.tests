@@ -2,7 +2,7 @@ import file_details
 import system { FakeDisk }
 import ./fake_cards { Holder, put, put_pictures, scanned, survey }
 import ./samples { Tag, at, edited_jpeg, exif_time, jpeg, mp4, tagged_jpeg }
-import ./wall_time { Seconds }
+import ./wall_time { WallTime }
 
 with Fs, Disk, FileInfo, FileControl = FakeDisk.new()
 
@@ -27,7 +27,7 @@ fn stamped(stamps: Stamps, minute: Int) -> List<u8> {
 // What a video's clock shows, in place of the time.
 type Skew = ahead | behind | fixed_later | fixed_earlier
 
-fn skewed(clock: Seconds, skew: Skew) -> Seconds {
+fn skewed(clock: WallTime, skew: Skew) -> WallTime {
   match skew {
     :ahead => clock + 5 * 3600
     :behind => clock - 5 * 3600
@@ -86,7 +86,7 @@ test "a time of modification is a clock just if its card has no better, and copi
   is_wiped: Bool,
 ) {
   all = first + second
-  var expected = List<Seconds?>(), reported = List<Text>()
+  var expected = List<WallTime?>(), reported = List<Text>()
   for (card, from, own, to) in [
     ("a", 0, 0, first.size),
     ("b", if is_wiped { first.size } else { 0 }, first.size, all.size),

@@ -5,7 +5,7 @@ import io
 import ./layout
 import ./pictures { Picture }
 import ./problems { Problem, unreadable }
-import ./wall_time { Seconds }
+import ./wall_time { WallTime }
 
 pub data Copied { path: Text, original: Text }
 
@@ -13,7 +13,7 @@ pub data Copied { path: Text, original: Text }
 pub fn Copied.is_from_earlier(self, card: Str) -> Bool { not @original.starts_with("{card}/") }
 
 // A picture's counter, clock and size, and whether it's a video.
-type Likeness = (Int, Seconds?, Int, Bool)
+type Likeness = (Int, WallTime?, Int, Bool)
 
 fn likeness_of(picture: Picture) -> Likeness {
   (picture.counter, picture.clock, picture.size, picture.is_video)

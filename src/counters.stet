@@ -3,7 +3,7 @@ import ./circles
 import ./naming
 import ./pictures { Picture, are_joined, repeat }
 import ./stretches
-import ./wall_time { Seconds }
+import ./wall_time { WallTime }
 
 // Under the cameras' common standard, DCF, pictures are numbered up to 9999, and then start again.
 const dcf_picture_limit = 10_000
@@ -228,7 +228,7 @@ fn find_break(sorted: [Picture], limit: Int, is_numbered: Bool, max_gap: Int) ->
 
 // Pictures with no clock are passed over, and a pair is never split.
 fn first_step_back(pictures: [Picture]) -> Int? {
-  var before: Seconds? = none, start = 0
+  var before: WallTime? = none, start = 0
   for index, picture in pictures {
     if index > 0 and not are_joined(pictures[index - 1], picture) { start = index }
     clock = picture.clock else continue

@@ -1,6 +1,6 @@
 // Finds what the camera's clock showed, and the camera's make, in a JPEG's Exif block. It never
 // reads the picture itself.
-import ./wall_time { Seconds }
+import ./wall_time { WallTime }
 
 const start_of_image = 0xFFD8
 const exif_marker = 0xE1
@@ -22,7 +22,7 @@ const stamp_size = 19
 pub type Make = List<u8>
 
 // `is_modification` says that the picture has no time of taking or digitizing, and only this one.
-pub data Stamp { clock: Seconds, is_modification: Bool, make: Make = [] }
+pub data Stamp { clock: WallTime, is_modification: Bool, make: Make = [] }
 
 // `fetch(at, size)` gives that part of the file, or none if the file ends first. The result is none
 // if the file isn't a JPEG, or has no valid time.
@@ -94,7 +94,7 @@ fn Tiff.find_own_times(self, main_directory: Int) -> List<Int> {
   [taken_tag, digitized_tag].filter_map(tag => @find(directory, tag))
 }
 
-fn Tiff.time(self, at: Int) -> Seconds? {
+fn Tiff.time(self, at: Int) -> WallTime? {
   var stamp = copy (try @bytes.slice(at, at + stamp_size))
 
   // Exif writes a date as 2026:03:01.

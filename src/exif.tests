@@ -4,7 +4,7 @@ fn stamp_of(file: [u8]) -> Stamp? {
   read_clock((from, size) => file.slice(from, from + size).map(part => copy part))
 }
 
-fn clock_of(file: [u8]) -> Seconds? { stamp_of(file)?.clock }
+fn clock_of(file: [u8]) -> WallTime? { stamp_of(file)?.clock }
 
 const taken = "2026:03:01 09:30:15\u{0}"
 const edited = "2026:12:25 12:00:00\u{0}"

@@ -5,7 +5,7 @@ import ./cards { Camera }
 import ./pictures { Picture }
 import ./problems { Kind, Problem }
 import ./samples { jpeg }
-import ./wall_time { Seconds }
+import ./wall_time { WallTime }
 
 with Fs, Disk, FileInfo, FileControl = FakeDisk.new()
 
@@ -44,7 +44,7 @@ pub fn survey() -> (List<Text>, List<Text>) {
 }
 
 // Returns the clocks of a camera's pictures, in order, and the problems that need attention.
-pub fn clocks_and_doubts() -> (List<Seconds?>, List<Problem>) {
+pub fn clocks_and_doubts() -> (List<WallTime?>, List<Problem>) {
   Scanned { cameras, problems } = scanned()
   card = cameras[0].cards[0]
   (

@@ -3,9 +3,12 @@
 import time
 import tzdata
 import zone
-import ./wall_time { Seconds, seconds_per_day }
+import ./wall_time { WallTime, seconds_per_day }
 
-// Instants are counted in UTC. With no rules, as without --zone, each is its own local time.
+// When something really happened, in seconds since 1970-01-01 00:00:00 UTC.
+pub type Instant = Int
+
+// With no rules, as without --zone, each instant is its own local time.
 pub data Zone { rules: zone.Zone? = none }
 
 // No zone is further from UTC than this, the bound of `zone.OffsetSeconds`.
@@ -18,8 +21,9 @@ const calendar_start = -62_135_596_800
 const calendar_end = 253_370_764_800
 const cycle = wall_time.days_per_cycle * seconds_per_day
 
-// Moves a time into those years by whole cycles of the calendar, with which the rules repeat too.
-fn in_calendar(at: Seconds) -> Seconds {
+// Moves a time of either kind into those years by whole cycles of the calendar, with which the
+// rules repeat too.
+fn in_calendar(at: Int) -> Int {
   if at < calendar_start {
     return calendar_start + (at - calendar_start).floor_mod(cycle)
   }
@@ -32,7 +36,7 @@ fn in_calendar(at: Seconds) -> Seconds {
 }
 
 // The local time at this instant.
-pub fn Zone.shown_at(self, at: Seconds) -> Seconds {
+pub fn Zone.shown_at(self, at: Instant) -> WallTime {
   rules = @rules else return at
   at + rules.offset_at(Moment.from_seconds(in_calendar(at))).seconds
 }
@@ -48,23 +52,23 @@ pub spec fn is_ordinary(local: Int) -> Bool {
 
 // When a local time comes. Where the clocks change, the offsets on the two sides give one each.
 pub type Instants =
-  | once(Seconds)
-  | twice(first: Seconds, last: Seconds)
-  | skipped(first: Seconds, last: Seconds)
+  | once(Instant)
+  | twice(first: Instant, last: Instant)
+  | skipped(first: Instant, last: Instant)
 
-pub fn Instants.earliest(self) -> Seconds {
+pub fn Instants.earliest(self) -> Instant {
   match self {
     :once(first) | :twice(first, _) | :skipped(first, _) => first
   }
 }
 
-pub fn Instants.latest(self) -> Seconds {
+pub fn Instants.latest(self) -> Instant {
   match self {
     :once(last) | :twice(_, last) | :skipped(_, last) => last
   }
 }
 
-pub fn Zone.instants_of(self, local: Seconds) -> Instants {
+pub fn Zone.instants_of(self, local: WallTime) -> Instants {
   claim if @rules is none { result == :once(local) }
   claim if is_ordinary(local) {
     match result {
@@ -96,7 +100,7 @@ pub fn Zone.instants_of(self, local: Seconds) -> Instants {
 
 // Writes the local time. One that comes twice gets its offset, as in "2026-11-01 01:30:00-05:00",
 // or else times would seem to run backward.
-pub fn Zone.format(self, at: Seconds) -> Text {
+pub fn Zone.format(self, at: Instant) -> Text {
   local = @shown_at(at)
   var text = wall_time.format(local)
   if @instants_of(local) is :twice(_, _) { text.add(format_offset(local - at)) }

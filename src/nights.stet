@@ -1,7 +1,7 @@
 // Finds the nights through which a stretch shows that its camera worked.
-import ./local_time { Zone }
+import ./local_time { Instant, Zone }
 import ./timeline { Window }
-import ./wall_time { Day, Seconds, seconds_per_day }
+import ./wall_time { Day, seconds_per_day }
 
 // A night runs from dusk on its own day to dawn on the next. Both are local times in the zone, in
 // seconds since midnight.
@@ -9,7 +9,7 @@ pub data Night { dusk: Int, dawn: Int, zone: Zone = Zone {} }
   where 0 <= dusk < seconds_per_day, 0 <= dawn < seconds_per_day
 
 // The instants of one night's dusk and dawn.
-pub data Span { begins: Seconds, ends: Seconds }
+pub data Span { begins: Instant, ends: Instant }
 
 // If the clocks change at dusk or dawn, the night is as long as either offset makes it. A date that
 // the zone skips whole has no night, or the one before it would count twice.

@@ -3,7 +3,7 @@
 import ./copies
 import ./layout
 import ./pictures { Picture, Side }
-import ./wall_time { Seconds }
+import ./wall_time { WallTime }
 
 // The most seconds by which the clocks of a pair should differ.
 pub const max_apart = 600
@@ -23,7 +23,7 @@ pub fn pair_up(card: Str, take pictures: List<Picture>) -> List<Picture> {
 // Adds the side of each video that has a still among these pictures, which are ordered together.
 fn add_sides(together: [Picture], edit sides: Map<Text, Side>) {
   // Should a counter repeat, its earliest still decides.
-  var still_clocks = Map<Int, Seconds?>()
+  var still_clocks = Map<Int, WallTime?>()
   for still in together
       .filter(picture => not picture.is_video)
       .sorted_by(still => still.clock else 0) {
@@ -37,7 +37,7 @@ fn add_sides(together: [Picture], edit sides: Map<Text, Side>) {
   }
 }
 
-fn side_of(still: Seconds?, video: Seconds?) -> Side {
+fn side_of(still: WallTime?, video: WallTime?) -> Side {
   if (still, video) is (some(taken), some(begun)) and 0 < taken - begun <= max_apart {
     :before
   } else {

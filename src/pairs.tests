@@ -2,7 +2,7 @@ import ./naming
 import ./samples { Counter, Role }
 
 // A path below the card, and a clock.
-type Shot = (Str, Seconds?)
+type Shot = (Str, WallTime?)
 
 fn picture(shot: Shot) -> Picture {
   counter = naming.counter_of(shot.0) else panic("a test's picture has a counter")

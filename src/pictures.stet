@@ -1,5 +1,5 @@
 // A still or a video on a card, which is what the rest of the program orders and times.
-import ./wall_time { Seconds }
+import ./wall_time { WallTime }
 
 // Where the video of a pair comes, beside its still.
 pub type Side = before | after
@@ -7,7 +7,7 @@ pub type Side = before | after
 pub data Picture {
   path: Text,  // below the folder of cards
   counter: Size,
-  clock: Seconds?,
+  clock: WallTime?,
   size: Int = 0,
   is_video: Bool = false,
   side: Side? = none,  // It's none but for a video that `pairs.pair_up` has put in a pair.

@@ -1,9 +1,9 @@
 // Builds the times, the JPEG files and the videos that tests use.
 import ./local_time { Zone }
 import ./pictures { Picture, Side }
-import ./wall_time { Seconds }
+import ./wall_time { WallTime }
 
-pub fn at(text: Str) -> Seconds { wall_time.parse(text) else panic("a test's time is valid") }
+pub fn at(text: Str) -> WallTime { wall_time.parse(text) else panic("a test's time is valid") }
 
 pub fn zone_named(name: Str) -> Zone { Zone.named(name) else panic("a test's zone is known") }
 
@@ -17,7 +17,7 @@ pub table Role | is_video: Bool | side: Side? {
   lone_video   | true           | none
 }
 
-pub fn Role.picture(self, path: Str, counter: Size, clock: Seconds?) -> Picture {
+pub fn Role.picture(self, path: Str, counter: Size, clock: WallTime?) -> Picture {
   Picture { path, counter, clock, is_video: @is_video, side: @side }
 }
 

@@ -5,10 +5,10 @@ import sha256 { Sha256 }
 import ./cards { Camera }
 import ./pictures { Picture }
 import ./problems { Problem, unreadable }
-import ./wall_time { Seconds }
+import ./wall_time { WallTime }
 
 // A picture's counter, clock and size.
-type Likeness = (Int, Seconds, Int)
+type Likeness = (Int, WallTime, Int)
 
 // `camera` is an index among the cameras.
 data Listed { camera: Int, path: Text }

@@ -1,8 +1,8 @@
 // Splits a camera's clock readings, in picture order, into stretches where the clock ran steadily.
-import ./wall_time { Seconds }
+import ./wall_time { WallTime }
 
 pub data Reading {
-  clock: Seconds,
+  clock: WallTime,
   follows_service: Bool = false,  // Someone had the camera open since the reading before.
 }
 
@@ -14,7 +14,7 @@ pub data Position {
   elapsed: Int,
 }
 
-pub fn is_steady(before: Seconds, after: Seconds, max_gap: Int) -> Bool {
+pub fn is_steady(before: WallTime, after: WallTime, max_gap: Int) -> Bool {
   claim result == (before <= after <= before + max_gap)
 
   before <= after and after - before <= max_gap

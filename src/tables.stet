@@ -2,11 +2,11 @@
 // formula is marked as text.
 import csv
 import printf
-import ./local_time { Zone }
+import ./local_time { Instant, Zone }
 import ./nights { Night }
 import ./problems { Problem }
 import ./survey { Findings, Stretch }
-import ./wall_time { Seconds }
+import ./wall_time
 
 pub table Table | file_name: Str {
   pictures      | "pictures.csv"
@@ -71,11 +71,11 @@ fn Report.each_row<E>(self, table: Table, add: fn([Text]) fails E) {
 }
 
 // The cell has the local time, and is empty just if there's none.
-spec fn shows_time(cell: Text, at: Seconds?, zone: Zone) -> Bool {
+spec fn shows_time(cell: Text, at: Instant?, zone: Zone) -> Bool {
   if at is some(known) { cell != "" and cell == zone.format(known) } else { cell == "" }
 }
 
-fn time_cell(at: Seconds?, zone: Zone) -> Text {
+fn time_cell(at: Instant?, zone: Zone) -> Text {
   claim shows_time(result, at, zone)
 
   at.map(known => zone.format(known)) else ""

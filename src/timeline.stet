@@ -2,8 +2,8 @@
 // times for them all.
 import ./anchors { Anchor }
 import ./clashes { Clash }
+import ./local_time { Instant }
 import ./stretches { Position, Reading }
-import ./wall_time { Seconds }
 
 pub data Limits {
   max_gap: Size,    // the longest step forward that a steady clock takes, in seconds
@@ -11,11 +11,11 @@ pub data Limits {
 }
 
 // The log's word that the reading at this index was made at this true time.
-pub data Logged { reading: Size, at: Seconds }
+pub data Logged { reading: Size, at: Instant }
 
 // When a reading can have been made. The ends are equal if it's anchored, and an end is none if no
 // anchor bounds it on that side.
-pub data Window { earliest: Seconds?, latest: Seconds? }
+pub data Window { earliest: Instant?, latest: Instant? }
 
 pub data Timeline {
   positions: List<Position>,   // one for each reading, with the disputed stretches collapsed

@@ -1,6 +1,6 @@
 // Finds what the camera's clock showed, in a video's headers. It steps over the media unread.
 import time
-import ./wall_time { Seconds }
+import ./wall_time { WallTime }
 
 // A camera writes a handful of boxes or chunks in a row, and a time of some 26 bytes. A damaged
 // file could have far more of either, and finding its clock mustn't take longer for that.
@@ -17,7 +17,7 @@ data Span { start: Int, end: Int }
 
 // `fetch(at, size)` gives that part of the file, or none if the file ends first. The result is none
 // if the file isn't a video, or has no valid time.
-pub fn read_clock<E>(file_size: Int, fetch: fn(Int, Int) -> List<u8>? fails E) -> Seconds? {
+pub fn read_clock<E>(file_size: Int, fetch: fn(Int, Int) -> List<u8>? fails E) -> WallTime? {
   file = Span { start: 0, end: file_size }
   start = try file.first(12, fetch)
   if start.starts_with("RIFF") and start.ends_with("AVI ") {
@@ -34,7 +34,7 @@ fn Span.first<E>(self, size: Int, fetch: fn(Int, Int) -> List<u8>? fails E) -> L
 }
 
 // MP4 and MOV files are both made of boxes, each of which begins with its size and its name.
-fn mp4_clock<E>(file: Span, fetch: fn(Int, Int) -> List<u8>? fails E) -> Seconds? {
+fn mp4_clock<E>(file: Span, fetch: fn(Int, Int) -> List<u8>? fails E) -> WallTime? {
   movie = try find_box(file, "moov", fetch)
   header = try find_box(movie, "mvhd", fetch)
   fields = try header.first(12, fetch)
@@ -70,7 +70,7 @@ fn find_box<E>(within: Span, name: Str, fetch: fn(Int, Int) -> List<u8>? fails E
 }
 
 // An AVI file is made of chunks, each of which begins with its name and its size.
-fn avi_clock<E>(file: Span, fetch: fn(Int, Int) -> List<u8>? fails E) -> Seconds? {
+fn avi_clock<E>(file: Span, fetch: fn(Int, Int) -> List<u8>? fails E) -> WallTime? {
   headers = try find_chunk(file, "LIST", "hdrl", fetch)
   chunk = try find_chunk(headers, "IDIT", "", fetch)
   stamp = try fetch(chunk.start, min(chunk.end - chunk.start, max_stamp_size))
@@ -103,7 +103,7 @@ fn find_chunk<E>(
 }
 
 // Reads "Sun Mar 01 10:00:00 2026" or "2026:03:01 10:00:00".
-fn parse_stamp(stamp: Str) -> Seconds? {
+fn parse_stamp(stamp: Str) -> WallTime? {
   (date, clock) = match stamp.split(' ').list() {
     [date, clock] if not date.has('-') => (date.replace(":", "-"), clock)
     [_, month, day, clock, year] | [_, month, "", day, clock, year] =>

@@ -1,6 +1,6 @@
 import ./samples { at, avi, avi_of, box, chunk, jpeg, movie_header, mp4, since_1904, wide_header }
 
-fn clock_of(file: [u8]) -> Seconds? {
+fn clock_of(file: [u8]) -> WallTime? {
   read_clock(file.size, (from, size) => file.slice(from, from + size).map(part => copy part))
 }
 
@@ -63,7 +63,7 @@ test "damage to a video never stops the reader" (damage: List<(u8, u8)>) {
 
 // The file has `filler` over and over for `length` bytes, between `head` and `tail`. Returns its
 // clock, and how many bytes were read to find that.
-fn cost_of(head: [u8], filler: [u8], length: Int, tail: [u8]) -> (Seconds?, Int) {
+fn cost_of(head: [u8], filler: [u8], length: Int, tail: [u8]) -> (WallTime?, Int) {
   var total = 0
   clock = read_clock(head.size + length + tail.size, (from, size) => {
     total += size
@@ -94,7 +94,7 @@ test "no more is read of a huge MP4 than of a small one, even if it's damaged" {
 
 const stamp = "Sun Mar 01 09:30:15 2026"
 
-fn stamped(text: Str) -> Seconds? { clock_of(avi_of(chunk("IDIT", text))) }
+fn stamped(text: Str) -> WallTime? { clock_of(avi_of(chunk("IDIT", text))) }
 
 test "an AVI's time has either form, whatever its case, its weekday and its ending" {
   text = each(stamp, "SUN MAR  1 09:30:15 2026", "xyz mar 1 09:30:15 2026", "2026:03:01 09:30:15")

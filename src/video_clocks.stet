@@ -4,7 +4,7 @@ import ./pairs
 import ./pictures { Picture }
 import ./problems { Problem }
 import ./stretches
-import ./wall_time { Seconds }
+import ./wall_time { WallTime }
 
 spec fn is_dated_still(picture: Picture) -> Bool {
   not picture.is_video and picture.clock is not none
@@ -72,7 +72,7 @@ fn first_far_from_still(pictures: [Picture]) -> Int? {
 fn first_in_step_back(pictures: [Picture], max_gap: Int) -> Int? {
   claim if result is none { break_no_stretch(pictures, max_gap) }
 
-  var still_clock: Seconds? = none, last: (Int, Seconds)? = none, suspect: Int? = none
+  var still_clock: WallTime? = none, last: (Int, WallTime)? = none, suspect: Int? = none
   spec var still = -1
   for index, picture in pictures {
     invariant -1 <= still < index

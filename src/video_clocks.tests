@@ -1,7 +1,7 @@
 import ./samples { Role }
 
 // Each shot is a role and a clock. Returns the index of the video that's named.
-fn named_in(shots: [(Role, Seconds?)]) -> Int? {
+fn named_in(shots: [(Role, WallTime?)]) -> Int? {
   pictures =
     List.filled_by(shots.size, index => shots[index].0.picture("{index}", 0, shots[index].1))
   (try problem_with("a/c", pictures, 5000)).detail.cut(' ').0.to_int()

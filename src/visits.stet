@@ -1,15 +1,15 @@
 // Reads the volunteers' log of service visits, which is a CSV file.
 import csv
-import ./local_time { Zone }
+import ./local_time { Instant, Zone }
 import ./problems { Problem }
-import ./wall_time { Seconds }
+import ./wall_time
 
 pub type Event =
   | test_shot(picture: Text)
   | card_in   // The card went into the camera, so none of its pictures is earlier.
   | card_out  // The card came out, so none is later.
 
-pub data Visit { line: Int, camera: Text, card: Text, event: Event, at: Seconds }
+pub data Visit { line: Int, camera: Text, card: Text, event: Event, at: Instant }
 
 pub fn Visit.card_path(self) -> Text { "{@camera}/{@card}" }
 
@@ -33,11 +33,10 @@ BadHeader is Shown {
 
 type BadLine { reason: Text }
 
-// A line that can't be used is added to `problems`. No visit can be later than `latest`,
-// which is an instant, as the visits' times are.
+// A line that can't be used is added to `problems`. No visit can be later than `latest`.
 pub fn parse(
   text: Str,
-  latest: Seconds,
+  latest: Instant,
   edit problems: List<Problem>,
   zone: Zone = Zone {},
 ) -> Log {
@@ -123,7 +122,7 @@ fn find_column(header: [Text], column: Column) -> Int {
 }
 
 // The cells are in the order of Column.
-fn parse_line(line: Int, cells: [Text], latest: Seconds, zone: Zone) -> Visit {
+fn parse_line(line: Int, cells: [Text], latest: Instant, zone: Zone) -> Visit {
   claim if succeeds { result.at <= latest }
 
   for column in Column.all {
@@ -149,7 +148,7 @@ fn split_offset(time: Str) -> (Str, Str) {
 }
 
 // A time that the zone has twice is never guessed at. It needs its offset, as the tables write it.
-fn parse_time(time: Str, zone: Zone) -> Seconds {
+fn parse_time(time: Str, zone: Zone) -> Instant {
   spec is_bare = split_offset(time).1 == ""
   claim if wall_time.parse(split_offset(time).0) is some(local) and local_time.is_ordinary(local) {
     // The zone's clocks really showed that time, so a skipped one is refused.

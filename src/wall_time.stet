@@ -1,8 +1,9 @@
-// Times as a clock on the wall shows them, with no time zone.
+// Reads and writes times as a clock shows them, be it a camera's or a volunteer's watch. Such a
+// time has no zone. local_time.stet finds the instant that it stands for.
 import time
 
-// Seconds since 1970-01-01 00:00:00.
-pub type Seconds = Int
+// The seconds from 1970-01-01 00:00:00 to the time that is shown.
+pub type WallTime = Int
 
 // Days since 1970-01-01.
 pub type Day = Int
@@ -16,7 +17,7 @@ pub const days_per_cycle = 146_097
 pub fn since_midnight(clock: time.TimeOfDay) -> Int { clock.ms_since_midnight() / 1000 }
 
 // Reads "2026-03-01 09:30" or "2026-03-01 09:30:15". A T may stand for the space.
-pub fn parse(text: [u8]) -> Seconds? {
+pub fn parse(text: [u8]) -> WallTime? {
   if text.size <= date_size or text[date_size] is not ' ' | 'T' { return none }
   date = try time.Date.parse(text[..date_size])
   clock = try time.TimeOfDay.parse(text[date_size + 1..])
@@ -31,7 +32,7 @@ pub fn format_day(day: Day) -> Text {
   "{year.zero_pad(4)}-{date.month.zero_pad(2)}-{date.day.zero_pad(2)}"
 }
 
-pub fn format(at: Seconds) -> Text {
+pub fn format(at: WallTime) -> Text {
   "{format_day(at.floor_div(seconds_per_day))} {format_clock(at.floor_mod(seconds_per_day))}"
 }
 
