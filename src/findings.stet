@@ -102,18 +102,22 @@ spec fn keep_gaps(rows: [Row]) -> Bool {
 }
 
 // A disputed stretch shows nothing, since its clock may have jumped over the nights in question.
-pub fn Stretch.nights(self, night: Night) -> List<Day> {
-  if @first.status is :disputed { [] } else { nights.worked(@first.window, @last.window, night) }
+pub fn Stretch.nights(self, night: Night, zone: Zone) -> List<Day> {
+  if @first.status is :disputed {
+    []
+  } else {
+    nights.worked(@first.window, @last.window, night, zone)
+  }
 }
 
 pub data Worked { day: Day, stretch: Int }
 
-pub spec fn shows_night(rows: [Row], stretch: Int, day: Int, night: Night) -> Bool {
+pub spec fn shows_night(rows: [Row], stretch: Int, day: Int, night: Night, zone: Zone) -> Bool {
   any first in rows {
     any last in rows {
       first.stretch == stretch
         and last.stretch == stretch
-        and nights.cover(first.window, last.window, day, night)
+        and nights.cover(first.window, last.window, day, night, zone)
     }
   }
 }
@@ -123,20 +127,20 @@ pub spec fn is_disputed(rows: [Row], stretch: Int) -> Bool {
 }
 
 // The nights that the camera can be shown to have worked.
-pub fn Findings.nights(self, night: Night) -> List<Worked> {
+pub fn Findings.nights(self, night: Night, zone: Zone) -> List<Worked> {
   // No night is counted twice. They're in order too, but a proof can't see a zone's own rules.
   claim every later in 0..result.size {
     every earlier in 0..later {
       result[earlier].day != result[later].day
-        and if night.zone.rules is none { result[earlier].day < result[later].day }
+        and if zone.rules is none { result[earlier].day < result[later].day }
     }
   }
 
   // They're just those that two pictures of one stretch cover, unless that stretch is disputed.
   claim every worked in result { not is_disputed(@rows, worked.stretch) }
-  claim every worked in result { shows_night(@rows, worked.stretch, worked.day, night) }
+  claim every worked in result { shows_night(@rows, worked.stretch, worked.day, night, zone) }
   claim every worked: Worked {
-    if shows_night(@rows, worked.stretch, worked.day, night)
+    if shows_night(@rows, worked.stretch, worked.day, night, zone)
         and not is_disputed(@rows, worked.stretch) {
       result.has(worked)
     }
@@ -145,12 +149,12 @@ pub fn Findings.nights(self, night: Night) -> List<Worked> {
   var all = List<Worked>()
   for done, stretch in @stretches {
     invariant every worked in all {
-      any earlier in @stretches[..done] { earlier.counts(worked, night) }
+      any earlier in @stretches[..done] { earlier.counts(worked, night, zone) }
     }
 
     invariant every earlier in @stretches[..done] {
       every worked: Worked {
-        if earlier.counts(worked, night) { all.has(worked) }
+        if earlier.counts(worked, night, zone) { all.has(worked) }
       }
     }
 
@@ -159,23 +163,23 @@ pub fn Findings.nights(self, night: Night) -> List<Worked> {
       timeline.in_order(earlier.last.window, stretch.first.window)
     }
 
-    all.extend(stretch.worked(night))
+    all.extend(stretch.worked(night, zone))
   }
 
   all
 }
 
-spec fn Stretch.counts(self, worked: Worked, night: Night) -> Bool {
+spec fn Stretch.counts(self, worked: Worked, night: Night, zone: Zone) -> Bool {
   worked.stretch == @number
     and @first.status is not :disputed
-    and nights.cover(@first.window, @last.window, worked.day, night)
+    and nights.cover(@first.window, @last.window, worked.day, night, zone)
 }
 
-fn Stretch.worked(self, night: Night) -> List<Worked> {
-  claim every worked: Worked { result.has(worked) == @counts(worked, night) }
+fn Stretch.worked(self, night: Night, zone: Zone) -> List<Worked> {
+  claim every worked: Worked { result.has(worked) == @counts(worked, night, zone) }
   claim every later in 0..result.size {
     every earlier in 0..later { result[earlier].day < result[later].day }
   }
 
-  @nights(night).map(day => Worked { day, stretch: @number })
+  @nights(night, zone).map(day => Worked { day, stretch: @number })
 }

@@ -91,7 +91,6 @@ fn make_report(options: Options) -> Report {
   night = Night {
     dusk: wall_time.since_midnight(options.dusk),
     dawn: wall_time.since_midnight(options.dawn),
-    zone,
   }
 
   var problems = List<Problem>()
@@ -114,7 +113,7 @@ fn make_report(options: Options) -> Report {
 
   problems.append(log.swallowing_rows(cameras.map(camera => camera.name)))
   findings = survey.examine_all(cameras, log.visits, limits, edit problems)
-  Report { cameras: findings, problems, night, with_videos: options.videos }
+  Report { cameras: findings, problems, night, zone, with_videos: options.videos }
 }
 
 fn begins_with(file: Path, text: Str) -> Bool {

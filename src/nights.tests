@@ -6,7 +6,7 @@ const night = Night { dusk: 18 * 3600, dawn: 6 * 3600 }
 fn exactly(time: Str) -> Window { Window { earliest: at(time), latest: at(time) } }
 
 fn nights_of(first: Window, last: Window) -> Text {
-  days = worked(first, last, night)
+  days = worked(first, last, night, Zone {})
   (some(from), some(to)) = (days.first(), days.last()) else return "none"
   expect days == List.filled_by(to - from + 1, index => from + index)
   "{wall_time.format_day(from)} to {wall_time.format_day(to)}"
@@ -34,8 +34,8 @@ test "nights before 1970 are counted the same way" {
 }
 
 // The stretch runs between two times in UTC.
-fn local_nights(local: Night, start: Str, end: Str) -> List<Text> {
-  worked(exactly(start), exactly(end), local).map(day => wall_time.format_day(day))
+fn local_nights(zone: Zone, start: Str, end: Str) -> List<Text> {
+  worked(exactly(start), exactly(end), night, zone).map(day => wall_time.format_day(day))
 }
 
 test "in a zone, a night is from its local dusk to its local dawn, and is named by its evening" {
@@ -46,10 +46,10 @@ test "in a zone, a night is from its local dusk to its local dawn, and is named 
     ("Pacific/Kiritimati", "2026-03-01", "2026-03-01 04:00", "2026-03-01 16:00"),
   )
 
-  local = Night { ..night, zone: zone_named(name) }
-  expect local_nights(local, dusk, dawn) == [evening]
-  expect local_nights(local, "{dusk}:01", dawn) == []
-  expect local_nights(local, dusk, wall_time.format(at(dawn) - 1)) == []
+  zone = zone_named(name)
+  expect local_nights(zone, dusk, dawn) == [evening]
+  expect local_nights(zone, "{dusk}:01", dawn) == []
+  expect local_nights(zone, dusk, wall_time.format(at(dawn) - 1)) == []
 }
 
 test "a dusk or a dawn that's skipped or repeated makes the night as long as it can be" {
@@ -60,21 +60,23 @@ test "a dusk or a dawn that's skipped or repeated makes the night as long as it 
     ("2026-11-01", 90, "2026-11-01 05:30", "2026-11-02 06:30"),
   )
 
-  local = Night { dusk: minutes * 60, dawn: minutes * 60, zone: zone_named("America/New_York") }
-  expect local.span(at("{evening} 00:00") / 86_400) == Span { begins: at(begins), ends: at(ends) }
+  whole_day = Night { dusk: minutes * 60, dawn: minutes * 60 }
+  expect whole_day.span(at("{evening} 00:00") / 86_400, zone_named("America/New_York"))
+    == Span { begins: at(begins), ends: at(ends) }
 }
 
 test "a date that the zone skips has no night" {
-  samoa = Night { ..night, zone: zone_named("Pacific/Apia") }
+  samoa = zone_named("Pacific/Apia")
   expect local_nights(samoa, "2011-12-28 22:00", "2011-12-31 22:00")
     == ["2011-12-28", "2011-12-29", "2011-12-31"]
 }
 
 test "in every zone, each date of a year has a night, which ends before the next begins" {
   for name in tzdata.names() {
-    local = Night { ..night, zone: zone_named(name) }
+    zone = zone_named(name)
     first = at("2026-01-01 00:00") / 86_400
-    spans = List.filled_by(365, index => local.span(first + index) else panic("{name} lacks one"))
+    spans =
+      List.filled_by(365, index => night.span(first + index, zone) else panic("{name} lacks one"))
     for index in 1..spans.size { expect spans[index - 1].ends < spans[index].begins }
   }
 }

@@ -1,5 +1,6 @@
 // Works out all that the ecologist is told about each camera. It uses no ports.
 import ./cards { Camera, Card }
+import ./local_time { Zone }
 import ./log_lines
 import ./nights { Night }
 import ./problems { Problem, is_reported }

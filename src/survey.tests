@@ -34,7 +34,7 @@ fn times(findings: Findings) -> List<Text> {
 
 fn night_counts(findings: Findings) -> List<Int> {
   night = Night { dusk: 18 * 3600, dawn: 6 * 3600 }
-  findings.stretches.map(stretch => stretch.nights(night).size)
+  findings.stretches.map(stretch => stretch.nights(night, Zone {}).size)
 }
 
 test "a stretch after a reset is bounded by the card's coming out" {
@@ -157,7 +157,7 @@ test "with a true log, only a faulty clock that's trusted makes anything false" 
     expect (row.window.earliest else time) <= time <= (row.window.latest else time)
   }
 
-  for worked in findings.nights(Night { dusk: 18 * 3600, dawn: 6 * 3600 }) {
+  for worked in findings.nights(Night { dusk: 18 * 3600, dawn: 6 * 3600 }, Zone {}) {
     first = findings.rows.find_where(row => row.stretch == worked.stretch) else panic("it has one")
     last = first + findings.rows.count(row => row.stretch == worked.stretch) - 1
     dusk = worked.day * 86_400 + 18 * 3600

@@ -18,7 +18,8 @@ pub table Table | file_name: Str {
 pub data Report {
   cameras: List<Findings>,
   problems: List<Problem>,
-  night: Night,  // Its zone is that of the corrected times and the ranges too.
+  night: Night,
+  zone: Zone,  // that of the nights, the corrected times and the ranges
   with_videos: Bool = false,
 }
 
@@ -49,20 +50,22 @@ fn Report.each_row<E>(self, table: Table, add: fn([Text]) fails E) {
   claim before night_cells(camera, worked) {
     any findings in @cameras {
       findings.camera == camera
-        and survey.shows_night(findings.rows, worked.stretch, worked.day, @night)
+        and survey.shows_night(findings.rows, worked.stretch, worked.day, @night, @zone)
         and not survey.is_disputed(findings.rows, worked.stretch)
     }
   }
 
   match table {
     :pictures => for findings in @cameras {
-      for row in findings.rows { add(picture_cells(findings.camera, row, @night.zone)) }
+      for row in findings.rows { add(picture_cells(findings.camera, row, @zone)) }
     }
     :stretches => for findings in @cameras {
-      for stretch in findings.stretches { add(stretch_cells(findings.camera, stretch, @night)) }
+      for stretch in findings.stretches {
+        add(stretch_cells(findings.camera, stretch, @night, @zone))
+      }
     }
     :nights => for findings in @cameras {
-      for worked in findings.nights(@night) { add(night_cells(findings.camera, worked)) }
+      for worked in findings.nights(@night, @zone) { add(night_cells(findings.camera, worked)) }
     }
     :problems => for problem in @problems {
       add([problem.kind.name, problem.path, number_cell(problem.log_line), problem.detail])
@@ -116,7 +119,7 @@ fn picture_cells(camera: Str, row: survey.Row, zone: Zone) -> List<Text> {
   ]
 }
 
-fn stretch_cells(camera: Str, stretch: Stretch, night: Night) -> List<Text> {
+fn stretch_cells(camera: Str, stretch: Stretch, night: Night, zone: Zone) -> List<Text> {
   claim result is [
     _,
     _,
@@ -135,10 +138,10 @@ fn stretch_cells(camera: Str, stretch: Stretch, night: Night) -> List<Text> {
     nights,
   ]
     and status == stretch.first.status.name
-    and shows_time(start_earliest, stretch.first.window.earliest, night.zone)
-    and shows_time(start_latest, stretch.first.window.latest, night.zone)
-    and shows_time(end_earliest, stretch.last.window.earliest, night.zone)
-    and shows_time(end_latest, stretch.last.window.latest, night.zone)
+    and shows_time(start_earliest, stretch.first.window.earliest, zone)
+    and shows_time(start_latest, stretch.first.window.latest, zone)
+    and shows_time(end_earliest, stretch.last.window.earliest, zone)
+    and shows_time(end_latest, stretch.last.window.latest, zone)
     and if stretch.first.status is :disputed { nights == "0" }
 
   [
@@ -150,13 +153,13 @@ fn stretch_cells(camera: Str, stretch: Stretch, night: Night) -> List<Text> {
     "{stretch.picture_count}",
     stretch.first.shot.picture.path,
     stretch.last.shot.picture.path,
-    time_cell(stretch.first.window.earliest, night.zone),
-    time_cell(stretch.first.window.latest, night.zone),
-    time_cell(stretch.last.window.earliest, night.zone),
-    time_cell(stretch.last.window.latest, night.zone),
+    time_cell(stretch.first.window.earliest, zone),
+    time_cell(stretch.first.window.latest, zone),
+    time_cell(stretch.last.window.earliest, zone),
+    time_cell(stretch.last.window.latest, zone),
     stretch.log_lines.map(line => "{line}").join(" "),
     number_cell(stretch.off_by),
-    "{stretch.nights(night).size}",
+    "{stretch.nights(night, zone).size}",
   ]
 }
 
@@ -177,8 +180,9 @@ pub fn Report.summary(self) -> Text {
     if @with_videos { pictures.add(" and {videos.with_noun("video", "videos")}") }
     stretches = findings.stretches.size.with_noun("stretch", "stretches")
     corrected = findings.rows.count(row => row.status is :anchored)
-    nights =
-      findings.stretches.sum(stretch => stretch.nights(@night).size).with_noun("night", "nights")
+    nights = findings.stretches
+      .sum(stretch => stretch.nights(@night, @zone).size)
+      .with_noun("night", "nights")
     name = printf.replace_control_chars(findings.camera)
     summary.add("{name}: {pictures} in {stretches}, {corrected} corrected, {nights} worked\n")
   }

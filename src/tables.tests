@@ -38,7 +38,7 @@ fn tables_of(season: Season) -> Tables {
   log = visits.parse(season.log(), at("2027-01-01 00:00"), edit problems, zone).visits
   limits = Limits { max_gap: model.max_gap_days * 86_400, tolerance: model.tolerance }
   cameras = survey.examine_all(cameras_of(season), log, limits, edit problems)
-  report = Report { cameras, problems, night: Night { dusk: model.dusk, dawn: model.dawn, zone } }
+  report = Report { cameras, problems, night: Night { dusk: model.dusk, dawn: model.dawn }, zone }
   Tables {
     pictures: report.rows(:pictures),
     stretches: report.rows(:stretches),
