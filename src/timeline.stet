@@ -178,17 +178,8 @@ pub fn repair(readings: [Reading], log: [Logged], limits: Limits) -> Timeline {
     every earlier in 0..later { in_order(result.windows[earlier], result.windows[later]) }
   }
 
-  // Where the clock ran steadily, each gap stays exactly as it was recorded, unless it's disputed.
-  claim every index in 1..readings.size {
-    if stretches.continues(readings, index, limits.max_gap)
-        and not is_disputed(result, result.positions[index].stretch) {
-      gap = readings[index].clock - readings[index - 1].clock
-      is_later_by(result.windows[index - 1].earliest, result.windows[index].earliest, gap)
-        and is_later_by(result.windows[index - 1].latest, result.windows[index].latest, gap)
-    }
-  }
-
-  // So does that between any two readings of a stretch, but a disputed one's all share a window.
+  // The gap between any two readings of a stretch stays exactly as it was recorded, but a disputed
+  // one's all share a window.
   claim every later, second in result.positions {
     every earlier, first in result.positions {
       if first.stretch == second.stretch {
