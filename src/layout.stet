@@ -175,6 +175,12 @@ data Batch { name: Str, folders: [Folder] }
 
 // A group's folders go together, unless two of them share a counter. Then each stays apart.
 fn batches_of(name: Str, group: [Folder]) -> List<Batch> {
+  claim if any_share_a_counter(group, group.size) {
+    result.size == group.size and every index, batch in result { batch.folders == [group[index]] }
+  } else {
+    result.size == 1 and result[0].folders == group
+  }
+
   if not share_a_counter(group) { return [Batch { name, folders: group }] }
   List.filled_by(group.size, index => Batch {
     name: group[index].path,
@@ -266,8 +272,27 @@ fn order_group(
   claim doubts.size >= (old doubts).size
   claim doubts.size > (old doubts).size or follow_counters(result.0)
 
+  spec is_apart = any_share_a_counter(group, group.size)
   var ordered = List<Picture>(), previous_start = 0, is_steady = true
   for index, batch in batches_of(name, group) {
+    invariant if index == 0 { ordered.is_empty() }
+    invariant doubts.size >= (old doubts).size
+    invariant if is_apart {
+      every x: Picture { ordered.count_of(x) == tally(group[..index], x) }
+    }
+
+    invariant if is_apart {
+      every done in group[..index] {
+        every picture in done.pictures { ordered.has(picture) }
+      }
+    }
+
+    invariant if is_apart and any_share_a_counter(group, index) { repeat_a_counter(ordered) }
+    invariant if not is_apart and index > 0 {
+      (every x: Picture { ordered.count_of(x) == tally(group, x) })
+        and (doubts.size > (old doubts).size or follow_counters(ordered))
+    }
+
     run = order_batch(card, batch, max_gap, edit doubts)
     if index > 0 and not counters.runs_on(ordered[previous_start..], run, max_gap) {
       is_steady = false

@@ -1,7 +1,7 @@
 // Works out what each line of the log is about, and reports those that can't be taken at their
 // word.
-import ./cards { Camera }
-import ./problems { Problem }
+import ./cards { Camera, Card }
+import ./problems { Problem, is_reported }
 import ./test_shots { Match }
 import ./visits { Visit }
 
@@ -12,8 +12,34 @@ pub type Subject =
 
 pub data Line { visit: Visit, subject: Subject }
 
+// The visit is a test shot, and the picture that it names is listed by this path.
+pub spec fn names(visit: Visit, path: Text, cards: [Card]) -> Bool {
+  visit.event is :test_shot(name) and any card in cards {
+    card.name == visit.card
+      and test_shots.find(card, name, cards) returns found
+      and found.listed == path
+  }
+}
+
+// The subject is what the line's visit is about.
+pub spec fn is_looked_up(line: Line, cards: [Card]) -> Bool {
+  match line.subject {
+    :card_change => line.visit.event is not :test_shot(_)
+      and any card in cards { card.name == line.visit.card }
+    :test_shot(found) => (every path: Text {
+      names(line.visit, path, cards) == (path == found.listed)
+    })
+      and (found.is_elsewhere or any card in cards {
+        card.name == line.visit.card and test_shots.is_listed_on(card, found.listed)
+      })
+    :unknown(_) => every path: Text { not names(line.visit, path, cards) }
+  }
+}
+
 // The visit is to this camera.
 pub fn look_up(visit: Visit, camera: Camera) -> Line {
+  claim result.visit == visit and is_looked_up(result, camera.cards)
+
   Line { visit, subject: subject_of(visit, camera) }
 }
 
@@ -25,10 +51,37 @@ fn subject_of(visit: Visit, camera: Camera) -> Subject {
   :test_shot(found)
 }
 
+// There's a doubt about the visit's card, which gives a line of the log.
+pub spec fn is_doubted(visit: Visit, problems: [Problem]) -> Bool {
+  any problem in problems {
+    problem.kind is :doubtful_order
+      and problem.path == visit.card_path()
+      and problem.log_line is not none
+  }
+}
+
+// The line is reported if it can't be used, and its card has a doubt if its test shot is elsewhere.
+pub spec fn is_told(line: Line, reading_of: Map<Text, Size>, problems: [Problem]) -> Bool {
+  is_unmatched = is_reported(problems, :unmatched, line.visit.line)
+  match line.subject {
+    :card_change => true
+    :test_shot(found) => (reading_of.has(found.listed) or is_unmatched)
+      and if found.is_elsewhere { is_doubted(line.visit, problems) }
+    :unknown(_) => is_unmatched
+  }
+}
+
 // The rows come in the order of the lines. `reading_of` has the path of each picture with a clock.
 pub fn problems_with(lines: [Line], reading_of: Map<Text, Size>) -> List<Problem> {
+  claim every line in lines { is_told(line, reading_of, result) }
+
   var rows = List<Problem>(), doubted_cards = Set<Text>()
-  for line in lines {
+  for done, line in lines {
+    invariant every other in lines[..done] { is_told(other, reading_of, rows) }
+    invariant every other in lines {
+      if doubted_cards.has(other.visit.card_path()) { is_doubted(other.visit, rows) }
+    }
+
     if line.doubt() is some(doubt) and not doubted_cards.has(doubt.path) {
       doubted_cards.add(doubt.path)
       rows.push(doubt)

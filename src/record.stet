@@ -5,7 +5,6 @@ import ./log_lines { Line }
 import ./pictures { Picture }
 import ./problems { Problem, is_reported }
 import ./stretches { Reading }
-import ./test_shots
 import ./timeline { Logged }
 import ./visits { Visit }
 
@@ -85,11 +84,7 @@ pub spec fn precedes(change: Visit, card: Text, cards: [Card]) -> Bool {
 // The visit is a test shot, and this is the picture that it names.
 pub spec fn names(visit: Visit, shot: Shot, cards: [Card]) -> Bool {
   opaque
-  visit.event is :test_shot(name) and any card in cards {
-    card.name == visit.card
-      and test_shots.find(card, name, cards) returns found
-      and found.listed == shot.picture.path
-  }
+  log_lines.names(visit, shot.picture.path, cards)
 }
 
 // The visit is a test shot, and the picture that it names isn't one that its card lists.
@@ -98,15 +93,6 @@ pub spec fn is_listed_elsewhere(visit: Visit, shots: [Shot], cards: [Card]) -> B
     names(visit, shot, cards) and not any card in cards {
       card.name == visit.card and any picture in card.pictures { picture.path == shot.picture.path }
     }
-  }
-}
-
-// There's a doubt about the visit's card, which gives a line of the log.
-pub spec fn is_doubted(visit: Visit, problems: [Problem]) -> Bool {
-  any problem in problems {
-    problem.kind is :doubtful_order
-      and problem.path == visit.card_path()
-      and problem.log_line is not none
   }
 }
 
@@ -165,7 +151,9 @@ pub fn join(camera: Camera, visits: [Visit], edit problems: List<Problem>) -> Re
   }
 
   claim every visit in visits {
-    if is_listed_elsewhere(visit, result.shots, camera.cards) { is_doubted(visit, problems) }
+    if is_listed_elsewhere(visit, result.shots, camera.cards) {
+      log_lines.is_doubted(visit, problems)
+    }
   }
 
   claim (old problems).is_prefix_of(problems)
@@ -197,11 +185,60 @@ pub fn join(camera: Camera, visits: [Visit], edit problems: List<Problem>) -> Re
     )
   }
 
-  lines = visits.map(visit => log_lines.look_up(visit, camera))
-  reading_of = readings_by_path(record.shots)
-  record.add_test_shots(lines, reading_of)
-  problems.append(log_lines.problems_with(lines, reading_of))
+  record.match_lines(camera, visits, edit problems)
   record
+}
+
+// The cards, and the changes of those that are known, are in the record already.
+fn Record.match_lines(edit self, camera: Camera, visits: [Visit], edit problems: List<Problem>) {
+  proved require are_read(@shots, @readings), follows_log(self, visits, camera.cards)
+  claim follows_log(self, visits, camera.cards)
+  claim every visit in visits {
+    if visit.event is :test_shot(_) and is_usable(visit, @shots, camera.cards) {
+      @visits.has(visit)
+    }
+  }
+
+  claim (old @visits).is_prefix_of(@visits) and (old problems).is_prefix_of(problems)
+  claim every visit in visits {
+    @visits.has(visit)
+      or is_reported(problems, :unmatched, visit.line)
+      or (visit.event is not :test_shot(_) and any card in camera.cards { card.name == visit.card })
+  }
+
+  claim every visit in visits {
+    if is_listed_elsewhere(visit, @shots, camera.cards) { log_lines.is_doubted(visit, problems) }
+  }
+
+  lines = visits.map(visit => log_lines.look_up(visit, camera))
+  prove every line in lines {
+    visits.has(line.visit) and log_lines.is_looked_up(line, camera.cards)
+  }
+
+  prove every visit in visits {
+    any line in lines { line.visit == visit }
+  }
+
+  reading_of = readings_by_path(@shots)
+  prove every line in lines {
+    if line.subject is :test_shot(found) and reading_of.get(found.listed) is some(reading) {
+      line.visit.event is :test_shot(_) and reading < @readings.size and any shot in @shots {
+        shot.reading == reading and has_clock(shot) and names(line.visit, shot, camera.cards)
+      }
+    }
+  }
+
+  @add_test_shots(lines, reading_of)
+  rows = log_lines.problems_with(lines, reading_of)
+  prove every line in lines {
+    if is_listed_elsewhere(line.visit, @shots, camera.cards) {
+      log_lines.is_doubted(line.visit, rows)
+    }
+  } by {
+    prove line.subject is :test_shot(found) and found.is_elsewhere
+  }
+
+  problems.append(rows)
 }
 
 // Maps the path of each picture that has a clock to its reading.
@@ -224,9 +261,43 @@ fn readings_by_path(shots: [Shot]) -> Map<Text, Size> {
   reading_of
 }
 
+spec fn is_added(line: Line, reading_of: Map<Text, Size>, visit: Visit, logged: Logged) -> Bool {
+  visit == line.visit
+    and logged.at == visit.at
+    and line.subject is :test_shot(found)
+    and reading_of.get(found.listed) == logged.reading
+}
+
 // Adds each line whose test shot was found, and has a reading.
 fn Record.add_test_shots(edit self, lines: [Line], reading_of: Map<Text, Size>) {
-  for line in lines {
+  proved require @log.size == @visits.size
+  claim @log.size == @visits.size
+    and (old @log).is_prefix_of(@log)
+    and (old @visits).is_prefix_of(@visits)
+  claim every index in (old @log).size..@log.size {
+    any line in lines { is_added(line, reading_of, @visits[index], @log[index]) }
+  }
+
+  claim every line in lines {
+    if line.subject is :test_shot(found) and reading_of.has(found.listed) {
+      @visits.has(line.visit)
+    }
+  }
+
+  for done, line in lines {
+    invariant @log.size == @visits.size
+      and (old @log).is_prefix_of(@log)
+      and (old @visits).is_prefix_of(@visits)
+    invariant every index in (old @log).size..@log.size {
+      any other in lines { is_added(other, reading_of, @visits[index], @log[index]) }
+    }
+
+    invariant every other in lines[..done] {
+      if other.subject is :test_shot(found) and reading_of.has(found.listed) {
+        @visits.has(other.visit)
+      }
+    }
+
     if line.subject is :test_shot(found) and reading_of.get(found.listed) is some(reading) {
       @add_visit(line.visit, reading)
     }

@@ -90,7 +90,7 @@ spec fn doubts_shots_elsewhere(
   every visit in log {
     if visit.camera == camera.name
         and record.is_listed_elsewhere(visit, findings.rows.map(row => row.shot), camera.cards) {
-      record.is_doubted(visit, problems)
+      log_lines.is_doubted(visit, problems)
     }
   }
 }

@@ -41,6 +41,8 @@ pub fn find(card: Card, name: Str, cards: [Card]) -> Match {
       }
   }
 
+  claim if succeeds { result.is_elsewhere == not is_listed_on(card, result.listed) }
+
   var matches = matches_where(card, path => is_named(path, name))
   if matches.is_empty() { matches = matches_where(card, path => was_named(path, name)) }
   first = matches.first() else fail NotFound { reason: "card {card.name} has no picture {name}" }
@@ -58,6 +60,20 @@ pub fn find(card: Card, name: Str, cards: [Card]) -> Match {
   chosen
 }
 
+// The match is for a file on the card that fits.
+spec fn is_on(card: Card, found: Match, fits: fn(Str) -> Bool) -> Bool {
+  (any picture in card.pictures {
+    fits(picture.path) and picture.path == found.file and picture.path == found.listed
+  })
+    or any copied in card.copies {
+      fits(copied.path) and copied.path == found.file and copied.original == found.listed
+    }
+}
+
+pub spec fn is_listed_on(card: Card, path: Text) -> Bool {
+  any picture in card.pictures { picture.path == path }
+}
+
 // Returns one match for each picture that has such a file on the card, with the first such file.
 fn matches_where(card: Card, fits: fn(Str) -> Bool) -> List<Match> {
   claim every picture in card.pictures {
@@ -67,16 +83,21 @@ fn matches_where(card: Card, fits: fn(Str) -> Bool) -> List<Match> {
   }
 
   claim every found in result {
-    (any picture in card.pictures {
-      fits(picture.path) and picture.path == found.file and picture.path == found.listed
-    })
-      or any copied in card.copies {
-        fits(copied.path) and copied.path == found.file and copied.original == found.listed
-      }
+    is_on(card, found, fits) and found.is_elsewhere == not is_listed_on(card, found.listed)
   }
 
   var matches = Map<Text, Match>()
-  for picture in card.pictures {
+  for done, picture in card.pictures {
+    invariant every other in card.pictures[..done] {
+      if fits(other.path) { matches.has(other.path) }
+    }
+
+    invariant every listed, found in matches {
+      found.listed == listed
+        and is_on(card, found, fits)
+        and found.is_elsewhere == not is_listed_on(card, listed)
+    }
+
     if fits(picture.path) {
       matches[picture.path] = Match {
         file: picture.path,
@@ -87,6 +108,16 @@ fn matches_where(card: Card, fits: fn(Str) -> Bool) -> List<Match> {
   }
 
   for copied in card.copies {
+    invariant every other in card.pictures {
+      if fits(other.path) { matches.has(other.path) }
+    }
+
+    invariant every listed, found in matches {
+      found.listed == listed
+        and is_on(card, found, fits)
+        and found.is_elsewhere == not is_listed_on(card, listed)
+    }
+
     if not fits(copied.path) or matches.has(copied.original) { continue }
     is_elsewhere = not card.pictures.any(picture => picture.path == copied.original)
     matches[copied.original] = Match { file: copied.path, listed: copied.original, is_elsewhere }
