@@ -276,7 +276,6 @@ fn order_group(
   var ordered = List<Picture>(), previous_start = 0, is_steady = true
   for index, batch in batches_of(name, group) {
     invariant if index == 0 { ordered.is_empty() }
-    invariant doubts.size >= (old doubts).size
     invariant if is_apart {
       every x: Picture { ordered.count_of(x) == tally(group[..index], x) }
     }

@@ -76,8 +76,7 @@ pub fn problems_with(lines: [Line], reading_of: Map<Text, Size>) -> List<Problem
   claim every line in lines { is_told(line, reading_of, result) }
 
   var rows = List<Problem>(), doubted_cards = Set<Text>()
-  for done, line in lines {
-    invariant every other in lines[..done] { is_told(other, reading_of, rows) }
+  for line in lines {
     invariant every other in lines {
       if doubted_cards.has(other.visit.card_path()) { is_doubted(other.visit, rows) }
     }

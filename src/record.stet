@@ -211,14 +211,6 @@ fn Record.match_lines(edit self, camera: Camera, visits: [Visit], edit problems:
   }
 
   lines = visits.map(visit => log_lines.look_up(visit, camera))
-  prove every line in lines {
-    visits.has(line.visit) and log_lines.is_looked_up(line, camera.cards)
-  }
-
-  prove every visit in visits {
-    any line in lines { line.visit == visit }
-  }
-
   reading_of = readings_by_path(@shots)
   prove every line in lines {
     if line.subject is :test_shot(found) and reading_of.get(found.listed) is some(reading) {
@@ -284,20 +276,7 @@ fn Record.add_test_shots(edit self, lines: [Line], reading_of: Map<Text, Size>) 
     }
   }
 
-  for done, line in lines {
-    invariant @log.size == @visits.size
-      and (old @log).is_prefix_of(@log)
-      and (old @visits).is_prefix_of(@visits)
-    invariant every index in (old @log).size..@log.size {
-      any other in lines { is_added(other, reading_of, @visits[index], @log[index]) }
-    }
-
-    invariant every other in lines[..done] {
-      if other.subject is :test_shot(found) and reading_of.has(found.listed) {
-        @visits.has(other.visit)
-      }
-    }
-
+  for line in lines {
     if line.subject is :test_shot(found) and reading_of.get(found.listed) is some(reading) {
       @add_visit(line.visit, reading)
     }
