@@ -1,13 +1,13 @@
-// Works out what each line of the log is about, and reports those that can't be taken at their
-// word.
+// Works out what each line of the log is about, and reports those that are of no use or in doubt.
 import ./cards { Camera, Card }
 import ./problems { Problem, is_reported }
-import ./test_shots { Match }
+import ./test_shots
 import ./visits { Visit }
 
 pub type Subject =
   | card_change
-  | test_shot(Match)
+  // If the picture is listed on another card, `copy_here` is its file on the line's own.
+  | test_shot(listed: Text, copy_here: Text?)
   | unknown(reason: Text)  // The line fits no card, or no one picture.
 
 pub data Line { visit: Visit, subject: Subject }
@@ -26,12 +26,15 @@ pub spec fn is_looked_up(line: Line, cards: [Card]) -> Bool {
   match line.subject {
     :card_change => line.visit.event is not :test_shot(_)
       and any card in cards { card.name == line.visit.card }
-    :test_shot(found) => (every path: Text {
-      names(line.visit, path, cards) == (path == found.listed)
-    })
-      and (found.is_elsewhere or any card in cards {
-        card.name == line.visit.card and test_shots.is_listed_on(card, found.listed)
-      })
+    :test_shot(listed, copy_here) => {
+      is_named = every path: Text { names(line.visit, path, cards) == (path == listed) }
+      is_named
+        and if copy_here is none {
+          any card in cards {
+            card.name == line.visit.card and test_shots.is_listed_on(card, listed)
+          }
+        }
+    }
     :unknown(_) => every path: Text { not names(line.visit, path, cards) }
   }
 }
@@ -48,7 +51,7 @@ fn subject_of(visit: Visit, camera: Camera) -> Subject {
     else return :unknown("{camera.name} has no card named {visit.card}")
   :test_shot(name) = visit.event else return :card_change
   found = test_shots.find(card, name, camera.cards) catch e { return :unknown(e.reason) }
-  :test_shot(found)
+  :test_shot(found.listed, found.copy_from_elsewhere(card))
 }
 
 // There's a doubt about the visit's card, which gives a line of the log.
@@ -65,8 +68,8 @@ pub spec fn is_told(line: Line, reading_of: Map<Text, Size>, problems: [Problem]
   is_unmatched = is_reported(problems, :unmatched, line.visit.line)
   match line.subject {
     :card_change => true
-    :test_shot(found) => (reading_of.has(found.listed) or is_unmatched)
-      and if found.is_elsewhere { is_doubted(line.visit, problems) }
+    :test_shot(listed, copy_here) => (reading_of.has(listed) or is_unmatched)
+      and if copy_here is not none { is_doubted(line.visit, problems) }
     :unknown(_) => is_unmatched
   }
 }
@@ -95,17 +98,16 @@ pub fn problems_with(lines: [Line], reading_of: Map<Text, Size>) -> List<Problem
 // If the test shot is listed on another card, the files can't say which of the two is the original,
 // so the cards' order may be wrong.
 fn Line.doubt(self) -> Problem? {
-  :test_shot(found) = @subject else return none
-  if not found.is_elsewhere { return none }
-  detail = "the test shot {found.file} is left out as a copy of {found.listed}, on another card"
+  :test_shot(listed, some(copied)) = @subject else return none
+  detail = "the test shot {copied} is left out as a copy of {listed}, on another card"
   Problem { kind: :doubtful_order, path: @visit.card_path(), log_line: @visit.line, detail }
 }
 
 fn Line.why_unused(self, reading_of: Map<Text, Size>) -> Text? {
   match @subject {
     :card_change => none
-    :test_shot(found) if reading_of.has(found.listed) => none
-    :test_shot(found) => "the clock of {found.listed} is unknown"
+    :test_shot(listed, _) if reading_of.has(listed) => none
+    :test_shot(listed, _) => "the clock of {listed} is unknown"
     :unknown(reason) => reason
   }
 }

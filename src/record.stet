@@ -213,7 +213,7 @@ fn Record.match_lines(edit self, camera: Camera, visits: [Visit], edit problems:
   lines = visits.map(visit => log_lines.look_up(visit, camera))
   reading_of = readings_by_path(@shots)
   prove every line in lines {
-    if line.subject is :test_shot(found) and reading_of.get(found.listed) is some(reading) {
+    if line.subject is :test_shot(listed, _) and reading_of.get(listed) is some(reading) {
       line.visit.event is :test_shot(_) and reading < @readings.size and any shot in @shots {
         shot.reading == reading and has_clock(shot) and names(line.visit, shot, camera.cards)
       }
@@ -227,7 +227,7 @@ fn Record.match_lines(edit self, camera: Camera, visits: [Visit], edit problems:
       log_lines.is_doubted(line.visit, rows)
     }
   } by {
-    prove line.subject is :test_shot(found) and found.is_elsewhere
+    prove line.subject is :test_shot(_, some(_))
   }
 
   problems.append(rows)
@@ -256,8 +256,8 @@ fn readings_by_path(shots: [Shot]) -> Map<Text, Size> {
 spec fn is_added(line: Line, reading_of: Map<Text, Size>, visit: Visit, logged: Logged) -> Bool {
   visit == line.visit
     and logged.at == visit.at
-    and line.subject is :test_shot(found)
-    and reading_of.get(found.listed) == logged.reading
+    and line.subject is :test_shot(listed, _)
+    and reading_of.get(listed) == logged.reading
 }
 
 // Adds each line whose test shot was found, and has a reading.
@@ -271,13 +271,11 @@ fn Record.add_test_shots(edit self, lines: [Line], reading_of: Map<Text, Size>) 
   }
 
   claim every line in lines {
-    if line.subject is :test_shot(found) and reading_of.has(found.listed) {
-      @visits.has(line.visit)
-    }
+    if line.subject is :test_shot(listed, _) and reading_of.has(listed) { @visits.has(line.visit) }
   }
 
   for line in lines {
-    if line.subject is :test_shot(found) and reading_of.get(found.listed) is some(reading) {
+    if line.subject is :test_shot(listed, _) and reading_of.get(listed) is some(reading) {
       @add_visit(line.visit, reading)
     }
   }

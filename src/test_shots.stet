@@ -3,10 +3,13 @@ import ./cards { Card }
 import ./naming
 import ./pairs
 
-pub data Match {
-  file: Text,          // the card's file that has the name
-  listed: Text,        // the same, or if that file is a copy, its original
-  is_elsewhere: Bool,  // whether that's on another card
+// The picture is `listed` by this path. If it's a copy of it that has the name, that's `via_copy`.
+pub data Match { listed: Text, via_copy: Text? }
+
+// Returns the copy that was found on this card, if its picture is listed on another.
+pub fn Match.copy_from_elsewhere(self, card: Card) -> Text? {
+  copied = try @via_copy
+  if card.pictures.any(picture => picture.path == @listed) { none } else { copied }
 }
 
 pub data NotFound { reason: Text }
@@ -41,7 +44,7 @@ pub fn find(card: Card, name: Str, cards: [Card]) -> Match {
       }
   }
 
-  claim if succeeds { result.is_elsewhere == not is_listed_on(card, result.listed) }
+  claim if succeeds and result.via_copy is none { is_listed_on(card, result.listed) }
 
   var matches = matches_where(card, path => is_named(path, name))
   if matches.is_empty() { matches = matches_where(card, path => was_named(path, name)) }
@@ -62,12 +65,12 @@ pub fn find(card: Card, name: Str, cards: [Card]) -> Match {
 
 // The match is for a file on the card that fits.
 spec fn is_on(card: Card, found: Match, fits: fn(Str) -> Bool) -> Bool {
-  (any picture in card.pictures {
-    fits(picture.path) and picture.path == found.file and picture.path == found.listed
-  })
-    or any copied in card.copies {
-      fits(copied.path) and copied.path == found.file and copied.original == found.listed
-    }
+  if found.via_copy is some(path) {
+    fits(path)
+      and any copied in card.copies { copied.path == path and copied.original == found.listed }
+  } else {
+    any picture in card.pictures { fits(picture.path) and picture.path == found.listed }
+  }
 }
 
 pub spec fn is_listed_on(card: Card, path: Text) -> Bool {
@@ -82,9 +85,7 @@ fn matches_where(card: Card, fits: fn(Str) -> Bool) -> List<Match> {
     }
   }
 
-  claim every found in result {
-    is_on(card, found, fits) and found.is_elsewhere == not is_listed_on(card, found.listed)
-  }
+  claim every found in result { is_on(card, found, fits) }
 
   var matches = Map<Text, Match>()
   for done, picture in card.pictures {
@@ -92,18 +93,10 @@ fn matches_where(card: Card, fits: fn(Str) -> Bool) -> List<Match> {
       if fits(other.path) { matches.has(other.path) }
     }
 
-    invariant every listed, found in matches {
-      found.listed == listed
-        and is_on(card, found, fits)
-        and found.is_elsewhere == not is_listed_on(card, listed)
-    }
+    invariant every listed, found in matches { found.listed == listed and is_on(card, found, fits) }
 
     if fits(picture.path) {
-      matches[picture.path] = Match {
-        file: picture.path,
-        listed: picture.path,
-        is_elsewhere: false,
-      }
+      matches[picture.path] = Match { listed: picture.path, via_copy: none }
     }
   }
 
@@ -112,15 +105,11 @@ fn matches_where(card: Card, fits: fn(Str) -> Bool) -> List<Match> {
       if fits(other.path) { matches.has(other.path) }
     }
 
-    invariant every listed, found in matches {
-      found.listed == listed
-        and is_on(card, found, fits)
-        and found.is_elsewhere == not is_listed_on(card, listed)
-    }
+    invariant every listed, found in matches { found.listed == listed and is_on(card, found, fits) }
 
-    if not fits(copied.path) or matches.has(copied.original) { continue }
-    is_elsewhere = not card.pictures.any(picture => picture.path == copied.original)
-    matches[copied.original] = Match { file: copied.path, listed: copied.original, is_elsewhere }
+    if fits(copied.path) and not matches.has(copied.original) {
+      matches[copied.original] = Match { listed: copied.original, via_copy: copied.path }
+    }
   }
 
   matches.values()

@@ -53,8 +53,8 @@ test "of a card's copies of a test shot, the doubt names the one that the line m
 
   (name, index) = each(("3", 0), ("day/IMG_3.JPG", 1), ("night/IMG_3.JPG", 3))
   card = Card { name: "b", pictures: [], copies }
-  expect find(card, name, [card])
-    == Match { file: copies[index].path, listed: original, is_elsewhere: true }
+  found = find(card, name, [card])
+  expect found.listed == original and found.copy_from_elsewhere(card) == copies[index].path
 }
 
 test "a pair's counter means the still, and the video's name the video" {
