@@ -5,12 +5,12 @@ import ./copies { Copied, Originals }
 import ./layout { CardOrder }
 import ./makes
 import ./naming
-import ./unwiped
 import ./pairs
 import ./pictures { Picture }
 import ./problems { Problem }
 import ./sharing
 import ./step_back
+import ./unwiped
 import ./video_clocks
 import ./walk
 
@@ -80,8 +80,8 @@ fn read_card(
     any problem in problems { problem.kind is :copies }
   }
 
-  as_read =
-    clocks.read(top, walk.find_pictures(top, card, with_videos, edit problems), edit discounted)
+  files = walk.find_pictures(top, card, with_videos, edit problems)
+  as_read = clocks.read(top, files, edit discounted)
 
   // Copies have no say in the order, so they go first.
   sifted = originals.sift(top, card, as_read.files, max_gap)
@@ -91,6 +91,7 @@ fn read_card(
   if out_of_step is not none { discounted.add_videos(as_read.files) }
   too_old = unwiped.doubt_about(card, discounted.apply(sifted.with_earlier), sifted.copies, max_gap)
 
+  // The card's rows come in this order, after those of the walk.
   problems.append(as_read.problems(out_of_step))
   problems.append(all_doubts(card, order, too_old, max_gap))
   if makes.problem_with(card, order.pictures, as_read.makes) is some(row) { problems.push(row) }

@@ -63,11 +63,10 @@ pub data Sifted {
   copies: List<Copied>,
   // What the card would list if no earlier card had its pictures. It's empty if none has.
   with_earlier: List<Picture>,
-  uncompared: List<Problem>,
+  uncompared: List<Problem>,  // a row for each two files that couldn't be compared
 }
 
-// Splits a card's files into the pictures that it lists, and copies of those or of an earlier
-// card's.
+// Splits a card's files into the pictures that it lists, and copies of this or an earlier card's.
 pub fn Originals.sift(
   edit self,
   top: io.Folder,

@@ -1,7 +1,8 @@
 // Puts a card's pictures in order, however they've been sorted into folders.
 //
 // The pictures below numbered folders of one name form a group, which stands for the folder that
-// the camera made. A picture that's below no numbered folder is loose.
+// the camera made. A picture that's below no numbered folder is loose. A group is ordered as one
+// batch, or if its folders have to stay apart, as a batch for each.
 import ./counters
 import ./naming
 import ./pictures { Picture, repeat }
@@ -188,7 +189,7 @@ fn batches_of(name: Str, group: [Folder]) -> List<Batch> {
   })
 }
 
-// Calls `visit` with each lot of the card's pictures that `order_card` orders together.
+// Calls `visit` with the pictures of each batch, which are those that `order_card` orders together.
 pub fn each_batch(card: Str, pictures: [Picture], visit: fn([Picture])) {
   folders = folders_of(card, pictures)
   names = numbered_groups(folders)
