@@ -1,5 +1,5 @@
-// Draws surveys whose logs may be wrong, and works out their tables straight from NOTES.md. It's
-// slow and plain, and must share no code with the program but the way that times are written.
+// Draws surveys whose logs may be wrong, and works out their tables from README.md and NOTES.md.
+// It is slow and plain, and must share no code with the program but the way that times are written.
 import ./wall_time
 
 pub const max_gap_days = 5
